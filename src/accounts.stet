@@ -1,16 +1,22 @@
-// Signing up and logging in.
-import server/http { Anyone, NoLimit, Request, Response, SignedIn }
+// Signing up, logging in and giving out roles.
+import json { Json }
+import server/account
+import server/http { Anyone, NoLimit, Request, Response, SignedIn, Staff }
 import server/members
 import server/verbs { Verbs }
+import ./roles { Role }
 import ./state { database }
 
 pub fn add_routes(edit router: http.Router<Text>) {
   router.write("POST /logout", log_out)
+  router.read("GET /members", list_members)
+  router.write("PUT /members/:id/role", set_role)
 
   // These hash a password, so they get a longer time limit.
   router.with(members.slow, group => {
     group.write("POST /join", join)
     group.write("POST /login", log_in)
+    group.write("POST /password", change_password)
   })
 }
 
@@ -25,4 +31,39 @@ fn log_in(_: Anyone<NoLimit>, request: Request) -> Response {
 
 fn log_out(caller: SignedIn<Text>, request: Request) -> Response {
   members.log_out(request, caller, database)
+}
+
+data Passwords is Json { old_password: account.Password, new_password: account.Password }
+
+fn change_password(caller: SignedIn<Text>, request: Request, given: Passwords) -> Response {
+  members.new_password(
+    request,
+    caller,
+    given.old_password,
+    given.new_password,
+    database,
+    (_, member) => { member.to_response() },
+  )
+}
+
+data MemberView is Json { id: Text, name: Text, role: Role }
+data MemberPage is Json { members: List<MemberView>, next: Text? }
+data After is http.Query { after: Text = "" }
+
+fn list_members(_: Staff<Text>, query: After) -> MemberPage {
+  page = database.members().list(query.after, 500)
+  listed = page.items.map(member => {
+    MemberView { id: member.id, name: member.name, role: roles.with_rank(member.role) }
+  })
+
+  MemberPage { members: listed, next: page.next }
+}
+
+data NewRole is Json { role: Role }
+
+fn set_role(admin: Staff<Text>, request: Request, id: Str, new: NewRole) -> Response {
+  database.write(request, admin, (_, tx) => {
+    members.set_role(edit tx, id, new.role.rank, members.as_staff(admin), database)
+    http.empty(204)
+  })
 }

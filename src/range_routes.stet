@@ -1,9 +1,10 @@
 // The routes for the range of models.
 import error
 import json { Json }
-import server/http { Created, Reply, Request, Response, SignedIn }
+import server/http { Created, Reply, Request, Response }
 import server/verbs { Verbs }
 import ./range { max_models, Model, ModelId, Options }
+import ./roles { Buyer, Lead }
 import ./state { database }
 
 pub fn add_routes(edit router: http.Router<Text>) {
@@ -13,15 +14,15 @@ pub fn add_routes(edit router: http.Router<Text>) {
 
 data ModelList is Json { models: List<Model> }
 
-fn list_models(_: SignedIn<Text>, request: Request) -> ModelList {
+fn list_models(_: Buyer, request: Request) -> ModelList {
   database.read(request, state => ModelList { models: state.models.all().values() })
 }
 
 // Stands for every combination of these options.
 data NewModels is Json { capacity: Options, voltage: Options, finish: Options }
 
-fn add_models(caller: SignedIn<Text>, request: Request, new: NewModels) -> Response {
-  database.write(request, caller, (state, _) => {
+fn add_models(lead: Lead, request: Request, new: NewModels) -> Response {
+  database.write(request, lead.caller, (state, _) => {
     var known = Set.of(state.models.all().values()), added = List<Model>()
     for capacity in new.capacity {
       for voltage in new.voltage {

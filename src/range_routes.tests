@@ -1,11 +1,11 @@
 import server/scenarios { kill, start }
-import ./scenes { sign_up, with_server }
+import ./scenes { member, with_server }
 
 with scenarios
 
 test "each combination is added once, and survives a crash" {
   with_server(() => {
-    lead = sign_up("lee")
+    lead = member("lee", :lead)
     small = `{"capacity":["9k","12k"],"voltage":["115V","230V"],"finish":["white","white"]}`
     expect lead.post("/models", small).int_at("models.size") == 4
     expect lead.post("/models", small).text_at("error") == "exists"
@@ -23,7 +23,7 @@ test "each combination is added once, and survives a crash" {
 
 test "a bad name, an empty list or too many models adds nothing" {
   with_server(() => {
-    lead = sign_up("lee")
+    lead = member("lee", :lead)
     for finish in [`[]`, `[""]`, `["a/b"]`, `[".."]`] {
       body = `{"capacity":["9k"],"voltage":["230V"],"finish":` + finish + "}"
       expect lead.post("/models", body).status() == 400

@@ -2,6 +2,7 @@
 import server/saved_state { Tx }
 import server/store
 import ./range { Model }
+import ./roles { Role }
 
 pub type State { pub models: store.Table<Int, Model> = store.Table() }
 pub State is store.Tables
@@ -16,5 +17,8 @@ pub State is saved_state.Stored {
     State { models } = after
 
     tx.guard_rule("a model keeps its id", models.all_old_rows(before.models, _ => false))
+
+    by_lead = tx.role >= Role.lead.rank
+    tx.guard_rule("only a lead adds models", by_lead or models.size() == before.models.size())
   }
 }
