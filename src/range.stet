@@ -1,10 +1,6 @@
-// The range of models that are sold.
+// The range of models that are sold, and the conditions that choose among them.
 import json { Json }
-
-pub const max_models = 1_024
-
-// A model's position in the range. Models are only ever added, so it never changes.
-pub type ModelId = Int where 0 <= it < max_models
+import ./models { max_models, ModelId, Models }
 
 const name_bytes = ascii_set_where(c => c is 'a'..='z' | 'A'..='Z' | '0'..='9' | '-' | '_' | '.')
 
@@ -17,6 +13,134 @@ pub fn is_name(text: Str) -> Bool {
 pub type Option = Text
   where is_name(it), "must be 1 to 64 letters, digits, '-', '_' or '.', and not begin with '.'"
 
-pub type Options = List<Option> where 1 <= it.size <= 64, "must list 1 to 64 names"
+pub type Options = List<Option> where not it.is_empty(), "can't be empty"
 
 pub data Model is Json { capacity: Option, voltage: Option, finish: Option }
+
+pub type Axis = capacity | voltage | finish
+
+fn Model.option(self, axis: Axis) -> Option {
+  match axis {
+    :capacity => @capacity
+    :voltage => @voltage
+    :finish => @finish
+  }
+}
+
+// A clause covers the models that have one of the listed options on each axis that it names. A null
+// is refused, so that a client's unset variable can't widen an edit to every model.
+pub data Clause { capacity: Options? = none, voltage: Options? = none, finish: Options? = none }
+pub Clause is Json { null_is_none = false }
+
+// A condition covers the models that any of its clauses does, so `[{}]` is every model.
+pub type Condition = List<Clause>
+
+fn Clause.options(self, axis: Axis) -> Options? {
+  match axis {
+    :capacity => @capacity
+    :voltage => @voltage
+    :finish => @finish
+  }
+}
+
+fn Clause.listing(take self, axis: Axis, take options: Options?) -> Clause {
+  match axis {
+    :capacity => Clause { ..self, capacity: options }
+    :voltage => Clause { ..self, voltage: options }
+    :finish => Clause { ..self, finish: options }
+  }
+}
+
+pub data UnknownOption { axis: Axis, option: Option }
+
+pub type Range {
+  pub readonly models: List<Model>,  // by id
+  pub readonly all: Models,
+  having: [Map<Option, Models>; 3],  // for each axis, the models that have each option
+}
+
+pub fn Range.new(take models: List<Model>) -> Range {
+  require models.size <= max_models
+
+  var all = Models.empty(), having = [Map<Option, Models>(), Map(), Map()]
+  for id, model in models {
+    all.add(id)
+    for axis in Axis.all {
+      having[Int(axis)].get_or_insert(model.option(axis), Models.empty()).add(id)
+    }
+  }
+
+  Range { models, all, having }
+}
+
+pub fn Range.find(self, model: Model) -> ModelId? { ModelId(try @models.find(model)) }
+
+// An option that no model has is refused, since it's most likely misspelled.
+pub fn Range.select(self, condition: [Clause]) -> Models {
+  var selected = Models.empty()
+  for clause in condition {
+    for axis in Axis.all {
+      for option in clause.options(axis) else continue {
+        if not @having[Int(axis)].has(option) { fail UnknownOption { axis, option } }
+      }
+    }
+
+    selected = selected.union(@covered_by(clause))
+  }
+
+  selected
+}
+
+fn Range.covered_by(self, clause: Clause) -> Models {
+  var covered = @all
+  for axis in Axis.all {
+    options = clause.options(axis) else continue
+    var listed = Models.empty()
+    for option in options { listed = listed.union(@having[Int(axis)][option]) }
+    covered = covered.intersection(listed)
+  }
+
+  covered
+}
+
+// Returns a short condition that covers exactly these models, though not always the shortest.
+pub fn Range.describe(self, set: Models) -> Condition {
+  var condition = List<Clause>(), covered = Models.empty()
+  for id in set.ids() {
+    if covered.has(id) { continue }
+    clause = @widest_clause(@models[id], set)
+    covered = covered.union(@covered_by(clause))
+    condition.push(clause)
+  }
+
+  condition
+}
+
+// Starts with the clause for one model, and widens it for as long as it stays within `set`.
+fn Range.widest_clause(self, model: Model, set: Models) -> Clause {
+  var clause = Clause {
+    capacity: [model.capacity],
+    voltage: [model.voltage],
+    finish: [model.finish],
+  }
+
+  // Leaving an axis out is the best way to shorten it, so that's tried on each axis first.
+  for axis in Axis.all {
+    wider = clause.listing(axis, none)
+    if @covered_by(wider).is_within(set) { clause = wider }
+  }
+
+  for axis in Axis.all {
+    if clause.options(axis) is none { continue }
+    candidates = @covered_by(clause.listing(axis, none))
+    var options = List<Option>()
+    for option, having in @having[Int(axis)] {
+      added = having.intersection(candidates)
+      if not added.is_empty() and added.is_within(set) { options.push(option) }
+    }
+
+    clause = clause.listing(axis, options)
+  }
+
+  clause
+}

@@ -3,7 +3,8 @@ import error
 import json { Json }
 import server/http { Created, Reply, Request, Response }
 import server/verbs { Verbs }
-import ./range { max_models, Model, ModelId, Options }
+import ./models { max_models, ModelId }
+import ./range { Model, Options }
 import ./roles { Buyer, Lead }
 import ./state { database }
 
@@ -24,9 +25,9 @@ data NewModels is Json { capacity: Options, voltage: Options, finish: Options }
 fn add_models(lead: Lead, request: Request, new: NewModels) -> Response {
   database.write(request, lead.caller, (state, _) => {
     var known = Set.of(state.models.all().values()), added = List<Model>()
-    for capacity in new.capacity {
-      for voltage in new.voltage {
-        for finish in new.finish {
+    for capacity in Set.of(new.capacity) {
+      for voltage in Set.of(new.voltage) {
+        for finish in Set.of(new.finish) {
           model = Model { capacity, voltage, finish }
           if not known.add(model) { continue }
           id = ModelId.of(state.models.size())

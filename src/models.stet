@@ -1,0 +1,57 @@
+// Sets of models. Every condition is turned into one of these, so intersecting two conditions
+// takes a few machine words, however they were written.
+import server/store
+
+pub const max_models = 1_024
+const word_count = max_models / 64
+
+// A model's position in the range. Models are only ever added, so it never changes.
+pub type ModelId = Int where 0 <= it < max_models
+
+pub type Models { words: [u64; word_count] = [0; word_count] }
+pub Models is store.Row
+
+pub fn Models.empty() -> Models { Models {} }
+
+pub fn Models.of(ids: [ModelId]) -> Models {
+  var set = Models {}
+  for id in ids { set.add(id) }
+  set
+}
+
+pub fn Models.has(self, id: ModelId) -> Bool { (@words[id / 64] >> (id % 64)) & 1 == 1 }
+
+pub fn Models.add(edit self, id: ModelId) { @words[id / 64] |= u64(1) << (id % 64) }
+
+pub fn Models.is_empty(self) -> Bool { @words.all(word => word == 0) }
+
+pub fn Models.union(self, other: Models) -> Models {
+  var set = Models {}
+  for i in 0..word_count { set.words[i] = @words[i] | other.words[i] }
+  set
+}
+
+pub fn Models.intersection(self, other: Models) -> Models {
+  var set = Models {}
+  for i in 0..word_count { set.words[i] = @words[i] & other.words[i] }
+  set
+}
+
+pub fn Models.without(self, other: Models) -> Models {
+  var set = Models {}
+  for i in 0..word_count { set.words[i] = @words[i] & ~other.words[i] }
+  set
+}
+
+pub fn Models.overlaps(self, other: Models) -> Bool { not @intersection(other).is_empty() }
+
+pub fn Models.is_within(self, other: Models) -> Bool { @without(other).is_empty() }
+
+pub fn Models.ids(self) -> List<ModelId> {
+  var ids = List<ModelId>()
+  for id in 0..max_models {
+    if @has(id) { ids.push(id) }
+  }
+
+  ids
+}
