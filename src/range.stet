@@ -126,7 +126,7 @@ fn Range.widest_clause(self, model: Model, set: Models) -> Clause {
 
   // Leaving an axis out is the best way to shorten it, so that's tried on each axis first.
   for axis in Axis.all {
-    wider = clause.listing(axis, none)
+    wider = (copy clause).listing(axis, none)
     if @covered_by(wider).is_within(set) { clause = wider }
   }
 

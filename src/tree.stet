@@ -1,0 +1,47 @@
+// The nested parts list of every model, at one revision.
+import ./line { Item, Line }
+import ./models { ModelId, Models }
+import ./range
+
+const max_depth_of_line = 32
+
+fn is_line_path(text: Str) -> Bool {
+  text.size <= 512
+    and text.count("/") < max_depth_of_line
+    and text.split('/').all(name => range.is_name(name))
+}
+
+// A line's name, after those of the assemblies that it's in, as in "outdoor/fan/screws". Engineers
+// choose the names, so two who add the same line at once mean the same place, and it isn't doubled.
+pub type LinePath = Text
+  where is_line_path(it), "must be up to 32 names joined by '/', and at most 512 bytes"
+
+// Returns none for a line at the top of the list.
+pub fn parent(path: Str) -> Str? {
+  (before, after) = path.cut_last('/')
+  if after is none { none } else { before }
+}
+
+// Whether `path` is `root`, or is inside it at any depth.
+pub fn is_within(path: Str, root: Str) -> Bool {
+  path.starts_with(root) and (path.size == root.size or path[root.size] == '/')
+}
+
+// A line that isn't listed is the same as one that no model has.
+pub data Tree { lines: Map<Text, Line> = Map() }
+
+const no_line = Line.empty()
+
+pub fn Tree.line(self, path: Str) -> read Line { @lines.get(path) else no_line }
+
+pub fn Tree.at(self, path: Str, model: ModelId) -> Item? { @line(path).at(model) }
+
+pub fn Tree.set(edit self, path: Str, models: Models, item: Item?) {
+  @lines.get_or_insert(path, Line.empty()).set(models, item)
+}
+
+// Those of `models` that have a place for this line, because its parent is an assembly in them.
+pub fn Tree.with_place_for(self, path: Str, models: Models) -> Models {
+  assembly = parent(path) else return models
+  models.intersection(@line(assembly).models_where(item => item is :assembly(_)))
+}
