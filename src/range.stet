@@ -43,11 +43,11 @@ fn Clause.options(self, axis: Axis) -> Options? {
   }
 }
 
-fn Clause.listing(take self, axis: Axis, take options: Options?) -> Clause {
+fn Clause.set_options(edit self, axis: Axis, take options: Options?) {
   match axis {
-    :capacity => Clause { ..self, capacity: options }
-    :voltage => Clause { ..self, voltage: options }
-    :finish => Clause { ..self, finish: options }
+    :capacity => @capacity = options
+    :voltage => @voltage = options
+    :finish => @finish = options
   }
 }
 
@@ -91,9 +91,10 @@ pub fn Range.select(self, condition: [Clause]) -> Models {
   selected
 }
 
-fn Range.covered_by(self, clause: Clause) -> Models {
+fn Range.covered_by(self, clause: Clause, ignoring: Axis? = none) -> Models {
   var covered = @all
   for axis in Axis.all {
+    if ignoring == axis { continue }
     options = clause.options(axis) else continue
     var listed = Models.empty()
     for option in options { listed = listed.union(@having[Int(axis)][option]) }
@@ -116,6 +117,13 @@ pub fn Range.describe(self, set: Models) -> Condition {
   condition
 }
 
+// A set of models, as a reply shows it.
+pub data Described is Json { count: Int, when: Condition }
+
+pub fn Range.described(self, set: Models) -> Described {
+  Described { count: set.ids().size, when: @describe(set) }
+}
+
 // Starts with the clause for one model, and widens it for as long as it stays within `set`.
 fn Range.widest_clause(self, model: Model, set: Models) -> Clause {
   var clause = Clause {
@@ -126,20 +134,19 @@ fn Range.widest_clause(self, model: Model, set: Models) -> Clause {
 
   // Leaving an axis out is the best way to shorten it, so that's tried on each axis first.
   for axis in Axis.all {
-    wider = (copy clause).listing(axis, none)
-    if @covered_by(wider).is_within(set) { clause = wider }
+    if @covered_by(clause, ignoring: axis).is_within(set) { clause.set_options(axis, none) }
   }
 
   for axis in Axis.all {
     if clause.options(axis) is none { continue }
-    candidates = @covered_by(clause.listing(axis, none))
+    candidates = @covered_by(clause, ignoring: axis)
     var options = List<Option>()
     for option, having in @having[Int(axis)] {
       added = having.intersection(candidates)
       if not added.is_empty() and added.is_within(set) { options.push(option) }
     }
 
-    clause = clause.listing(axis, options)
+    clause.set_options(axis, options)
   }
 
   clause
