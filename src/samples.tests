@@ -22,19 +22,15 @@ pub fn edited(base: Tree, ids: [ModelId], listed: [Str]) -> Tree {
 }
 
 // Every model has two fans, each with a motor and four screws. Only 12k models have a heater.
-pub fn fans() -> Tree {
-  edited(
-    Tree {},
-    [0, 1, 2, 3],
-    [
-      `{"op":"add_assembly","line":"fan","quantity":2}`,
-      `{"op":"add_part","line":"fan/motor","part":"MOTOR","quantity":1}`,
-      `{"op":"add_part","line":"fan/screws","part":"M4","quantity":4}`,
-      `{"op":"add_assembly","line":"heater","quantity":1,"when":[{"capacity":["12k"]}]}`,
-      `{"op":"add_part","line":"heater/screws","part":"M4","quantity":3}`,
-    ],
-  )
-}
+pub const fan_changes: [Str] = [
+  `{"op":"add_assembly","line":"fan","quantity":2}`,
+  `{"op":"add_part","line":"fan/motor","part":"MOTOR","quantity":1}`,
+  `{"op":"add_part","line":"fan/screws","part":"M4","quantity":4}`,
+  `{"op":"add_assembly","line":"heater","quantity":1,"when":[{"capacity":["12k"]}]}`,
+  `{"op":"add_part","line":"heater/screws","part":"M4","quantity":3}`,
+]
+
+pub fn fans() -> Tree { edited(Tree {}, [0, 1, 2, 3], fan_changes) }
 
 // One model's lines in order, as in "fan=2 fan/motor=1xMOTOR".
 pub fn listing(of: Tree, model: ModelId) -> Text {

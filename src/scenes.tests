@@ -1,8 +1,9 @@
 // Helpers for the tests that run the real server, on a simulated network, disk and clock.
 import json
-import server/scenarios { TestClient, anonymous, as_user }
+import server/scenarios { Reply, TestClient, anonymous, as_user }
 import ./main
 import ./roles { Role }
+import ./samples
 
 pub fn with_server(scene: fn()) {
   scenarios.run(main.main, settings: ["ADMIN_NAME=root", "ADMIN_PASSWORD=root password"], scene)
@@ -19,4 +20,26 @@ pub fn member(name: Str, role: Role) -> TestClient {
   body = json.object().put("role", role.name).finish()
   expect log_in("root").put("/members/{joined.text_at("id")}/role", body).status() == 204
   as_user(name).with_login(joined)
+}
+
+pub const all_models = `[{}]`
+pub const only_115 = `[{"voltage":["115V"]}]`
+
+pub fn send_edit(engineer: TestClient, base: Int, when: Str, changes: [Str]) -> Reply {
+  engineer.post("/edits", "\{\"base\":{base},\"when\":{when},\"changes\":[{changes.join(",")}]}")
+}
+
+// Ann and Bo are engineers. `base` is the revision that the scene starts at.
+pub data Team { lead: TestClient, ann: TestClient, bo: TestClient, buyer: TestClient, base: Int }
+
+// Runs a scene on a server that has the four models and the list in samples.tests.
+pub fn with_team(scene: fn(Team)) {
+  with_server(() => {
+    (lead, ann) = (member("lee", :lead), member("ann", :engineer))
+    range = `{"capacity":["9k","12k"],"voltage":["115V","230V"],"finish":["white"]}`
+    expect lead.post("/models", range).status() == 201
+    empty = ann.get("/lines").int_at("revision")
+    base = send_edit(ann, empty, all_models, samples.fan_changes).int_at("revision")
+    scene(Team { lead, ann, bo: member("bo", :engineer), buyer: member("bea", :buyer), base })
+  })
 }

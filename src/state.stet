@@ -1,22 +1,109 @@
 // The stored data, and the rules that every change to it has to pass.
 import server/saved_state { Tx }
 import server/store
-import ./range { Model }
+import ./changes { Change }
+import ./line { Line }
+import ./models { Models }
+import ./range { Model, Range }
 import ./roles { Role }
+import ./tree { Tree }
 
-pub type State { pub models: store.Table<Int, Model> = store.Table() }
+// An engineer's changes to the tree as they saw it, which was at revision `base`.
+pub data Edit { base: Int, changes: List<Change> }
+
+pub type Action = edit_made(Edit)
+
+// `models` are those that its condition covers. `author` is a member's id.
+pub data Revision { author: Text, at: Moment, note: Text, models: Models, action: Action }
+
+// A line that's been removed from every model keeps its row, since older revisions have it.
+pub data CurrentLine { line: Line, revision: Int }
+
+// What a line was before a revision changed it, and the models that it was changed in.
+pub data EarlierLine { line: Line, changed: Models }
+
+pub type State {
+  pub models: store.Table<Int, Model> = store.Table(),
+  pub readonly revisions: store.Table<Int, Revision> = store.Table(),  // numbered from 1
+  pub readonly lines: store.Table<Text, CurrentLine> = store.Table(),  // by path
+  // by path and revision
+  pub readonly history: store.Table<(Text, Int), EarlierLine> = store.Table(),
+}
+
 pub State is store.Tables
 
 pub const database = saved_state.Database<State>.new()
+
+// A line counts once for each different item that it holds.
+pub const max_lines = 20_000
+
+pub type TreeFull {}
+
+// The number of the latest revision, or 0 before there's one.
+pub fn State.head(self) -> Int { @revisions.size() }
+
+pub fn State.range(self) -> Range { Range(@models.all().values()) }
+
+pub fn State.line_at(self, path: Str, current: CurrentLine, revision: Int) -> Line {
+  if current.revision <= revision { return current.line }
+  later = @history.all().under(path).after((path, revision)).limit(1).values()
+  (later.first() else panic("a line's change isn't in its history")).line
+}
+
+pub fn State.tree_at(self, revision: Int) -> Tree {
+  var tree = Tree {}
+  for row in @lines.all() {
+    line = @line_at(row.key(), row.value(), revision)
+    if not line.variants.is_empty() { tree.lines[row.key()] = line }
+  }
+
+  tree
+}
+
+// Saves `next` as a new revision, and returns the models whose lines that changed. `next` has to
+// come from the latest tree, which keeps an empty line in the place of one that it removes.
+pub fn State.commit(edit self, take revision: Revision, next: Tree) -> Models {
+  if next.lines.map((_, line) => line.variants.size).sum() > max_lines { fail TreeFull {} }
+
+  number = @head() + 1
+  var all_changed = Models.empty()
+  for path, line in next.lines {
+    earlier = @lines.get(path)?.line else Line.empty()
+    changed = line.differences(earlier)
+    if changed.is_empty() { continue }
+    @history.insert((path, number), EarlierLine { line: earlier, changed })
+    @lines.put(path, CurrentLine { line, revision: number })
+    all_changed = all_changed.union(changed)
+  }
+
+  @revisions.insert(number, revision)
+  all_changed
+}
 
 pub State is saved_state.Stored {
   keeps_members = true
 
   fn rules(before: State, after: State, edit tx: Tx) {
     // A new table won't compile until it's listed here.
-    State { models } = after
+    State { models, revisions, lines, history } = after
+    new_revision = revisions.get(before.head() + 1)
 
-    tx.guard_rule("a model keeps its id", models.all_old_rows(before.models, _ => false))
+    covered = new_revision?.models else Models.empty()
+    within_condition = lines.all_changes(before.lines, (_, old_row, new_row) => {
+      (old_row?.line else Line.empty()).differences(new_row?.line else Line.empty())
+        .is_within(covered)
+    })
+
+    tx.guard_rule("an edit never changes a model outside its condition", within_condition)
+
+    past_is_fixed = models.all_old_rows(before.models, _ => false)
+      and revisions.all_old_rows(before.revisions, _ => false)
+      and history.all_old_rows(before.history, _ => false)
+
+    tx.guard_rule("models and past revisions never change", past_is_fixed)
+
+    by_engineer = tx.role >= Role.engineer.rank
+    tx.guard_rule("only an engineer makes a revision", by_engineer or after.head() == before.head())
 
     by_lead = tx.role >= Role.lead.rank
     tx.guard_rule("only a lead adds models", by_lead or models.size() == before.models.size())

@@ -1,0 +1,78 @@
+// The routes by which engineers read and edit the list.
+import error
+import json { Json }
+import server/http { Created, Reply, Request, Response }
+import server/verbs { Verbs }
+import ./changes { Change, Refused }
+import ./line { Item }
+import ./range { Condition, Described, UnknownOption }
+import ./refusals
+import ./roles { Buyer, Engineer }
+import ./state { database, Edit, Revision, TreeFull }
+
+pub fn add_routes(edit router: http.Router<Text>) {
+  router.read("GET /lines", list_lines)
+  router.with(http.Options { max_body: 1 << 20, cpu: 1s }, group => {
+    group.write("POST /edits", make_edit)
+  })
+}
+
+type PageSize = Int where 1 <= it <= 200
+data LinesWanted is http.Query { revision: Int?, from: Text = "", limit: PageSize = 200 }
+
+data VariantView is Json { when: Condition, item: Item }
+data LineView is Json { line: Text, variants: List<VariantView> }
+data LinePage is Json { revision: Int, lines: List<LineView>, next: Text? }
+
+fn list_lines(_: Buyer, request: Request, wanted: LinesWanted) -> LinePage {
+  database.read(request, state => {
+    revision = wanted.revision else state.head()
+    refusals.check_revision(state, revision)
+    range = state.range()
+    page = state.lines.all().page(wanted.from, wanted.limit, (path, current) => {
+      variants = state.line_at(path, current, revision).variants.map(variant => {
+        VariantView { when: range.describe(variant.models), item: variant.item }
+      })
+
+      if variants.is_empty() { none } else { some(LineView { line: path, variants }) }
+    })
+
+    LinePage { revision, lines: page.items, next: page.next }
+  })
+}
+
+pub type Note = Text where it.size <= 2_000, "must be at most 2,000 bytes"
+type Changes = List<Change> where 1 <= it.size <= 1_000, "must list 1 to 1,000 changes"
+
+data NewEdit is Json { base: Int, when: Condition, changes: Changes, note: Note = "" }
+data EditMade is Json { revision: Int, changed: Described }
+
+fn make_edit(engineer: Engineer, request: Request, new: NewEdit) -> Response {
+  database.write(request, engineer.caller, (state, tx) => {
+    refusals.check_revision(state, new.base)
+    if new.base != state.head() { fail error.conflict("the list has changed", code: "stale") }
+
+    range = state.range()
+    {
+      models = range.select(new.when)
+      drafted = changes.draft(state.tree_at(new.base), range, models, new.changes)
+      made = Edit { base: new.base, changes: new.changes }
+      revision = Revision {
+        author: tx.user_id,
+        at: tx.now,
+        note: new.note,
+        models,
+        action: :edit_made(made),
+      }
+
+      changed = state.commit(revision, drafted)
+      Created(EditMade { revision: state.head(), changed: range.described(changed) }).respond()
+    } catch e {
+      match e {
+        UnknownOption(unknown) => fail refusals.unknown_option(unknown)
+        Refused(refused) => fail refusals.refused_change(refused)
+        TreeFull(_) => fail refusals.tree_full()
+      }
+    }
+  })
+}

@@ -1,0 +1,25 @@
+// The replies for what the rest of the program refuses.
+import error { Error }
+import ./changes { Refused }
+import ./range { UnknownOption }
+import ./state { max_lines, State }
+
+pub fn check_revision(state: State, revision: Int) {
+  if not (0 <= revision <= state.head()) {
+    fail error.new(422, "there's no revision {revision}", code: "no_revision")
+  }
+}
+
+pub fn unknown_option(unknown: UnknownOption) -> Error {
+  refusal = error.new(422, "no model has this {unknown.axis}", code: "unknown_option")
+  error.with_field(refusal, "{unknown.axis.name}={unknown.option}")
+}
+
+pub fn refused_change(refused: Refused) -> Error {
+  refusal = error.new(422, "{refused.reason.text}", code: "{refused.reason}")
+  error.with_field(refusal, "changes[{refused.index}]")
+}
+
+pub fn tree_full() -> Error {
+  error.conflict("the list can have at most {max_lines} lines", code: "list_full")
+}
