@@ -9,6 +9,7 @@ import server/http
 import server/members
 import server/saved_state
 import ./accounts
+import ./buyer_routes
 import ./edit_routes
 import ./range_routes
 import ./roles { Role }
@@ -18,6 +19,7 @@ fn add_routes(edit router: http.Router<Text>) {
   accounts.add_routes(edit router)
   range_routes.add_routes(edit router)
   edit_routes.add_routes(edit router)
+  buyer_routes.add_routes(edit router)
   router.health("/healthz", () => true)
 }
 

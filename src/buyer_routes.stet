@@ -1,0 +1,35 @@
+// The routes by which buyers learn what a model needs.
+import error
+import json { Json }
+import server/http { Request }
+import server/verbs { Verbs }
+import ./range { Model, Option }
+import ./roles { Buyer }
+import ./state { database, State }
+import ./totals
+
+pub fn add_routes(edit router: http.Router<Text>) {
+  router.read("GET /models/:capacity/:voltage/:finish/parts", show_parts)
+}
+
+// The quantity is text, because many JSON readers would round a number that's long.
+data Total is Json { part: Text, quantity: Text }
+data PartsList is Json { model: Model, revision: Int, parts: List<Total> }
+
+fn parts_list(state: State, model: Model) -> PartsList {
+  id = error.found(state.range().find(model))
+  found = totals.total_parts(state.tree_at(state.head()), id)
+  var parts = found.map((part, total) => Total { part, quantity: totals.text(total) })
+  parts.sort_by(total => total.part[..])
+  PartsList { model, revision: state.head(), parts }
+}
+
+fn show_parts(
+  _: Buyer,
+  request: Request,
+  capacity: Option,
+  voltage: Option,
+  finish: Option,
+) -> PartsList {
+  database.read(request, state => parts_list(state, Model { capacity, voltage, finish }))
+}

@@ -1,0 +1,32 @@
+// One model's total of each part. Totals are whole numbers of millionths, of any size, so nothing
+// is rounded and nothing overflows.
+import big { Nat }
+import ./line { Amount }
+import ./models { ModelId }
+import ./tree { Tree }
+
+// By part number. A part that the model doesn't use isn't listed.
+pub fn total_parts(within: Tree, model: ModelId) -> Map<Text, Nat> {
+  var totals = Map<Text, Nat>()
+  for path, line in within.lines {
+    some(:part(held)) = line.at(model) else continue
+    needed = copies(within, path, model).mul(Nat.from_u64(u64(held.quantity.units)))
+    totals[held.part] = needed.add(totals.get(held.part) else Nat.zero())
+  }
+
+  totals
+}
+
+// How many times a line occurs in one unit, which is the product of its assemblies' quantities.
+fn copies(within: Tree, path: Str, model: ModelId) -> Nat {
+  assembly = tree.parent(path) else return Nat.from_u64(1)
+  some(:assembly(held)) = within.at(assembly, model) else panic("a line isn't in an assembly")
+  copies(within, assembly, model).mul(Nat.from_u64(u64(held.quantity)))
+}
+
+// Writes a total as a decimal, such as "12" or "0.35".
+pub fn text(millionths: Nat) -> Text {
+  digits = millionths.decimal().pad_start(Amount.places + 1, '0')
+  point = digits.size - Amount.places
+  "{digits[..point]}.{digits[point..]}".without_trailing_zeros()
+}
