@@ -1,0 +1,73 @@
+import ./models { ModelId }
+import ./samples { edited, fans, listing }
+
+const all: [ModelId] = [0, 1, 2, 3]
+const six_screws = `{"op":"set_quantity","line":"fan/screws","quantity":6}`
+const eight_screws = `{"op":"set_quantity","line":"fan/screws","quantity":8}`
+const m5_screws = `{"op":"replace","part":"M4","by":"M5"}`
+const no_fan = `{"op":"remove","line":"fan"}`
+const add_guard = `{"op":"add_part","line":"fan/guard","part":"G","quantity":1}`
+
+// Two edits to model 0, of which `first` has been saved.
+fn both(first: [Str], second: [Str]) -> Versions {
+  Versions {
+    base: fans(),
+    current: edited(fans(), [0], first),
+    proposed: edited(fans(), [0], second),
+  }
+}
+
+// Model 0's lines after both edits, or none if they conflict. Either order has to give the same.
+fn merged(one: [Str], other: [Str]) -> Text? {
+  outcomes = [both(one, other), both(other, one)].map(versions => {
+    outcome = versions.merge(Models.of([0]))
+    if outcome.in_conflict.is_empty() { some(listing(outcome.tree, 0)) } else { none }
+  })
+
+  expect outcomes[0] == outcomes[1]
+  outcomes[0]
+}
+
+test "compatible edits are merged" {
+  three_fans = `{"op":"set_quantity","line":"fan","quantity":3}`
+  expect merged([six_screws], [three_fans]) == "fan=3 fan/motor=1xMOTOR fan/screws=6xM4"
+  expect merged([six_screws], [m5_screws]) == "fan=2 fan/motor=1xMOTOR fan/screws=6xM5"
+  expect merged([six_screws], [six_screws, m5_screws]) == "fan=2 fan/motor=1xMOTOR fan/screws=6xM5"
+  expect merged([add_guard], [add_guard]) == "fan=2 fan/guard=1xG fan/motor=1xMOTOR fan/screws=4xM4"
+  expect merged([no_fan], [`{"op":"remove","line":"fan/motor"}`]) == ""
+
+  // Setting what a line already holds doesn't affect the model.
+  four_screws = `{"op":"set_quantity","line":"fan/screws","quantity":4}`
+  expect merged([four_screws], [six_screws]) == "fan=2 fan/motor=1xMOTOR fan/screws=6xM4"
+}
+
+test "incompatible edits conflict" {
+  expect merged([six_screws], [eight_screws]) is none
+  expect merged([m5_screws], [m5_screws.replace("M5", "M6")]) is none
+  expect merged([add_guard], [add_guard.replace(`"G"`, `"H"`)]) is none
+  expect merged([no_fan], [six_screws]) is none
+  expect merged([no_fan], [add_guard]) is none
+
+  bought_fan = `{"op":"add_part","line":"fan","part":"FAN","quantity":2}`
+  expect merged([no_fan, bought_fan], [add_guard]) is none
+  expect merged([no_fan, bought_fan], [no_fan]) is none
+}
+
+test "only the models that both edits affect conflict, and they get none of the later edit" {
+  current = edited(fans(), [0, 1], [six_screws])
+  proposed = edited(fans(), [1, 3], [eight_screws, add_guard])
+  outcome = Versions { base: fans(), proposed, current }.merge(Models.of([1, 3]))
+  expect outcome.in_conflict.ids() == [1]
+  for model in all {
+    expect listing(outcome.tree, model)
+      == listing(if model == 3 { proposed } else { current }, model)
+  }
+}
+
+test "conditions that overlap don't conflict in a model that lacks the line" {
+  current = edited(fans(), all, [`{"op":"remove","line":"heater"}`])
+  proposed = edited(fans(), all, [m5_screws])
+  outcome = Versions { base: fans(), proposed, current }.merge(Models.of(all))
+  expect outcome.in_conflict.ids() == [2, 3]
+  expect listing(outcome.tree, 0) == "fan=2 fan/motor=1xMOTOR fan/screws=4xM5"
+}
