@@ -10,18 +10,37 @@ import ./totals
 
 pub fn add_routes(edit router: http.Router<Text>) {
   router.read("GET /models/:capacity/:voltage/:finish/parts", show_parts)
+  router.read("GET /models/:capacity/:voltage/:finish/export", export_parts)
 }
 
 // The quantity is text, because many JSON readers would round a number that's long.
 data Total is Json { part: Text, quantity: Text }
-data PartsList is Json { model: Model, revision: Int, parts: List<Total> }
+
+// While a model has `conflicts`, its parts are only provisional.
+data PartsList is Json {
+  model: Model,
+  revision: Int,
+  complete: Bool,
+  conflicts: List<Int>,
+  parts: List<Total>,
+}
 
 fn parts_list(state: State, model: Model) -> PartsList {
   id = error.found(state.range().find(model))
   found = totals.total_parts(state.tree_at(state.head()), id)
   var parts = found.map((part, total) => Total { part, quantity: totals.text(total) })
   parts.sort_by(total => total.part[..])
-  PartsList { model, revision: state.head(), parts }
+  conflicts = state.conflicts_of(id)
+  PartsList { model, revision: state.head(), complete: conflicts.is_empty(), conflicts, parts }
+}
+
+fn complete_parts_list(state: State, model: Model) -> PartsList {
+  listed = parts_list(state, model)
+  if listed.conflicts.first() is some(number) {
+    fail error.conflict("this model waits for conflict {number} to be settled", code: "unsettled")
+  }
+
+  listed
 }
 
 fn show_parts(
@@ -32,4 +51,14 @@ fn show_parts(
   finish: Option,
 ) -> PartsList {
   database.read(request, state => parts_list(state, Model { capacity, voltage, finish }))
+}
+
+fn export_parts(
+  _: Buyer,
+  request: Request,
+  capacity: Option,
+  voltage: Option,
+  finish: Option,
+) -> PartsList {
+  database.read(request, state => complete_parts_list(state, Model { capacity, voltage, finish }))
 }

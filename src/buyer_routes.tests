@@ -1,5 +1,5 @@
 import server/scenarios
-import ./scenes { with_team }
+import ./scenes { exported_screws, only_115, only_12k, send_edit, set_screws, with_team }
 
 with scenarios
 
@@ -9,5 +9,21 @@ test "a buyer fetches one model's totals" {
       == `[{"part":"M4","quantity":"8"},{"part":"MOTOR","quantity":"2"}]`
     expect team.buyer.get("/models/12k/115V/white/parts").text_at("parts.0.quantity") == "11"
     expect team.buyer.get("/models/12k/115V/black/parts").status() == 404
+  })
+}
+
+test "a model in conflict can't be exported, while the others can" {
+  with_team(team => {
+    expect send_edit(team.ann, team.base, only_115, [set_screws(6)]).int_at("in_conflict.count")
+      == 0
+    second = send_edit(team.bo, team.base, only_12k, [set_screws(8)])
+    expect second.json_at("in_conflict.when") == `[{"capacity":["12k"],"voltage":["115V"]}]`
+    expect second.json_at("changed.when") == `[{"capacity":["12k"],"voltage":["230V"]}]`
+    expect exported_screws(team.buyer) == ["12", "8", "held", "19"]
+
+    provisional = team.buyer.get("/models/12k/115V/white/parts")
+    expect provisional.json_at("complete") == "false"
+      and provisional.text_at("parts.0.quantity") == "15"
+    expect provisional.json_at("conflicts") == "[{second.int_at("revision")}]"
   })
 }

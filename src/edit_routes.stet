@@ -2,13 +2,14 @@
 import error
 import json { Json }
 import server/http { Created, Reply, Request, Response }
+import server/saved_state { Tx }
 import server/verbs { Verbs }
 import ./changes { Change, Refused }
 import ./line { Item }
 import ./range { Condition, Described, UnknownOption }
 import ./refusals
 import ./roles { Buyer, Engineer }
-import ./state { database, Edit, Revision, TreeFull }
+import ./state { database, Edit, Revision, State, TreeFull }
 
 pub fn add_routes(edit router: http.Router<Text>) {
   router.read("GET /lines", list_lines)
@@ -45,34 +46,44 @@ pub type Note = Text where it.size <= 2_000, "must be at most 2,000 bytes"
 type Changes = List<Change> where 1 <= it.size <= 1_000, "must list 1 to 1,000 changes"
 
 data NewEdit is Json { base: Int, when: Condition, changes: Changes, note: Note = "" }
-data EditMade is Json { revision: Int, changed: Described }
 
+// If any models are `in_conflict`, the conflict's number is the same as the revision's.
+data EditMade is Json { revision: Int, changed: Described, in_conflict: Described }
+
+// The merge is made in the change that saves it, so no other edit can come between the two.
 fn make_edit(engineer: Engineer, request: Request, new: NewEdit) -> Response {
   database.write(request, engineer.caller, (state, tx) => {
-    refusals.check_revision(state, new.base)
-    if new.base != state.head() { fail error.conflict("the list has changed", code: "stale") }
-
-    range = state.range()
-    {
-      models = range.select(new.when)
-      drafted = changes.draft(state.tree_at(new.base), range, models, new.changes)
-      made = Edit { base: new.base, changes: new.changes }
-      revision = Revision {
-        author: tx.user_id,
-        at: tx.now,
-        note: new.note,
-        models,
-        action: :edit_made(made),
-      }
-
-      changed = state.commit(revision, drafted)
-      Created(EditMade { revision: state.head(), changed: range.described(changed) }).respond()
-    } catch e {
+    made = save_edit(edit state, tx, new) catch e {
       match e {
         UnknownOption(unknown) => fail refusals.unknown_option(unknown)
         Refused(refused) => fail refusals.refused_change(refused)
         TreeFull(_) => fail refusals.tree_full()
+        error.Error(other) => fail other
       }
     }
+
+    Created(made).respond()
   })
+}
+
+fn save_edit(edit state: State, tx: Tx, new: NewEdit) -> EditMade {
+  refusals.check_revision(state, new.base)
+  range = state.range()
+  models = range.select(new.when)
+  merged = state.versions(new.base, models, new.changes).merge(models)
+  made = Edit { base: new.base, changes: new.changes, in_conflict: merged.in_conflict }
+  revision = Revision {
+    author: tx.user_id,
+    at: tx.now,
+    note: new.note,
+    models,
+    action: :edit_made(made),
+  }
+
+  changed = state.commit(revision, merged.tree)
+  EditMade {
+    revision: state.head(),
+    changed: range.described(changed),
+    in_conflict: range.described(merged.in_conflict),
+  }
 }

@@ -1,5 +1,8 @@
+import tasks
 import server/scenarios { kill, start }
-import ./scenes { all_models, only_115, send_edit, with_team }
+import ./scenes {
+  all_models, exported_screws, only_115, only_12k, send_edit, set_screws, with_team,
+}
 
 with scenarios
 
@@ -57,5 +60,47 @@ test "an edit that's refused saves none of its changes" {
 
     expect send_edit(team.buyer, team.base, all_models, [removal]).status() == 403
     expect team.ann.get("/lines").body == listed
+  })
+}
+
+test "edits that are sent at once conflict only where they overlap, in any order" {
+  with_team(team => {
+    edits = [
+      (team.ann, only_115, set_screws(6)),
+      (team.bo, only_12k, set_screws(8)),
+      (team.lead, all_models, Text(`{"op":"set_quantity","line":"fan","quantity":10}`)),
+    ]
+
+    replies = simulate(
+      only: [],
+      () => tasks.map(edits, ((by, when, change)) => send_edit(by, team.base, when, [change])),
+    )
+    expect replies.map(reply => reply.int_at("in_conflict.count")).sorted() == [0, 0, 1]
+    expect exported_screws(team.buyer) == ["60", "40", "held", "83"]
+  })
+}
+
+test "whatever fails, an acknowledged edit is kept, and a retry doesn't make it twice" {
+  with_team(team => {
+    edits = [
+      (team.ann.with_header("idempotency-key", "a"), only_115, set_screws(6)),
+      (team.bo.with_header("idempotency-key", "b"), only_12k, set_screws(8)),
+    ]
+
+    replies = simulate(
+      () => tasks.map(edits, ((by, when, change)) => send_edit(by, team.base, when, [change]))
+    )
+    for i, (by, when, change) in edits {
+      if replies[i].end is :status(201) {
+        expect team.buyer.get("/lines").int_at("revision") >= replies[i].int_at("revision")
+      }
+
+      retry = send_edit(by, team.base, when, [change])
+      expect retry.status() == 201
+      if replies[i].end is :status(201) { expect retry.body == replies[i].body }
+    }
+
+    expect team.buyer.get("/lines").int_at("revision") == team.base + 2
+    expect exported_screws(team.buyer) == ["12", "8", "held", "19"]
   })
 }

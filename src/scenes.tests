@@ -43,3 +43,29 @@ pub fn with_team(scene: fn(Team)) {
     scene(Team { lead, ann, bo: member("bo", :engineer), buyer: member("bea", :buyer), base })
   })
 }
+
+pub const only_12k = `[{"capacity":["12k"]}]`
+
+// The four models' paths, in the order of their ids.
+pub const model_paths = [
+  "/models/9k/115V/white", "/models/9k/230V/white", "/models/12k/115V/white",
+  "/models/12k/230V/white",
+]
+
+pub fn set_screws(quantity: Int) -> Text {
+  json.object()
+    .put("op", "set_quantity")
+    .put("line", "fan/screws")
+    .put("quantity", quantity)
+    .finish()
+}
+
+// Each model's total of its first part, which is its screws, or "held" if it can't be exported.
+pub fn exported_screws(buyer: TestClient) -> List<Text> {
+  model_paths[..].map(path => {
+    reply = buyer.get("{path}/export")
+    if reply.status() == 409 { return "held" }
+    expect reply.json_at("complete") == "true"
+    reply.text_at("parts.0.quantity")
+  })
+}

@@ -3,13 +3,15 @@ import server/saved_state { Tx }
 import server/store
 import ./changes { Change }
 import ./line { Line }
-import ./models { Models }
+import ./merge { Versions }
+import ./models { ModelId, Models }
 import ./range { Model, Range }
 import ./roles { Role }
 import ./tree { Tree }
 
-// An engineer's changes to the tree as they saw it, which was at revision `base`.
-pub data Edit { base: Int, changes: List<Change> }
+// An engineer's changes to the tree as they saw it, which was at revision `base`. They were held
+// back from the models that are `in_conflict`.
+pub data Edit { base: Int, changes: List<Change>, in_conflict: Models }
 
 pub type Action = edit_made(Edit)
 
@@ -28,6 +30,8 @@ pub type State {
   pub readonly lines: store.Table<Text, CurrentLine> = store.Table(),  // by path
   // by path and revision
   pub readonly history: store.Table<(Text, Int), EarlierLine> = store.Table(),
+  // The models that still wait for the lead, by the revision of the edit that was held back.
+  pub readonly conflicts: store.Table<Int, Models> = store.Table(),
 }
 
 pub State is store.Tables
@@ -60,6 +64,23 @@ pub fn State.tree_at(self, revision: Int) -> Tree {
   tree
 }
 
+// The three versions to merge for an edit to `models`.
+pub fn State.versions(self, base: Int, models: Models, listed: [Change]) -> Versions {
+  seen = @tree_at(base)
+  proposed = changes.draft(seen, @range(), models, listed)
+  Versions { base: seen, proposed, current: @tree_at(@head()) }
+}
+
+// The unsettled conflicts that a model is in.
+pub fn State.conflicts_of(self, model: ModelId) -> List<Int> {
+  var found = List<Int>()
+  for row in @conflicts.all() {
+    if row.value().has(model) { found.push(row.key()) }
+  }
+
+  found
+}
+
 // Saves `next` as a new revision, and returns the models whose lines that changed. `next` has to
 // come from the latest tree, which keeps an empty line in the place of one that it removes.
 pub fn State.commit(edit self, take revision: Revision, next: Tree) -> Models {
@@ -76,6 +97,12 @@ pub fn State.commit(edit self, take revision: Revision, next: Tree) -> Models {
     all_changed = all_changed.union(changed)
   }
 
+  match revision.action {
+    :edit_made(made) => if not made.in_conflict.is_empty() {
+      @conflicts.insert(number, made.in_conflict)
+    }
+  }
+
   @revisions.insert(number, revision)
   all_changed
 }
@@ -85,7 +112,7 @@ pub State is saved_state.Stored {
 
   fn rules(before: State, after: State, edit tx: Tx) {
     // A new table won't compile until it's listed here.
-    State { models, revisions, lines, history } = after
+    State { models, revisions, lines, history, conflicts } = after
     new_revision = revisions.get(before.head() + 1)
 
     covered = new_revision?.models else Models.empty()
@@ -95,6 +122,11 @@ pub State is saved_state.Stored {
     })
 
     tx.guard_rule("an edit never changes a model outside its condition", within_condition)
+
+    tx.guard_rule(
+      "a conflict stays until it's settled",
+      conflicts.all_old_rows(before.conflicts, _ => false),
+    )
 
     past_is_fixed = models.all_old_rows(before.models, _ => false)
       and revisions.all_old_rows(before.revisions, _ => false)
