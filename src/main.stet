@@ -12,6 +12,7 @@ import ./accounts
 import ./buyer_routes
 import ./edit_routes
 import ./range_routes
+import ./revision_routes
 import ./roles { Role }
 import ./state { database }
 
@@ -20,6 +21,7 @@ fn add_routes(edit router: http.Router<Text>) {
   range_routes.add_routes(edit router)
   edit_routes.add_routes(edit router)
   buyer_routes.add_routes(edit router)
+  revision_routes.add_routes(edit router)
   router.health("/healthz", () => true)
 }
 
