@@ -18,7 +18,7 @@ pub fn add_routes(edit router: http.Router<Text>) {
   })
 }
 
-type PageSize = Int where 1 <= it <= 200
+pub type PageSize = Int where 1 <= it <= 200
 data LinesWanted is http.Query { revision: Int?, from: Text = "", limit: PageSize = 200 }
 
 data VariantView is Json { when: Condition, item: Item }

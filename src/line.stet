@@ -54,7 +54,10 @@ pub fn Line.set(edit self, models: Models, item: Item?) {
 // The models that have this line.
 pub fn Line.models(self) -> Models { @models_where(_ => true) }
 
-pub fn Line.models_where(self, test: fn(Item) -> Bool) -> Models {
+// The models in which this line is an assembly.
+pub fn Line.assembly_models(self) -> Models { @models_where(item => item is :assembly(_)) }
+
+fn Line.models_where(self, test: fn(Item) -> Bool) -> Models {
   var found = Models.empty()
   for variant in @variants {
     if test(variant.item) { found = found.union(variant.models) }

@@ -10,6 +10,7 @@ import server/members
 import server/saved_state
 import ./accounts
 import ./buyer_routes
+import ./conflict_routes
 import ./edit_routes
 import ./range_routes
 import ./revision_routes
@@ -22,6 +23,7 @@ fn add_routes(edit router: http.Router<Text>) {
   edit_routes.add_routes(edit router)
   buyer_routes.add_routes(edit router)
   revision_routes.add_routes(edit router)
+  conflict_routes.add_routes(edit router)
   router.health("/healthz", () => true)
 }
 

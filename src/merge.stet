@@ -103,3 +103,35 @@ pub fn Versions.merge(self, models: Models) -> Merged {
   for path in @paths() { clashing = clashing.union(@clashing(path)) }
   Merged { tree: @combine(models.without(clashing)), in_conflict: models.intersection(clashing) }
 }
+
+// The models in which a line is an assembly on only one side.
+pub fn Versions.reshaped(self, path: Str) -> Models {
+  (proposed, current) =
+    (@proposed.line(path).assembly_models(), @current.line(path).assembly_models())
+  proposed.without(current).union(current.without(proposed))
+}
+
+// The lines that the lead has to decide, each with its models. A clash inside an assembly that one
+// side removes is a dispute over that whole assembly, so that it's kept or lost in one piece.
+pub fn Versions.disputes(self, models: Models) -> Map<Text, Models> {
+  var disputes = Map<Text, Models>()
+  for path in @paths() {
+    var rest = models.intersection(@clashing(path))
+    if rest.is_empty() { continue }
+    for assembly in tree.ancestors(path) {
+      lifted = rest.intersection(@reshaped(assembly))
+      add_dispute(edit disputes, assembly, lifted)
+      rest = rest.without(lifted)
+    }
+
+    add_dispute(edit disputes, path, rest)
+  }
+
+  disputes
+}
+
+fn add_dispute(edit disputes: Map<Text, Models>, path: Str, models: Models) {
+  if not models.is_empty() {
+    disputes[path] = models.union(disputes.get(path) else Models.empty())
+  }
+}

@@ -71,3 +71,15 @@ test "conditions that overlap don't conflict in a model that lacks the line" {
   expect outcome.in_conflict.ids() == [2, 3]
   expect listing(outcome.tree, 0) == "fan=2 fan/motor=1xMOTOR fan/screws=4xM5"
 }
+
+test "a clash inside a removed assembly is a dispute over the assembly" {
+  expect both([six_screws], [eight_screws]).disputes(Models.of(all))
+    == Map.of_pairs([("fan/screws", Models.of([0]))])
+  for versions in [
+    both([no_fan], [six_screws, add_guard]),
+    both([six_screws, add_guard], [no_fan]),
+  ] {
+    expect versions.disputes(Models.of(all)) == Map.of_pairs([("fan", Models.of([0]))])
+    expect versions.disputes(Models.of([1])).is_empty()
+  }
+}

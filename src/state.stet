@@ -71,6 +71,30 @@ pub fn State.versions(self, base: Int, models: Models, listed: [Change]) -> Vers
   Versions { base: seen, proposed, current: @tree_at(@head()) }
 }
 
+// The versions for an edit that was held back. Its draft is made again from the same base.
+pub fn State.held_versions(self, conflict: Int) -> Versions {
+  (revision, made) = @held_edit(conflict)
+  @versions(made.base, revision.models, made.changes) catch _ {
+    panic("a saved edit can't be drafted")
+  }
+}
+
+pub fn State.held_edit(self, conflict: Int) -> (Revision, Edit) {
+  revision = @revisions.get(conflict) else panic("a conflict has no revision")
+  :edit_made(made) = revision.action else panic("a conflict's revision isn't an edit")
+  (revision, made)
+}
+
+// The revisions after `base` that changed a line in any of `models`.
+pub fn State.revisions_of(self, path: Str, base: Int, models: Models) -> List<Int> {
+  var found = List<Int>()
+  for row in @history.all().under(path).after((path, base)) {
+    if row.value().changed.overlaps(models) { found.push(row.key().1) }
+  }
+
+  found
+}
+
 // The unsettled conflicts that a model is in.
 pub fn State.conflicts_of(self, model: ModelId) -> List<Int> {
   var found = List<Int>()

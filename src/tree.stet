@@ -22,6 +22,18 @@ pub fn parent(path: Str) -> Str? {
   if after is none { none } else { before }
 }
 
+// The assemblies that a line is inside, outermost first.
+pub fn ancestors(path: Str) -> List<Str> {
+  var found = List<Str>(), inner = path
+  while parent(inner) is some(assembly) {
+    found.push(assembly)
+    inner = assembly
+  }
+
+  found.reverse()
+  found
+}
+
 // Whether `path` is `root`, or is inside it at any depth.
 pub fn is_within(path: Str, root: Str) -> Bool {
   path.starts_with(root) and (path.size == root.size or path[root.size] == '/')
@@ -43,5 +55,5 @@ pub fn Tree.set(edit self, path: Str, models: Models, item: Item?) {
 // Those of `models` that have a place for this line, because its parent is an assembly in them.
 pub fn Tree.with_place_for(self, path: Str, models: Models) -> Models {
   assembly = parent(path) else return models
-  models.intersection(@line(assembly).models_where(item => item is :assembly(_)))
+  models.intersection(@line(assembly).assembly_models())
 }
