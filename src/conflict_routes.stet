@@ -1,20 +1,26 @@
-// The routes that describe conflicts to the lead engineer.
+// The routes by which the lead engineer reads and settles conflicts.
 import error
 import format
 import json { Json }
-import server/http { Request }
+import server/http { Created, Reply, Request, Response }
+import server/saved_state { Tx }
 import server/verbs { Verbs }
-import ./edit_routes { PageSize }
+import ./edit_routes { Note, PageSize }
 import ./line { Item }
 import ./merge { Cell, Versions }
-import ./range { Described }
+import ./range { Condition, Described }
+import ./refusals
 import ./revision_routes { RevisionView }
-import ./roles { Engineer }
-import ./state { database, State }
+import ./roles { Engineer, Lead }
+import ./state { Action, database, Revision, Settlement, Side, State, TreeFull }
 
 pub fn add_routes(edit router: http.Router<Text>) {
   router.read("GET /conflicts", list_conflicts)
   router.read("GET /conflicts/:id", show_conflict)
+  router.with(
+    http.Options { cpu: 1s },
+    group => group.write("POST /conflicts/:id/settlements", settle),
+  )
 }
 
 data PageWanted is http.Query { from: Text = "", limit: PageSize = 200 }
@@ -101,4 +107,45 @@ fn rivals(state: State, path: Str, base: Int, cell: Cell) -> List<Int> {
   }
 
   found.keys().sorted()
+}
+
+// `base` is the revision at which the lead read the conflict.
+data NewSettlement is Json { base: Int, when: Condition, keep: Side, note: Note = "" }
+data Settled is Json { revision: Int, settled: Described, unsettled: Described }
+
+fn settle(lead: Lead, request: Request, id: Int, new: NewSettlement) -> Response {
+  database.write(
+    request,
+    lead.caller,
+    (state, tx) => Created(save_settlement(edit state, tx, id, new)).respond(),
+  )
+}
+
+fn save_settlement(edit state: State, tx: Tx, conflict: Int, new: NewSettlement) -> Settled {
+  waiting = error.found(state.conflicts.get(conflict))
+  refusals.check_revision(state, new.base)
+  range = state.range()
+  models = waiting.intersection(refusals.select(range, new.when))
+  if models.is_empty() {
+    fail error.new(422, "none of those models is in this conflict", code: "no_models")
+  }
+
+  // Otherwise the lead could overrule an edit that they've never seen.
+  if models.overlaps(state.changed_since(new.base)) {
+    fail error.conflict("those models have changed, so read the conflict again", code: "stale")
+  }
+
+  next = match new.keep {
+    :current => state.tree_at(state.head())
+    :proposed => state.held_versions(conflict).overrule(models)
+  }
+
+  action = Action.settlement(Settlement { conflict, keep: new.keep })
+  revision = Revision { author: tx.user_id, at: tx.now, note: new.note, models, action }
+  _ = state.commit(revision, next) catch TreeFull(_) { fail refusals.tree_full() }
+  Settled {
+    revision: state.head(),
+    settled: range.described(models),
+    unsettled: range.described(waiting.without(models)),
+  }
 }

@@ -1,5 +1,9 @@
+import tasks
 import server/scenarios
-import ./scenes { all_models, only_115, only_12k, send_edit, set_screws, with_team }
+import ./scenes {
+  all_models, exported_screws, only_115, only_12k, send_edit, send_settlement, Team, set_screws,
+  with_team,
+}
 
 with scenarios
 
@@ -45,5 +49,67 @@ test "a removal is against the edits inside its assembly, and disputes come in p
       and page.json_at("disputes.0.against") == "[{first}]"
     expect team.lead.get("/conflicts/{id}?from={page.text_at("next")}").text_at("disputes.0.line")
       == "heater"
+  })
+}
+
+// Ann's six screws are saved, and Bo's eight are held back from both 115V models.
+fn start_conflict(team: Team) -> Int {
+  expect send_edit(team.ann, team.base, only_115, [set_screws(6)]).status() == 201
+  send_edit(team.bo, team.base, all_models, [set_screws(8)]).int_at("revision")
+}
+
+test "the lead settles a conflict a few models at a time, and each can then be exported" {
+  with_team(team => {
+    id = start_conflict(team)
+    expect send_settlement(team.bo, id, id, all_models, "proposed").status() == 403
+    expect exported_screws(team.buyer) == ["held", "16", "held", "19"]
+
+    first = send_settlement(team.lead, id, id, only_12k, "proposed")
+    expect first.json_at("unsettled.when") == `[{"capacity":["9k"],"voltage":["115V"]}]`
+    expect exported_screws(team.buyer) == ["held", "16", "19", "19"]
+    expect send_settlement(team.lead, id, id, only_12k, "current").text_at("error") == "no_models"
+    expect team.bo.get("/revisions/{id + 1}").text_at("action.keep") == "proposed"
+
+    expect send_settlement(team.lead, id, id, all_models, "current").int_at("settled.count") == 1
+    expect exported_screws(team.buyer) == ["12", "16", "19", "19"]
+    expect team.lead.get("/conflicts").int_at("conflicts.size") == 0
+    expect send_settlement(team.lead, id, id, all_models, "current").status() == 404
+  })
+}
+
+test "a settlement can't overrule an edit that the lead hasn't seen" {
+  with_team(team => {
+    id = start_conflict(team)
+    later = send_edit(team.ann, id, only_12k, [set_screws(7)]).int_at("revision")
+    expect send_settlement(team.lead, id, id, all_models, "proposed").text_at("error") == "stale"
+    expect send_settlement(team.lead, id, id, `[{"capacity":["9k"]}]`, "proposed").status() == 201
+    expect send_settlement(team.lead, id, later, all_models, "current").status() == 201
+    expect exported_screws(team.buyer) == ["16", "16", "17", "17"]
+  })
+}
+
+test "a model in two conflicts waits for both" {
+  with_team(team => {
+    first = start_conflict(team)
+    second = send_edit(team.lead, team.base, only_115, [set_screws(9)]).int_at("revision")
+    expect send_settlement(team.lead, second, second, all_models, "proposed").status() == 201
+    expect exported_screws(team.buyer) == ["held", "16", "held", "19"]
+    expect send_settlement(team.lead, first, second + 1, all_models, "current").status() == 201
+    expect exported_screws(team.buyer) == ["18", "16", "21", "19"]
+  })
+}
+
+test "of two settlements that are sent at once, only one is made" {
+  with_team(team => {
+    id = start_conflict(team)
+    statuses = simulate(only: [], () => {
+      tasks.map(
+        ["current", "proposed"],
+        keep => send_settlement(team.lead, id, id, all_models, keep).status(),
+      )
+    })
+
+    expect statuses.sorted() == [201, 404]
+    expect exported_screws(team.buyer)[0] == if statuses[0] == 201 { "12" } else { "16" }
   })
 }

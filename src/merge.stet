@@ -135,3 +135,21 @@ fn add_dispute(edit disputes: Map<Text, Models>, path: Str, models: Models) {
     disputes[path] = models.union(disputes.get(path) else Models.empty())
   }
 }
+
+// Merges the edit into `models` in spite of a conflict. Each disputed line or assembly becomes what
+// the edit's author drafted, and everything else is merged as usual.
+pub fn Versions.overrule(self, models: Models) -> Tree {
+  disputes = @disputes(models)
+  var next = @combine(models)
+  for path in @paths() {
+    var taken = disputes.get(path) else Models.empty()
+    for assembly in tree.ancestors(path) {
+      disputed = disputes.get(assembly) else continue
+      taken = taken.union(disputed.intersection(@reshaped(assembly)))
+    }
+
+    for piece in @proposed.line(path).split(taken) { next.set(path, piece.models, piece.item) }
+  }
+
+  next
+}

@@ -83,3 +83,29 @@ test "a clash inside a removed assembly is a dispute over the assembly" {
     expect versions.disputes(Models.of([1])).is_empty()
   }
 }
+
+fn overruled(first: [Str], second: [Str]) -> Text {
+  listing(both(first, second).overrule(Models.of([0])), 0)
+}
+
+test "the held edit wins its disputes, and the rest of the other edit is kept" {
+  expect overruled([six_screws, add_guard], [eight_screws])
+    == "fan=2 fan/guard=1xG fan/motor=1xMOTOR fan/screws=8xM4"
+
+  // A dispute over an assembly's quantity isn't one over what's in it.
+  (three, five) = (
+    `{"op":"set_quantity","line":"fan","quantity":3}`,
+    `{"op":"set_quantity","line":"fan","quantity":5}`,
+  )
+  expect overruled([three, six_screws], [five]) == "fan=5 fan/motor=1xMOTOR fan/screws=6xM4"
+
+  // Nobody asked for eight of the new screws.
+  expect overruled([m5_screws, six_screws], [eight_screws])
+    == "fan=2 fan/motor=1xMOTOR fan/screws=8xM4"
+}
+
+test "a disputed assembly is restored or removed whole" {
+  expect overruled([no_fan], [six_screws]) == "fan=2 fan/motor=1xMOTOR fan/screws=6xM4"
+  expect overruled([no_fan], [add_guard]) == "fan=2 fan/guard=1xG fan/motor=1xMOTOR fan/screws=4xM4"
+  expect overruled([add_guard], [no_fan]) == ""
+}

@@ -1,13 +1,18 @@
 // The replies for what the rest of the program refuses.
 import error { Error }
 import ./changes { Refused }
-import ./range { UnknownOption }
+import ./models { Models }
+import ./range { Clause, Range, UnknownOption }
 import ./state { max_lines, State }
 
 pub fn check_revision(state: State, revision: Int) {
   if not (0 <= revision <= state.head()) {
     fail error.new(422, "there's no revision {revision}", code: "no_revision")
   }
+}
+
+pub fn select(range: Range, condition: [Clause]) -> Models {
+  range.select(condition) catch unknown { fail unknown_option(unknown) }
 }
 
 pub fn unknown_option(unknown: UnknownOption) -> Error {

@@ -7,7 +7,7 @@ import server/verbs { Verbs }
 import ./changes { Change }
 import ./range { Described, Range }
 import ./roles { Engineer }
-import ./state { database, Revision }
+import ./state { database, Revision, Settlement }
 
 pub fn add_routes(edit router: http.Router<Text>) {
   router.read("GET /revisions/:id", show_revision)
@@ -15,7 +15,7 @@ pub fn add_routes(edit router: http.Router<Text>) {
 
 pub data EditView { base: Int, changes: List<Change>, in_conflict: Described }
 
-pub type ActionView = edit_made(EditView)
+pub type ActionView = edit_made(EditView) | settlement(Settlement)
 
 pub ActionView is Json {
   tag = :member("type")
@@ -39,6 +39,7 @@ pub fn view(number: Int, revision: Revision, range: Range, people: Members) -> R
       changes: made.changes,
       in_conflict: range.described(made.in_conflict),
     })
+    :settlement(settled) => :settlement(settled)
   }
 
   RevisionView {

@@ -69,3 +69,10 @@ pub fn exported_screws(buyer: TestClient) -> List<Text> {
     reply.text_at("parts.0.quantity")
   })
 }
+
+pub fn send_settlement(lead: TestClient, conflict: Int, base: Int, when: Str, keep: Str) -> Reply {
+  lead.post(
+    "/conflicts/{conflict}/settlements",
+    "\{\"base\":{base},\"when\":{when},\"keep\":\"{keep}\"}",
+  )
+}

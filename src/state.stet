@@ -1,4 +1,5 @@
 // The stored data, and the rules that every change to it has to pass.
+import json { Json }
 import server/saved_state { Tx }
 import server/store
 import ./changes { Change }
@@ -13,7 +14,13 @@ import ./tree { Tree }
 // back from the models that are `in_conflict`.
 pub data Edit { base: Int, changes: List<Change>, in_conflict: Models }
 
-pub type Action = edit_made(Edit)
+pub type Side = current | proposed
+pub Side is Json
+
+// The lead's decision on a conflict, for the models of its revision.
+pub data Settlement is Json { conflict: Int, keep: Side }
+
+pub type Action = edit_made(Edit) | settlement(Settlement)
 
 // `models` are those that its condition covers. `author` is a member's id.
 pub data Revision { author: Text, at: Moment, note: Text, models: Models, action: Action }
@@ -62,6 +69,18 @@ pub fn State.tree_at(self, revision: Int) -> Tree {
   }
 
   tree
+}
+
+// The models whose lines aren't what they were at a revision.
+pub fn State.changed_since(self, revision: Int) -> Models {
+  var changed = Models.empty()
+  for row in @lines.all() {
+    current = row.value()
+    if current.revision <= revision { continue }
+    changed = changed.union(current.line.differences(@line_at(row.key(), current, revision)))
+  }
+
+  changed
 }
 
 // The three versions to merge for an edit to `models`.
@@ -125,6 +144,15 @@ pub fn State.commit(edit self, take revision: Revision, next: Tree) -> Models {
     :edit_made(made) => if not made.in_conflict.is_empty() {
       @conflicts.insert(number, made.in_conflict)
     }
+    :settlement(settled) => {
+      waiting = @conflicts.get(settled.conflict) else panic("only an open conflict is settled")
+      rest = waiting.without(revision.models)
+      if rest.is_empty() {
+        @conflicts.remove(settled.conflict)
+      } else {
+        @conflicts.put(settled.conflict, rest)
+      }
+    }
   }
 
   @revisions.insert(number, revision)
@@ -147,10 +175,14 @@ pub State is saved_state.Stored {
 
     tx.guard_rule("an edit never changes a model outside its condition", within_condition)
 
-    tx.guard_rule(
-      "a conflict stays until it's settled",
-      conflicts.all_old_rows(before.conflicts, _ => false),
-    )
+    stays_open = conflicts.all_changes(before.conflicts, (number, was, now) => {
+      waiting = was else return true
+      new_revision?.action is some(:settlement(settled))
+        and settled.conflict == number
+        and waiting.without(covered).is_within(now else Models.empty())
+    })
+
+    tx.guard_rule("a conflict stays until it's settled", stays_open)
 
     past_is_fixed = models.all_old_rows(before.models, _ => false)
       and revisions.all_old_rows(before.revisions, _ => false)
@@ -162,6 +194,8 @@ pub State is saved_state.Stored {
     tx.guard_rule("only an engineer makes a revision", by_engineer or after.head() == before.head())
 
     by_lead = tx.role >= Role.lead.rank
+    settles = new_revision?.action is some(:settlement(_))
+    tx.guard_rule("only a lead settles a conflict", by_lead or not settles)
     tx.guard_rule("only a lead adds models", by_lead or models.size() == before.models.size())
   }
 }
