@@ -3,7 +3,9 @@ import error
 import json { Json }
 import server/http { Request }
 import server/verbs { Verbs }
-import ./range { Model, Option }
+import ./changes { Replace }
+import ./range { Described, Model, Option }
+import ./refusals
 import ./roles { Buyer }
 import ./state { database, State }
 import ./totals
@@ -11,6 +13,7 @@ import ./totals
 pub fn add_routes(edit router: http.Router<Text>) {
   router.read("GET /models/:capacity/:voltage/:finish/parts", show_parts)
   router.read("GET /models/:capacity/:voltage/:finish/export", export_parts)
+  router.read("POST /replacements/preview", preview_replacement)
 }
 
 // The quantity is text, because many JSON readers would round a number that's long.
@@ -61,4 +64,27 @@ fn export_parts(
   finish: Option,
 ) -> PartsList {
   database.read(request, state => complete_parts_list(state, Model { capacity, voltage, finish }))
+}
+
+// `affected` describes the same models that `models` lists. The answer may yet change for those
+// that are `unsettled`, since they have an edit waiting.
+data Preview is Json {
+  revision: Int,
+  affected: Described,
+  models: List<Model>,
+  unsettled: Described,
+}
+
+fn preview_replacement(_: Buyer, request: Request, replacement: Replace) -> Preview {
+  database.read(request, state => {
+    range = state.range()
+    covered = if replacement.when is some(when) { refusals.select(range, when) } else { range.all }
+    affected = changes.affected_by(state.tree_at(state.head()), covered, replacement)
+    Preview {
+      revision: state.head(),
+      affected: range.described(affected),
+      models: affected.ids().map(id => range.models[id]),
+      unsettled: range.described(covered.intersection(state.unsettled())),
+    }
+  })
 }

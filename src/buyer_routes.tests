@@ -27,3 +27,28 @@ test "a model in conflict can't be exported, while the others can" {
     expect provisional.json_at("conflicts") == "[{second.int_at("revision")}]"
   })
 }
+
+test "a preview shows the models that the replacement then changes, and saves nothing" {
+  with_team(team => {
+    fields = `"part":"M4","by":"M5","line":"heater","when":[{"voltage":["115V"]}]}`
+    preview = team.buyer.post("/replacements/preview", "\{" + fields)
+    expect preview.json_at("models") == `[{"capacity":"12k","voltage":"115V","finish":"white"}]`
+
+    made = send_edit(team.ann, team.base, scenes.all_models, [`{"op":"replace",` + fields])
+    expect made.int_at("revision") == team.base + 1
+    expect made.json_at("changed") == preview.json_at("affected")
+  })
+}
+
+test "a preview covers every model by default, and warns of those in conflict" {
+  with_team(team => {
+    _ = send_edit(team.ann, team.base, only_115, [set_screws(6)])
+    _ = send_edit(team.bo, team.base, only_115, [set_screws(8)])
+    preview = team.buyer.post("/replacements/preview", `{"part":"M4","by":"M5"}`)
+    expect preview.int_at("affected.count") == 4 and preview.json_at("unsettled.when") == only_115
+    for idle in [`{"part":"M9","by":"M5"}`, `{"part":"M4","by":"M4"}`] {
+      expect team.buyer.post("/replacements/preview", idle).json_at("affected")
+        == `{"count":0,"when":[]}`
+    }
+  })
+}

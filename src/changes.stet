@@ -113,10 +113,10 @@ fn whole(quantity: Quantity) -> Count? {
 }
 
 // One place where some models use a part.
-pub data Use { line: Text, models: Models, quantity: Quantity }
+data Use { line: Text, models: Models, quantity: Quantity }
 
 // Finds where `models` use a part, at or inside `root` if there is one.
-pub fn uses(within: Tree, models: Models, part: Str, root: Str?) -> List<Use> {
+fn uses(within: Tree, models: Models, part: Str, root: Str?) -> List<Use> {
   var found = List<Use>()
   for path, line in within.lines {
     for variant in line.variants {
@@ -130,6 +130,17 @@ pub fn uses(within: Tree, models: Models, part: Str, root: Str?) -> List<Use> {
   }
 
   found
+}
+
+// Those of `models` whose parts a replacement would change.
+pub fn affected_by(within: Tree, models: Models, replacement: Replace) -> Models {
+  var affected = Models.empty()
+  if replacement.by == replacement.part { return affected }
+  for use in uses(within, models, replacement.part, replacement.line) {
+    affected = affected.union(use.models)
+  }
+
+  affected
 }
 
 fn replace_part(edit drafted: Tree, models: Models, replacement: Replace) {

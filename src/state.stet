@@ -114,6 +114,13 @@ pub fn State.revisions_of(self, path: Str, base: Int, models: Models) -> List<In
   found
 }
 
+// The models that are in any unsettled conflict.
+pub fn State.unsettled(self) -> Models {
+  var models = Models.empty()
+  for row in @conflicts.all() { models = models.union(row.value()) }
+  models
+}
+
 // The unsettled conflicts that a model is in.
 pub fn State.conflicts_of(self, model: ModelId) -> List<Int> {
   var found = List<Int>()
