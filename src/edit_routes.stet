@@ -70,6 +70,12 @@ fn save_edit(edit state: State, tx: Tx, new: NewEdit) -> EditMade {
   refusals.check_revision(state, new.base)
   range = state.range()
   models = range.select(new.when)
+
+  // The base has no lines for those, so the edit would silently pass them by.
+  if models.overlaps(state.models_added_since(new.base)) {
+    fail error.conflict("the edit covers models that were added after its base", code: "stale")
+  }
+
   merged = state.versions(new.base, models, new.changes).merge(models)
   made = Edit { base: new.base, changes: new.changes, in_conflict: merged.in_conflict }
   revision = Revision {

@@ -51,6 +51,15 @@ pub fn Line.set(edit self, models: Models, item: Item?) {
   @variants.retain(variant => not variant.models.is_empty())
 }
 
+// For each pair, gives the second model, which has to be new, what the first has.
+pub fn Line.copy_between(edit self, pairs: [(ModelId, ModelId)]) {
+  for edit variant in @variants {
+    for (from, to) in pairs {
+      if variant.models.has(from) { variant.models.add(to) }
+    }
+  }
+}
+
 // The models that have this line.
 pub fn Line.models(self) -> Models { @models_where(_ => true) }
 

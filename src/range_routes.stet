@@ -2,46 +2,118 @@
 import error
 import json { Json }
 import server/http { Created, Reply, Request, Response }
+import server/saved_state { Tx }
 import server/verbs { Verbs }
-import ./models { max_models, ModelId }
-import ./range { Model, Options }
+import ./edit_routes { Note }
+import ./models { max_models, ModelId, Models }
+import ./range { Model, Option, Options, Range }
 import ./roles { Buyer, Lead }
-import ./state { database }
+import ./state { database, Revision, State, StoredModel, TreeFull }
 
 pub fn add_routes(edit router: http.Router<Text>) {
   router.read("GET /models", list_models)
-  router.write("POST /models", add_models)
+  router.with(http.Options { cpu: 1s }, group => group.write("POST /models", add_models))
 }
 
-data ModelList is Json { models: List<Model> }
+data ModelList is Json { revision: Int, models: List<Model> }
 
 fn list_models(_: Buyer, request: Request) -> ModelList {
-  database.read(request, state => ModelList { models: state.models.all().values() })
+  database.read(request, state => ModelList {
+    revision: state.head(),
+    models: state.range().models,
+  })
 }
 
+// A new model starts with the lines of the one that has these options, and otherwise its own.
+data Likeness is Json { capacity: Option?, voltage: Option?, finish: Option? }
+
 // Stands for every combination of these options.
-data NewModels is Json { capacity: Options, voltage: Options, finish: Options }
+data NewModels is Json {
+  capacity: Options,
+  voltage: Options,
+  finish: Options,
+  like: Likeness?,
+  note: Note = "",
+}
 
 fn add_models(lead: Lead, request: Request, new: NewModels) -> Response {
-  database.write(request, lead.caller, (state, _) => {
-    var known = Set.of(state.models.all().values()), added = List<Model>()
-    for capacity in Set.of(new.capacity) {
-      for voltage in Set.of(new.voltage) {
-        for finish in Set.of(new.finish) {
-          model = Model { capacity, voltage, finish }
-          if not known.add(model) { continue }
-          id = ModelId.of(state.models.size())
-            else fail error.conflict("a range has at most {max_models} models", code: "range_full")
-          state.models.insert(id, model)
-          added.push(model)
+  database.write(
+    request,
+    lead.caller,
+    (state, tx) => Created(save_models(edit state, tx, new)).respond(),
+  )
+}
+
+fn save_models(edit state: State, tx: Tx, new: NewModels) -> ModelList {
+  (range, unsettled) = (state.range(), state.unsettled())
+  added = missing_combinations(range, new)
+  if added.is_empty() {
+    fail error.conflict("those models are all in the range", code: "exists")
+  }
+
+  var next = state.tree_at(state.head())
+  var models = Models.empty()
+  var copies = List<(ModelId, ModelId)>()
+  for model in added {
+    id = ModelId(state.models.size())
+    state.models.insert(id, StoredModel { model, added_in: state.head() + 1 })
+    models.add(id)
+    if new.like is some(like) { copies.push((original(range, unsettled, model, like), id)) }
+  }
+
+  // A model with no lines would be exported as complete.
+  if copies.is_empty() and not next.lines.is_empty() {
+    fail error.new(422, "say which models the new ones are `like`", code: "like_needed")
+  }
+
+  for _, edit line in next.lines { line.copy_between(copies) }
+  revision = Revision {
+    author: tx.user_id,
+    at: tx.now,
+    note: new.note,
+    models,
+    action: :new_models,
+  }
+
+  _ = state.commit(revision, next) catch TreeFull(_) { panic("copying a model adds no variants") }
+  ModelList { revision: state.head(), models: added }
+}
+
+fn missing_combinations(range: Range, new: NewModels) -> List<Model> {
+  (known, voltages, finishes) = (Set.of(range.models), Set.of(new.voltage), Set.of(new.finish))
+  var missing = List<Model>()
+  for capacity in Set.of(new.capacity) {
+    for voltage in voltages {
+      for finish in finishes {
+        model = Model { capacity, voltage, finish }
+        if not known.has(model) { missing.push(model) }
+        if known.size + missing.size > max_models {
+          fail error.conflict("a range has at most {max_models} models", code: "range_full")
         }
       }
     }
+  }
 
-    if added.is_empty() {
-      fail error.conflict("those models are all in the range", code: "exists")
-    }
+  missing
+}
 
-    Created(ModelList { models: added }).respond()
-  })
+// The model that a new one is copied from.
+fn original(range: Range, unsettled: Models, model: Model, like: Likeness) -> ModelId {
+  wanted = Model {
+    capacity: like.capacity else model.capacity,
+    voltage: like.voltage else model.voltage,
+    finish: like.finish else model.finish,
+  }
+
+  id = range.find(wanted) else {
+    refusal = error.new(422, "isn't in the range", code: "unknown_model")
+    fail error.with_field(refusal, "like={wanted.capacity}/{wanted.voltage}/{wanted.finish}")
+  }
+
+  // The copy would have the disputed parts, and no conflict to stop its export.
+  if unsettled.has(id) {
+    fail error.conflict("a model in conflict can't be copied", code: "unsettled")
+  }
+
+  id
 }

@@ -1,5 +1,5 @@
 import server/scenarios { kill, start }
-import ./scenes { member, with_server }
+import ./scenes { all_models, member, only_115, send_edit, set_screws, with_server, with_team }
 
 with scenarios
 
@@ -33,5 +33,41 @@ test "a bad name, an empty list or too many models adds nothing" {
     body = json.object().put("capacity", eleven).put("voltage", eleven).put("finish", eleven)
     expect lead.post("/models", body.finish()).text_at("error") == "range_full"
     expect lead.get("/models").int_at("models.size") == 0
+  })
+}
+
+const black =
+  `{"capacity":["9k","12k"],"voltage":["115V"],"finish":["black"],"like":{"finish":"white"}}`
+
+test "a new model starts as a copy, and is edited apart from then on" {
+  with_team(team => {
+    expect team.lead.post("/models", black.replace(`{"finish":"white"}`, "null")).text_at("error")
+      == "like_needed"
+    expect team.lead.post("/models", black.replace("white", "red")).text_at("error")
+      == "unknown_model"
+    added = team.lead.post("/models", black).int_at("revision")
+    expect team.ann.get("/revisions/{added}").json_at("models.when") == `[{"finish":["black"]}]`
+
+    expect send_edit(team.ann, team.base, all_models, [set_screws(6)]).text_at("error") == "stale"
+    expect send_edit(team.ann, team.base, `[{"finish":["white"]}]`, [set_screws(6)]).status() == 201
+    for (model, screws) in [
+      ("9k/115V/black", "8"),
+      ("12k/115V/black", "11"),
+      ("9k/115V/white", "12"),
+    ] {
+      expect team.buyer.get("/models/{model}/export").text_at("parts.0.quantity") == screws
+    }
+  })
+}
+
+test "a model in conflict isn't copied, and a conflict doesn't spread to new models" {
+  with_team(team => {
+    _ = send_edit(team.ann, team.base, only_115, [set_screws(6)])
+    id = send_edit(team.bo, team.base, all_models, [set_screws(8)]).int_at("revision")
+    expect team.lead.post("/models", black).text_at("error") == "unsettled"
+    expect team.lead.post("/models", black.replace("115V", "230V")).status() == 201
+    expect scenes.send_settlement(team.lead, id, id, all_models, "proposed").int_at("settled.count")
+      == 2
+    expect team.buyer.get("/models/9k/230V/black/export").text_at("parts.0.quantity") == "16"
   })
 }

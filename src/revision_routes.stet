@@ -15,7 +15,7 @@ pub fn add_routes(edit router: http.Router<Text>) {
 
 pub data EditView { base: Int, changes: List<Change>, in_conflict: Described }
 
-pub type ActionView = edit_made(EditView) | settlement(Settlement)
+pub type ActionView = edit_made(EditView) | settlement(Settlement) | new_models
 
 pub ActionView is Json {
   tag = :member("type")
@@ -40,6 +40,7 @@ pub fn view(number: Int, revision: Revision, range: Range, people: Members) -> R
       in_conflict: range.described(made.in_conflict),
     })
     :settlement(settled) => :settlement(settled)
+    :new_models => :new_models
   }
 
   RevisionView {

@@ -20,7 +20,7 @@ pub Side is Json
 // The lead's decision on a conflict, for the models of its revision.
 pub data Settlement is Json { conflict: Int, keep: Side }
 
-pub type Action = edit_made(Edit) | settlement(Settlement)
+pub type Action = edit_made(Edit) | settlement(Settlement) | new_models
 
 // `models` are those that its condition covers. `author` is a member's id.
 pub data Revision { author: Text, at: Moment, note: Text, models: Models, action: Action }
@@ -31,8 +31,10 @@ pub data CurrentLine { line: Line, revision: Int }
 // What a line was before a revision changed it, and the models that it was changed in.
 pub data EarlierLine { line: Line, changed: Models }
 
+pub data StoredModel { model: Model, added_in: Int }
+
 pub type State {
-  pub models: store.Table<Int, Model> = store.Table(),
+  pub models: store.Table<Int, StoredModel> = store.Table(),
   pub readonly revisions: store.Table<Int, Revision> = store.Table(),  // numbered from 1
   pub readonly lines: store.Table<Text, CurrentLine> = store.Table(),  // by path
   // by path and revision
@@ -53,7 +55,16 @@ pub type TreeFull {}
 // The number of the latest revision, or 0 before there's one.
 pub fn State.head(self) -> Int { @revisions.size() }
 
-pub fn State.range(self) -> Range { Range(@models.all().values()) }
+pub fn State.range(self) -> Range { Range(@models.all().values().map(stored => stored.model)) }
+
+pub fn State.models_added_since(self, revision: Int) -> Models {
+  var added = Models.empty()
+  for row in @models.all() {
+    if row.value().added_in > revision { added.add(row.key()) }
+  }
+
+  added
+}
 
 pub fn State.line_at(self, path: Str, current: CurrentLine, revision: Int) -> Line {
   if current.revision <= revision { return current.line }
@@ -160,6 +171,7 @@ pub fn State.commit(edit self, take revision: Revision, next: Tree) -> Models {
         @conflicts.put(settled.conflict, rest)
       }
     }
+    :new_models => {}
   }
 
   @revisions.insert(number, revision)
