@@ -1,0 +1,128 @@
+// A slow, plain version of the rules, for one model at a time. It calls none of the service's code.
+
+// An assembly's part is "".
+pub data Entry { part: Text, quantity: Int }
+
+// One model's lines, by path.
+pub type Sheet = Map<Text, Entry>
+
+// Each comes after its parent.
+pub const paths: [Str] = ["a", "a/a", "a/a/a", "a/a/b", "a/b", "ab", "ab/a"]
+
+pub type Step = add(Text, Entry) | set_quantity(Text, Int) | replace(Text, Text) | remove(Text)
+
+fn is_inside(path: Str, root: Str) -> Bool { "{path}/".starts_with("{root}/") }
+
+fn is_assembly(sheet: Sheet, path: Str) -> Bool { sheet.get(path)?.part == "" }
+
+fn has_place(sheet: Sheet, path: Str) -> Bool {
+  not path.contains("/") or is_assembly(sheet, path[..path.size - 2])
+}
+
+pub type Effect = made | not_covered | refused
+
+pub fn apply(edit sheet: Sheet, step: Step) -> Effect {
+  match step {
+    :add(path, entry) => {
+      if not has_place(sheet, path) { return :not_covered }
+      if sheet.has(path) { return :refused }
+      sheet[path] = entry
+    }
+    :set_quantity(path, quantity) => {
+      edit entry = sheet.get(path) else return :not_covered
+      entry.quantity = quantity
+    }
+    :replace(part, by) => {
+      if not sheet.any((_, entry) => entry.part == part) { return :not_covered }
+      for _, edit entry in sheet {
+        if entry.part == part { entry.part = by }
+      }
+    }
+    :remove(root) => {
+      if not sheet.has(root) { return :not_covered }
+      sheet.retain((path, _) => not is_inside(path, root))
+    }
+  }
+
+  :made
+}
+
+// Returns false if both sides changed the same thing about the line, in different ways.
+fn merge_line(edit merged: Sheet, path: Str, base: Sheet, ours: Sheet, theirs: Sheet) -> Bool {
+  (was, mine, other) = (base.get(path), ours.get(path), theirs.get(path))
+  if was is some(w)
+      and mine is some(m)
+      and other is some(o)
+      and w.part != ""
+      and m.part != ""
+      and o.part != "" {
+    if Set.of([w.part, m.part, o.part]).size == 3
+        or Set.of([w.quantity, m.quantity, o.quantity]).size == 3 {
+      return false
+    }
+
+    merged[path] = Entry {
+      part: if m.part != w.part { m.part } else { o.part },
+      quantity: if m.quantity != w.quantity { m.quantity } else { o.quantity },
+    }
+
+    return true
+  }
+
+  if mine != was and other != was and mine != other { return false }
+  if (if mine != was { mine } else { other }) is some(entry) { merged[path] = entry }
+  true
+}
+
+// Merges the lines at or inside `root`. Returns false if one clashes, or is left with no assembly.
+fn merge_branch(edit merged: Sheet, root: Str, base: Sheet, ours: Sheet, theirs: Sheet) -> Bool {
+  for path in paths.filter(path => is_inside(path, root)) {
+    if not merge_line(edit merged, path, base, ours, theirs) { return false }
+    if merged.has(path) and not has_place(merged, path) { return false }
+  }
+
+  true
+}
+
+// Returns none for a conflict.
+pub fn merge(base: Sheet, ours: Sheet, theirs: Sheet) -> Sheet? {
+  var merged = Sheet()
+  for root in ["a", "ab"] {
+    if not merge_branch(edit merged, root, base, ours, theirs) { return none }
+  }
+
+  merged
+}
+
+// Merges with `ours` winning. Only an assembly that both sides keep is decided line by line.
+pub fn overrule(base: Sheet, ours: Sheet, theirs: Sheet) -> Sheet {
+  var merged = Sheet()
+  for path in paths {
+    if not (has_place(ours, path) and has_place(theirs, path)) { continue }
+    if is_assembly(ours, path) and is_assembly(theirs, path) {
+      if not merge_line(edit merged, path, base, ours, theirs) { merged[path] = ours[path] }
+    } else if not merge_branch(edit merged, path, base, ours, theirs) {
+      merged.retain((inner, _) => not is_inside(inner, path))
+      for inner, entry in ours {
+        if is_inside(inner, path) { merged[inner] = entry }
+      }
+    }
+  }
+
+  merged
+}
+
+pub fn total(sheet: Sheet, part: Str) -> Int {
+  var sum = 0
+  for path, entry in sheet {
+    if entry.part != part { continue }
+    var product = 1
+    for outer, factor in sheet {
+      if is_inside(path, outer) { product *= factor.quantity }
+    }
+
+    sum += product
+  }
+
+  sum
+}
