@@ -1,0 +1,74 @@
+// These find each route by themselves, including any that's added later.
+import server/access_test { Customer }
+import server/request_search
+import server/scenarios
+import ./scenes { log_in, member, only_12k, send_edit, send_settlement, with_server }
+
+fn with_range(scene: fn()) {
+  with_server(() => {
+    range = `{"capacity":["9k","12k"],"voltage":["115V","230V"],"finish":["white"]}`
+    expect log_in("root").post("/models", range).status() == 201
+    scene()
+  })
+}
+
+// Everyone shares one list, so each "customer" is a team that adds models and lines to it. It
+// leaves a conflict open, and sends each route a request that works.
+fn set_up_team(name: Str) -> Customer {
+  (lead, engineer) = (member("{name}-lead", :lead), member("{name}-engineer", :engineer))
+  (buyer, visitor) = (member("{name}-buyer", :buyer), member("{name}-visitor", :visitor))
+  range = `{"capacity":["9k","12k"],"voltage":["115V","230V"],"finish":["NAME"],"like":{"finish":"white"}}`
+  base = lead.post("/models", range.replace("NAME", name)).int_at("revision")
+
+  own = `[{"finish":["NAME"]}]`.replace("NAME", name)
+  add = `{"op":"add_part","line":"motor","part":"MOTOR","quantity":1}`
+  _ = send_edit(engineer, base, own.replace("}", `,"voltage":["115V"]}`), [add])
+  changes = [
+    add,
+    `{"op":"set_quantity","line":"motor","quantity":2}`,
+    `{"op":"replace","part":"MOTOR","by":"M2"}`,
+    `{"op":"add_assembly","line":"fan","quantity":2}`,
+    `{"op":"remove","line":"fan"}`,
+  ]
+
+  conflict = send_edit(engineer, base, own, changes).int_at("revision")
+  expect send_settlement(lead, conflict, conflict, only_12k, "proposed").status() == 201
+  for path in [
+    "/models/12k/115V/{name}/parts",
+    "/models/12k/115V/{name}/export",
+    "/conflicts/{conflict}",
+    "/revisions/{conflict}",
+  ] {
+    expect engineer.get(path).status() == 200
+  }
+
+  expect buyer.post("/replacements/preview", `{"part":"MOTOR","by":"M2"}`).status() == 200
+  password = `{"old_password":"NAME-spare password","new_password":"another password"}`
+  expect member("{name}-spare", :buyer).post("/password", password.replace("NAME", name)).status()
+    == 200
+
+  Customer {
+    people: [lead, engineer, buyer, visitor],
+    staff: [log_in("root")],
+    staff_only: ["/members/*"],
+    refused: [
+      (engineer, "POST /models"),
+      (engineer, "POST /conflicts/*"),
+      (buyer, "POST /* except /replacements/* /join /login /logout /password"),
+      (buyer, "/conflicts/*"),
+      (buyer, "/revisions/*"),
+      (visitor, "/* except /join /login /logout /password /healthz"),
+    ],
+  }
+}
+
+test "each route refuses the roles that may not use it" with scenarios {
+  set_time_limit(5m)
+  access_test.run(with_range, set_up_team, [:shared("/*")])
+}
+
+test "no sequence of requests breaks a rule or causes a panic" (seed: request_search.Seed)
+    with scenarios {
+  set_time_limit(5m)
+  request_search.run(with_range, seed, set_up_team)
+}

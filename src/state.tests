@@ -1,0 +1,76 @@
+// These tests break each of `State.rules` on purpose. The routes never do, so nothing else would
+// notice if a rule were weakened.
+import ./samples { edited, fans }
+
+fn revision_for(ids: [ModelId], action: Action) -> Revision {
+  Revision { author: "ann", at: Moment.epoch(), note: "", models: Models.of(ids), action }
+}
+
+fn edit_held_from(ids: [ModelId]) -> Action {
+  :edit_made(Edit { base: 0, changes: [], in_conflict: Models.of(ids) })
+}
+
+// Returns the rule that a change breaks, starting with the sample list and conflict 1 in models 2
+// and 3.
+fn broken_rule(role: Role, change: fn(edit State)) -> Text? {
+  var before = State {}
+  before.models.insert(0, StoredModel { model: samples.four_models().models[0], added_in: 0 })
+  _ = before.commit(revision_for([0, 1, 2, 3], edit_held_from([2, 3])), fans())
+  var after = copy before, tx = saved_state.fake_tx("ann", Moment.epoch(), role: role.rank)
+  change(edit after)
+  saved_state.run_rules(before, after, edit tx)
+  tx.broken_rule.map(rule => Text(rule.text()))
+}
+
+fn remove_fans(edit state: State, condition: [ModelId]) {
+  next = edited(fans(), [0, 1], [`{"op":"remove","line":"fan"}`])
+  _ = state.commit(revision_for(condition, edit_held_from([])), next)
+}
+
+fn settle(edit state: State, ids: [ModelId]) {
+  _ = state.commit(
+    revision_for(ids, :settlement(Settlement { conflict: 1, keep: :current })),
+    fans(),
+  )
+}
+
+test "lines change only within a new revision's condition" {
+  outside = "an edit never changes a model outside its condition"
+  expect broken_rule(:engineer, state => remove_fans(edit state, [0, 1])) is none
+  expect broken_rule(:engineer, state => remove_fans(edit state, [0, 2, 3])) == outside
+  expect broken_rule(:lead, state => state.lines.remove("heater")) == outside
+}
+
+test "a model leaves a conflict only by a settlement that covers it" {
+  stays = "a conflict stays until it's settled"
+  expect broken_rule(:lead, state => settle(edit state, [2])) is none
+  expect broken_rule(:lead, state => state.conflicts.remove(1)) == stays
+  expect broken_rule(:lead, state => {
+    settle(edit state, [2])
+    state.conflicts.remove(1)
+  }) == stays
+}
+
+test "the past never changes" {
+  fixed = "models and past revisions never change"
+  expect broken_rule(:lead, state => state.models.remove(0)) == fixed
+  expect broken_rule(:lead, state => state.revisions.remove(1)) == fixed
+  expect broken_rule(:lead, state => state.history.remove(("fan", 1))) == fixed
+}
+
+test "each kind of change needs its role" {
+  model = StoredModel { model: samples.four_models().models[1], added_in: 1 }
+  expect broken_rule(:buyer, state => remove_fans(edit state, [0, 1]))
+    == "only an engineer makes a revision"
+  expect broken_rule(:engineer, state => settle(edit state, [2]))
+    == "only a lead settles a conflict"
+  expect broken_rule(:engineer, state => state.models.insert(1, model)) == "only a lead adds models"
+}
+
+test "a list that's too long isn't saved" {
+  var state = State {}, next = fans()
+  for i in 5..max_lines { next.lines["line{i}"] = next.lines["fan"] }
+  _ = state.commit(revision_for([0, 1, 2, 3], edit_held_from([])), next)
+  next.lines["last"] = next.lines["fan"]
+  expect state.commit(revision_for([0, 1, 2, 3], edit_held_from([])), next) fails TreeFull {}
+}
