@@ -1,6 +1,6 @@
 // What an engineer can change, and the draft that an edit makes of the tree that they saw.
 import json { Json }
-import ./line { Assembly, Count, Item, Part, PartNumber, Quantity }
+import ./line { Assembly, Count, Item, Line, Part, PartNumber, Quantity, Variant }
 import ./models { Models }
 import ./range { Condition, Range }
 import ./tree { LinePath, Tree }
@@ -112,21 +112,15 @@ fn whole(quantity: Quantity) -> Count? {
   if quantity.to_int(:down) == quantity.to_int(:up) { quantity.to_int(:down) } else { none }
 }
 
-// One place where some models use a part.
-data Use { line: Text, models: Models, quantity: Quantity }
-
-// Finds where `models` use a part, at or inside `root` if there is one.
-fn uses(within: Tree, models: Models, part: Str, root: Str?) -> List<Use> {
-  var found = List<Use>()
-  for path, line in within.lines {
-    for variant in line.variants {
-      :part(held) = variant.item else continue
-      if held.part != part or (root is some(top) and not tree.is_within(path, top)) { continue }
-      shared = models.intersection(variant.models)
-      if not shared.is_empty() {
-        found.push(Use { line: path, models: shared, quantity: held.quantity })
-      }
-    }
+// What a replacement puts in one line, for those of `models` that use its part there.
+fn Replace.new_variants(self, path: Str, held: Line, models: Models) -> List<Variant> {
+  var found = List<Variant>()
+  for variant in held.variants {
+    :part(used) = variant.item else continue
+    if used.part != @part or (@line is some(root) and not tree.is_within(path, root)) { continue }
+    shared = models.intersection(variant.models)
+    if shared.is_empty() { continue }
+    found.push(Variant { models: shared, item: :part(Part { part: @by, quantity: used.quantity }) })
   }
 
   found
@@ -136,28 +130,31 @@ fn uses(within: Tree, models: Models, part: Str, root: Str?) -> List<Use> {
 pub fn affected_by(within: Tree, models: Models, replacement: Replace) -> Models {
   var affected = Models.empty()
   if replacement.by == replacement.part { return affected }
-  for use in uses(within, models, replacement.part, replacement.line) {
-    affected = affected.union(use.models)
+  for path, held in within.lines {
+    for new in replacement.new_variants(path, held, models) {
+      affected = affected.union(new.models)
+    }
   }
 
   affected
 }
 
 fn replace_part(edit drafted: Tree, models: Models, replacement: Replace) {
-  found = uses(drafted, models, replacement.part, replacement.line)
-  if found.is_empty() { fail Reason.part_not_used }
-  for use in found {
-    drafted.set(use.line, use.models, :part(Part { part: replacement.by, quantity: use.quantity }))
+  var is_used = false
+  for path, edit held in drafted.lines {
+    for new in replacement.new_variants(path, held, models) {
+      held.set(new.models, new.item)
+      is_used = true
+    }
   }
+
+  if not is_used { fail Reason.part_not_used }
 }
 
 // Removing an assembly removes what's in it.
 fn remove(edit drafted: Tree, models: Models, root: Str) {
   if not models.overlaps(drafted.line(root).models()) { fail Reason.no_line }
-  var inside = List<Text>()
-  for path, _ in drafted.lines {
-    if tree.is_within(path, root) { inside.push(path) }
+  for path, edit held in drafted.lines {
+    if tree.is_within(path, root) { held.set(models, none) }
   }
-
-  for path in inside { drafted.set(path, models, none) }
 }

@@ -5,7 +5,7 @@ import json { Json }
 import server/http { Created, Reply, Request, Response }
 import server/saved_state { Tx }
 import server/verbs { Verbs }
-import ./edit_routes { Note, PageSize }
+import ./edit_routes { Note, PageSize, revision_limits }
 import ./line { Item }
 import ./merge { Cell, Versions }
 import ./range { Condition, Described }
@@ -17,10 +17,7 @@ import ./state { Action, database, Revision, Settlement, Side, State, TreeFull }
 pub fn add_routes(edit router: http.Router<Text>) {
   router.read("GET /conflicts", list_conflicts)
   router.read("GET /conflicts/:id", show_conflict)
-  router.with(
-    http.Options { cpu: 1s },
-    group => group.write("POST /conflicts/:id/settlements", settle),
-  )
+  router.with(revision_limits, group => group.write("POST /conflicts/:id/settlements", settle))
 }
 
 data PageWanted is http.Query { from: Text = "", limit: PageSize = 200 }

@@ -11,11 +11,12 @@ import ./refusals
 import ./roles { Buyer, Engineer }
 import ./state { database, Edit, Revision, State, TreeFull }
 
+// For a route that makes a revision. The largest edit to the largest list takes a few seconds.
+pub const revision_limits = http.Options { max_body: 1 << 20, cpu: 20s }
+
 pub fn add_routes(edit router: http.Router<Text>) {
   router.read("GET /lines", list_lines)
-  router.with(http.Options { max_body: 1 << 20, cpu: 1s }, group => {
-    group.write("POST /edits", make_edit)
-  })
+  router.with(revision_limits, group => { group.write("POST /edits", make_edit) })
 }
 
 pub type PageSize = Int where 1 <= it <= 200

@@ -94,6 +94,7 @@ pub fn Line.split(self, models: Models) -> List<Piece> {
 
 // The models in which the two lines don't hold the same.
 pub fn Line.differences(self, other: Line) -> Models {
+  if self == other { return Models.empty() }  // Most lines are untouched, and this is quicker.
   var differing = other.models().without(@models())
   for variant in @variants {
     same = other.models_where(item => item == variant.item)

@@ -19,6 +19,8 @@ pub fn total_parts(within: Tree, model: ModelId) -> Map<Text, Nat> {
 
 // How many times a line occurs in one unit, which is the product of its assemblies' quantities.
 fn copies(within: Tree, path: Str, model: ModelId) -> Nat {
+  claim terminates
+
   assembly = tree.parent(path) else return Nat.from_u64(1)
   some(:assembly(held)) = within.at(assembly, model) else panic("a line isn't in an assembly")
   copies(within, assembly, model).mul(Nat.from_u64(u64(held.quantity)))

@@ -36,7 +36,7 @@ pub fn ancestors(path: Str) -> List<Str> {
 
 // Whether `path` is `root`, or is inside it at any depth.
 pub fn is_within(path: Str, root: Str) -> Bool {
-  path.starts_with(root) and (path.size == root.size or path[root.size] == '/')
+  (path.size == root.size or path.get(root.size) == '/') and path.starts_with(root)
 }
 
 // A line that isn't listed is the same as one that no model has.

@@ -1,10 +1,54 @@
-// Checks the built server, on real sockets and files.
+// Runs the built server at its limits: 1,024 models, 20,000 lines nested 32 deep, edits of 1,000
+// changes, and a conflict over most of the lines. Then kills it, and checks what it kept.
 import exec
 import json { Json }
 import settings
 import web
 
 data Joined is Json { token: Text }
+data Counted is Json { count: Int }
+data Saved is Json { revision: Int, in_conflict: Counted? }
+data Total is Json { part: Text, quantity: Text }
+data Exported is Json { parts: List<Total> }
+
+// JSON is written with ' for " here, so that it can be interpolated.
+fn post(api: web.Client, path: Url, body: Str) -> Saved {
+  api.post_json<Saved>(path, json.encode(json.decode<json.RawJson>(body.replace("'", `"`))))
+}
+
+fn send_edit(api: web.Client, base: Int, when: Str, changes: [Text]) -> Saved {
+  post(api, "/edits", "\{'base':{base},'when':[{when}],'changes':[{changes.join(",")}]}")
+}
+
+fn names(prefix: Str, count: Size) -> Text { List.filled_by(count, i => "'{prefix}{i}'").join(",") }
+
+// Returns the revision that has 31 nested assemblies of 2 each, with 19,969 lines of 1.5 screws in
+// the innermost.
+fn fill(api: web.Client) -> Int {
+  range = "\{'capacity':[{names("c", 16)}],'voltage':[{names("v", 8)}],'finish':[{names("f", 8)}]}"
+  var revision = post(api, "/models", range).revision, path = "", changes = List<Text>()
+  for _ in 0..31 {
+    path.add("assembly-number")
+    changes.push("\{'op':'add_assembly','line':'{path}','quantity':2}")
+    path.add("/")
+  }
+
+  for i in 0..19_969 {
+    changes.push("\{'op':'add_part','line':'{path}{i}','part':'M4','quantity':1.5}")
+  }
+
+  for batch in changes.chunks(1_000) { revision = send_edit(api, revision, "\{}", batch).revision }
+  revision
+}
+
+fn replace_screws(by: Str) -> Text { "\{'op':'replace','part':'M4','by':'{by}'}" }
+
+fn check_export(api: web.Client, capacity: Str, part: Str) {
+  wanted = Total { part, quantity: "{19_969 * 3 * (1 << 30)}" }
+  if api.get_json<Exported>("/models/{capacity}/v7/f7/export").parts != [wanted] {
+    panic("the totals are wrong")
+  }
+}
 
 // Starts the server, and waits until it says that it's ready.
 fn start() -> exec.Child {
@@ -28,17 +72,30 @@ fn start() -> exec.Child {
 
 fn main() {
   url = settings.url("URL") else panic("URL isn't set")
-  var api = web.Client { site: web.site(url) }, server = start()
+  var api = web.Client { site: web.site(url), timeout: 60s }, server = start()
   token = api.post_json<Joined>("/login", `{"name":"root","password":"a long password"}`).token
   api.auth = web.bearer_from_secret(copy token, url)
-  _ = api.post_json<json.RawJson>(
-    "/models",
-    `{"capacity":["9k"],"voltage":["230V"],"finish":["white"]}`,
-  )
-  models = api.get_json<json.RawJson>("/models")
+
+  base = fill(api)
+  check_export(api, "c15", "M4")
+  _ = send_edit(api, base, "\{}", [replace_screws("M5")])
+  held = send_edit(api, base, "\{}", [replace_screws("M6")])
+  if held.in_conflict?.count != 1_024 { panic("the conflict is missing") }
+  _ = api.get_json<json.RawJson>("/conflicts/{held.revision}")
+  _ = api.get_json<json.RawJson>("/lines?revision={base}")
+  _ = post(api, "/replacements/preview", "\{'part':'M5','by':'M7'}")
 
   _ = exec.stop(server, :kill, 0s)
   server = start()
-  if api.get_json<json.RawJson>("/models") != models { panic("the range is lost") }
+  if api.send("/models/c0/v7/f7/export", web.Request {}).status() != 409 {
+    panic("a model in conflict was exported")
+  }
+
+  _ = post(
+    api,
+    "/conflicts/{held.revision}/settlements",
+    "\{'base':{held.revision},'when':[\{}],'keep':'proposed'}",
+  )
+  check_export(api, "c0", "M6")
   if exec.stop(server, :term, 10s) is not :exited(0) { panic("the server didn't stop cleanly") }
 }
