@@ -23,20 +23,48 @@ pub fn is_assembly(item: Item?) -> Bool { item is some(:assembly(_)) }
 
 pub data Variant { models: Models, item: Item }
 
-// No two variants share a model or an item, and none is for no model.
+fn are_apart(a: Variant, b: Variant) -> Bool {
+  a.item != b.item and not a.models.overlaps(b.models)
+}
+
 pub type Line { pub readonly variants: List<Variant> = [] }
+  // A line never holds two things in one model, and lists each item once.
+  // allow(slow-guard): a line has at most one variant for each model, and usually just a few.
+  claim every i in 0..@variants.size {
+    every j in 0..i { are_apart(@variants[i], @variants[j]) }
+  }
+
 pub Line is store.Row
 
-pub fn Line.empty() -> Line { Line {} }
+pub fn Line.empty() -> Line {
+  claim every model: ModelId { result.at(model) is none }
+
+  Line {}
+}
 
 // Returns none if this model doesn't have the line.
 pub fn Line.at(self, model: ModelId) -> Item? {
+  claim every variant in @variants {
+    if variant.models.has(model) { result == variant.item }
+  }
+
+  claim result is none or any variant in @variants { variant.models.has(model) }
+
   @variants.first_where(variant => variant.models.has(model))?.item
 }
 
 // Gives these models the item, or with none takes the line out of them.
 pub fn Line.set(edit self, models: Models, item: Item?) {
-  for edit variant in @variants {
+  claim every model: ModelId {
+    @at(model) == if models.has(model) { item } else { (old self).at(model) }
+  }
+
+  spec was = @variants
+  for at, edit variant in @variants {
+    invariant @variants.size == was.size
+    invariant every i in at..was.size { @variants[i] == was[i] }
+    invariant every i in 0..at { is_updated(@variants[i], was[i], models, item) }
+
     variant.models = if item == variant.item {
       variant.models.union(models)
     } else {
@@ -48,23 +76,61 @@ pub fn Line.set(edit self, models: Models, item: Item?) {
     @variants.push(Variant { models, item: new })
   }
 
+  prove every i in 0..@variants.size {
+    every j in 0..i { are_apart(@variants[i], @variants[j]) }
+  }
+
+  prove every model: ModelId {
+    @at(model) == if models.has(model) { item } else { (old self).at(model) }
+  }
+
+  @drop_unused()
+}
+
+spec fn is_updated(now: Variant, was: Variant, models: Models, item: Item?) -> Bool {
+  now.item == was.item and every model: ModelId {
+    now.models.has(model)
+      == if models.has(model) { item == was.item } else { was.models.has(model) }
+  }
+}
+
+fn Line.drop_unused(edit self) {
+  claim every model: ModelId { @at(model) == (old self).at(model) }
+
   @variants.retain(variant => not variant.models.is_empty())
 }
 
-// For each pair, gives the second model, which has to be new, what the first has.
+// For each pair, gives the second model, which has no lines yet, what the first has.
 pub fn Line.copy_between(edit self, pairs: [(ModelId, ModelId)]) {
-  for edit variant in @variants {
+  for variant in copy @variants {
+    var copies = Models.empty()
     for (from, to) in pairs {
-      if variant.models.has(from) { variant.models.add(to) }
+      if variant.models.has(from) { copies.add(to) }
     }
+
+    @set(copies, variant.item)
   }
 }
 
 // The models that have this line.
-pub fn Line.models(self) -> Models { @models_where(_ => true) }
+pub fn Line.models(self) -> Models {
+  claim every model: ModelId { result.has(model) == (@at(model) is not none) }
+
+  @models_where(_ => true)
+}
 
 // The models in which this line is an assembly.
-pub fn Line.assembly_models(self) -> Models { @models_where(item => item is :assembly(_)) }
+pub fn Line.assembly_models(self) -> Models {
+  claim every model: ModelId { result.has(model) == is_assembly(@at(model)) }
+
+  @models_where(item => item is :assembly(_))
+}
+
+fn Line.models_holding(self, item: Item) -> Models {
+  claim every model: ModelId { result.has(model) == (@at(model) == item) }
+
+  @models_where(held => held == item)
+}
 
 fn Line.models_where(self, test: fn(Item) -> Bool) -> Models {
   var found = Models.empty()
@@ -80,8 +146,37 @@ pub data Piece { models: Models, item: Item? }
 
 // Divides `models` into pieces by what this line holds in them.
 pub fn Line.split(self, models: Models) -> List<Piece> {
+  claim every piece in result {
+    every model: ModelId {
+      if piece.models.has(model) { models.has(model) and piece.item == @at(model) }
+    }
+  }
+
+  claim every model: ModelId {
+    if models.has(model) {
+      any piece in result { piece.models.has(model) }
+    }
+  }
+
   var pieces = List<Piece>(), rest = models
-  for variant in @variants {
+  for at, variant in @variants {
+    invariant every model: ModelId {
+      rest.has(model)
+        == (models.has(model) and every i in 0..at { not @variants[i].models.has(model) })
+    }
+
+    invariant every piece in pieces {
+      every model: ModelId {
+        if piece.models.has(model) { models.has(model) and piece.item == @at(model) }
+      }
+    }
+
+    invariant every model: ModelId {
+      if models.has(model) and not rest.has(model) {
+        any piece in pieces { piece.models.has(model) }
+      }
+    }
+
     shared = rest.intersection(variant.models)
     if shared.is_empty() { continue }
     pieces.push(Piece { models: shared, item: variant.item })
@@ -94,10 +189,18 @@ pub fn Line.split(self, models: Models) -> List<Piece> {
 
 // The models in which the two lines don't hold the same.
 pub fn Line.differences(self, other: Line) -> Models {
+  claim every model: ModelId { result.has(model) == (@at(model) != other.at(model)) }
+
   if self == other { return Models.empty() }  // Most lines are untouched, and this is quicker.
   var differing = other.models().without(@models())
-  for variant in @variants {
-    same = other.models_where(item => item == variant.item)
+  for at, variant in @variants {
+    invariant every model: ModelId {
+      differing.has(model)
+        == (@at(model) != other.at(model)
+          and every i in at..@variants.size { not @variants[i].models.has(model) })
+    }
+
+    same = other.models_holding(variant.item)
     differing = differing.union(variant.models.without(same))
   }
 

@@ -11,7 +11,11 @@ pub type ModelId = Int where 0 <= it < max_models
 pub type Models { words: [u64; word_count] = [0; word_count] }
 pub Models is store.Row
 
-pub fn Models.empty() -> Models { Models {} }
+pub fn Models.empty() -> Models {
+  claim every id: ModelId { not result.has(id) }
+
+  Models {}
+}
 
 pub fn Models.of(ids: [ModelId]) -> Models {
   var set = Models {}
@@ -21,31 +25,53 @@ pub fn Models.of(ids: [ModelId]) -> Models {
 
 pub fn Models.has(self, id: ModelId) -> Bool { (@words[id / 64] >> (id % 64)) & 1 == 1 }
 
-pub fn Models.add(edit self, id: ModelId) { @words[id / 64] |= u64(1) << (id % 64) }
+pub fn Models.add(edit self, id: ModelId) {
+  claim every other: ModelId { @has(other) == (other == id or (old self).has(other)) }
 
-pub fn Models.is_empty(self) -> Bool { @words.all(word => word == 0) }
+  @words[id / 64] |= u64(1) << (id % 64)
+}
+
+pub fn Models.is_empty(self) -> Bool {
+  claim result == every id: ModelId { not @has(id) }
+
+  @words.all(word => word == 0)
+}
 
 pub fn Models.union(self, other: Models) -> Models {
+  claim every id: ModelId { result.has(id) == (@has(id) or other.has(id)) }
+
   var set = Models {}
   for i in 0..word_count { set.words[i] = @words[i] | other.words[i] }
   set
 }
 
 pub fn Models.intersection(self, other: Models) -> Models {
+  claim every id: ModelId { result.has(id) == (@has(id) and other.has(id)) }
+
   var set = Models {}
   for i in 0..word_count { set.words[i] = @words[i] & other.words[i] }
   set
 }
 
 pub fn Models.without(self, other: Models) -> Models {
+  claim every id: ModelId { result.has(id) == (@has(id) and not other.has(id)) }
+
   var set = Models {}
   for i in 0..word_count { set.words[i] = @words[i] & ~other.words[i] }
   set
 }
 
-pub fn Models.overlaps(self, other: Models) -> Bool { not @intersection(other).is_empty() }
+pub fn Models.overlaps(self, other: Models) -> Bool {
+  claim result == any id: ModelId { @has(id) and other.has(id) }
 
-pub fn Models.is_within(self, other: Models) -> Bool { @without(other).is_empty() }
+  not @intersection(other).is_empty()
+}
+
+pub fn Models.is_within(self, other: Models) -> Bool {
+  claim result == every id: ModelId { not @has(id) or other.has(id) }
+
+  @without(other).is_empty()
+}
 
 pub fn Models.ids(self) -> List<ModelId> {
   var ids = List<ModelId>()

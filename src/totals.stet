@@ -5,8 +5,26 @@ import ./line { Amount }
 import ./models { ModelId }
 import ./tree { Tree }
 
+// The product of the quantities of the assemblies that a line is inside.
+spec fn multiplier(within: Tree, path: Str, model: ModelId) -> Int {
+  assembly = tree.parent(path) else return 1
+  some(:assembly(held)) = within.at(assembly, model) else return 0
+  multiplier(within, assembly, model) * held.quantity
+}
+
+// The millionths of `part` that one line calls for.
+spec fn needed_by(within: Tree, path: Str, model: ModelId, part: Str) -> Int {
+  some(:part(held)) = within.at(path, model) else return 0
+  if held.part == part { multiplier(within, path, model) * held.quantity.units } else { 0 }
+}
+
 // By part number. A part that the model doesn't use isn't listed.
 pub fn total_parts(within: Tree, model: ModelId) -> Map<Text, Nat> {
+  claim every part: Text {
+    (result.get(part)?.value() else 0)
+      == within.lines.entry_list().sum(entry => needed_by(within, entry.key, model, part))
+  }
+
   var totals = Map<Text, Nat>()
   for path, line in within.lines {
     some(:part(held)) = line.at(model) else continue
@@ -20,9 +38,12 @@ pub fn total_parts(within: Tree, model: ModelId) -> Map<Text, Nat> {
 // How many times a line occurs in one unit, which is the product of its assemblies' quantities.
 fn copies(within: Tree, path: Str, model: ModelId) -> Nat {
   claim terminates
+  claim result.value() == multiplier(within, path, model)
 
   assembly = tree.parent(path) else return Nat.from_u64(1)
   some(:assembly(held)) = within.at(assembly, model) else panic("a line isn't in an assembly")
+
+  // allow(deep-input): a line is at most 32 deep.
   copies(within, assembly, model).mul(Nat.from_u64(u64(held.quantity)))
 }
 

@@ -18,6 +18,8 @@ pub type LinePath = Text
 
 // Returns none for a line at the top of the list.
 pub fn parent(path: Str) -> Str? {
+  claim if result is some(assembly) { assembly.size < path.size }
+
   (before, after) = path.cut_last('/')
   if after is none { none } else { before }
 }
@@ -49,11 +51,28 @@ pub fn Tree.line(self, path: Str) -> read Line { @lines.get(path) else no_line }
 pub fn Tree.at(self, path: Str, model: ModelId) -> Item? { @line(path).at(model) }
 
 pub fn Tree.set(edit self, path: Str, models: Models, item: Item?) {
+  claim every other: Text {
+    every model: ModelId {
+      @at(other, model)
+        == if other == path and models.has(model) { item } else { (old self).at(other, model) }
+    }
+  }
+
   @lines.get_or_insert(path, Line.empty()).set(models, item)
 }
 
-// Those of `models` that have a place for this line, because its parent is an assembly in them.
+// A line can only be at the top of the list, or in an assembly.
+pub spec fn Tree.has_place_for(self, path: Str, model: ModelId) -> Bool {
+  assembly = parent(path) else return true
+  line.is_assembly(@at(assembly, model))
+}
+
+// Those of `models` that have a place for this line.
 pub fn Tree.with_place_for(self, path: Str, models: Models) -> Models {
+  claim every model: ModelId {
+    result.has(model) == (models.has(model) and @has_place_for(path, model))
+  }
+
   assembly = parent(path) else return models
   models.intersection(@line(assembly).assembly_models())
 }
