@@ -1,7 +1,7 @@
 // Merges an edit with whatever was saved after its author read the list. Each model is merged on
 // its own, but models that hold the same items are handled together.
-import ./line { Item, Part }
-import ./models { Models }
+import ./line { Item, Line, Part, Piece }
+import ./models { ModelId, Models }
 import ./tree { Tree }
 
 // The list as an edit's author saw it, as they mean it to be, and as it is now.
@@ -14,6 +14,12 @@ type Outcome = agreed(Item?) | clash
 
 // One side may change a line's part while the other changes its quantity.
 fn merge_item(base: Item?, proposed: Item?, current: Item?) -> Outcome {
+  claim if result is :agreed(merged) {
+    keeps(merged, proposed, base) and keeps(merged, current, base)
+  }
+
+  claim if result is :clash { proposed != base and current != base and proposed != current }
+
   if proposed == base or proposed == current { return :agreed(current) }
   if current == base { return :agreed(proposed) }
   (some(:part(was)), some(:part(ours)), some(:part(theirs))) =
@@ -21,6 +27,20 @@ fn merge_item(base: Item?, proposed: Item?, current: Item?) -> Outcome {
   part = merge_field(was.part, ours.part, theirs.part) else return :clash
   quantity = merge_field(was.quantity, ours.quantity, theirs.quantity) else return :clash
   :agreed(:part(Part { part, quantity }))
+}
+
+// It makes no difference which of two edits is saved first.
+pub proof fn order_is_ignored(base: Item?, one: Item?, other: Item?) {
+  claim merge_item(base, one, other) == merge_item(base, other, one)
+}
+
+// Whether `merged` has all that `side` changed about a line.
+spec fn keeps(merged: Item?, side: Item?, base: Item?) -> Bool {
+  if side == base or merged == side { return true }
+  (some(:part(kept)), some(:part(wanted)), some(:part(was))) =
+    (merged, side, base) else return false
+  (wanted.part == was.part or kept.part == wanted.part)
+    and (wanted.quantity == was.quantity or kept.quantity == wanted.quantity)
 }
 
 fn merge_field<T: Equal + Copy + Owned>(base: T, proposed: T, current: T) -> T? {
@@ -33,11 +53,80 @@ fn merge_field<T: Equal + Copy + Owned>(base: T, proposed: T, current: T) -> T? 
   }
 }
 
+spec fn Versions.outcome(self, path: Str, model: ModelId) -> Outcome {
+  merge_item(@base.at(path, model), @proposed.at(path, model), @current.at(path, model))
+}
+
+// Whether `side` adds a line to an assembly that `other` removes.
+spec fn strands(side: Tree, other: Tree, base: Tree, path: Str, model: ModelId) -> Bool {
+  base.at(path, model) is none
+    and side.at(path, model) is not none
+    and base.has_place_for(path, model)
+    and not other.has_place_for(path, model)
+}
+
+spec fn Versions.clashes(self, path: Str, model: ModelId) -> Bool {
+  @outcome(path, model) is :clash
+    or strands(@proposed, @current, @base, path, model)
+    or strands(@current, @proposed, @base, path, model)
+}
+
+spec fn agree_outside(one: Tree, other: Tree, models: Models) -> Bool {
+  every path: Text {
+    every model: ModelId {
+      models.has(model) or one.at(path, model) == other.at(path, model)
+    }
+  }
+}
+
+spec fn affects(side: Tree, base: Tree, model: ModelId) -> Bool {
+  any path: Text { side.at(path, model) != base.at(path, model) }
+}
+
+spec fn Versions.is_true_of(self, cell: Cell, path: Str, models: Models) -> Bool {
+  every model: ModelId {
+    if cell.models.has(model) {
+      models.has(model)
+        and cell.base == @base.at(path, model)
+        and cell.proposed == @proposed.at(path, model)
+        and cell.current == @current.at(path, model)
+    }
+  }
+}
+
+spec fn covers(cells: [Cell], pieces: [Piece]) -> Bool {
+  every piece in pieces {
+    every model: ModelId {
+      if piece.models.has(model) {
+        any cell in cells { cell.models.has(model) }
+      }
+    }
+  }
+}
+
 pub fn Versions.cells(self, path: Str, models: Models) -> List<Cell> {
+  claim every cell in result { @is_true_of(cell, path, models) }
+  claim every model: ModelId {
+    if models.has(model) {
+      any cell in result { cell.models.has(model) }
+    }
+  }
+
   var cells = List<Cell>()
-  for base in @base.line(path).split(models) {
-    for proposed in @proposed.line(path).split(base.models) {
-      for current in @current.line(path).split(proposed.models) {
+  bases = @base.line(path).split(models)
+  for i, base in bases {
+    invariant covers(cells, bases[..i])
+
+    proposals = @proposed.line(path).split(base.models)
+    for j, proposed in proposals {
+      invariant covers(cells, bases[..i]) and covers(cells, proposals[..j])
+
+      currents = @current.line(path).split(proposed.models)
+      for k, current in currents {
+        invariant covers(cells, bases[..i])
+          and covers(cells, proposals[..j])
+          and covers(cells, currents[..k])
+
         cells.push(Cell {
           models: current.models,
           base: base.item,
@@ -53,21 +142,41 @@ pub fn Versions.cells(self, path: Str, models: Models) -> List<Cell> {
 
 // The models in which `side` has changed a line since `base`.
 fn changed_by(side: Tree, base: Tree, path: Str) -> Models {
+  claim every model: ModelId {
+    result.has(model) == (side.at(path, model) != base.at(path, model))
+  }
+
   side.line(path).differences(base.line(path))
 }
 
-// The models in which `side` adds a line to an assembly that `other` removes.
 fn stranded(side: Tree, other: Tree, base: Tree, path: Str) -> Models {
+  claim every model: ModelId { result.has(model) == strands(side, other, base, path, model) }
+
   added = side.line(path).models().without(base.line(path).models())
   base.with_place_for(path, added).without(other.with_place_for(path, added))
 }
 
 // The models in which the two sides can't both have their way with a line.
 fn Versions.clashing(self, path: Str) -> Models {
-  var found =
-    stranded(@proposed, @current, @base, path).union(stranded(@current, @proposed, @base, path))
+  claim every model: ModelId { result.has(model) == @clashes(path, model) }
+
+  @disagreeing(path)
+    .union(stranded(@proposed, @current, @base, path))
+    .union(stranded(@current, @proposed, @base, path))
+}
+
+fn Versions.disagreeing(self, path: Str) -> Models {
+  claim every model: ModelId { result.has(model) == (@outcome(path, model) is :clash) }
+
   both = changed_by(@proposed, @base, path).intersection(changed_by(@current, @base, path))
-  for cell in @cells(path, both) {
+  cells = @cells(path, both)
+  var found = Models.empty()
+  for at, cell in cells {
+    invariant every model: ModelId {
+      found.has(model)
+        == (@outcome(path, model) is :clash and any i in 0..at { cells[i].models.has(model) })
+    }
+
     if merge_item(cell.base, cell.proposed, cell.current) is :clash {
       found = found.union(cell.models)
     }
@@ -78,20 +187,86 @@ fn Versions.clashing(self, path: Str) -> Models {
 
 // Every line that either side has.
 fn Versions.paths(self) -> List<Text> {
+  claim every path: Text {
+    if @proposed.lines.has(path) or @current.lines.has(path) { result.has(path) }
+  }
+
   @proposed.lines.keys() + @current.lines.keys().filter(path => not @proposed.lines.has(path))
+}
+
+spec fn Versions.combined(self, path: Str, model: ModelId, models: Models) -> Item? {
+  if models.has(model) and @outcome(path, model) is :agreed(item) {
+    item
+  } else {
+    @current.at(path, model)
+  }
 }
 
 // Returns the current tree, with each of the edit's changes to `models` that doesn't clash.
 fn Versions.combine(self, models: Models) -> Tree {
+  claim every path: Text {
+    every model: ModelId { result.at(path, model) == @combined(path, model, models) }
+  }
+
+  paths = @paths()
   var next = copy @current
-  for path in @paths() {
-    for cell in @cells(path, models.intersection(changed_by(@proposed, @base, path))) {
-      :agreed(item) = merge_item(cell.base, cell.proposed, cell.current) else continue
-      next.set(path, cell.models, item)
+  for at, path in paths {
+    invariant every other: Text {
+      every model: ModelId {
+        next.at(other, model)
+          == if paths[..at].has(other) {
+            @combined(other, model, models)
+          } else {
+            @current.at(other, model)
+          }
+      }
     }
+
+    next.lines[path] = @combine_line(path, models)
   }
 
   next
+}
+
+fn Versions.combine_line(self, path: Str, models: Models) -> Line {
+  claim every model: ModelId { result.at(model) == @combined(path, model, models) }
+
+  cells = @cells(path, models.intersection(changed_by(@proposed, @base, path)))
+  var next = copy @current.line(path)
+  for at, cell in cells {
+    invariant every model: ModelId {
+      next.at(model)
+        == if any i in 0..at { cells[i].models.has(model) } {
+          @combined(path, model, models)
+        } else {
+          @current.at(path, model)
+        }
+    }
+
+    :agreed(item) = merge_item(cell.base, cell.proposed, cell.current) else continue
+    next.set(cell.models, item)
+  }
+
+  next
+}
+
+// The models in which any line clashes.
+fn Versions.all_clashing(self) -> Models {
+  claim every model: ModelId {
+    result.has(model) == any path: Text { @clashes(path, model) }
+  }
+
+  paths = @paths()
+  var found = Models.empty()
+  for at, path in paths {
+    invariant every model: ModelId {
+      found.has(model) == any i in 0..at { @clashes(paths[i], model) }
+    }
+
+    found = found.union(@clashing(path))
+  }
+
+  found
 }
 
 pub data Merged { tree: Tree, in_conflict: Models }
@@ -99,8 +274,39 @@ pub data Merged { tree: Tree, in_conflict: Models }
 // Merges the edit into `models`, which its condition covers. If any line clashes in a model, that
 // model gets none of the edit, since half of an edit may make no sense.
 pub fn Versions.merge(self, models: Models) -> Merged {
-  var clashing = Models.empty()
-  for path in @paths() { clashing = clashing.union(@clashing(path)) }
+  // Nothing changes in a model that's outside the condition, or in conflict.
+  claim every path: Text {
+    every model: ModelId {
+      if not models.has(model) or result.in_conflict.has(model) {
+        result.tree.at(path, model) == @current.at(path, model)
+      }
+    }
+  }
+
+  // Every other model gets all that either side changed.
+  claim every path: Text {
+    every model: ModelId {
+      if models.has(model) and not result.in_conflict.has(model) {
+        @outcome(path, model) == :agreed(result.tree.at(path, model))
+          and keeps(result.tree.at(path, model), @proposed.at(path, model), @base.at(path, model))
+          and keeps(result.tree.at(path, model), @current.at(path, model), @base.at(path, model))
+      }
+    }
+  }
+
+  claim every model: ModelId {
+    result.in_conflict.has(model)
+      == (models.has(model) and any path: Text { @clashes(path, model) })
+  }
+
+  // Nobody waits for the lead over a model that only one side affects.
+  claim every model: ModelId {
+    if result.in_conflict.has(model) {
+      affects(@proposed, @base, model) and affects(@current, @base, model)
+    }
+  }
+
+  clashing = @all_clashing()
   Merged { tree: @combine(models.without(clashing)), in_conflict: models.intersection(clashing) }
 }
 
@@ -139,16 +345,24 @@ fn add_dispute(edit disputes: Map<Text, Models>, path: Str, models: Models) {
 // Merges the edit into `models` in spite of a conflict. Each disputed line or assembly becomes what
 // the edit's author drafted, and everything else is merged as usual.
 pub fn Versions.overrule(self, models: Models) -> Tree {
+  claim agree_outside(result, @current, models)
+
   disputes = @disputes(models)
   var next = @combine(models)
   for path in @paths() {
+    invariant agree_outside(next, @current, models)
+
     var taken = disputes.get(path) else Models.empty()
     for assembly in tree.ancestors(path) {
       disputed = disputes.get(assembly) else continue
       taken = taken.union(disputed.intersection(@reshaped(assembly)))
     }
 
-    for piece in @proposed.line(path).split(taken) { next.set(path, piece.models, piece.item) }
+    for piece in @proposed.line(path).split(models.intersection(taken)) {
+      invariant agree_outside(next, @current, models)
+
+      next.set(path, piece.models, piece.item)
+    }
   }
 
   next
