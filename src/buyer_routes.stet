@@ -4,6 +4,7 @@ import json { Json }
 import server/http { Request }
 import server/verbs { Verbs }
 import ./changes { Replace }
+import ./models { ModelId }
 import ./range { Described, Model, Option }
 import ./refusals
 import ./roles { Buyer }
@@ -28,8 +29,13 @@ data PartsList is Json {
   parts: List<Total>,
 }
 
-fn parts_list(state: State, model: Model) -> PartsList {
-  id = error.found(state.range().find(model))
+fn model_id(state: State, model: Model) -> ModelId { error.found(state.range().find(model)) }
+
+fn parts_list(state: State, id: ModelId) -> PartsList {
+  claim result.complete == not state.is_in_conflict(id)
+  claim result.complete == result.conflicts.is_empty()
+
+  model = state.range().models[id]
   found = totals.total_parts(state.tree_at(state.head()), id)
   var parts = found.map((part, total) => Total { part, quantity: totals.text(total) })
   parts.sort_by(total => total.part[..])
@@ -37,8 +43,11 @@ fn parts_list(state: State, model: Model) -> PartsList {
   PartsList { model, revision: state.head(), complete: conflicts.is_empty(), conflicts, parts }
 }
 
-fn complete_parts_list(state: State, model: Model) -> PartsList {
-  listed = parts_list(state, model)
+fn complete_parts_list(state: State, id: ModelId) -> PartsList {
+  claim fails == state.is_in_conflict(id)
+  claim if succeeds { result.complete }
+
+  listed = parts_list(state, id)
   if listed.conflicts.first() is some(number) {
     fail error.conflict("this model waits for conflict {number} to be settled", code: "unsettled")
   }
@@ -53,7 +62,11 @@ fn show_parts(
   voltage: Option,
   finish: Option,
 ) -> PartsList {
-  database.read(request, state => parts_list(state, Model { capacity, voltage, finish }))
+  database.read(request, state => parts_list(state, model_id(state, Model {
+    capacity,
+    voltage,
+    finish,
+  })))
 }
 
 fn export_parts(
@@ -63,7 +76,11 @@ fn export_parts(
   voltage: Option,
   finish: Option,
 ) -> PartsList {
-  database.read(request, state => complete_parts_list(state, Model { capacity, voltage, finish }))
+  database.read(request, state => complete_parts_list(state, model_id(state, Model {
+    capacity,
+    voltage,
+    finish,
+  })))
 }
 
 // `affected` describes the same models that `models` lists. The answer may yet change for those

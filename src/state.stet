@@ -132,14 +132,19 @@ pub fn State.unsettled(self) -> Models {
   models
 }
 
+pub spec fn State.is_in_conflict(self, model: ModelId) -> Bool {
+  any number: Int {
+    @conflicts.row(number) is some(waiting) and waiting.has(model)
+  }
+}
+
 // The unsettled conflicts that a model is in.
 pub fn State.conflicts_of(self, model: ModelId) -> List<Int> {
-  var found = List<Int>()
-  for row in @conflicts.all() {
-    if row.value().has(model) { found.push(row.key()) }
-  }
+  claim result.is_empty() == not @is_in_conflict(model)
 
-  found
+  @conflicts.all()
+    .keys()
+    .filter(number => @conflicts.get(number) is some(waiting) and waiting.has(model))
 }
 
 // Saves `next` as a new revision, and returns the models whose lines that changed. `next` has to
