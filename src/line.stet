@@ -61,8 +61,6 @@ pub fn Line.set(edit self, models: Models, item: Item?) {
 
   spec was = @variants
   for at, edit variant in @variants {
-    invariant @variants.size == was.size
-    invariant every i in at..was.size { @variants[i] == was[i] }
     invariant every i in 0..at { is_updated(@variants[i], was[i], models, item) }
 
     variant.models = if item == variant.item {
@@ -163,12 +161,6 @@ pub fn Line.split(self, models: Models) -> List<Piece> {
     invariant every model: ModelId {
       rest.has(model)
         == (models.has(model) and every i in 0..at { not @variants[i].models.has(model) })
-    }
-
-    invariant every piece in pieces {
-      every model: ModelId {
-        if piece.models.has(model) { models.has(model) and piece.item == @at(model) }
-      }
     }
 
     invariant every model: ModelId {

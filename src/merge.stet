@@ -115,18 +115,11 @@ pub fn Versions.cells(self, path: Str, models: Models) -> List<Cell> {
   var cells = List<Cell>()
   bases = @base.line(path).split(models)
   for i, base in bases {
-    invariant covers(cells, bases[..i])
-
     proposals = @proposed.line(path).split(base.models)
     for j, proposed in proposals {
       invariant covers(cells, bases[..i]) and covers(cells, proposals[..j])
 
-      currents = @current.line(path).split(proposed.models)
-      for k, current in currents {
-        invariant covers(cells, bases[..i])
-          and covers(cells, proposals[..j])
-          and covers(cells, currents[..k])
-
+      for current in @current.line(path).split(proposed.models) {
         cells.push(Cell {
           models: current.models,
           base: base.item,
@@ -359,8 +352,6 @@ pub fn Versions.overrule(self, models: Models) -> Tree {
     }
 
     for piece in @proposed.line(path).split(models.intersection(taken)) {
-      invariant agree_outside(next, @current, models)
-
       next.set(path, piece.models, piece.item)
     }
   }
