@@ -48,10 +48,10 @@ fn change_password(caller: SignedIn<Text>, request: Request, given: Passwords) -
 
 data MemberView is Json { id: Text, name: Text, role: Role }
 data MemberPage is Json { members: List<MemberView>, next: Text? }
-data After is http.Query { after: Text = "" }
+data MembersWanted is http.Query { from: Text = "" }
 
-fn list_members(_: Staff<Text>, query: After) -> MemberPage {
-  page = database.members().list(query.after, 500)
+fn list_members(_: Staff<Text>, wanted: MembersWanted) -> MemberPage {
+  page = database.members().list(wanted.from, 500)
   listed = page.items.map(member => {
     MemberView { id: member.id, name: member.name, role: roles.with_rank(member.role) }
   })
