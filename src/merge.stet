@@ -20,6 +20,13 @@ fn merge_item(base: Item?, proposed: Item?, current: Item?) -> Outcome {
 
   claim if result is :clash { proposed != base and current != base and proposed != current }
 
+  // It's a clash only if nothing could satisfy both sides.
+  claim if result is :clash {
+    every merged: Item? {
+      not (keeps(merged, proposed, base) and keeps(merged, current, base))
+    }
+  }
+
   if proposed == base or proposed == current { return :agreed(current) }
   if current == base { return :agreed(proposed) }
   (some(:part(was)), some(:part(ours)), some(:part(theirs))) =
