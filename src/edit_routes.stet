@@ -11,7 +11,8 @@ import ./refusals
 import ./roles { Buyer, Engineer }
 import ./state { database, Edit, Revision, State, TreeFull }
 
-// For a route that makes a revision. The largest edit to the largest list takes a few seconds.
+// For a route that makes a revision. A large edit to the largest list takes a second or two, and
+// many changes to a line that differs in every model take longer.
 pub const revision_limits = http.Options { max_body: 1 << 20, cpu: 20s }
 
 pub fn add_routes(edit router: http.Router<Text>) {

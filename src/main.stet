@@ -1,4 +1,8 @@
 // An HTTP service for one parts tree that covers many air conditioner models.
+//
+// A condition becomes a set of models (range.stet, models.stet). An edit is drafted on the tree
+// that its author saw (changes.stet), merged with the latest one (merge.stet), and saved as a
+// revision (state.stet). NOTES.md lists the rules that must always hold.
 
 import cores
 import settings
