@@ -74,6 +74,8 @@ pub fn Models.is_within(self, other: Models) -> Bool {
 }
 
 pub fn Models.ids(self) -> List<ModelId> {
+  claim every id: ModelId { result.has(id) == @has(id) }
+
   var ids = List<ModelId>()
   for id in 0..max_models {
     if @has(id) { ids.push(id) }
