@@ -1,7 +1,7 @@
 // What an engineer can change, and the draft that an edit makes of the tree that they saw.
 import json { Json }
 import ./line { Assembly, Count, Item, Line, Part, PartNumber, Quantity, Variant }
-import ./models { Models }
+import ./models { ModelId, Models }
 import ./range { Condition, Range }
 import ./tree { LinePath, Tree }
 
@@ -45,6 +45,50 @@ fn Change.when(self) -> Condition? {
   }
 }
 
+// Whether a change's own `when` lets it reach a model.
+spec fn Change.covers(self, range: Range, model: ModelId) -> Bool {
+  match self {
+    :add_assembly(AddAssembly { when: some(when), .. })
+      | :add_part(AddPart { when: some(when), .. })
+      | :set_quantity(SetQuantity { when: some(when), .. })
+      | :replace(Replace { when: some(when), .. })
+      | :remove(Remove { when: some(when), .. }) => range.covers(when, model)
+    else => true
+  }
+}
+
+// Whether a change that covers a model turns what one of its lines `was` into what it's `now`.
+spec fn Change.turns(self, path: Str, has_place: Bool, was: Item?, now: Item?) -> Bool {
+  match self {
+    :add_assembly(new) if path == new.line and has_place =>
+      was is none and now == :assembly(Assembly { quantity: new.quantity })
+    :add_part(new) if path == new.line and has_place =>
+      was is none and now == :part(Part { part: new.part, quantity: new.quantity })
+    :set_quantity(set) if path == set.line => has_new_quantity(was, now, set.quantity)
+    :replace(replacement) => now == replacement.applied_to(path, was)
+    :remove(removal) if tree.lies_within(path, removal.line) => now is none
+    else => now == was
+  }
+}
+
+spec fn has_new_quantity(was: Item?, now: Item?, quantity: Quantity) -> Bool {
+  match was {
+    none => now is none
+    some(:part(held)) => now == :part(Part { part: held.part, quantity })
+    some(:assembly(_)) =>
+      now is some(:assembly(held)) and held.quantity * 1_000_000 == quantity.units
+  }
+}
+
+spec fn Replace.reaches(self, path: Str, item: Item?) -> Bool {
+  item is some(:part(used)) and used.part == @part and tree.lies_within(path, @line else path)
+}
+
+spec fn Replace.applied_to(self, path: Str, item: Item?) -> Item? {
+  some(:part(used)) = item else return item
+  if @reaches(path, item) { :part(Part { part: @by, quantity: used.quantity }) } else { item }
+}
+
 pub table Reason      | text: Literal {
   no_models           | "its condition and its edit's have no model in common"
   no_assembly         | "none of its models has an assembly for that line to go in"
@@ -60,18 +104,51 @@ pub data Refused { index: Int, reason: Reason }
 // Returns the tree as the edit's author means it to be, if nobody else has touched it. `models` are
 // those that the edit's condition covers.
 pub fn draft(base: Tree, range: Range, models: Models, changes: [Change]) -> Tree {
+  // A model changes only if the edit's condition covers it, and so does some change's own.
+  claim if succeeds {
+    every path: Text {
+      every model: ModelId {
+        result.at(path, model) == base.at(path, model)
+          or (models.has(model) and any change in changes { change.covers(range, model) })
+      }
+    }
+  }
+
   var drafted = copy base
   for index, change in changes {
-    covered = if change.when() is some(when) {
-      models.intersection(range.select(when))
-    } else {
-      models
+    make(edit drafted, range, models, change) catch Reason(reason) {
+      fail Refused { index, reason }
     }
-
-    apply(edit drafted, covered, change) catch reason { fail Refused { index, reason } }
   }
 
   drafted
+}
+
+fn make(edit drafted: Tree, range: Range, models: Models, change: Change) {
+  claim if succeeds {
+    every path: Text {
+      every model: ModelId {
+        if models.has(model) and change.covers(range, model) {
+          change.turns(
+            path,
+            (old drafted).has_place_for(path, model),
+            (old drafted).at(path, model),
+            drafted.at(path, model),
+          )
+        } else {
+          drafted.at(path, model) == (old drafted).at(path, model)
+        }
+      }
+    }
+  }
+
+  covered = if change.when() is some(when) {
+    models.intersection(range.select(when))
+  } else {
+    models
+  }
+
+  apply(edit drafted, covered, change)
 }
 
 // A change covers those of `models` that it makes sense in. It's refused if there are none.
@@ -89,6 +166,18 @@ fn apply(edit drafted: Tree, models: Models, change: Change) {
 }
 
 fn add(edit drafted: Tree, models: Models, path: Str, item: Item) {
+  claim if succeeds {
+    every other: Text {
+      every model: ModelId {
+        if other == path and models.has(model) and (old drafted).has_place_for(path, model) {
+          (old drafted).at(other, model) is none and drafted.at(other, model) == item
+        } else {
+          drafted.at(other, model) == (old drafted).at(other, model)
+        }
+      }
+    }
+  }
+
   covered = drafted.with_place_for(path, models)
   if covered.is_empty() { fail Reason.no_assembly }
   if covered.overlaps(drafted.line(path).models()) { fail Reason.line_exists }
@@ -96,8 +185,31 @@ fn add(edit drafted: Tree, models: Models, path: Str, item: Item) {
 }
 
 fn set_quantity(edit drafted: Tree, models: Models, path: Str, quantity: Quantity) {
+  claim if succeeds {
+    every other: Text {
+      every model: ModelId {
+        if other == path and models.has(model) {
+          has_new_quantity((old drafted).at(other, model), drafted.at(other, model), quantity)
+        } else {
+          drafted.at(other, model) == (old drafted).at(other, model)
+        }
+      }
+    }
+  }
+
   if not models.overlaps(drafted.line(path).models()) { fail Reason.no_line }
-  for piece in drafted.line(path).split(models) {
+  pieces = drafted.line(path).split(models)
+  for at, piece in pieces {
+    invariant every other: Text {
+      every model: ModelId {
+        if other == path and any i in 0..at { pieces[i].models.has(model) } {
+          has_new_quantity((old drafted).at(other, model), drafted.at(other, model), quantity)
+        } else {
+          drafted.at(other, model) == (old drafted).at(other, model)
+        }
+      }
+    }
+
     item: Item = match piece.item else continue {
       :part(held) => :part(Part { part: held.part, quantity })
       :assembly(_) =>
@@ -109,13 +221,39 @@ fn set_quantity(edit drafted: Tree, models: Models, path: Str, quantity: Quantit
 }
 
 fn whole(quantity: Quantity) -> Count? {
+  claim if result is some(count) { count * 1_000_000 == quantity.units }
+
   if quantity.to_int(:down) == quantity.to_int(:up) { quantity.to_int(:down) } else { none }
 }
 
 // What a replacement puts in one line, for those of `models` that use its part there.
 fn Replace.new_variants(self, path: Str, held: Line, models: Models) -> List<Variant> {
+  claim every new in result {
+    not new.models.is_empty() and every model: ModelId {
+      if new.models.has(model) {
+        models.has(model)
+          and @reaches(path, held.at(model))
+          and new.item == @applied_to(path, held.at(model))
+      }
+    }
+  }
+
+  claim every model: ModelId {
+    if models.has(model) and @reaches(path, held.at(model)) {
+      any new in result { new.models.has(model) }
+    }
+  }
+
   var found = List<Variant>()
-  for variant in held.variants {
+  for at, variant in held.variants {
+    invariant every model: ModelId {
+      if models.has(model)
+          and @reaches(path, held.at(model))
+          and any i in 0..at { held.variants[i].models.has(model) } {
+        any new in found { new.models.has(model) }
+      }
+    }
+
     :part(used) = variant.item else continue
     if used.part != @part or (@line is some(root) and not tree.is_within(path, root)) { continue }
     shared = models.intersection(variant.models)
@@ -128,31 +266,105 @@ fn Replace.new_variants(self, path: Str, held: Line, models: Models) -> List<Var
 
 // Those of `models` whose parts a replacement would change.
 pub fn affected_by(within: Tree, models: Models, replacement: Replace) -> Models {
+  claim every model: ModelId {
+    result.has(model)
+      == (models.has(model) and any path: Text {
+        replacement.applied_to(path, within.at(path, model)) != within.at(path, model)
+      })
+  }
+
   var affected = Models.empty()
   if replacement.by == replacement.part { return affected }
+  spec entries = within.lines.entry_list()
+  spec var done = 0
   for path, held in within.lines {
-    for new in replacement.new_variants(path, held, models) {
-      affected = affected.union(new.models)
+    invariant every model: ModelId {
+      affected.has(model)
+        == (models.has(model) and any i in 0..done {
+          replacement.reaches(entries[i].key, entries[i].value.at(model))
+        })
     }
+
+    spec done += 1
+    affected = affected.union(replacement.models_reached(path, held, models))
   }
 
   affected
 }
 
+fn Replace.models_reached(self, path: Str, held: Line, models: Models) -> Models {
+  claim every model: ModelId {
+    result.has(model) == (models.has(model) and @reaches(path, held.at(model)))
+  }
+
+  var reached = Models.empty()
+  for new in @new_variants(path, held, models) { reached = reached.union(new.models) }
+  reached
+}
+
 fn replace_part(edit drafted: Tree, models: Models, replacement: Replace) {
+  claim every path: Text {
+    every model: ModelId {
+      drafted.at(path, model)
+        == if models.has(model) {
+          replacement.applied_to(path, (old drafted).at(path, model))
+        } else {
+          (old drafted).at(path, model)
+        }
+    }
+  }
+
   var is_used = false
   for path, edit held in drafted.lines {
-    for new in replacement.new_variants(path, held, models) {
-      held.set(new.models, new.item)
-      is_used = true
-    }
+    if replacement.make_in(path, edit held, models) { is_used = true }
   }
 
   if not is_used { fail Reason.part_not_used }
 }
 
+// Returns whether any of `models` uses the part in this line.
+fn Replace.make_in(self, path: Str, edit held: Line, models: Models) -> Bool {
+  claim every model: ModelId {
+    held.at(model)
+      == if models.has(model) {
+        @applied_to(path, (old held).at(model))
+      } else {
+        (old held).at(model)
+      }
+  }
+
+  variants = @new_variants(path, held, models)
+  for at, new in variants {
+    invariant every model: ModelId {
+      held.at(model)
+        == if any i in 0..at { variants[i].models.has(model) } {
+          @applied_to(path, (old held).at(model))
+        } else {
+          (old held).at(model)
+        }
+    }
+
+    held.set(new.models, new.item)
+  }
+
+  not variants.is_empty()
+}
+
 // Removing an assembly removes what's in it.
 fn remove(edit drafted: Tree, models: Models, root: Str) {
+  claim if succeeds {
+    every path: Text {
+      every model: ModelId {
+        drafted.at(path, model)
+          == if models.has(model) and tree.lies_within(path, root) {
+            none
+          } else {
+            (old drafted).at(path, model)
+          }
+      }
+    }
+  }
+
   if not models.overlaps(drafted.line(root).models()) { fail Reason.no_line }
   for path, edit held in drafted.lines {
     if tree.is_within(path, root) { held.set(models, none) }

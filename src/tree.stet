@@ -18,7 +18,12 @@ pub type LinePath = Text
 
 // Returns none for a line at the top of the list.
 pub fn parent(path: Str) -> Str? {
-  claim if result is some(assembly) { assembly.size < path.size }
+  claim if result is some(assembly) {
+    assembly.size < path.size and path.starts_with(assembly) and path[assembly.size] == '/'
+  }
+
+  // What's left is one name.
+  claim every i in (result?.size else -1) + 1..path.size { path[i] != '/' }
 
   (before, after) = path.cut_last('/')
   if after is none { none } else { before }
@@ -36,9 +41,27 @@ pub fn ancestors(path: Str) -> List<Str> {
   found
 }
 
+// What `is_within` means, in terms of assemblies and not of text.
+pub spec fn lies_within(path: Str, root: Str) -> Bool {
+  decreases path.size
+
+  path == root or (parent(path) is some(assembly) and lies_within(assembly, root))
+}
+
 // Whether `path` is `root`, or is inside it at any depth.
 pub fn is_within(path: Str, root: Str) -> Bool {
+  claim result == lies_within(path, root)
+
+  proof within_by_text(path, root)
   (path.size == root.size or path.get(root.size) == '/') and path.starts_with(root)
+}
+
+proof fn within_by_text(path: Str, root: Str) {
+  decreases path.size
+  claim lies_within(path, root)
+    == ((path.size == root.size or path.get(root.size) == '/') and path.starts_with(root))
+
+  if parent(path) is some(assembly) { within_by_text(assembly, root) }
 }
 
 // A line that isn't listed is the same as one that no model has.
