@@ -114,8 +114,12 @@ pub fn draft(base: Tree, range: Range, models: Models, changes: [Change]) -> Tre
     }
   }
 
+  claim if succeeds and base.is_nested() { result.is_nested() }
+
   var drafted = copy base
   for index, change in changes {
+    invariant if base.is_nested() { drafted.is_nested() }
+
     make(edit drafted, range, models, change) catch Reason(reason) {
       fail Refused { index, reason }
     }
@@ -141,6 +145,8 @@ fn make(edit drafted: Tree, range: Range, models: Models, change: Change) {
       }
     }
   }
+
+  claim if succeeds and (old drafted).is_nested() { drafted.is_nested() }
 
   covered = if change.when() is some(when) {
     models.intersection(range.select(when))

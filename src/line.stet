@@ -98,16 +98,56 @@ fn Line.drop_unused(edit self) {
   @variants.retain(variant => not variant.models.is_empty())
 }
 
+// Whether no model is copied to twice, or both copied to and copied from.
+pub spec fn are_separate(pairs: [(ModelId, ModelId)]) -> Bool {
+  every i in 0..pairs.size {
+    every j in 0..pairs.size {
+      pairs[i].1 != pairs[j].0 and (i == j or pairs[i].1 != pairs[j].1)
+    }
+  }
+}
+
 // For each pair, gives the second model, which has no lines yet, what the first has.
 pub fn Line.copy_between(edit self, pairs: [(ModelId, ModelId)]) {
-  for variant in copy @variants {
-    var copies = Models.empty()
-    for (from, to) in pairs {
-      if variant.models.has(from) { copies.add(to) }
+  claim every model: ModelId {
+    if not pairs.any(pair => pair.1 == model) { @at(model) == (old self).at(model) }
+  }
+
+  claim if are_separate(pairs) {
+    every pair in pairs {
+      @at(pair.1) == ((old self).at(pair.0) else (old self).at(pair.1))
+    }
+  }
+
+  variants = copy @variants
+  for at, variant in variants {
+    invariant every model: ModelId {
+      if not pairs.any(pair => pair.1 == model) { @at(model) == (old self).at(model) }
     }
 
-    @set(copies, variant.item)
+    invariant if are_separate(pairs) {
+      every pair in pairs {
+        @at(pair.1) == (old self).at(
+          if any i in 0..at { variants[i].models.has(pair.0) } { pair.0 } else { pair.1 }
+        )
+      }
+    }
+
+    @set(copies_of(variant.models, pairs), variant.item)
   }
+}
+
+fn copies_of(originals: Models, pairs: [(ModelId, ModelId)]) -> Models {
+  claim every model: ModelId {
+    result.has(model) == any pair in pairs { pair.1 == model and originals.has(pair.0) }
+  }
+
+  var copies = Models.empty()
+  for (from, to) in pairs {
+    if originals.has(from) { copies.add(to) }
+  }
+
+  copies
 }
 
 // The models that have this line.

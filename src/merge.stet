@@ -306,6 +306,8 @@ pub fn Versions.merge(self, models: Models) -> Merged {
     }
   }
 
+  claim if @proposed.is_nested() and @current.is_nested() { result.tree.is_nested() }
+
   clashing = @all_clashing()
   Merged { tree: @combine(models.without(clashing)), in_conflict: models.intersection(clashing) }
 }

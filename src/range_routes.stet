@@ -66,7 +66,7 @@ fn save_models(edit state: State, tx: Tx, new: NewModels) -> ModelList {
     fail error.new(422, "say which models the new ones are `like`", code: "like_needed")
   }
 
-  for _, edit line in next.lines { line.copy_between(copies) }
+  next.copy_between(copies)
   revision = Revision {
     author: tx.user_id,
     at: tx.now,

@@ -12,6 +12,15 @@ spec fn multiplier(within: Tree, path: Str, model: ModelId) -> Int {
   multiplier(within, assembly, model) * held.quantity
 }
 
+// In a nested tree, no line drops out of a total. `multiplier` is 0 wherever `copies` would panic.
+pub proof fn every_line_counts(within: Tree, path: Str, model: ModelId) {
+  require within.is_nested(), within.at(path, model) is not none
+  decreases path.size
+  claim multiplier(within, path, model) >= 1
+
+  if tree.parent(path) is some(assembly) { every_line_counts(within, assembly, model) }
+}
+
 // The millionths of `part` that one line calls for.
 spec fn needed_by(within: Tree, path: Str, model: ModelId, part: Str) -> Int {
   some(:part(held)) = within.at(path, model) else return 0

@@ -84,10 +84,42 @@ pub fn Tree.set(edit self, path: Str, models: Models, item: Item?) {
   @lines.get_or_insert(path, Line.empty()).set(models, item)
 }
 
+// For each pair, gives the second model, which has no lines yet, all that the first has.
+pub fn Tree.copy_between(edit self, pairs: [(ModelId, ModelId)]) {
+  claim every path: Text {
+    every model: ModelId {
+      if not pairs.any(pair => pair.1 == model) { @at(path, model) == (old self).at(path, model) }
+    }
+  }
+
+  claim if (old self).is_ready_to_copy(pairs) {
+    every path: Text {
+      every pair in pairs { @at(path, pair.1) == (old self).at(path, pair.0) }
+    }
+  }
+
+  claim if (old self).is_ready_to_copy(pairs) and (old self).is_nested() { @is_nested() }
+
+  for _, edit held in @lines { held.copy_between(pairs) }
+}
+
+pub spec fn Tree.is_ready_to_copy(self, pairs: [(ModelId, ModelId)]) -> Bool {
+  line.are_separate(pairs) and every path: Text {
+    every pair in pairs { @at(path, pair.1) is none }
+  }
+}
+
 // A line can only be at the top of the list, or in an assembly.
 pub spec fn Tree.has_place_for(self, path: Str, model: ModelId) -> Bool {
   assembly = parent(path) else return true
   line.is_assembly(@at(assembly, model))
+}
+
+// Whether every line sits in an assembly that its model has.
+pub spec fn Tree.is_nested(self) -> Bool {
+  every path: Text {
+    every model: ModelId { @at(path, model) is none or @has_place_for(path, model) }
+  }
 }
 
 // Those of `models` that have a place for this line.
