@@ -312,35 +312,154 @@ pub fn Versions.merge(self, models: Models) -> Merged {
   Merged { tree: @combine(models.without(clashing)), in_conflict: models.intersection(clashing) }
 }
 
+spec fn Versions.is_reshaped(self, path: Str, model: ModelId) -> Bool {
+  line.is_assembly(@proposed.at(path, model)) != line.is_assembly(@current.at(path, model))
+}
+
 // The models in which a line is an assembly on only one side.
 pub fn Versions.reshaped(self, path: Str) -> Models {
+  claim every model: ModelId { result.has(model) == @is_reshaped(path, model) }
+
   (proposed, current) =
     (@proposed.line(path).assembly_models(), @current.line(path).assembly_models())
   proposed.without(current).union(current.without(proposed))
 }
 
+// The outermost of a line's assemblies that only one side has, or else the line itself.
+spec fn Versions.decided_with(self, path: Str, model: ModelId) -> Str {
+  decreases path.size
+  claim result.size <= path.size
+  claim result == path or @is_reshaped(result, model)
+
+  assembly = tree.parent(path) else return path
+  outer = @decided_with(assembly, model)
+  if @is_reshaped(outer, model) { outer } else { path }
+}
+
+spec fn Versions.is_disputed(self, path: Str, model: ModelId) -> Bool {
+  any inner: Text {
+    @clashes(inner, model) and @decided_with(inner, model) == path
+  }
+}
+
 // The lines that the lead has to decide, each with its models. A clash inside an assembly that one
 // side removes is a dispute over that whole assembly, so that it's kept or lost in one piece.
 pub fn Versions.disputes(self, models: Models) -> Map<Text, Models> {
+  claim every path: Text {
+    every model: ModelId {
+      lists(result, path, model) == (models.has(model) and @is_disputed(path, model))
+    }
+  }
+
+  paths = @paths()
   var disputes = Map<Text, Models>()
-  for path in @paths() {
-    var rest = models.intersection(@clashing(path))
-    if rest.is_empty() { continue }
-    for assembly in tree.ancestors(path) {
-      lifted = rest.intersection(@reshaped(assembly))
-      add_dispute(edit disputes, assembly, lifted)
-      rest = rest.without(lifted)
+  for at, path in paths {
+    invariant every other: Text {
+      every model: ModelId {
+        lists(disputes, other, model)
+          == (models.has(model) and any i in 0..at {
+            @clashes(paths[i], model) and @decided_with(paths[i], model) == other
+          })
+      }
     }
 
-    add_dispute(edit disputes, path, rest)
+    clashing = models.intersection(@clashing(path))
+    if not clashing.is_empty() { @add_clash(edit disputes, path, clashing) }
   }
 
   disputes
 }
 
+spec fn lists(disputes: Map<Text, Models>, path: Str, model: ModelId) -> Bool {
+  disputes.get(path) is some(models) and models.has(model)
+}
+
+fn Versions.add_clash(self, edit disputes: Map<Text, Models>, path: Str, models: Models) {
+  claim every other: Text {
+    every model: ModelId {
+      lists(disputes, other, model)
+        == (lists(old disputes, other, model)
+          or (models.has(model) and @decided_with(path, model) == other))
+    }
+  }
+
+  assemblies = tree.ancestors(path)
+  var rest = models
+  for at, assembly in assemblies {
+    spec next = assemblies.get(at) else path
+
+    invariant every model: ModelId {
+      rest.has(model) == (models.has(model) and @decided_with(next, model) == next)
+    }
+
+    invariant every other: Text {
+      every model: ModelId {
+        lists(disputes, other, model)
+          == (lists(old disputes, other, model)
+            or (models.has(model) and not rest.has(model) and @decided_with(next, model) == other))
+      }
+    }
+
+    lifted = rest.intersection(@reshaped(assembly))
+    add_dispute(edit disputes, assembly, lifted)
+    rest = rest.without(lifted)
+  }
+
+  add_dispute(edit disputes, path, rest)
+}
+
 fn add_dispute(edit disputes: Map<Text, Models>, path: Str, models: Models) {
+  claim every other: Text {
+    every model: ModelId {
+      lists(disputes, other, model)
+        == (lists(old disputes, other, model) or (other == path and models.has(model)))
+    }
+  }
+
   if not models.is_empty() {
     disputes[path] = models.union(disputes.get(path) else Models.empty())
+  }
+}
+
+spec fn Versions.is_at_stake(self, path: Str, model: ModelId) -> Bool {
+  @is_disputed(@decided_with(path, model), model)
+}
+
+// The models in which a line is disputed, or is inside an assembly that's disputed whole.
+fn Versions.at_stake(self, disputes: Map<Text, Models>, path: Str) -> Models {
+  proved require every other: Text {
+    every model: ModelId {
+      if lists(disputes, other, model) { @decided_with(other, model) == other }
+    }
+  }
+
+  claim every model: ModelId {
+    result.has(model) == lists(disputes, @decided_with(path, model), model)
+  }
+
+  assemblies = tree.ancestors(path)
+  var taken = Models.empty()
+  for at, assembly in assemblies {
+    spec next = assemblies.get(at) else path
+
+    invariant every model: ModelId {
+      taken.has(model)
+        == (@decided_with(next, model) != next
+          and lists(disputes, @decided_with(next, model), model))
+    }
+
+    disputed = disputes.get(assembly) else continue
+    taken = taken.union(disputed.intersection(@reshaped(assembly)))
+  }
+
+  taken.union(disputes.get(path) else Models.empty())
+}
+
+spec fn Versions.overruled(self, path: Str, model: ModelId, models: Models) -> Item? {
+  if models.has(model) and @is_at_stake(path, model) {
+    @proposed.at(path, model)
+  } else {
+    @combined(path, model, models)
   }
 }
 
@@ -348,22 +467,51 @@ fn add_dispute(edit disputes: Map<Text, Models>, path: Str, models: Models) {
 // the edit's author drafted, and everything else is merged as usual.
 pub fn Versions.overrule(self, models: Models) -> Tree {
   claim agree_outside(result, @current, models)
+  claim every path: Text {
+    every model: ModelId { result.at(path, model) == @overruled(path, model, models) }
+  }
 
-  disputes = @disputes(models)
-  var next = @combine(models)
-  for path in @paths() {
-    invariant agree_outside(next, @current, models)
-
-    var taken = disputes.get(path) else Models.empty()
-    for assembly in tree.ancestors(path) {
-      disputed = disputes.get(assembly) else continue
-      taken = taken.union(disputed.intersection(@reshaped(assembly)))
-    }
-
-    for piece in @proposed.line(path).split(models.intersection(taken)) {
-      next.set(path, piece.models, piece.item)
+  // The held edit arrives whole, and other edits lose only what's in dispute.
+  claim every path: Text {
+    every model: ModelId {
+      if models.has(model) {
+        keeps(result.at(path, model), @proposed.at(path, model), @base.at(path, model))
+          and (@is_at_stake(path, model)
+            or keeps(result.at(path, model), @current.at(path, model), @base.at(path, model)))
+      }
     }
   }
 
+  claim if @proposed.is_nested() and @current.is_nested() { result.is_nested() }
+
+  disputes = @disputes(models)
+  paths = @paths()
+  var next = @combine(models)
+  for at, path in paths {
+    invariant every other: Text {
+      every model: ModelId {
+        next.at(other, model)
+          == if paths[..at].has(other) {
+            @overruled(other, model, models)
+          } else {
+            @combined(other, model, models)
+          }
+      }
+    }
+
+    next.set_from(@proposed, path, @at_stake(disputes, path))
+  }
+
   next
+}
+
+proof fn decided_once(versions: Versions, path: Str, model: ModelId) {
+  about versions.decided_with(path, model)
+
+  decreases path.size
+
+  claim versions.decided_with(versions.decided_with(path, model), model)
+    == versions.decided_with(path, model)
+
+  if tree.parent(path) is some(assembly) { decided_once(versions, assembly, model) }
 }

@@ -31,8 +31,14 @@ pub fn parent(path: Str) -> Str? {
 
 // The assemblies that a line is inside, outermost first.
 pub fn ancestors(path: Str) -> List<Str> {
+  claim parent(path) == result.last()
+  claim every i in 0..result.size { parent(result[i]) == result.get(i - 1) }
+
   var found = List<Str>(), inner = path
   while parent(inner) is some(assembly) {
+    invariant inner == (found.last() else path)
+    invariant every i in 0..found.size { parent(found.get(i - 1) else path) == found[i] }
+
     found.push(assembly)
     inner = assembly
   }
@@ -82,6 +88,36 @@ pub fn Tree.set(edit self, path: Str, models: Models, item: Item?) {
   }
 
   @lines.get_or_insert(path, Line.empty()).set(models, item)
+}
+
+// Gives these models what they have for this line in `source`.
+pub fn Tree.set_from(edit self, source: Tree, path: Str, models: Models) {
+  claim every other: Text {
+    every model: ModelId {
+      @at(other, model)
+        == if other == path and models.has(model) {
+          source.at(other, model)
+        } else {
+          (old self).at(other, model)
+        }
+    }
+  }
+
+  pieces = source.line(path).split(models)
+  for at, piece in pieces {
+    invariant every other: Text {
+      every model: ModelId {
+        @at(other, model)
+          == if other == path and any i in 0..at { pieces[i].models.has(model) } {
+            source.at(other, model)
+          } else {
+            (old self).at(other, model)
+          }
+      }
+    }
+
+    @set(path, piece.models, piece.item)
+  }
 }
 
 // For each pair, gives the second model, which has no lines yet, all that the first has.
