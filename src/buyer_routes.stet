@@ -29,14 +29,19 @@ data PartsList is Json {
   parts: List<Total>,
 }
 
-fn model_id(state: State, model: Model) -> ModelId { error.found(state.range().find(model)) }
+fn model_id(state: State, model: Model) -> ModelId {
+  claim succeeds == state.range().models.has(model)
+  claim if succeeds { state.range().models.get(result) == model }
+
+  error.found(state.range().find(model))
+}
 
 fn parts_list(state: State, id: ModelId) -> PartsList {
   claim result.complete == not state.is_in_conflict(id)
   claim result.complete == result.conflicts.is_empty()
 
   model = state.range().models[id]
-  found = totals.total_parts(state.tree_at(state.head()), id)
+  found = totals.total_parts(state.latest(), id)
   var parts = found.map((part, total) => Total { part, quantity: totals.text(total) })
   parts.sort_by(total => total.part[..])
   conflicts = state.conflicts_of(id)
@@ -96,7 +101,7 @@ fn preview_replacement(_: Buyer, request: Request, replacement: Replace) -> Prev
   database.read(request, state => {
     range = state.range()
     covered = if replacement.when is some(when) { refusals.select(range, when) } else { range.all }
-    affected = changes.affected_by(state.tree_at(state.head()), covered, replacement)
+    affected = changes.affected_by(state.latest(), covered, replacement)
     Preview {
       revision: state.head(),
       affected: range.described(affected),

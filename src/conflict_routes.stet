@@ -8,6 +8,7 @@ import server/verbs { Verbs }
 import ./edit_routes { Note, PageSize, revision_limits }
 import ./line { Item }
 import ./merge { Cell, Versions }
+import ./models { ModelId }
 import ./range { Condition, Described }
 import ./refusals
 import ./revision_routes { RevisionView }
@@ -119,6 +120,36 @@ fn settle(lead: Lead, request: Request, id: Int, new: NewSettlement) -> Response
 }
 
 fn save_settlement(edit state: State, tx: Tx, conflict: Int, new: NewSettlement) -> Settled {
+  spec before = old state
+
+  // Only the chosen models leave the conflict, and no other conflict changes.
+  claim if succeeds {
+    every number: Int {
+      every model: ModelId {
+        state.is_waiting(number, model)
+          == (before.is_waiting(number, model)
+            and not (number == conflict and before.range().covers(new.when, model)))
+      }
+    }
+  }
+
+  // A model's parts change only if it's settled for the held edit, and then as `overrule` says.
+  claim if succeeds {
+    every model: ModelId {
+      state.has_same_parts(before, model)
+        or (new.keep is :proposed
+          and before.is_waiting(conflict, model)
+          and before.range().covers(new.when, model))
+    }
+  }
+
+  claim if succeeds and new.keep is :proposed {
+    before.conflicts.row(conflict) is some(held)
+      and state.holds(
+        before.held_versions(conflict).overrule(held.intersection(before.range().select(new.when)))
+      )
+  }
+
   waiting = error.found(state.conflicts.get(conflict))
   refusals.check_revision(state, new.base)
   range = state.range()
@@ -133,7 +164,7 @@ fn save_settlement(edit state: State, tx: Tx, conflict: Int, new: NewSettlement)
   }
 
   next = match new.keep {
-    :current => state.tree_at(state.head())
+    :current => state.latest()
     :proposed => state.held_versions(conflict).overrule(models)
   }
 

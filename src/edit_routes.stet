@@ -6,6 +6,8 @@ import server/saved_state { Tx }
 import server/verbs { Verbs }
 import ./changes { Change, Refused }
 import ./line { Item }
+import ./merge { keeps, Versions }
+import ./models { ModelId }
 import ./range { Condition, Described, UnknownOption }
 import ./refusals
 import ./roles { Buyer, Engineer }
@@ -68,7 +70,64 @@ fn make_edit(engineer: Engineer, request: Request, new: NewEdit) -> Response {
   })
 }
 
+// Whether a model's stored lines have all that the edit changed, and all that others did.
+spec fn has_both_sides(state: State, versions: Versions, model: ModelId) -> Bool {
+  every path: Text {
+    keeps(state.at(path, model), versions.proposed.at(path, model), versions.base.at(path, model))
+      and keeps(
+        state.at(path, model),
+        versions.current.at(path, model),
+        versions.base.at(path, model),
+      )
+  }
+}
+
 fn save_edit(edit state: State, tx: Tx, new: NewEdit) -> EditMade {
+  spec before = old state
+  spec range_before = before.range()
+
+  // A model outside the edit's condition keeps its parts, and isn't held up.
+  claim if succeeds {
+    every model: ModelId {
+      if not range_before.covers(new.when, model) {
+        state.has_same_parts(before, model)
+          and state.is_in_conflict(model) == before.is_in_conflict(model)
+      }
+    }
+  }
+
+  // What's stored is the merge, and each model that it holds back waits for the lead.
+  claim if succeeds {
+    spec models = range_before.select(new.when)
+    spec merged = before.versions(new.base, models, new.changes).merge(models)
+    state.holds(merged.tree)
+      and state.revisions.row(result.revision) is some(revision)
+      and revision.models == models
+      and revision.action == :edit_made(Edit {
+        base: new.base,
+        changes: new.changes,
+        in_conflict: merged.in_conflict,
+      })
+      and every conflict: Int {
+        every model: ModelId {
+          state.is_waiting(conflict, model)
+            == (before.is_waiting(conflict, model)
+              or (conflict == result.revision and merged.in_conflict.has(model)))
+        }
+      }
+  }
+
+  // So nobody's edit is lost or half applied.
+  claim if succeeds {
+    spec versions = before.versions(new.base, range_before.select(new.when), new.changes)
+    every model: ModelId {
+      if range_before.covers(new.when, model) {
+        has_both_sides(state, versions, model)
+          or (state.is_waiting(result.revision, model) and state.has_same_parts(before, model))
+      }
+    }
+  }
+
   refusals.check_revision(state, new.base)
   range = state.range()
   models = range.select(new.when)

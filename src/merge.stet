@@ -42,7 +42,7 @@ pub proof fn order_is_ignored(base: Item?, one: Item?, other: Item?) {
 }
 
 // Whether `merged` has all that `side` changed about a line.
-spec fn keeps(merged: Item?, side: Item?, base: Item?) -> Bool {
+pub spec fn keeps(merged: Item?, side: Item?, base: Item?) -> Bool {
   if side == base or merged == side { return true }
   (some(:part(kept)), some(:part(wanted)), some(:part(was))) =
     (merged, side, base) else return false
@@ -208,6 +208,8 @@ fn Versions.combine(self, models: Models) -> Tree {
     every model: ModelId { result.at(path, model) == @combined(path, model, models) }
   }
 
+  claim result.lists_all_of(@current)
+
   paths = @paths()
   var next = copy @current
   for at, path in paths {
@@ -307,6 +309,7 @@ pub fn Versions.merge(self, models: Models) -> Merged {
   }
 
   claim if @proposed.is_nested() and @current.is_nested() { result.tree.is_nested() }
+  claim result.tree.lists_all_of(@current)
 
   clashing = @all_clashing()
   Merged { tree: @combine(models.without(clashing)), in_conflict: models.intersection(clashing) }
@@ -483,6 +486,7 @@ pub fn Versions.overrule(self, models: Models) -> Tree {
   }
 
   claim if @proposed.is_nested() and @current.is_nested() { result.is_nested() }
+  claim result.lists_all_of(@current)
 
   disputes = @disputes(models)
   paths = @paths()

@@ -45,13 +45,20 @@ fn add_models(lead: Lead, request: Request, new: NewModels) -> Response {
 }
 
 fn save_models(edit state: State, tx: Tx, new: NewModels) -> ModelList {
+  // No model that was already sold changes.
+  claim if succeeds {
+    every model: ModelId {
+      model >= (old state).models.size() or state.has_same_parts(old state, model)
+    }
+  }
+
   (range, unsettled) = (state.range(), state.unsettled())
   added = missing_combinations(range, new)
   if added.is_empty() {
     fail error.conflict("those models are all in the range", code: "exists")
   }
 
-  var next = state.tree_at(state.head())
+  var next = state.latest()
   var models = Models.empty()
   var copies = List<(ModelId, ModelId)>()
   for model in added {

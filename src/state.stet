@@ -3,7 +3,7 @@ import json { Json }
 import server/saved_state { Tx }
 import server/store
 import ./changes { Change }
-import ./line { Line }
+import ./line { Item, Line }
 import ./merge { Versions }
 import ./models { ModelId, Models }
 import ./range { Model, Range }
@@ -66,6 +66,33 @@ pub fn State.models_added_since(self, revision: Int) -> Models {
   added
 }
 
+// What a line holds in a model, as it's stored now.
+pub spec fn State.at(self, path: Str, model: ModelId) -> Item? {
+  (try @lines.row(path)).line.at(model)
+}
+
+pub spec fn State.holds(self, tree: Tree) -> Bool {
+  every path: Text {
+    every model: ModelId { @at(path, model) == tree.at(path, model) }
+  }
+}
+
+pub spec fn State.has_same_parts(self, other: State, model: ModelId) -> Bool {
+  every path: Text { @at(path, model) == other.at(path, model) }
+}
+
+pub fn State.latest(self) -> Tree {
+  claim @holds(result)
+
+  var tree = Tree {}
+  for row in @lines.all() {
+    line = row.value().line
+    if not line.variants.is_empty() { tree.lines[row.key()] = line }
+  }
+
+  tree
+}
+
 pub fn State.line_at(self, path: Str, current: CurrentLine, revision: Int) -> Line {
   if current.revision <= revision { return current.line }
   later = @history.all().under(path).after((path, revision)).limit(1).values()
@@ -96,13 +123,17 @@ pub fn State.changed_since(self, revision: Int) -> Models {
 
 // The three versions to merge for an edit to `models`.
 pub fn State.versions(self, base: Int, models: Models, listed: [Change]) -> Versions {
+  claim if succeeds { @holds(result.current) }
+
   seen = @tree_at(base)
   proposed = changes.draft(seen, @range(), models, listed)
-  Versions { base: seen, proposed, current: @tree_at(@head()) }
+  Versions { base: seen, proposed, current: @latest() }
 }
 
 // The versions for an edit that was held back. Its draft is made again from the same base.
 pub fn State.held_versions(self, conflict: Int) -> Versions {
+  claim @holds(result.current)
+
   (revision, made) = @held_edit(conflict)
   @versions(made.base, revision.models, made.changes) catch _ {
     panic("a saved edit can't be drafted")
@@ -127,15 +158,27 @@ pub fn State.revisions_of(self, path: Str, base: Int, models: Models) -> List<In
 
 // The models that are in any unsettled conflict.
 pub fn State.unsettled(self) -> Models {
+  claim every model: ModelId { result.has(model) == @is_in_conflict(model) }
+
   var models = Models.empty()
-  for row in @conflicts.all() { models = models.union(row.value()) }
+  numbers = @conflicts.all().keys()
+  for at, number in numbers {
+    invariant every model: ModelId {
+      models.has(model) == any i in 0..at { @is_waiting(numbers[i], model) }
+    }
+
+    if @conflicts.get(number) is some(waiting) { models = models.union(waiting) }
+  }
+
   models
 }
 
+pub spec fn State.is_waiting(self, conflict: Int, model: ModelId) -> Bool {
+  @conflicts.row(conflict) is some(waiting) and waiting.has(model)
+}
+
 pub spec fn State.is_in_conflict(self, model: ModelId) -> Bool {
-  any number: Int {
-    @conflicts.row(number) is some(waiting) and waiting.has(model)
-  }
+  any conflict: Int { @is_waiting(conflict, model) }
 }
 
 // The unsettled conflicts that a model is in.
@@ -150,19 +193,38 @@ pub fn State.conflicts_of(self, model: ModelId) -> List<Int> {
 // Saves `next` as a new revision, and returns the models whose lines that changed. `next` has to
 // come from the latest tree, which keeps an empty line in the place of one that it removes.
 pub fn State.commit(edit self, take revision: Revision, next: Tree) -> Models {
+  proved require every path: Text {
+    every model: ModelId { next.lines.has(path) or @at(path, model) is none }
+  }
+
+  claim if succeeds {
+    @holds(next) and @head() == (old self).head() + 1 and @revisions.row(@head()) == old revision
+  }
+
+  claim if succeeds {
+    every conflict: Int {
+      every model: ModelId {
+        @is_waiting(conflict, model) == match (old revision).action {
+          :edit_made(made) => (old self).is_waiting(conflict, model)
+            or (conflict == @head() and made.in_conflict.has(model))
+          :settlement(settled) => (old self).is_waiting(conflict, model)
+            and not (conflict == settled.conflict and (old revision).models.has(model))
+          :new_models => (old self).is_waiting(conflict, model)
+        }
+      }
+    }
+  }
+
+  claim if succeeds {
+    every model: ModelId {
+      result.has(model) == any path: Text { @at(path, model) != (old self).at(path, model) }
+    }
+  }
+
   if next.lines.map((_, line) => line.variants.size).sum() > max_lines { fail TreeFull {} }
 
   number = @head() + 1
-  var all_changed = Models.empty()
-  for path, line in next.lines {
-    earlier = @lines.get(path)?.line else Line.empty()
-    changed = line.differences(earlier)
-    if changed.is_empty() { continue }
-    @history.insert((path, number), EarlierLine { line: earlier, changed })
-    @lines.put(path, CurrentLine { line, revision: number })
-    all_changed = all_changed.union(changed)
-  }
-
+  changed = @save_lines(number, next)
   match revision.action {
     :edit_made(made) => if not made.in_conflict.is_empty() {
       @conflicts.insert(number, made.in_conflict)
@@ -180,6 +242,49 @@ pub fn State.commit(edit self, take revision: Revision, next: Tree) -> Models {
   }
 
   @revisions.insert(number, revision)
+  changed
+}
+
+fn State.save_lines(edit self, number: Int, next: Tree) -> Models {
+  proved require every path: Text {
+    every model: ModelId { next.lines.has(path) or @at(path, model) is none }
+  }
+
+  claim @holds(next)
+  claim every model: ModelId {
+    result.has(model) == any path: Text { next.at(path, model) != (old self).at(path, model) }
+  }
+
+  spec entries = next.lines.entry_list()
+  spec var done = 0
+  var all_changed = Models.empty()
+  for path, line in next.lines {
+    invariant every other: Text {
+      every model: ModelId {
+        @at(other, model)
+          == if any i in 0..done { entries[i].key == other } {
+            next.at(other, model)
+          } else {
+            (old self).at(other, model)
+          }
+      }
+    }
+
+    invariant every model: ModelId {
+      all_changed.has(model) == any i in 0..done {
+        next.at(entries[i].key, model) != (old self).at(entries[i].key, model)
+      }
+    }
+
+    spec done += 1
+    earlier = @lines.get(path)?.line else Line.empty()
+    changed = line.differences(earlier)
+    if changed.is_empty() { continue }
+    @history.insert((path, number), EarlierLine { line: earlier, changed })
+    @lines.put(path, CurrentLine { line, revision: number })
+    all_changed = all_changed.union(changed)
+  }
+
   all_changed
 }
 

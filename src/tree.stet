@@ -87,6 +87,8 @@ pub fn Tree.set(edit self, path: Str, models: Models, item: Item?) {
     }
   }
 
+  claim @lists_all_of(old self)
+
   @lines.get_or_insert(path, Line.empty()).set(models, item)
 }
 
@@ -102,6 +104,8 @@ pub fn Tree.set_from(edit self, source: Tree, path: Str, models: Models) {
         }
     }
   }
+
+  claim @lists_all_of(old self)
 
   pieces = source.line(path).split(models)
   for at, piece in pieces {
@@ -120,6 +124,11 @@ pub fn Tree.set_from(edit self, source: Tree, path: Str, models: Models) {
   }
 }
 
+// Whether each of `other`'s lines is listed here, even if no model has it any more.
+pub spec fn Tree.lists_all_of(self, other: Tree) -> Bool {
+  every path: Text { @lines.has(path) or not other.lines.has(path) }
+}
+
 // For each pair, gives the second model, which has no lines yet, all that the first has.
 pub fn Tree.copy_between(edit self, pairs: [(ModelId, ModelId)]) {
   claim every path: Text {
@@ -135,6 +144,8 @@ pub fn Tree.copy_between(edit self, pairs: [(ModelId, ModelId)]) {
   }
 
   claim if (old self).is_ready_to_copy(pairs) and (old self).is_nested() { @is_nested() }
+
+  claim @lists_all_of(old self)
 
   for _, edit held in @lines { held.copy_between(pairs) }
 }
