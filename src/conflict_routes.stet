@@ -150,6 +150,17 @@ fn save_settlement(edit state: State, tx: Tx, conflict: Int, new: NewSettlement)
       )
   }
 
+  // The lead never settles a model whose parts aren't those that they read.
+  claim if succeeds and before.is_in_order() {
+    every path: Text {
+      every model: ModelId {
+        if before.is_waiting(conflict, model) and not state.is_waiting(conflict, model) {
+          before.at(path, model) == before.at_revision(new.base, path, model)
+        }
+      }
+    }
+  }
+
   waiting = error.found(state.conflicts.get(conflict))
   refusals.check_revision(state, new.base)
   range = state.range()

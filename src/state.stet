@@ -93,15 +93,83 @@ pub fn State.latest(self) -> Tree {
   tree
 }
 
+// What a line held in a model just after a revision: what the next one to change it found there.
+pub spec fn State.at_revision(self, revision: Int, path: Str, model: ModelId) -> Item? {
+  decreases @head() - revision
+  claim if @is_in_order() and (@lines.row(path)?.revision else revision) <= revision {
+    result == @at(path, model)
+  }
+
+  if revision >= @head() { return @at(path, model) }
+  if @history.row((path, revision + 1)) is some(earlier) { return earlier.line.at(model) }
+  @at_revision(revision + 1, path, model)
+}
+
+pub spec fn State.held_at(self, revision: Int, tree: Tree) -> Bool {
+  every path: Text {
+    every model: ModelId { @at_revision(revision, path, model) == tree.at(path, model) }
+  }
+}
+
+// Whether each line's `revision` is the last one that has it in the history.
+pub spec fn State.is_in_order(self) -> Bool {
+  (every path: Text {
+    if @lines.row(path) is some(current) { current.revision <= @head() }
+  })
+    and every path: Text {
+      every number: Int {
+        if @history.row((path, number)) is not none {
+          @lines.row(path) is some(current) and number <= current.revision
+        }
+      }
+    }
+}
+
 pub fn State.line_at(self, path: Str, current: CurrentLine, revision: Int) -> Line {
+  claim if @is_in_order() and @lines.row(path) == current {
+    every model: ModelId { result.at(model) == @at_revision(revision, path, model) }
+  }
+
   if current.revision <= revision { return current.line }
-  later = @history.all().under(path).after((path, revision)).limit(1).values()
-  (later.first() else panic("a line's change isn't in its history")).line
+  later = @history.all().under(path).after((path, revision)).limit(1).to_list()
+  (key, earlier) = later.first() else panic("a line's change isn't in its history")
+  prove key.0 == path and key.1 > revision
+  prove every number in revision + 1..key.1 { @history.row((path, number)) is none }
+  prove every model: ModelId {
+    if @is_in_order() {
+      @at_revision(revision, path, model) == @at_revision(key.1 - 1, path, model)
+    }
+  } by {
+    stays_until(self, path, model, revision, key.1 - 1)
+  }
+
+  earlier.line
+}
+
+// A line stays as it was until the next revision that has it in the history.
+proof fn stays_until(state: State, path: Str, model: ModelId, revision: Int, later: Int) {
+  require revision <= later <= state.head()
+  require every number in revision + 1..later + 1 { state.history.row((path, number)) is none }
+  decreases later - revision
+  claim state.at_revision(revision, path, model) == state.at_revision(later, path, model)
+
+  if revision < later { stays_until(state, path, model, revision + 1, later) }
 }
 
 pub fn State.tree_at(self, revision: Int) -> Tree {
+  claim if @is_in_order() { @held_at(revision, result) }
+
   var tree = Tree {}
   for row in @lines.all() {
+    invariant if @is_in_order() {
+      every path: Text {
+        every model: ModelId {
+          tree.at(path, model)
+            == if _rest.rows_left().has(path) { none } else { @at_revision(revision, path, model) }
+        }
+      }
+    }
+
     line = @line_at(row.key(), row.value(), revision)
     if not line.variants.is_empty() { tree.lines[row.key()] = line }
   }
@@ -111,8 +179,24 @@ pub fn State.tree_at(self, revision: Int) -> Tree {
 
 // The models whose lines aren't what they were at a revision.
 pub fn State.changed_since(self, revision: Int) -> Models {
+  claim if @is_in_order() {
+    every model: ModelId {
+      result.has(model)
+        == any path: Text { @at(path, model) != @at_revision(revision, path, model) }
+    }
+  }
+
   var changed = Models.empty()
   for row in @lines.all() {
+    invariant if @is_in_order() {
+      every model: ModelId {
+        changed.has(model) == any path: Text {
+          not _rest.rows_left().has(path)
+            and @at(path, model) != @at_revision(revision, path, model)
+        }
+      }
+    }
+
     current = row.value()
     if current.revision <= revision { continue }
     changed = changed.union(current.line.differences(@line_at(row.key(), current, revision)))
@@ -124,6 +208,7 @@ pub fn State.changed_since(self, revision: Int) -> Models {
 // The three versions to merge for an edit to `models`.
 pub fn State.versions(self, base: Int, models: Models, listed: [Change]) -> Versions {
   claim if succeeds { @holds(result.current) }
+  claim if succeeds and @is_in_order() { @held_at(base, result.base) }
 
   seen = @tree_at(base)
   proposed = changes.draft(seen, @range(), models, listed)
@@ -201,6 +286,18 @@ pub fn State.commit(edit self, take revision: Revision, next: Tree) -> Models {
     @holds(next) and @head() == (old self).head() + 1 and @revisions.row(@head()) == old revision
   }
 
+  // The past stays as it was.
+  claim if succeeds and (old self).is_in_order() {
+    @is_in_order() and every earlier: Int {
+      every path: Text {
+        every model: ModelId {
+          earlier >= @head()
+            or @at_revision(earlier, path, model) == (old self).at_revision(earlier, path, model)
+        }
+      }
+    }
+  }
+
   claim if succeeds {
     every conflict: Int {
       every model: ModelId {
@@ -242,7 +339,48 @@ pub fn State.commit(edit self, take revision: Revision, next: Tree) -> Models {
   }
 
   @revisions.insert(number, revision)
+  prove @has_filed(old self, number) and @head() == number
+  prove every earlier: Int {
+    every path: Text {
+      every model: ModelId {
+        if (old self).is_in_order() and earlier < number {
+          @at_revision(earlier, path, model) == (old self).at_revision(earlier, path, model)
+        }
+      }
+    }
+  } by {
+    past_is_kept(old self, self, earlier, path, model)
+  }
+
   changed
+}
+
+// Whether each line that differs from `before` has what it held then in the history, under
+// `number`, and the history is otherwise the same.
+spec fn State.has_filed(self, before: State, number: Int) -> Bool {
+  (every path: Text {
+    every other: Int {
+      other == number or @history.row((path, other)) == before.history.row((path, other))
+    }
+  })
+    and every path: Text {
+      (@lines.row(path) == before.lines.row(path)
+          and @history.row((path, number)) == before.history.row((path, number)))
+        or (@lines.row(path)?.revision == number
+          and @history.row((path, number)) is some(earlier)
+          and every model: ModelId { earlier.line.at(model) == before.at(path, model) })
+    }
+}
+
+proof fn past_is_kept(before: State, after: State, revision: Int, path: Str, model: ModelId) {
+  require before.is_in_order(),
+    after.head() == before.head() + 1,
+    after.has_filed(before, after.head())
+  require revision <= before.head()
+  decreases before.head() - revision
+  claim after.at_revision(revision, path, model) == before.at_revision(revision, path, model)
+
+  if revision < before.head() { past_is_kept(before, after, revision + 1, path, model) }
 }
 
 fn State.save_lines(edit self, number: Int, next: Tree) -> Models {
@@ -254,6 +392,8 @@ fn State.save_lines(edit self, number: Int, next: Tree) -> Models {
   claim every model: ModelId {
     result.has(model) == any path: Text { next.at(path, model) != (old self).at(path, model) }
   }
+
+  claim @has_filed(old self, number)
 
   spec entries = next.lines.entry_list()
   spec var done = 0
@@ -276,6 +416,11 @@ fn State.save_lines(edit self, number: Int, next: Tree) -> Models {
       }
     }
 
+    invariant @has_filed(old self, number)
+    invariant every i in done..entries.size {
+      @lines.row(entries[i].key) == (old self).lines.row(entries[i].key)
+    }
+
     spec done += 1
     earlier = @lines.get(path)?.line else Line.empty()
     changed = line.differences(earlier)
@@ -288,10 +433,16 @@ fn State.save_lines(edit self, number: Int, next: Tree) -> Models {
   all_changed
 }
 
+pub proof fn new_state_is_in_order() { claim State {}.is_in_order() }
+
 pub State is saved_state.Stored {
   keeps_members = true
 
   fn rules(before: State, after: State, edit tx: Tx) {
+    if not tx.skips_proof {
+      proved require if before.is_in_order() { after.is_in_order() }
+    }
+
     // A new table won't compile until it's listed here.
     State { models, revisions, lines, history, conflicts } = after
     new_revision = revisions.get(before.head() + 1)
