@@ -121,6 +121,7 @@ fn settle(lead: Lead, request: Request, id: Int, new: NewSettlement) -> Response
 
 fn save_settlement(edit state: State, tx: Tx, conflict: Int, new: NewSettlement) -> Settled {
   spec before = old state
+  claim if succeeds and before.is_valid() { state.is_valid() }
 
   // Only the chosen models leave the conflict, and no other conflict changes.
   claim if succeeds {

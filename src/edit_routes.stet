@@ -85,6 +85,7 @@ spec fn has_both_sides(state: State, versions: Versions, model: ModelId) -> Bool
 fn save_edit(edit state: State, tx: Tx, new: NewEdit) -> EditMade {
   spec before = old state
   spec range_before = before.range()
+  claim if succeeds and before.is_valid() { state.is_valid() }
 
   // A model outside the edit's condition keeps its parts, and isn't held up.
   claim if succeeds {

@@ -44,11 +44,29 @@ fn add_models(lead: Lead, request: Request, new: NewModels) -> Response {
   )
 }
 
+spec fn is_copy_of(state: State, before: State, model: ModelId, from: ModelId) -> Bool {
+  opaque
+  from < before.models.size()
+    and not before.is_in_conflict(from)
+    and every path: Text { state.at(path, model) == before.at(path, from) }
+}
+
 fn save_models(edit state: State, tx: Tx, new: NewModels) -> ModelList {
+  claim if succeeds and (old state).is_valid() { state.is_valid() }
+
   // No model that was already sold changes.
   claim if succeeds {
     every model: ModelId {
       model >= (old state).models.size() or state.has_same_parts(old state, model)
+    }
+  }
+
+  // A new model has just the lines of an older one that isn't in conflict.
+  claim if succeeds and (old state).is_valid() and new.like is not none {
+    every model: ModelId {
+      if (old state).models.size() <= model < state.models.size() {
+        any from: ModelId { is_copy_of(state, old state, model, from) }
+      }
     }
   }
 
@@ -61,7 +79,15 @@ fn save_models(edit state: State, tx: Tx, new: NewModels) -> ModelList {
   var next = state.latest()
   var models = Models.empty()
   var copies = List<(ModelId, ModelId)>()
-  for model in added {
+  for at, model in added {
+    invariant state.models.size() == range.models.size + at
+    invariant copies.size == if new.like is none { 0 } else { at }
+    invariant every i in 0..copies.size {
+      copies[i].0 < range.models.size
+        and not unsettled.has(copies[i].0)
+        and copies[i].1 == range.models.size + i
+    }
+
     id = ModelId(state.models.size())
     state.models.insert(id, StoredModel { model, added_in: state.head() + 1 })
     models.add(id)
@@ -83,6 +109,16 @@ fn save_models(edit state: State, tx: Tx, new: NewModels) -> ModelList {
   }
 
   _ = state.commit(revision, next) catch TreeFull(_) { panic("copying a model adds no variants") }
+  prove every i in 0..copies.size {
+    if (old state).is_valid() { is_copy_of(state, old state, copies[i].1, copies[i].0) }
+  }
+
+  prove every model: ModelId {
+    if range.models.size <= model < range.models.size + copies.size {
+      copies[model - range.models.size].1 == model
+    }
+  }
+
   ModelList { revision: state.head(), models: added }
 }
 

@@ -55,7 +55,11 @@ pub type TreeFull {}
 // The number of the latest revision, or 0 before there's one.
 pub fn State.head(self) -> Int { @revisions.size() }
 
-pub fn State.range(self) -> Range { Range(@models.all().values().map(stored => stored.model)) }
+pub fn State.range(self) -> Range {
+  claim result.models.size == @models.size()
+
+  Range(@models.all().values().map(stored => stored.model))
+}
 
 pub fn State.models_added_since(self, revision: Int) -> Models {
   var added = Models.empty()
@@ -83,6 +87,7 @@ pub spec fn State.has_same_parts(self, other: State, model: ModelId) -> Bool {
 
 pub fn State.latest(self) -> Tree {
   claim @holds(result)
+  claim if @is_valid() { result.is_nested() }
 
   var tree = Tree {}
   for row in @lines.all() {
@@ -90,6 +95,8 @@ pub fn State.latest(self) -> Tree {
     if not line.variants.is_empty() { tree.lines[row.key()] = line }
   }
 
+  prove @holds(tree)
+  prove @held_at(@head(), tree)
   tree
 }
 
@@ -123,6 +130,26 @@ pub spec fn State.is_in_order(self) -> Bool {
         }
       }
     }
+}
+
+// At every revision, each line sits in an assembly that its model has.
+spec fn State.is_nested(self) -> Bool {
+  every revision: Int {
+    every path: Text {
+      every model: ModelId {
+        if @at_revision(revision, path, model) is not none and tree.parent(path) is some(assembly) {
+          line.is_assembly(@at_revision(revision, assembly, model))
+        }
+      }
+    }
+  }
+}
+
+// What every change keeps true. A model that's yet to be added has no lines.
+pub spec fn State.is_valid(self) -> Bool {
+  @is_in_order() and @is_nested() and every path: Text {
+    every model: ModelId { model < @models.size() or @at(path, model) is none }
+  }
 }
 
 pub fn State.line_at(self, path: Str, current: CurrentLine, revision: Int) -> Line {
@@ -209,6 +236,7 @@ pub fn State.changed_since(self, revision: Int) -> Models {
 pub fn State.versions(self, base: Int, models: Models, listed: [Change]) -> Versions {
   claim if succeeds { @holds(result.current) }
   claim if succeeds and @is_in_order() { @held_at(base, result.base) }
+  claim if succeeds and @is_valid() { result.proposed.is_nested() and result.current.is_nested() }
 
   seen = @tree_at(base)
   proposed = changes.draft(seen, @range(), models, listed)
@@ -218,6 +246,7 @@ pub fn State.versions(self, base: Int, models: Models, listed: [Change]) -> Vers
 // The versions for an edit that was held back. Its draft is made again from the same base.
 pub fn State.held_versions(self, conflict: Int) -> Versions {
   claim @holds(result.current)
+  claim if @is_valid() { result.proposed.is_nested() and result.current.is_nested() }
 
   (revision, made) = @held_edit(conflict)
   @versions(made.base, revision.models, made.changes) catch _ {
@@ -285,6 +314,8 @@ pub fn State.commit(edit self, take revision: Revision, next: Tree) -> Models {
   claim if succeeds {
     @holds(next) and @head() == (old self).head() + 1 and @revisions.row(@head()) == old revision
   }
+
+  claim if succeeds and (old self).is_valid() and next.is_nested() { @is_nested() }
 
   // The past stays as it was.
   claim if succeeds and (old self).is_in_order() {
@@ -433,14 +464,14 @@ fn State.save_lines(edit self, number: Int, next: Tree) -> Models {
   all_changed
 }
 
-pub proof fn new_state_is_in_order() { claim State {}.is_in_order() }
+pub proof fn new_state_is_valid() { claim State {}.is_valid() }
 
 pub State is saved_state.Stored {
   keeps_members = true
 
   fn rules(before: State, after: State, edit tx: Tx) {
     if not tx.skips_proof {
-      proved require if before.is_in_order() { after.is_in_order() }
+      proved require if before.is_valid() { after.is_valid() }
     }
 
     // A new table won't compile until it's listed here.
