@@ -464,6 +464,10 @@ fn State.save_lines(edit self, number: Int, next: Tree) -> Models {
   all_changed
 }
 
+fn changed_models(was: CurrentLine?, now: CurrentLine?) -> Models {
+  (was?.line else Line.empty()).differences(now?.line else Line.empty())
+}
+
 pub proof fn new_state_is_valid() { claim State {}.is_valid() }
 
 pub State is saved_state.Stored {
@@ -479,12 +483,33 @@ pub State is saved_state.Stored {
     new_revision = revisions.get(before.head() + 1)
 
     covered = new_revision?.models else Models.empty()
-    within_condition = lines.all_changes(before.lines, (_, old_row, new_row) => {
-      (old_row?.line else Line.empty()).differences(new_row?.line else Line.empty())
-        .is_within(covered)
-    })
+    within_condition =
+      lines.all_changes(before.lines, (_, was, now) => changed_models(was, now).is_within(covered))
 
     tx.guard_rule("an edit never changes a model outside its condition", within_condition)
+
+    held = if new_revision?.action is some(:edit_made(made)) {
+      made.in_conflict
+    } else {
+      Models.empty()
+    }
+
+    held_waits = held.is_empty()
+      or (held.is_within(conflicts.get(before.head() + 1) else Models.empty())
+        and lines.all_changes(
+          before.lines,
+          (_, was, now) => not changed_models(was, now).overlaps(held),
+        ))
+
+    tx.guard_rule("a model that an edit is held back from waits, with none of it", held_waits)
+
+    only_held_wait = conflicts.all_changes(before.conflicts, (number, was, now) => {
+      added = (now else Models.empty()).without(was else Models.empty())
+      added.is_empty()
+        or (number == before.head() + 1 and added.is_within(held.intersection(covered)))
+    })
+
+    tx.guard_rule("a model waits only for an edit that covers it and was held back", only_held_wait)
 
     stays_open = conflicts.all_changes(before.conflicts, (number, was, now) => {
       waiting = was else return true

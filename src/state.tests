@@ -51,6 +51,33 @@ test "a model leaves a conflict only by a settlement that covers it" {
   }) == stays
 }
 
+// Revision 2 covers models 0 and 1, and removes the fans of `changed`.
+fn hold_back(edit state: State, held: [ModelId], changed: [ModelId]) {
+  next = edited(fans(), changed, [`{"op":"remove","line":"fan"}`])
+  _ = state.commit(revision_for([0, 1], edit_held_from(held)), next)
+}
+
+test "a model that an edit is held back from is stored as waiting, and gets none of it" {
+  waits = "a model that an edit is held back from waits, with none of it"
+  expect broken_rule(:engineer, state => hold_back(edit state, [1], [0])) is none
+  expect broken_rule(:engineer, state => hold_back(edit state, [1], [0, 1])) == waits
+  expect broken_rule(:engineer, state => {
+    hold_back(edit state, [1], [0])
+    state.conflicts.remove(2)
+  }) == waits
+}
+
+test "no other model is made to wait" {
+  only_held = "a model waits only for an edit that covers it and was held back"
+  expect broken_rule(:engineer, state => hold_back(edit state, [1, 2], [0])) == only_held
+  expect broken_rule(:lead, state => state.conflicts.put(1, Models.of([1, 2, 3]))) == only_held
+  (conflict, waiting) = each((2, Models.of([0, 1])), (1, Models.of([1, 2, 3])))
+  expect broken_rule(:engineer, state => {
+    hold_back(edit state, [1], [0])
+    state.conflicts.put(conflict, waiting)
+  }) == only_held
+}
+
 test "the past never changes" {
   fixed = "models and past revisions never change"
   expect broken_rule(:lead, state => state.models.remove(0)) == fixed
