@@ -54,10 +54,11 @@ spec fn is_copy_of(state: State, before: State, model: ModelId, from: ModelId) -
 fn save_models(edit state: State, tx: Tx, new: NewModels) -> ModelList {
   claim if succeeds and (old state).is_valid() { state.is_valid() }
 
-  // No model that was already sold changes.
+  // No model that was already sold changes, and the revision covers all that does.
   claim if succeeds {
-    every model: ModelId {
-      model >= (old state).models.size() or state.has_same_parts(old state, model)
+    state.revisions.row(state.head()) is some(revision) and every model: ModelId {
+      state.has_same_parts(old state, model)
+        or (model >= (old state).models.size() and revision.models.has(model))
     }
   }
 
@@ -81,6 +82,15 @@ fn save_models(edit state: State, tx: Tx, new: NewModels) -> ModelList {
   var copies = List<(ModelId, ModelId)>()
   for at, model in added {
     invariant state.models.size() == range.models.size + at
+    invariant every id: Int {
+      (old state).models.row(id) is none
+        or identical(state.models.row(id), (old state).models.row(id))
+    }
+
+    invariant every id: ModelId {
+      models.has(id) == (range.models.size <= id < range.models.size + at)
+    }
+
     invariant copies.size == if new.like is none { 0 } else { at }
     invariant every i in 0..copies.size {
       copies[i].0 < range.models.size

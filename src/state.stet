@@ -465,6 +465,10 @@ fn State.save_lines(edit self, number: Int, next: Tree) -> Models {
 }
 
 fn changed_models(was: CurrentLine?, now: CurrentLine?) -> Models {
+  claim every model: ModelId {
+    result.has(model) == (was?.line.at(model) != now?.line.at(model))
+  }
+
   (was?.line else Line.empty()).differences(now?.line else Line.empty())
 }
 
@@ -480,13 +484,19 @@ pub State is saved_state.Stored {
 
     // A new table won't compile until it's listed here.
     State { models, revisions, lines, history, conflicts } = after
-    new_revision = revisions.get(before.head() + 1)
+    new_revision = if after.head() > before.head() {
+      revisions.get(before.head() + 1)
+    } else {
+      none
+    }
 
     covered = new_revision?.models else Models.empty()
     within_condition =
       lines.all_changes(before.lines, (_, was, now) => changed_models(was, now).is_within(covered))
 
-    tx.guard_rule("an edit never changes a model outside its condition", within_condition)
+    kept_within_condition =
+      tx.keeps_rule("an edit never changes a model outside its condition", within_condition)
+    proved require kept_within_condition
 
     held = if new_revision?.action is some(:edit_made(made)) {
       made.in_conflict
@@ -501,7 +511,9 @@ pub State is saved_state.Stored {
           (_, was, now) => not changed_models(was, now).overlaps(held),
         ))
 
-    tx.guard_rule("a model that an edit is held back from waits, with none of it", held_waits)
+    kept_held_waits =
+      tx.keeps_rule("a model that an edit is held back from waits, with none of it", held_waits)
+    proved require kept_held_waits
 
     only_held_wait = conflicts.all_changes(before.conflicts, (number, was, now) => {
       added = (now else Models.empty()).without(was else Models.empty())
@@ -509,7 +521,11 @@ pub State is saved_state.Stored {
         or (number == before.head() + 1 and added.is_within(held.intersection(covered)))
     })
 
-    tx.guard_rule("a model waits only for an edit that covers it and was held back", only_held_wait)
+    kept_only_held_wait = tx.keeps_rule(
+      "a model waits only for an edit that covers it and was held back",
+      only_held_wait,
+    )
+    proved require kept_only_held_wait
 
     stays_open = conflicts.all_changes(before.conflicts, (number, was, now) => {
       waiting = was else return true
@@ -518,13 +534,15 @@ pub State is saved_state.Stored {
         and waiting.without(covered).is_within(now else Models.empty())
     })
 
-    tx.guard_rule("a conflict stays until it's settled", stays_open)
+    kept_stays_open = tx.keeps_rule("a conflict stays until it's settled", stays_open)
+    proved require kept_stays_open
 
     past_is_fixed = models.all_old_rows(before.models, _ => false)
       and revisions.all_old_rows(before.revisions, _ => false)
       and history.all_old_rows(before.history, _ => false)
 
-    tx.guard_rule("models and past revisions never change", past_is_fixed)
+    kept_past_is_fixed = tx.keeps_rule("models and past revisions never change", past_is_fixed)
+    proved require kept_past_is_fixed
 
     by_engineer = tx.role >= Role.engineer.rank
     tx.guard_rule("only an engineer makes a revision", by_engineer or after.head() == before.head())
