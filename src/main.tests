@@ -1,50 +1,67 @@
 // Compares the whole server with plain.tests, over long runs of stale edits and settlements.
 import json
 import random { Rng }
-import server/scenarios { kill, Reply, start }
-import ./plain { Entry, Sheet, Step }
-import ./scenes { member, model_paths, send_edit, send_settlement, with_server }
+import server/scenarios { kill, Reply, start, TestClient }
+import ./plain { axes, catalog, Clause, Entry, Sheet, Step }
+import ./scenes { member, send_edit, send_settlement, with_server }
 
 const parts: [Str] = ["P", "Q", "R"]
 
-// A model's id is twice its capacity's position, plus its voltage's.
-const capacities: [Str] = ["9k", "12k"]
-const voltages: [Str] = ["115V", "230V"]
+data Held { conflict: Int, model: Int, base: Sheet, ours: Sheet }
 
-fn condition_for(ids: [Int]) -> Text {
-  clauses = ids.map(
-    id => json.object()
-      .put("capacity", [capacities[id / 2]])
-      .put("voltage", [voltages[id % 2]])
-      .finish()
-  )
-  "[{clauses.map(clause => Text(clause)).join(",")}]"
+// A model is its position in the catalog. `revisions` has each one's sheet at each revision, and
+// `added_in` has those that are sold.
+data World { revisions: List<List<Sheet>>, added_in: Map<Int, Int>, held: List<Held> = [] }
+
+fn World.head(self) -> Int { @revisions.size - 1 }
+
+fn World.sold(self) -> List<Int> { @added_in.keys().sorted() }
+
+fn World.some_model(self, edit rng: Rng) -> Int { @sold()[rng.below(@added_in.size)] }
+
+fn World.is_held(self, model: Int) -> Bool { @held.any(held => held.model == model) }
+
+fn World.waiting_in(self, conflict: Int) -> List<Int> {
+  @held.filter(held => held.conflict == conflict).map(held => held.model)
 }
 
-fn covered_by(condition: json.Node) -> List<Int> {
-  var ids = List<Int>()
-  for id in 0..4 {
-    for clause in condition.items() {
-      if allows(clause, "capacity", capacities[id / 2])
-          and allows(clause, "voltage", voltages[id % 2]) {
-        ids.push_unique(id)
-      }
-    }
-  }
+fn World.select(self, condition: [Clause]) -> List<Int> {
+  @sold().filter(id => plain.covers(condition, id))
+}
 
+// The models that a condition in a reply covers.
+fn World.covered_by(self, condition: json.Node) -> List<Int> {
+  @select(condition.decode<List<Clause>>())
+}
+
+fn World.described_by(self, described: json.Node) -> List<Int> {
+  ids = @covered_by(described.at("when"))
+  expect described.at("count").int() == ids.size
   ids
 }
 
-fn allows(clause: json.Node, axis: Str, option: Str) -> Bool {
-  if not clause.at(axis).has_value() { return true }
-  for item in clause.at(axis).items() {
-    if item.text() == option { return true }
+// Most of these cover several models, and a few cover none.
+fn World.some_condition(self, edit rng: Rng) -> List<Clause> {
+  var condition = List<Clause>()
+  for _ in 0..1 + rng.below(3) {
+    var clause = Clause()
+    for axis, name in axes {
+      if rng.below(2) == 0 { continue }
+      for _ in 0..1 + rng.below(2) {
+        clause.get_or_insert(name, []).push(catalog[@some_model(edit rng)][axis])
+      }
+    }
+
+    condition.push(clause)
   }
 
-  false
+  condition
 }
 
-fn some_models(edit rng: Rng) -> List<Int> { [0, 1, 2, 3].filter(_ => rng.below(4) > 0) }
+// A reply's error code, or "" if it saved a revision.
+fn refusal_in(reply: Reply) -> Text {
+  if reply.status() == 201 { "" } else { "{reply.status()} {reply.text_at("error")}" }
+}
 
 fn some_step(edit rng: Rng) -> Step {
   path = plain.paths[rng.below(plain.paths.size)]
@@ -58,7 +75,7 @@ fn some_step(edit rng: Rng) -> Step {
   }
 }
 
-fn change_for(step: Step, ids: [Int]) -> Text {
+fn change_for(step: Step, when: List<Clause>?) -> Text {
   fields = match step {
     :add(path, entry) if entry.part == "" =>
       "add_assembly','line':'{path}','quantity':{entry.quantity}"
@@ -69,39 +86,43 @@ fn change_for(step: Step, ids: [Int]) -> Text {
     :remove(path) => "remove','line':'{path}'"
   }
 
-  "\{'op':'{fields},'when':{condition_for(ids)}}".replace("'", `"`)
+  narrowing = when.map(condition => ",'when':{json.encode(condition)}") else ""
+  "\{'op':'{fields}{narrowing}}".replace("'", `"`)
 }
 
-data Held { conflict: Int, model: Int, base: Sheet, ours: Sheet }
-
-// `revisions` has each model's sheet at each revision.
-data World { revisions: List<List<Sheet>>, held: List<Held> = [] }
-
-fn World.head(self) -> Int { @revisions.size - 1 }
-
-fn World.try_edit(edit self, edit rng: Rng, engineer: scenarios.TestClient) {
-  (base, ids) = (max(1, @head() - rng.below(6)), some_models(edit rng))
-  var ours = copy @revisions[base], sent = List<Text>(), is_refused = false
+fn World.try_edit(edit self, edit rng: Rng, engineer: TestClient) {
+  (base, when) = (max(1, @head() - rng.below(6)), @some_condition(edit rng))
+  ids = @select(when)
+  var ours = copy @revisions[base], sent = List<Text>(), first_refused: Int? = none
   for _ in 0..1 + rng.below(6) {
-    (step, narrowed) = (some_step(edit rng), some_models(edit rng))
+    step = some_step(edit rng)
+    narrowed = if rng.below(3) > 0 { some(@some_condition(edit rng)) } else { none }
     var tried = copy ours, effects = List<plain.Effect>()
     for id in ids {
-      if narrowed.has(id) { effects.push(plain.apply(edit tried[id], step)) }
+      if plain.covers(narrowed else when, id) { effects.push(plain.apply(edit tried[id], step)) }
     }
 
     // Most changes that can't be made are left out, so that most edits are saved.
     is_valid = effects.has(:made) and not effects.has(:refused)
     if not is_valid and rng.below(20) > 0 { continue }
-    is_refused = is_refused or not is_valid
+    if not is_valid and first_refused is none { first_refused = sent.size }
     sent.push(change_for(step, narrowed))
     ours = tried
   }
 
   if sent.is_empty() { return }
-  reply = send_edit(engineer, base, condition_for(ids), sent.map(change => change[..]))
-  expect reply.status() == if is_refused { 422 } else { 201 }
-  if is_refused { return }
+  reply = send_edit(engineer, base, json.encode(when), sent.map(change => change[..]))
+  if ids.any(id => @added_in[id] > base) {
+    expect refusal_in(reply) == "409 stale"
+    return
+  }
 
+  if first_refused is some(index) {
+    expect reply.status() == 422 and reply.text_at("field") == "changes[{index}]"
+    return
+  }
+
+  expect refusal_in(reply) == ""
   var next = copy @revisions[@head()], in_conflict = List<Int>()
   for id in ids {
     next[id] = plain.merge(@revisions[base][id], ours[id], next[id]) else {
@@ -118,18 +139,20 @@ fn World.try_edit(edit self, edit rng: Rng, engineer: scenarios.TestClient) {
   }
 
   answer = json.parse(reply.body)
-  expect covered_by(answer.at("in_conflict").at("when")) == in_conflict
-  expect covered_by(answer.at("changed").at("when"))
+  expect @described_by(answer.at("in_conflict")) == in_conflict
+  expect @described_by(answer.at("changed"))
     == ids.filter(id => next[id] != @revisions[@head()][id])
   @revisions.push(next)
 }
 
-fn World.settle(edit self, edit rng: Rng, lead: scenarios.TestClient) {
+fn World.settle(edit self, edit rng: Rng, lead: TestClient) {
   if @held.is_empty() { return }
   chosen = copy @held[rng.below(@held.size)]
-  (ids, keep) =
-    (some_models(edit rng) + [chosen.model], if rng.below(4) > 0 { "proposed" } else { "current" })
-  expect send_settlement(lead, chosen.conflict, @head(), condition_for(ids), keep).status() == 201
+  (when, keep) = (@some_condition(edit rng), if rng.below(4) > 0 { "proposed" } else { "current" })
+  ids = @waiting_in(chosen.conflict).filter(id => plain.covers(when, id))
+  reply = send_settlement(lead, chosen.conflict, @head(), json.encode(when), keep)
+  expect refusal_in(reply) == if ids.is_empty() { "422 no_models" } else { "" }
+  if reply.status() != 201 { return }
 
   var next = copy @revisions[@head()]
   for held in @held {
@@ -140,16 +163,54 @@ fn World.settle(edit self, edit rng: Rng, lead: scenarios.TestClient) {
 
   @held.retain(held => not (held.conflict == chosen.conflict and ids.has(held.model)))
   @revisions.push(next)
+  answer = json.parse(reply.body)
+  expect @described_by(answer.at("settled")) == ids
+  expect @described_by(answer.at("unsettled")) == @waiting_in(chosen.conflict)
 }
 
-fn sheets_in(listed: Reply) -> List<Sheet> {
-  var sheets = List.filled(4, Sheet())
+// Asks for a capacity and a finish, at one voltage or both, as copies of other models.
+fn World.add_models(edit self, edit rng: Rng, lead: TestClient) {
+  (wanted, source) = (catalog[rng.below(catalog.size)], catalog[@some_model(edit rng)])
+  voltages: List<Text> = if rng.below(2) == 0 { ["115V", "230V"] } else { [wanted[1]] }
+  var like = Map<Text, Text>()
+  for axis, name in axes {
+    if rng.below(3) > 0 { like[name] = source[axis] }
+  }
+
+  var next = copy @revisions[@head()], added = List<Int>(), refusal: Text? = none
+  for id, model in catalog {
+    is_wanted = model[0] == wanted[0] and voltages.has(model[1]) and model[2] == wanted[2]
+    if not is_wanted or @added_in.has(id) { continue }
+    added.push(id)
+    match @sold().find_where(
+      from => [0, 1, 2].all(axis => catalog[from][axis] == (like.get(axes[axis]) else model[axis]))
+    ) {
+      none => refusal = refusal else "422 unknown_model"
+      some(at) if @is_held(@sold()[at]) => refusal = refusal else "409 unsettled"
+      some(at) => next[id] = @revisions[@head()][@sold()[at]]
+    }
+  }
+
+  body = json.object()
+    .put("capacity", [wanted[0]])
+    .put("voltage", voltages)
+    .put("finish", [wanted[2]])
+    .put("like", like)
+  reply = lead.post("/models", body.finish())
+  expect refusal_in(reply) == if added.is_empty() { "409 exists" } else { refusal else "" }
+  if reply.status() != 201 { return }
+  @revisions.push(next)
+  for id in added { @added_in[id] = @head() }
+}
+
+fn World.sheets_in(self, listed: Reply) -> List<Sheet> {
+  var sheets = List.filled(catalog.size, Sheet())
   page = json.parse(listed.body)
   for line in page.at("lines").items() {
     for variant in line.at("variants").items() {
       item = variant.at("item")
       quantity = item.at("quantity").float().to_int() else panic("a quantity is too large")
-      for id in covered_by(variant.at("when")) {
+      for id in @covered_by(variant.at("when")) {
         expect not sheets[id].has(line.at("line").text())
         sheets[id][line.at("line").text()] = Entry {
           part: item.at("part").opt_text() else "",
@@ -162,14 +223,14 @@ fn sheets_in(listed: Reply) -> List<Sheet> {
   sheets
 }
 
-fn World.check(self, edit rng: Rng, buyer: scenarios.TestClient) {
+fn World.check(self, edit rng: Rng, buyer: TestClient) {
   for revision in [@head(), rng.below(@head())] {
-    expect sheets_in(buyer.get("/lines?revision={revision}")) == @revisions[revision]
+    expect @sheets_in(buyer.get("/lines?revision={revision}")) == @revisions[revision]
   }
 
-  id = rng.below(4)
-  exported = buyer.get("{model_paths[id]}/export")
-  expect exported.status() == if @held.any(held => held.model == id) { 409 } else { 200 }
+  id = @some_model(edit rng)
+  exported = buyer.get("/models/{catalog[id].join("/")}/export")
+  expect exported.status() == if @is_held(id) { 409 } else { 200 }
   if exported.status() != 200 { return }
   totals = parts.filter_map(part => {
     total = plain.total(@revisions[@head()][id], part)
@@ -191,7 +252,12 @@ test "the server agrees with a plain list for each model" (seed: u64) with scena
       "/models",
       `{"capacity":["9k","12k"],"voltage":["115V","230V"],"finish":["white"]}`,
     ).status() == 201
-    var rng = random.new(seed), world = World { revisions: List.filled(2, List.filled(4, Sheet())) }
+    var rng = random.new(seed)
+    var world = World {
+      revisions: List.filled(2, List.filled(catalog.size, Sheet())),
+      added_in: Map.of([0, 1, 2, 3], id => (id, 1)),
+    }
+
     for _ in 0..150 {
       match rng.below(100) {
         0 => {
@@ -199,6 +265,7 @@ test "the server agrees with a plain list for each model" (seed: u64) with scena
           start([])
         }
         1..=35 => world.settle(edit rng, lead)
+        36..=39 => world.add_models(edit rng, lead)
         else => world.try_edit(edit rng, lead)
       }
 

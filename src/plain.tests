@@ -1,5 +1,30 @@
 // A slow, plain version of the rules, for one model at a time. It calls none of the service's code.
 
+pub const axes: [Str] = ["capacity", "voltage", "finish"]
+
+// Every model that may come to be sold, as its option on each axis. The first four start out so.
+pub const catalog: [[Str; 3]] = [
+  ["9k", "115V", "white"],
+  ["9k", "230V", "white"],
+  ["12k", "115V", "white"],
+  ["12k", "230V", "white"],
+  ["9k", "115V", "black"],
+  ["9k", "230V", "black"],
+  ["12k", "115V", "black"],
+  ["12k", "230V", "black"],
+  ["18k", "115V", "white"],
+  ["18k", "230V", "white"],
+]
+
+// The options that are allowed on each axis that it names.
+pub type Clause = Map<Text, List<Text>>
+
+pub fn covers(condition: [Clause], model: Int) -> Bool {
+  condition.any(
+    clause => [0, 1, 2].all(axis => clause.get(axes[axis])?.has(catalog[model][axis]) else true)
+  )
+}
+
 // An assembly's part is "".
 pub data Entry { part: Text, quantity: Int }
 
