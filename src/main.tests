@@ -2,7 +2,8 @@
 import json
 import random { Rng }
 import server/scenarios { kill, Reply, start, TestClient }
-import ./plain { axes, catalog, Clause, Entry, Sheet, Step }
+import ./line { Amount }
+import ./plain { axes, catalog, Clause, Entry, Sheet, Step, Swap }
 import ./scenes { member, send_edit, send_settlement, with_server }
 
 const parts: [Str] = ["P", "Q", "R"]
@@ -63,31 +64,58 @@ fn refusal_in(reply: Reply) -> Text {
   if reply.status() == 201 { "" } else { "{reply.status()} {reply.text_at("error")}" }
 }
 
+fn some_path(edit rng: Rng) -> Text { plain.paths[rng.below(plain.paths.size)] }
+
+fn some_swap(edit rng: Rng) -> Swap {
+  line = if rng.below(2) == 0 { some(some_path(edit rng)) } else { none }
+  Swap { part: parts[rng.below(3)], by: parts[rng.below(3)], line }
+}
+
 fn some_step(edit rng: Rng) -> Step {
-  path = plain.paths[rng.below(plain.paths.size)]
-  (part, quantity) = (parts[rng.below(3)], 1 + rng.below(3))
-  match rng.below(9) {
-    0..=2 => :add(path, Entry { part: "", quantity })
+  (path, part, whole) = (some_path(edit rng), parts[rng.below(3)], (1 + rng.below(3)) * plain.one)
+  quantity = if rng.below(4) > 0 { whole } else { [1, 100_000, 2_333_333][rng.below(3)] }
+  match rng.below(10) {
+    0..=2 => :add(path, Entry { part: "", quantity: whole })
     3..=4 => :add(path, Entry { part, quantity })
     5..=6 => :set_quantity(path, quantity)
-    7 => :replace(part, parts[rng.below(3)])
+    7..=8 => :replace(some_swap(edit rng))
     else => :remove(path)
   }
 }
 
-fn change_for(step: Step, when: List<Clause>?) -> Text {
-  fields = match step {
-    :add(path, entry) if entry.part == "" =>
-      "add_assembly','line':'{path}','quantity':{entry.quantity}"
-    :add(path, entry) =>
-      "add_part','line':'{path}','part':'{entry.part}','quantity':{entry.quantity}"
-    :set_quantity(path, quantity) => "set_quantity','line':'{path}','quantity':{quantity}"
-    :replace(part, by) => "replace','part':'{part}','by':'{by}'"
-    :remove(path) => "remove','line':'{path}'"
-  }
-
+// JSON is written with ' for " here, so that it can be interpolated.
+fn object_of(fields: Str, when: List<Clause>?) -> Text {
   narrowing = when.map(condition => ",'when':{json.encode(condition)}") else ""
-  "\{'op':'{fields}{narrowing}}".replace("'", `"`)
+  "\{{fields}{narrowing}}".replace("'", `"`)
+}
+
+fn swap_fields(swap: Swap) -> Text {
+  "'part':'{swap.part}','by':'{swap.by}'" + (swap.line.map(path => ",'line':'{path}'") else "")
+}
+
+fn step_fields(step: Step) -> Text {
+  match step {
+    :add(path, entry) if entry.part == "" =>
+      "'op':'add_assembly','line':'{path}','quantity':{plain.decimal(entry.quantity)}"
+    :add(path, entry) => "'op':'add_part','line':'{path}','part':'{entry.part}',"
+      + "'quantity':{plain.decimal(entry.quantity)}"
+    :set_quantity(path, quantity) =>
+      "'op':'set_quantity','line':'{path}','quantity':{plain.decimal(quantity)}"
+    :replace(swap) => "'op':'replace',{swap_fields(swap)}"
+    :remove(path) => "'op':'remove','line':'{path}'"
+  }
+}
+
+fn entry_in(item: json.Node) -> Entry? {
+  if not item.has_value() { return none }
+  Entry {
+    part: item.at("part").opt_text() else "",
+    quantity: item.at("quantity").decode<Amount>().units,
+  }
+}
+
+fn World.some_narrowing(self, edit rng: Rng) -> List<Clause>? {
+  if rng.below(3) > 0 { @some_condition(edit rng) } else { none }
 }
 
 fn World.try_edit(edit self, edit rng: Rng, engineer: TestClient) {
@@ -95,8 +123,7 @@ fn World.try_edit(edit self, edit rng: Rng, engineer: TestClient) {
   ids = @select(when)
   var ours = copy @revisions[base], sent = List<Text>(), first_refused: Int? = none
   for _ in 0..1 + rng.below(6) {
-    step = some_step(edit rng)
-    narrowed = if rng.below(3) > 0 { some(@some_condition(edit rng)) } else { none }
+    (step, narrowed) = (some_step(edit rng), @some_narrowing(edit rng))
     var tried = copy ours, effects = List<plain.Effect>()
     for id in ids {
       if plain.covers(narrowed else when, id) { effects.push(plain.apply(edit tried[id], step)) }
@@ -106,7 +133,7 @@ fn World.try_edit(edit self, edit rng: Rng, engineer: TestClient) {
     is_valid = effects.has(:made) and not effects.has(:refused)
     if not is_valid and rng.below(20) > 0 { continue }
     if not is_valid and first_refused is none { first_refused = sent.size }
-    sent.push(change_for(step, narrowed))
+    sent.push(object_of(step_fields(step), narrowed))
     ours = tried
   }
 
@@ -208,19 +235,32 @@ fn World.sheets_in(self, listed: Reply) -> List<Sheet> {
   page = json.parse(listed.body)
   for line in page.at("lines").items() {
     for variant in line.at("variants").items() {
-      item = variant.at("item")
-      quantity = item.at("quantity").float().to_int() else panic("a quantity is too large")
+      entry = entry_in(variant.at("item")) else panic("a variant has no item")
       for id in @covered_by(variant.at("when")) {
         expect not sheets[id].has(line.at("line").text())
-        sheets[id][line.at("line").text()] = Entry {
-          part: item.at("part").opt_text() else "",
-          quantity,
-        }
+        sheets[id][line.at("line").text()] = entry
       }
     }
   }
 
   sheets
+}
+
+fn World.check_preview(self, edit rng: Rng, buyer: TestClient) {
+  (swap, when) = (some_swap(edit rng), @some_narrowing(edit rng))
+  covered = @select(when else [Clause()])
+  affected = covered.filter(id => {
+    var sheet = copy @revisions[@head()][id]
+    _ = plain.apply(edit sheet, :replace(swap))
+    sheet != @revisions[@head()][id]
+  })
+
+  preview = json.parse(buyer.post("/replacements/preview", object_of(swap_fields(swap), when)).body)
+  expect @described_by(preview.at("affected")) == affected
+  expect @described_by(preview.at("unsettled")) == covered.filter(id => @is_held(id))
+  listed = preview.at("models").decode<List<Map<Text, Text>>>()
+  expect listed.map(model => axes.map(axis => model[axis]).join("/")).sorted()
+    == affected.map(id => catalog[id].join("/")).sorted()
 }
 
 fn World.check(self, edit rng: Rng, buyer: TestClient) {
@@ -235,7 +275,7 @@ fn World.check(self, edit rng: Rng, buyer: TestClient) {
   totals = parts.filter_map(part => {
     total = plain.total(@revisions[@head()][id], part)
     if total > 0 {
-      some(Text(json.object().put("part", part).put("quantity", "{total}").finish()))
+      some(Text(json.object().put("part", part).put("quantity", plain.decimal(total)).finish()))
     } else {
       none
     }
@@ -270,6 +310,7 @@ test "the server agrees with a plain list for each model" (seed: u64) with scena
       }
 
       world.check(edit rng, lead)
+      if rng.below(3) == 0 { world.check_preview(edit rng, lead) }
     }
   })
 }

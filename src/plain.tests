@@ -25,8 +25,16 @@ pub fn covers(condition: [Clause], model: Int) -> Bool {
   )
 }
 
-// An assembly's part is "".
+// An assembly's part is "". A quantity is in millionths.
 pub data Entry { part: Text, quantity: Int }
+
+pub const one = 1_000_000
+
+pub fn decimal(millionths: Int) -> Text {
+  var fraction = (millionths % one).zero_pad(6)
+  while fraction.ends_with("0") { _ = fraction.pop() }
+  if fraction.is_empty() { "{millionths / one}" } else { "{millionths / one}.{fraction}" }
+}
 
 // One model's lines, by path.
 pub type Sheet = Map<Text, Entry>
@@ -34,7 +42,9 @@ pub type Sheet = Map<Text, Entry>
 // Each comes after its parent.
 pub const paths: [Str] = ["a", "a/a", "a/a/a", "a/a/b", "a/b", "ab", "ab/a"]
 
-pub type Step = add(Text, Entry) | set_quantity(Text, Int) | replace(Text, Text) | remove(Text)
+pub data Swap { part: Text, by: Text, line: Text? }
+
+pub type Step = add(Text, Entry) | set_quantity(Text, Int) | replace(Swap) | remove(Text)
 
 fn is_inside(path: Str, root: Str) -> Bool { "{path}/".starts_with("{root}/") }
 
@@ -55,13 +65,14 @@ pub fn apply(edit sheet: Sheet, step: Step) -> Effect {
     }
     :set_quantity(path, quantity) => {
       edit entry = sheet.get(path) else return :not_covered
+      if entry.part == "" and quantity % one != 0 { return :refused }
       entry.quantity = quantity
     }
-    :replace(part, by) => {
-      if not sheet.any((_, entry) => entry.part == part) { return :not_covered }
-      for _, edit entry in sheet {
-        if entry.part == part { entry.part = by }
-      }
+    :replace(swap) => {
+      found = sheet.keys()
+        .filter(path => sheet[path].part == swap.part and is_inside(path, swap.line else path))
+      if found.is_empty() { return :not_covered }
+      for path in found { sheet[path].part = swap.by }
     }
     :remove(root) => {
       if not sheet.has(root) { return :not_covered }
@@ -141,9 +152,9 @@ pub fn total(sheet: Sheet, part: Str) -> Int {
   var sum = 0
   for path, entry in sheet {
     if entry.part != part { continue }
-    var product = 1
+    var product = entry.quantity
     for outer, factor in sheet {
-      if is_inside(path, outer) { product *= factor.quantity }
+      if outer != path and is_inside(path, outer) { product *= factor.quantity / one }
     }
 
     sum += product
