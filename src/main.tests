@@ -8,7 +8,7 @@ import ./scenes { member, send_edit, send_settlement, with_server }
 
 const parts: [Str] = ["P", "Q", "R"]
 
-data Held { conflict: Int, model: Int, base: Sheet, ours: Sheet }
+data Held { conflict: Int, model: Int, base: Int, ours: Sheet }
 
 // A model is its position in the catalog. `revisions` has each one's sheet at each revision, and
 // `added_in` has those that are sold.
@@ -154,13 +154,7 @@ fn World.try_edit(edit self, edit rng: Rng, engineer: TestClient) {
   for id in ids {
     next[id] = plain.merge(@revisions[base][id], ours[id], next[id]) else {
       in_conflict.push(id)
-      @held.push(Held {
-        conflict: @head() + 1,
-        model: id,
-        base: @revisions[base][id],
-        ours: ours[id],
-      })
-
+      @held.push(Held { conflict: @head() + 1, model: id, base, ours: ours[id] })
       continue
     }
   }
@@ -172,19 +166,71 @@ fn World.try_edit(edit self, edit rng: Rng, engineer: TestClient) {
   @revisions.push(next)
 }
 
+fn World.check_conflict(self, conflict: Int, lead: TestClient) {
+  (shown, now) = (json.parse(lead.get("/conflicts/{conflict}").body), @revisions[@head()])
+  expect @described_by(shown.at("unsettled")) == @waiting_in(conflict)
+  waiting = @held.filter(held => held.conflict == conflict)
+
+  var listed = List<(Text, Int)>()
+  for dispute in shown.at("disputes").items() {
+    (path, ids) = (dispute.at("line").text(), @described_by(dispute.at("models")))
+    var against = Set<Int>()
+    for id in ids {
+      held = waiting.first_where(one => one.model == id) else panic("a model isn't in the conflict")
+      expect entry_in(dispute.at("base")) == @revisions[held.base][id].get(path)
+      expect entry_in(dispute.at("proposed")) == held.ours.get(path)
+      expect entry_in(dispute.at("current")) == now[id].get(path)
+      against.extend(@rivals(held, path))
+      listed.push((path, id))
+    }
+
+    expect dispute.at("against").decode<List<Int>>() == against.keys().sorted()
+  }
+
+  var disputed = List<(Text, Int)>()
+  for held in waiting {
+    for path in plain.paths {
+      if plain.is_disputed(path, @revisions[held.base][held.model], held.ours, now[held.model]) {
+        disputed.push((path, held.model))
+      }
+    }
+  }
+
+  expect listed.sorted() == disputed.sorted()
+}
+
+// The revisions that have changed a line, or what's in it if the held edit has no assembly there.
+fn World.rivals(self, held: Held, root: Str) -> List<Int> {
+  is_kept = held.ours.get(root)?.part == ""
+  paths =
+    plain.paths.filter(path => if is_kept { path == root } else { plain.is_inside(path, root) })
+  var found = List<Int>()
+  for number in held.base + 1..=@head() {
+    (was, now) = (@revisions[number - 1][held.model], @revisions[number][held.model])
+    if paths.any(path => was.get(path) != now.get(path)) { found.push(number) }
+  }
+
+  found
+}
+
 fn World.settle(edit self, edit rng: Rng, lead: TestClient) {
   if @held.is_empty() { return }
   chosen = copy @held[rng.below(@held.size)]
+  @check_conflict(chosen.conflict, lead)
   (when, keep) = (@some_condition(edit rng), if rng.below(4) > 0 { "proposed" } else { "current" })
   ids = @waiting_in(chosen.conflict).filter(id => plain.covers(when, id))
-  reply = send_settlement(lead, chosen.conflict, @head(), json.encode(when), keep)
-  expect refusal_in(reply) == if ids.is_empty() { "422 no_models" } else { "" }
+  base = if rng.below(3) > 0 { @head() } else { max(0, @head() - rng.below(4)) }
+  is_stale = ids.any(id => @revisions[base][id] != @revisions[@head()][id])
+  reply = send_settlement(lead, chosen.conflict, base, json.encode(when), keep)
+  expect refusal_in(reply)
+    == if ids.is_empty() { "422 no_models" } else if is_stale { "409 stale" } else { "" }
   if reply.status() != 201 { return }
 
   var next = copy @revisions[@head()]
   for held in @held {
     if held.conflict == chosen.conflict and ids.has(held.model) and keep == "proposed" {
-      next[held.model] = plain.overrule(held.base, held.ours, next[held.model])
+      next[held.model] =
+        plain.overrule(@revisions[held.base][held.model], held.ours, next[held.model])
     }
   }
 
@@ -269,9 +315,14 @@ fn World.check(self, edit rng: Rng, buyer: TestClient) {
   }
 
   id = @some_model(edit rng)
-  exported = buyer.get("/models/{catalog[id].join("/")}/export")
-  expect exported.status() == if @is_held(id) { 409 } else { 200 }
-  if exported.status() != 200 { return }
+  path = "/models/{catalog[id].join("/")}"
+  (listed, exported) = (buyer.get("{path}/parts"), buyer.get("{path}/export"))
+  conflicts = @held.filter(held => held.model == id).map(held => held.conflict)
+  expect listed.json_at("conflicts") == json.encode(conflicts)
+  expect listed.json_at("complete") == "{conflicts.is_empty()}"
+  expect exported.status() == if conflicts.is_empty() { 200 } else { 409 }
+  if conflicts.is_empty() { expect exported.body == listed.body }
+
   totals = parts.filter_map(part => {
     total = plain.total(@revisions[@head()][id], part)
     if total > 0 {
@@ -281,7 +332,7 @@ fn World.check(self, edit rng: Rng, buyer: TestClient) {
     }
   })
 
-  expect exported.json_at("parts") == "[{totals.join(",")}]"
+  expect listed.json_at("parts") == "[{totals.join(",")}]"
 }
 
 test "the server agrees with a plain list for each model" (seed: u64) with scenarios {

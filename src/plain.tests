@@ -46,7 +46,7 @@ pub data Swap { part: Text, by: Text, line: Text? }
 
 pub type Step = add(Text, Entry) | set_quantity(Text, Int) | replace(Swap) | remove(Text)
 
-fn is_inside(path: Str, root: Str) -> Bool { "{path}/".starts_with("{root}/") }
+pub fn is_inside(path: Str, root: Str) -> Bool { "{path}/".starts_with("{root}/") }
 
 fn is_assembly(sheet: Sheet, path: Str) -> Bool { sheet.get(path)?.part == "" }
 
@@ -146,6 +146,19 @@ pub fn overrule(base: Sheet, ours: Sheet, theirs: Sheet) -> Sheet {
   }
 
   merged
+}
+
+// Whether the lead has to decide this line. Unless both sides keep it as an assembly, that goes for
+// all that's inside it.
+pub fn is_disputed(path: Str, base: Sheet, ours: Sheet, theirs: Sheet) -> Bool {
+  if not (has_place(ours, path) and has_place(theirs, path)) { return false }
+  var merged = copy ours
+  merged.retain((inner, _) => not is_inside(inner, path))
+  if is_assembly(ours, path) and is_assembly(theirs, path) {
+    not merge_line(edit merged, path, base, ours, theirs)
+  } else {
+    not merge_branch(edit merged, path, base, ours, theirs)
+  }
 }
 
 pub fn total(sheet: Sheet, part: Str) -> Int {
