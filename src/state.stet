@@ -236,6 +236,10 @@ pub fn State.changed_since(self, revision: Int) -> Models {
 pub fn State.versions(self, base: Int, models: Models, listed: [Change]) -> Versions {
   claim if succeeds { @holds(result.current) }
   claim if succeeds and @is_in_order() { @held_at(base, result.base) }
+  claim if succeeds {
+    identical(result.proposed, changes.draft(result.base, @range(), models, listed))
+  }
+
   claim if succeeds and @is_valid() { result.proposed.is_nested() and result.current.is_nested() }
 
   seen = @tree_at(base)
@@ -245,6 +249,8 @@ pub fn State.versions(self, base: Int, models: Models, listed: [Change]) -> Vers
 
 // The versions for an edit that was held back. Its draft is made again from the same base.
 pub fn State.held_versions(self, conflict: Int) -> Versions {
+  spec asked = @held_edit(conflict)
+  claim identical(result, @versions(asked.1.base, asked.0.models, asked.1.changes))
   claim @holds(result.current)
   claim if @is_valid() { result.proposed.is_nested() and result.current.is_nested() }
 
