@@ -1,0 +1,202 @@
+// Keeps what each line was before a revision changed it, and rebuilds the list at any revision.
+part of state
+
+// What a line held in a model just after a revision: what the next one to change it found there.
+pub spec fn State.at_revision(self, revision: Int, path: Str, model: ModelId) -> Item? {
+  decreases @head() - revision
+  claim if @is_in_order() and (@lines.row(path)?.revision else revision) <= revision {
+    result == @at(path, model)
+  }
+
+  if revision >= @head() { return @at(path, model) }
+  if @history.row((path, revision + 1)) is some(earlier) { return earlier.line.at(model) }
+  @at_revision(revision + 1, path, model)
+}
+
+pub spec fn State.held_at(self, revision: Int, tree: Tree) -> Bool {
+  every path: Text {
+    every model: ModelId { @at_revision(revision, path, model) == tree.at(path, model) }
+  }
+}
+
+// Whether each line's `revision` is the last one that has it in the history.
+pub spec fn State.is_in_order(self) -> Bool {
+  (every path: Text {
+    if @lines.row(path) is some(current) { current.revision <= @head() }
+  })
+    and every path: Text {
+      every number: Int {
+        if @history.row((path, number)) is not none {
+          @lines.row(path) is some(current) and number <= current.revision
+        }
+      }
+    }
+}
+
+pub fn State.line_at(self, path: Str, current: CurrentLine, revision: Int) -> Line {
+  claim if @is_in_order() and @lines.row(path) == current {
+    every model: ModelId { result.at(model) == @at_revision(revision, path, model) }
+  }
+
+  if current.revision <= revision { return current.line }
+  later = @history.all().under(path).after((path, revision)).limit(1).to_list()
+  (key, earlier) = later.first() else panic("a line's change isn't in its history")
+  prove key.0 == path and key.1 > revision
+  prove every number in revision + 1..key.1 { @history.row((path, number)) is none }
+  prove every model: ModelId {
+    if @is_in_order() {
+      @at_revision(revision, path, model) == @at_revision(key.1 - 1, path, model)
+    }
+  } by {
+    stays_until(self, path, model, revision, key.1 - 1)
+  }
+
+  earlier.line
+}
+
+// A line stays as it was until the next revision that has it in the history.
+proof fn stays_until(state: State, path: Str, model: ModelId, revision: Int, later: Int) {
+  require revision <= later <= state.head()
+  require every number in revision + 1..later + 1 { state.history.row((path, number)) is none }
+  decreases later - revision
+  claim state.at_revision(revision, path, model) == state.at_revision(later, path, model)
+
+  if revision < later { stays_until(state, path, model, revision + 1, later) }
+}
+
+pub fn State.tree_at(self, revision: Int) -> Tree {
+  claim if @is_in_order() { @held_at(revision, result) }
+
+  var tree = Tree {}
+  for row in @lines.all() {
+    invariant if @is_in_order() {
+      every path: Text {
+        every model: ModelId {
+          tree.at(path, model)
+            == if _rest.rows_left().has(path) { none } else { @at_revision(revision, path, model) }
+        }
+      }
+    }
+
+    line = @line_at(row.key(), row.value(), revision)
+    if not line.variants.is_empty() { tree.lines[row.key()] = line }
+  }
+
+  tree
+}
+
+// The models whose lines aren't what they were at a revision.
+pub fn State.changed_since(self, revision: Int) -> Models {
+  claim if @is_in_order() {
+    every model: ModelId {
+      result.has(model)
+        == any path: Text { @at(path, model) != @at_revision(revision, path, model) }
+    }
+  }
+
+  var changed = Models.empty()
+  for row in @lines.all() {
+    invariant if @is_in_order() {
+      every model: ModelId {
+        changed.has(model) == any path: Text {
+          not _rest.rows_left().has(path)
+            and @at(path, model) != @at_revision(revision, path, model)
+        }
+      }
+    }
+
+    current = row.value()
+    if current.revision <= revision { continue }
+    changed = changed.union(current.line.differences(@line_at(row.key(), current, revision)))
+  }
+
+  changed
+}
+
+// The revisions after `base` that changed a line in any of `models`.
+pub fn State.revisions_of(self, path: Str, base: Int, models: Models) -> List<Int> {
+  var found = List<Int>()
+  for row in @history.all().under(path).after((path, base)) {
+    if row.value().changed.overlaps(models) { found.push(row.key().1) }
+  }
+
+  found
+}
+
+// Whether each line that differs from `before` has what it held then in the history, under
+// `number`, and the history is otherwise the same.
+spec fn State.has_filed(self, before: State, number: Int) -> Bool {
+  (every path: Text {
+    every other: Int {
+      other == number or @history.row((path, other)) == before.history.row((path, other))
+    }
+  })
+    and every path: Text {
+      (@lines.row(path) == before.lines.row(path)
+          and @history.row((path, number)) == before.history.row((path, number)))
+        or (@lines.row(path)?.revision == number
+          and @history.row((path, number)) is some(earlier)
+          and every model: ModelId { earlier.line.at(model) == before.at(path, model) })
+    }
+}
+
+proof fn past_is_kept(before: State, after: State, revision: Int, path: Str, model: ModelId) {
+  require before.is_in_order(),
+    after.head() == before.head() + 1,
+    after.has_filed(before, after.head())
+  require revision <= before.head()
+  decreases before.head() - revision
+  claim after.at_revision(revision, path, model) == before.at_revision(revision, path, model)
+
+  if revision < before.head() { past_is_kept(before, after, revision + 1, path, model) }
+}
+
+fn State.save_lines(edit self, number: Int, next: Tree) -> Models {
+  proved require every path: Text {
+    every model: ModelId { next.lines.has(path) or @at(path, model) is none }
+  }
+
+  claim @holds(next)
+  claim every model: ModelId {
+    result.has(model) == any path: Text { next.at(path, model) != (old self).at(path, model) }
+  }
+
+  claim @has_filed(old self, number)
+
+  spec entries = next.lines.entry_list()
+  spec var done = 0
+  var all_changed = Models.empty()
+  for path, line in next.lines {
+    invariant every other: Text {
+      every model: ModelId {
+        @at(other, model)
+          == if any i in 0..done { entries[i].key == other } {
+            next.at(other, model)
+          } else {
+            (old self).at(other, model)
+          }
+      }
+    }
+
+    invariant every model: ModelId {
+      all_changed.has(model) == any i in 0..done {
+        next.at(entries[i].key, model) != (old self).at(entries[i].key, model)
+      }
+    }
+
+    invariant @has_filed(old self, number)
+    invariant every i in done..entries.size {
+      @lines.row(entries[i].key) == (old self).lines.row(entries[i].key)
+    }
+
+    spec done += 1
+    earlier = @lines.get(path)?.line else Line.empty()
+    changed = line.differences(earlier)
+    if changed.is_empty() { continue }
+    @history.insert((path, number), EarlierLine { line: earlier, changed })
+    @lines.put(path, CurrentLine { line, revision: number })
+    all_changed = all_changed.union(changed)
+  }
+
+  all_changed
+}

@@ -1,0 +1,112 @@
+// The rules that every change to the stored data has to pass.
+part of state
+
+// At every revision, each line sits in an assembly that its model has.
+spec fn State.is_nested(self) -> Bool {
+  every revision: Int {
+    every path: Text {
+      every model: ModelId {
+        if @at_revision(revision, path, model) is not none and tree.parent(path) is some(assembly) {
+          line.is_assembly(@at_revision(revision, assembly, model))
+        }
+      }
+    }
+  }
+}
+
+// What every change keeps true. A model that's yet to be added has no lines.
+pub spec fn State.is_valid(self) -> Bool {
+  @is_in_order() and @is_nested() and every path: Text {
+    every model: ModelId { model < @models.size() or @at(path, model) is none }
+  }
+}
+
+pub proof fn new_state_is_valid() { claim State {}.is_valid() }
+
+fn changed_models(was: CurrentLine?, now: CurrentLine?) -> Models {
+  claim every model: ModelId {
+    result.has(model) == (was?.line.at(model) != now?.line.at(model))
+  }
+
+  (was?.line else Line.empty()).differences(now?.line else Line.empty())
+}
+
+pub State is saved_state.Stored {
+  keeps_members = true
+
+  fn rules(before: State, after: State, edit tx: Tx) {
+    if not tx.skips_proof {
+      proved require if before.is_valid() { after.is_valid() }
+    }
+
+    // A new table won't compile until it's listed here.
+    State { models, revisions, lines, history, conflicts } = after
+    new_revision = if after.head() > before.head() {
+      revisions.get(before.head() + 1)
+    } else {
+      none
+    }
+
+    covered = new_revision?.models else Models.empty()
+    within_condition =
+      lines.all_changes(before.lines, (_, was, now) => changed_models(was, now).is_within(covered))
+
+    kept_within_condition =
+      tx.keeps_rule("an edit never changes a model outside its condition", within_condition)
+    proved require kept_within_condition
+
+    held = if new_revision?.action is some(:edit_made(made)) {
+      made.in_conflict
+    } else {
+      Models.empty()
+    }
+
+    held_waits = held.is_empty()
+      or (held.is_within(conflicts.get(before.head() + 1) else Models.empty())
+        and lines.all_changes(
+          before.lines,
+          (_, was, now) => not changed_models(was, now).overlaps(held),
+        ))
+
+    kept_held_waits =
+      tx.keeps_rule("a model that an edit is held back from waits, with none of it", held_waits)
+    proved require kept_held_waits
+
+    only_held_wait = conflicts.all_changes(before.conflicts, (number, was, now) => {
+      added = (now else Models.empty()).without(was else Models.empty())
+      added.is_empty()
+        or (number == before.head() + 1 and added.is_within(held.intersection(covered)))
+    })
+
+    kept_only_held_wait = tx.keeps_rule(
+      "a model waits only for an edit that covers it and was held back",
+      only_held_wait,
+    )
+    proved require kept_only_held_wait
+
+    stays_open = conflicts.all_changes(before.conflicts, (number, was, now) => {
+      waiting = was else return true
+      new_revision?.action is some(:settlement(settled))
+        and settled.conflict == number
+        and waiting.without(covered).is_within(now else Models.empty())
+    })
+
+    kept_stays_open = tx.keeps_rule("a conflict stays until it's settled", stays_open)
+    proved require kept_stays_open
+
+    past_is_fixed = models.all_old_rows(before.models, _ => false)
+      and revisions.all_old_rows(before.revisions, _ => false)
+      and history.all_old_rows(before.history, _ => false)
+
+    kept_past_is_fixed = tx.keeps_rule("models and past revisions never change", past_is_fixed)
+    proved require kept_past_is_fixed
+
+    by_engineer = tx.role >= Role.engineer.rank
+    tx.guard_rule("only an engineer makes a revision", by_engineer or after.head() == before.head())
+
+    by_lead = tx.role >= Role.lead.rank
+    settles = new_revision?.action is some(:settlement(_))
+    tx.guard_rule("only a lead settles a conflict", by_lead or not settles)
+    tx.guard_rule("only a lead adds models", by_lead or models.size() == before.models.size())
+  }
+}
