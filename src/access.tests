@@ -2,7 +2,7 @@
 import server/access_test { Customer }
 import server/request_search
 import server/scenarios
-import ./scenes { log_in, member, only_12k, send_edit, send_settlement, with_server }
+import ./scenes { log_in, member, send_edit, with_server }
 
 fn with_range(scene: fn()) {
   with_server(() => {
@@ -18,7 +18,10 @@ fn set_up_team(name: Str) -> Customer {
   (lead, engineer) = (member("{name}-lead", :lead), member("{name}-engineer", :engineer))
   (buyer, visitor) = (member("{name}-buyer", :buyer), member("{name}-visitor", :visitor))
   range = `{"capacity":["9k","12k"],"voltage":["115V","230V"],"finish":["NAME"],"like":{"finish":"white"}}`
-  base = lead.post("/models", range.replace("NAME", name)).int_at("revision")
+  expect lead.post("/models", range.replace("NAME", name)).status() == 201
+  more = `{"capacity":["24k"],"voltage":["230V"],"finish":["NAME-a","NAME-b"],"note":"larger",`
+    + `"like":{"capacity":"12k","voltage":"115V","finish":"white"}}`
+  base = lead.post("/models", more.replace("NAME", name)).int_at("revision")
 
   own = `[{"finish":["NAME"]}]`.replace("NAME", name)
   add = `{"op":"add_part","line":"motor","part":"MOTOR","quantity":1}`
@@ -32,7 +35,11 @@ fn set_up_team(name: Str) -> Customer {
   ]
 
   conflict = send_edit(engineer, base, own, changes).int_at("revision")
-  expect send_settlement(lead, conflict, conflict, only_12k, "proposed").status() == 201
+  settlement = `{"base":BASE,"when":[{"capacity":["12k"],"voltage":["115V","230V"]}],`
+    + `"keep":"proposed","note":"agreed"}`
+  expect lead.post("/conflicts/{conflict}/settlements", settlement.replace("BASE", "{conflict}"))
+      .status()
+    == 201
   for path in [
     "/models/12k/115V/{name}/parts",
     "/models/12k/115V/{name}/export",
