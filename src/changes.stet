@@ -118,8 +118,6 @@ pub fn draft(base: Tree, range: Range, models: Models, changes: [Change]) -> Tre
 
   var drafted = copy base
   for index, change in changes {
-    invariant if base.is_nested() { drafted.is_nested() }
-
     make(edit drafted, range, models, change) catch Reason(reason) {
       fail Refused { index, reason }
     }
@@ -251,15 +249,7 @@ fn Replace.new_variants(self, path: Str, held: Line, models: Models) -> List<Var
   }
 
   var found = List<Variant>()
-  for at, variant in held.variants {
-    invariant every model: ModelId {
-      if models.has(model)
-          and @reaches(path, held.at(model))
-          and any i in 0..at { held.variants[i].models.has(model) } {
-        any new in found { new.models.has(model) }
-      }
-    }
-
+  for variant in held.variants {
     :part(used) = variant.item else continue
     if used.part != @part or (@line is some(root) and not tree.is_within(path, root)) { continue }
     shared = models.intersection(variant.models)

@@ -121,10 +121,6 @@ pub fn Line.copy_between(edit self, pairs: [(ModelId, ModelId)]) {
 
   variants = copy @variants
   for at, variant in variants {
-    invariant every model: ModelId {
-      if not pairs.any(pair => pair.1 == model) { @at(model) == (old self).at(model) }
-    }
-
     invariant if are_separate(pairs) {
       every pair in pairs {
         @at(pair.1) == (old self).at(

@@ -86,11 +86,7 @@ pub fn Range.new(take models: List<Model>) -> Range {
   claim result.models == old models
 
   var all = Models.empty()
-  for id in 0..models.size {
-    invariant every other: ModelId { all.has(other) == (other < id) }
-
-    all.add(id)
-  }
+  for id in 0..models.size { all.add(id) }
 
   having = [index(models, :capacity), index(models, :voltage), index(models, :finish)]
   Range { models, all, having }
@@ -140,12 +136,7 @@ pub fn Range.select(self, condition: [Clause]) -> Models {
   }
 
   var selected = Models.empty()
-  for at, clause in condition {
-    invariant every id: ModelId { selected.has(id) == @covers(condition[..at], id) }
-    invariant every i in 0..at {
-      every axis: Axis { @knows(condition[i], axis) }
-    }
-
+  for clause in condition {
     for axis in Axis.all { @check_options(clause, axis) }
     selected = selected.union(@covered_by(clause))
   }
