@@ -25,6 +25,8 @@ The brief leaves these open. Each says what the service does today.
 5. A model with an unsettled conflict can't be exported as complete, while unaffected models still
    can.
 6. Only engineers edit the list, and only a lead engineer settles a conflict.
+7. Every line is at the top of the list, or in an assembly that its model has.
+8. The list at a past revision never changes.
 
 ## Other rules
 - Setting what a line already held at the edit's base doesn't affect that model, so it neither

@@ -89,25 +89,37 @@ most 1,000,000. Totals have no limit, and are sent as decimal text. Edits are sa
 and one that needs over 20 s of CPU is refused.
 
 ## What's checked, and how
-**Proved,** for any three versions of the list (the edit's base, its draft and the latest):
-- A merge changes nothing in a model that's outside the edit's set of models, or in conflict. Every
-  other model gets all that either side changed.
-- A model conflicts exactly when some line can't satisfy both sides, or one side adds a line to an
-  assembly that the other removes. So it's always a model that both affect.
-- Accepting a held edit changes only the models that are being settled.
+The numbers are those of the rules in NOTES.md.
 
-**Also proved:**
-- Each total is the exact sum, over the part's lines, of its quantity times those of the assemblies
-  above it. Writing the total as text is only tested.
-- A model's parts are called complete, and their export succeeds, exactly when no stored conflict has
-  that model. Finding the model by name, and storing an edit's conflict, are only tested.
+| Rule | Proved | Only tested |
+|-|-|-|
+| 1 | A condition selects exactly the models that it covers, and is refused just when it has an unknown option. Each change does what its `op` says to the models that both the edit's condition and its own cover, and nothing to the others. A saved edit leaves the parts of every model outside its condition alone, and puts none of them in conflict. | Reading a request's JSON, that a draft makes all of its changes in order, and which changes are refused |
+| 2 | A model conflicts exactly when some line can't satisfy both sides, or one side adds a line to an assembly that the other removes. So it's always a model that both affect. The sides are the edit's draft and the latest list, each compared with the list as it was at the edit's `base`. | Refusing an edit to models that are newer than its `base` |
+| 3 | What's stored is the merge. Each model in the condition gets all that either side changed, or is unchanged and stored as waiting. A settlement ends the wait for just its models, and is never made for one whose parts differ from those at its `base`. Keeping `current` changes no parts. Keeping `proposed` gives those models all of the held edit, and other edits lose only what's in a disputed line or assembly. | That a held edit is drafted again just as it was the first time, and that a valid edit or settlement is accepted |
+| 4 | Each total of a tree is the exact sum, over the part's lines, of its quantity times those of the assemblies above it. Given rule 7, no line drops out of it. | Putting the latest tree's totals in the reply, as text |
+| 5 | The model that's looked up has the options that were asked for. Its parts are called complete, and their export succeeds, exactly when no stored conflict has it. A new model that's `like` another gets just the lines of an older one that isn't in conflict. | Which model that is, and refusing new models that need a `like` |
+| 6 | Nothing. Every write is checked for its author's role, and saves nothing if that fails. | Who may read what |
+| 7 | No route can store a line outside an assembly, so there's none at any revision. | |
+| 8 | Saving a revision leaves the list at each earlier one as it was. | The pages of `GET /lines` and `GET /revisions/:id` |
 
-**Checked on every write,** which saves nothing if it fails: lines change only in the models that the
-new revision covers, a model leaves a conflict only by a settlement for it, past revisions never
-change, and the author has the role for it.
+**Proved for every route,** including any that's added later, and also checked on every write:
+- Lines change only in the models that the new revision covers.
+- A model that an edit is held back from is stored as waiting and keeps its parts, and no other
+  model is made to wait.
+- A model leaves a conflict only by a settlement for it.
+- Stored models, revisions and history are never edited or removed.
 
-**Only tested:** turning a condition into models and back, reading a line's assembly from its path,
-drafting an edit's changes, saving and rebuilding revisions, what a conflict shows, what a
-settlement gives its models, previews, copying models, and who may read what. The tests compare the
-server with a plain list for each model, race edits and settlements, crash it and fail its disk, and
-run the built program on the largest list.
+**Also proved:** which models a replacement would affect, and which lines of a conflict are in
+dispute, for a given tree and set of models. Building a preview or a conflict's page from those,
+with its `against`, is only tested. A condition in a reply covers exactly the models that it
+describes, provided that no model is in the range twice, which is only tested.
+
+**Where the proofs stop.** They take the store's word for its tables, and say nothing of a request
+that panics or is stopped, which saves nothing. Rule 7, and whatever reads an earlier revision, rest
+on `State.is_valid`. That's proved of a new store and of every change, but isn't checked as the
+server runs, so it's assumed of data that an earlier release saved.
+
+**The tests** compare the server with a plain list for each model, over random edits, fractions,
+settlements, stale requests, previews, conflicts' pages and new models. They also race edits and
+settlements, crash the server and fail its disk, break each rule on the data on purpose, and run the
+built program on the largest list.
