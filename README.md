@@ -114,8 +114,8 @@ dispute, for a given tree and set of models. Building a preview or a conflict's 
 with its `against`, is only tested. A condition in a reply covers exactly the models that it
 describes, provided that no model is in the range twice, which is only tested.
 
-**Where the proofs stop.** They take the store's word for its tables, and say nothing of a request
-that panics or is stopped, which saves nothing. Rule 7, and whatever reads an earlier revision, rest
+**Where the proofs stop.** They take the store's word for its tables, and say nothing of a change
+that panics, which saves nothing. Rule 7, copying a model and whatever reads an earlier revision rest
 on `State.is_valid`. That's proved of a new store and of every change, but isn't checked as the
 server runs, so it's assumed of data that an earlier release saved.
 
