@@ -1,5 +1,6 @@
 // Runs the built server at its limits: 1,024 models, 20,000 lines nested 32 deep, edits of 1,000
-// changes, and a conflict over most of the lines. Then kills it, and checks what it kept.
+// changes, and a conflict over most of the lines. Then kills it, and checks what it kept. Last, it
+// reads a conflict that's different in every model.
 import exec
 import json { Json }
 import settings
@@ -10,6 +11,8 @@ data Counted is Json { count: Int }
 data Saved is Json { revision: Int, in_conflict: Counted? }
 data Total is Json { part: Text, quantity: Text }
 data Exported is Json { parts: List<Total> }
+data Dispute is Json { against: List<Int> }
+data Conflict is Json { disputes: List<Dispute> }
 
 // JSON is written with ' for " here, so that it can be interpolated.
 fn post(api: web.Client, path: Url, body: Str) -> Saved {
@@ -41,7 +44,39 @@ fn fill(api: web.Client) -> Int {
   revision
 }
 
-fn replace_screws(by: Str) -> Text { "\{'op':'replace','part':'M4','by':'{by}'}" }
+fn replace_screws(by: Str, part: Str = "M4") -> Text {
+  "\{'op':'replace','part':'{part}','by':'{by}'}"
+}
+
+// Gives each model its own count of the outermost assembly, after making room for that many lines.
+fn vary_assembly(api: web.Client, base: Int) -> Int {
+  innermost = "assembly-number/".repeat(31)
+  var changes = List.filled_by(1_024, i => "\{'op':'remove','line':'{innermost}{i}'}")
+  for i in 0..1_024 {
+    model = "\{'capacity':['c{i / 64}'],'voltage':['v{i / 8 % 8}'],'finish':['f{i % 8}']}"
+    changes.push(
+      "\{'op':'set_quantity','line':'assembly-number','quantity':{i + 1},'when':[{model}]}"
+    )
+  }
+
+  var revision = base
+  for batch in changes.chunks(1_000) { revision = send_edit(api, revision, "\{}", batch).revision }
+  revision
+}
+
+// One engineer removes that assembly, while others replace all that's in it.
+fn check_varied_conflict(api: web.Client, head: Int) {
+  base = vary_assembly(api, head)
+  for i in 0..3 {
+    _ = send_edit(api, base + i, "\{}", [replace_screws("M{7 + i}", "M{6 + i}")])
+  }
+
+  held = send_edit(api, base, "\{}", ["\{'op':'remove','line':'assembly-number'}"])
+  disputes = api.get_json<Conflict>("/conflicts/{held.revision}").disputes
+  if disputes.size != 1_024 or disputes.any(it => it.against != [base + 1, base + 2, base + 3]) {
+    panic("the conflict is described wrongly")
+  }
+}
 
 fn check_export(api: web.Client, capacity: Str, part: Str) {
   wanted = Total { part, quantity: "{19_969 * 3 * (1 << 30)}" }
@@ -91,11 +126,12 @@ fn main() {
     panic("a model in conflict was exported")
   }
 
-  _ = post(
+  settled = post(
     api,
     "/conflicts/{held.revision}/settlements",
     "\{'base':{held.revision},'when':[\{}],'keep':'proposed'}",
   )
   check_export(api, "c0", "M6")
+  check_varied_conflict(api, settled.revision)
   if exec.stop(server, :term, 10s) is not :exited(0) { panic("the server didn't stop cleanly") }
 }
