@@ -1,5 +1,9 @@
+import json
 import tasks
 import server/scenarios
+import ./changes { Change }
+import ./range { Model }
+import ./state { Edit, empty_state, StoredModel }
 import ./scenes {
   all_models, exported_screws, only_115, only_12k, send_edit, send_settlement, Team, set_screws,
   with_team,
@@ -112,4 +116,60 @@ test "of two settlements that are sent at once, only one is made" {
     expect statuses.sorted() == [201, 404]
     expect exported_screws(team.buyer)[0] == if statuses[0] == 201 { "12" } else { "16" }
   })
+}
+
+// Saves an edit to every model, whose changes are in JSON with ' for ".
+fn save(edit state: State, base: Int, listed: [Text]) {
+  made = listed.map(change => json.decode_strict<Change>(change.replace("'", `"`)))
+  all = state.range().all
+  merged = state.versions(base, all, made).merge(all)
+  action = Action.edit_made(Edit { base, changes: made, in_conflict: merged.in_conflict })
+  revision = Revision { author: "ann", at: Moment.epoch(), note: "", models: all, action }
+  _ = state.commit(revision, merged.tree)
+}
+
+const many_models = 256
+
+// An assembly of 1,000 lines, in which `varied` has a different quantity in each model.
+fn varied_list(varied: Str) -> State {
+  var state = empty_state()
+  for id in 0..many_models {
+    model = Model { capacity: "c{id}", voltage: "230V", finish: "white" }
+    state.models.insert(id, StoredModel { model, added_in: 0 })
+  }
+
+  fan = List.filled_by(1_000, i => "\{'op':'add_part','line':'fan/{i}','part':'M0','quantity':1}")
+  save(edit state, 0, ["\{'op':'add_assembly','line':'fan','quantity':1}"])
+  save(edit state, 1, fan)
+  save(edit state, 2, List.filled_by(many_models, id => {
+    "\{'op':'set_quantity','line':'{varied}','quantity':{id + 1},'when':[\{'capacity':['c{id}']}]}"
+  }))
+
+  state
+}
+
+// A test counts CPU time in calls and loop passes, so it's the same on any machine. The limit is
+// enough to read the list and its history a few times over, but not once for each model.
+test "a conflict takes little work to show, whatever differs between its models" {
+  set_time_limit(120s)
+  var state = varied_list(each("fan", "fan/0"))
+  (base, against) = (state.head(), List.filled_by(20, i => state.head() + 1 + i))
+  for i in 0..against.size {
+    save(edit state, base + i, ["\{'op':'replace','part':'M{i}','by':'M{i + 1}'}"])
+  }
+
+  held = each(
+    `{'op':'remove','line':'fan'}`,
+    `{'op':'remove','line':'fan/0'}`,
+    `{'op':'replace','part':'M0','by':'X'}`,
+  )
+
+  save(edit state, base, [held])
+  shown = tasks.isolated(
+    limits: tasks.Limits { cpu: :total(1s) },
+    () => disputes_in(state, state.head(), PageWanted { limit: 1 }).disputes,
+  )
+
+  expect shown.sum(dispute => dispute.models.count) == many_models
+  expect shown.all(dispute => dispute.against == against)
 }

@@ -2,6 +2,8 @@
 // notice if a rule were weakened.
 import ./samples { edited, fans }
 
+pub fn empty_state() -> State { State {} }
+
 fn revision_for(ids: [ModelId], action: Action) -> Revision {
   Revision { author: "ann", at: Moment.epoch(), note: "", models: Models.of(ids), action }
 }
