@@ -73,14 +73,16 @@ fn disputes_in(state: State, conflict: Int, wanted: PageWanted) -> Disputes {
 
   var disputes = List<Dispute>()
   for path in paths.first_items(wanted.limit) {
-    for cell in versions.cells(path, disputed[path]) {
+    cells = versions.cells(path, disputed[path])
+    against = rivals(state, path, base, cells)
+    for at, cell in cells {
       disputes.push(Dispute {
         line: path,
         models: range.described(cell.models),
         base: cell.base,
         proposed: cell.proposed,
         current: cell.current,
-        against: rivals(state, path, base, cell),
+        against: against[at],
       })
     }
   }
@@ -93,18 +95,20 @@ fn disputes_in(state: State, conflict: Int, wanted: PageWanted) -> Disputes {
   }
 }
 
-// If the held edit removes an assembly, it's also against the edits inside it.
-fn rivals(state: State, path: Str, base: Int, cell: Cell) -> List<Int> {
-  var found = Set.of(state.revisions_of(path, base, cell.models))
-  if not line.is_assembly(cell.proposed) {
-    for row in state.lines.all().with_prefix("{path}/") {
-      if row.value().revision > base {
-        found.extend(state.revisions_of(row.key(), base, cell.models))
-      }
-    }
+// The revisions that each cell is against. If the held edit removes an assembly, those include the
+// edits inside it. There may be a cell for every model, so they share one reading of the history.
+fn rivals(state: State, path: Text, base: Int, cells: [Cell]) -> List<List<Int>> {
+  inside = if cells.all(cell => line.is_assembly(cell.proposed)) {
+    List<Text>()
+  } else {
+    state.lines.all().with_prefix("{path}/").keys()
   }
 
-  found.keys().sorted()
+  (to_line, to_all) = (state.changes_to([path], base), state.changes_to(inside + [path], base))
+  cells.map(cell => {
+    changed = if line.is_assembly(cell.proposed) { to_line } else { to_all }
+    changed.keys().filter(revision => changed[revision].overlaps(cell.models)).sorted()
+  })
 }
 
 // `base` is the revision at which the lead read the conflict.

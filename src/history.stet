@@ -113,11 +113,14 @@ pub fn State.changed_since(self, revision: Int) -> Models {
   changed
 }
 
-// The revisions after `base` that changed a line in any of `models`.
-pub fn State.revisions_of(self, path: Str, base: Int, models: Models) -> List<Int> {
-  var found = List<Int>()
-  for row in @history.all().under(path).after((path, base)) {
-    if row.value().changed.overlaps(models) { found.push(row.key().1) }
+// The models in which each revision after `base` changed any of these lines.
+pub fn State.changes_to(self, paths: [Text], base: Int) -> Map<Int, Models> {
+  var found = Map<Int, Models>()
+  for path in paths {
+    for row in @history.all().under(path).after((path, base)) {
+      edit models = found.get_or_insert(row.key().1, Models.empty())
+      models = models.union(row.read(earlier => earlier.changed))
+    }
   }
 
   found
