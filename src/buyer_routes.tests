@@ -1,4 +1,6 @@
+import json
 import server/scenarios
+import ./range { Clause, Model }
 import ./scenes { exported_screws, only_115, only_12k, send_edit, set_screws, with_team }
 
 with scenarios
@@ -50,5 +52,27 @@ test "a preview covers every model by default, and warns of those in conflict" {
       expect team.buyer.post("/replacements/preview", idle).json_at("affected")
         == `{"count":0,"when":[]}`
     }
+  })
+}
+
+test "a replacement that names its models one by one can be previewed" {
+  scenes.with_server(() => {
+    lead = scenes.member("lee", :lead)
+    range = json.object()
+      .put("capacity", List.filled_by(16, i => "{9 + i}000-BTU"))
+      .put("voltage", List.filled_by(8, i => "2{i}0V-60Hz"))
+      .put("finish", List.filled_by(8, i => "RAL-901{i}-matte"))
+    sold = json.parse(lead.post("/models", range.finish()).body).at("models")
+    clauses = sold.decode<List<Model>>().map(model => Clause {
+      capacity: [model.capacity],
+      voltage: [model.voltage],
+      finish: [model.finish],
+    })
+
+    screws = `{"op":"add_part","line":"screws","part":"M4","quantity":4}`
+    expect send_edit(lead, 1, json.encode(clauses), [screws]).status() == 201
+    asked = json.object().put("part", "M4").put("by", "M5").put("when", clauses)
+    preview = lead.post("/replacements/preview", asked.finish())
+    expect preview.status() == 200 and preview.int_at("affected.count") == 1_024
   })
 }
