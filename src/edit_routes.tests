@@ -104,3 +104,21 @@ test "whatever fails, an acknowledged edit is kept, and a retry doesn't make it 
     expect exported_screws(team.buyer) == ["12", "8", "held", "19"]
   })
 }
+
+test "each route that takes a condition has the same room for it" {
+  (path, fields, status) = each(
+    ("/edits", `"base":4,"changes":[{"op":"remove","line":"fan"}]`, 201),
+    ("/conflicts/4/settlements", `"base":4,"keep":"current"`, 201),
+    ("/replacements/preview", `"part":"M4","by":"M5"`, 200),
+  )
+
+  with_team(team => {
+    for screws in [6, 8] {
+      _ = send_edit(team.ann, team.base, only_115, [set_screws(screws)])
+    }
+
+    opening = "\{{fields},\"when\":[\{}"
+    expect team.lead.post(path, opening.pad_end((1 << 20) - 1) + "]}").status() == 413
+    expect team.lead.post(path, opening.pad_end((1 << 20) - 2) + "]}").status() == status
+  })
+}
