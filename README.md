@@ -84,9 +84,9 @@ first, and then keep `current`.
 each copies the white model of its own capacity and voltage.
 
 **Limits.** There may be 1,024 models and 20,000 lines, nested 32 deep, where a line counts once for
-each different item that it holds. An edit has up to 1,000 changes and 1 MiB, and a quantity is at
-most 1,000,000. Totals have no limit, and are sent as decimal text. Edits are saved one at a time,
-and one that needs over 20 s of CPU is refused.
+each different item that it holds. An edit has up to 1,000 changes, and a quantity is at most 1,000,000.
+An edit, a settlement or a preview may take 1 MiB. Totals have no limit, and are sent as decimal
+text. Edits are saved one at a time, and one that needs over 20 s of CPU is refused.
 
 ## What's checked, and how
 The numbers are those of the rules in NOTES.md.

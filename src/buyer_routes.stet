@@ -4,6 +4,7 @@ import json { Json }
 import server/http { Request }
 import server/verbs { Verbs }
 import ./changes { Replace }
+import ./edit_routes { max_body }
 import ./models { ModelId }
 import ./range { Described, Model, Option }
 import ./refusals
@@ -14,7 +15,9 @@ import ./totals
 pub fn add_routes(edit router: http.Router<Text>) {
   router.read("GET /models/:capacity/:voltage/:finish/parts", show_parts)
   router.read("GET /models/:capacity/:voltage/:finish/export", export_parts)
-  router.read("POST /replacements/preview", preview_replacement)
+  router.with(http.Options { max_body }, group => {
+    group.read("POST /replacements/preview", preview_replacement)
+  })
 }
 
 // The quantity is text, because many JSON readers would round a number that's long.

@@ -13,9 +13,12 @@ import ./refusals
 import ./roles { Buyer, Engineer }
 import ./state { database, Edit, Revision, State, TreeFull }
 
+// For any route that takes a condition, which may name every model one by one.
+pub const max_body = 1 << 20
+
 // For a route that makes a revision. A large edit to the largest list takes a second or two, and
 // many changes to a line that differs in every model take longer.
-pub const revision_limits = http.Options { max_body: 1 << 20, cpu: 20s }
+pub const revision_limits = http.Options { max_body, cpu: 20s }
 
 pub fn add_routes(edit router: http.Router<Text>) {
   router.read("GET /lines", list_lines)
