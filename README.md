@@ -95,7 +95,7 @@ The numbers are those of the rules in NOTES.md.
 |-|-|-|
 | 1 | A condition selects exactly the models that it covers, and is refused just when it has an unknown option. Each change does what its `op` says to the models that both the edit's condition and its own cover, and nothing to the others. A saved edit leaves the parts of every model outside its condition alone, and puts none of them in conflict. | Reading a request's JSON, that a draft makes all of its changes in order, and which changes are refused |
 | 2 | A model conflicts exactly when some line can't satisfy both sides, or one side adds a line to an assembly that the other removes. So it's always a model that both affect. The sides are the edit's draft and the latest list, each compared with the list as it was at the edit's `base`. | Refusing an edit to models that are newer than its `base` |
-| 3 | What's stored is the merge. Each model in the condition gets all that either side changed, or is unchanged and stored as waiting. A settlement ends the wait for just its models, and is never made for one whose parts differ from those at its `base`. Keeping `current` changes no parts. Keeping `proposed` gives those models all of the held edit, and other edits lose only what's in a disputed line or assembly. | That a held edit is drafted again just as it was the first time, and that a valid edit or settlement is accepted |
+| 3 | What's stored is the merge. Each model in the condition gets all that either side changed, or is unchanged and stored as waiting. A settlement ends the wait for just its models, and is never made for one whose parts differ from those at its `base`. Keeping `current` changes no parts. Keeping `proposed` gives those models all of the held edit, and other edits lose only what's in a disputed line or assembly. A merge or a settlement never gives a line a part or a quantity that neither side has. | That a held edit is drafted again just as it was the first time, and that a valid edit or settlement is accepted |
 | 4 | Each total of a tree is the exact sum, over the part's lines, of its quantity times those of the assemblies above it. Given rule 7, no line drops out of it. | Putting the latest tree's totals in the reply, as text |
 | 5 | The model that's looked up has the options that were asked for. Its parts are called complete, and their export succeeds, exactly when no stored conflict has it. A new model that's `like` another gets just the lines of an older one that isn't in conflict. | Which model that is, and refusing new models that need a `like` |
 | 6 | Nothing. Every write is checked for its author's role, and saves nothing if that fails. | Who may read what |

@@ -18,6 +18,7 @@ fn merge_item(base: Item?, proposed: Item?, current: Item?) -> Outcome {
     keeps(merged, proposed, base) and keeps(merged, current, base)
   }
 
+  claim if result is :agreed(merged) { comes_from(merged, proposed, current) }
   claim if result is :clash { proposed != base and current != base and proposed != current }
 
   // It's a clash only if nothing could satisfy both sides.
@@ -48,6 +49,15 @@ pub spec fn keeps(merged: Item?, side: Item?, base: Item?) -> Bool {
     (merged, side, base) else return false
   (wanted.part == was.part or kept.part == wanted.part)
     and (wanted.quantity == was.quantity or kept.quantity == wanted.quantity)
+}
+
+// Whether one side or the other has each thing about `merged`. So what neither changed stays.
+spec fn comes_from(merged: Item?, one: Item?, other: Item?) -> Bool {
+  if merged == one or merged == other { return true }
+  (some(:part(kept)), some(:part(ours)), some(:part(theirs))) =
+    (merged, one, other) else return false
+  (kept.part == ours.part or kept.part == theirs.part)
+    and (kept.quantity == ours.quantity or kept.quantity == theirs.quantity)
 }
 
 fn merge_field<T: Equal + Copy + Owned>(base: T, proposed: T, current: T) -> T? {
@@ -88,6 +98,15 @@ spec fn agree_outside(one: Tree, other: Tree, models: Models) -> Bool {
 
 spec fn affects(side: Tree, base: Tree, model: ModelId) -> Bool {
   any path: Text { side.at(path, model) != base.at(path, model) }
+}
+
+// Whether a tree has no line, part or quantity that neither side has.
+spec fn Versions.accounts_for(self, merged: Tree) -> Bool {
+  every path: Text {
+    every model: ModelId {
+      comes_from(merged.at(path, model), @proposed.at(path, model), @current.at(path, model))
+    }
+  }
 }
 
 spec fn Versions.is_true_of(self, cell: Cell, path: Str, models: Models) -> Bool {
@@ -308,6 +327,7 @@ pub fn Versions.merge(self, models: Models) -> Merged {
     }
   }
 
+  claim @accounts_for(result.tree)
   claim if @proposed.is_nested() and @current.is_nested() { result.tree.is_nested() }
   claim result.tree.lists_all_of(@current)
 
@@ -485,6 +505,7 @@ pub fn Versions.overrule(self, models: Models) -> Tree {
     }
   }
 
+  claim @accounts_for(result)
   claim if @proposed.is_nested() and @current.is_nested() { result.is_nested() }
   claim result.lists_all_of(@current)
 
