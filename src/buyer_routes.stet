@@ -84,6 +84,8 @@ fn export_parts(
   voltage: Option,
   finish: Option,
 ) -> PartsList {
+  claim if succeeds { result.complete }
+
   database.read(request, state => complete_parts_list(state, model_id(state, Model {
     capacity,
     voltage,
