@@ -86,7 +86,8 @@ each copies the white model of its own capacity and voltage.
 **Limits.** There may be 1,024 models and 20,000 lines, nested 32 deep, where a line counts once for
 each different item that it holds. An edit has up to 1,000 changes, and a quantity is at most 1,000,000.
 An edit, a settlement or a preview may take 1 MiB. Totals have no limit, and are sent as decimal
-text. Edits are saved one at a time, and one that needs over 20 s of CPU is refused.
+text. Edits are saved one at a time, and one that needs over 20 s of CPU or 256 MiB of memory is
+refused.
 
 ## What's checked, and how
 The numbers are those of the rules in NOTES.md.
@@ -115,11 +116,17 @@ with its `against`, is only tested. A condition in a reply covers exactly the mo
 describes, provided that no model is in the range twice, which is only tested.
 
 **Where the proofs stop.** They take the store's word for its tables, and say nothing of a change
-that panics, which saves nothing. Rule 7, copying a model and whatever reads an earlier revision rest
-on `State.is_valid`. That's proved of a new store and of every change, but isn't checked as the
-server runs, so it's assumed of data that an earlier release saved.
+that panics, which saves nothing. They know a model by its number, and it's only tested that each
+number keeps its capacity, voltage and finish. It's also only tested that a route passes its request
+to the proved code and sends back the answer, though an export is proved never to send an incomplete
+list.
+
+Rule 7, copying a model and whatever reads an earlier revision rest on `State.is_valid`. That's
+proved of a new store and of every change, but isn't checked as the server runs, so it's assumed of
+data that an earlier release saved.
 
 **The tests** compare the server with a plain list for each model, over random edits, fractions,
 settlements, stale requests, previews, conflicts' pages and new models. They also race edits and
 settlements, crash the server and fail its disk, break each rule on the data on purpose, and run the
-built program on the largest list.
+built program on the largest list. They limit the work of showing a conflict whose models all
+differ.
