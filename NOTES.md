@@ -3,14 +3,36 @@
 ## Open questions
 The brief leaves these open. Each says what the service does today.
 
+- **Should a later edit reach the lines that wait in a held edit?** It doesn't. Say that an edit
+  which adds a heater is held for one model, and a later one adds a cutout to every heater. If the
+  lead accepts the first, that model is exported as complete, with a heater and no cutout, and
+  nobody is warned. Later replacements miss those lines too. The alternative is to refuse or hold an
+  edit that covers a model in conflict.
+- **Should an admin's access be possible to end?** It isn't. No admin can change an admin's role,
+  even one who's added by `ADMIN_NAME`, so making someone an admin can't be undone. The alternative
+  is for `ADMIN_NAME` to outrank the others.
 - **Is a new part compatible with a new quantity?** Yes. If one engineer replaces a line's part
-  while another changes only its quantity, the line gets both. They conflict only if both change the
-  part, or both change the quantity, in different ways.
+  while another changes only its quantity, the line gets both, so an amount that was worked out for
+  one refrigerant can end up on another. They conflict only if both change the part, or both change
+  the quantity, in different ways. The alternative is a conflict whenever both change a line.
 - **Does a replacement reach a line that's added at the same time?** No. An edit covers the lines
-  that its author saw. The same goes for lines that are waiting in a held edit: if the lead later
-  accepts that edit, they arrive as their author wrote them.
-- **Is an assembly shared between the places that use it?** No. The list is one tree, so an
-  assembly that's used in two places is two sets of lines. A replacement can cover both.
+  that its author saw, so the new line keeps the old part. The alternative is a conflict.
+- **Should edits that reshape the same assembly conflict?** Only if a line clashes, since each
+  side's result is compared with the base, path by path. So two engineers who move a line to
+  different places get it twice, two who add the same assembly get the contents of both, and a line
+  that's added to an assembly survives its being removed and built again. The alternative is a
+  conflict whenever both sides add or remove lines in one assembly.
+- **Should accepting a held edit bring back replaced parts?** It can. If an assembly has been
+  removed, `proposed` restores it as the held edit's author drafted it, without the edits that were
+  made inside it before its removal. The conflict's `against` doesn't list those. The alternative is
+  to restore it as it was when it was removed.
+- **Is a model with no lines complete?** Yes, it exports an empty list. The alternative is a
+  refusal.
+- **How long is the history kept?** Forever, in memory. Each edit keeps a whole copy of every line
+  that it changes, which for a line that differs in all 1,024 models is about 200 KB, and adds 6 ms
+  to each start. The alternative is to keep the history on disk, or to drop the oldest.
+- **Is an assembly shared between the places that use it?** No. The list is one tree, so an assembly
+  that's used in two places is two sets of lines. A replacement can cover both.
 - **Can a model be withdrawn or renamed?** No. The range only grows.
 - **What unit is a quantity in?** Whichever its part number is bought in. The service keeps no
   units, and no catalog of part numbers.
@@ -32,7 +54,7 @@ The brief leaves these open. Each says what the service does today.
 - Setting what a line already held at the edit's base doesn't affect that model, so it neither
   conflicts with another edit nor undoes one.
 - Removing an assembly is compatible with removing something inside it. It conflicts with adding or
-  changing something inside it.
+  changing something inside it, unless the assembly has been added again.
 - Two engineers who add the same item under the same path get one line.
 - A model in conflict can still be edited. Its conflict stays until the lead settles it, even if
   later edits leave nothing in dispute.
@@ -45,6 +67,6 @@ The brief leaves these open. Each says what the service does today.
 - A condition that has an unknown axis or option, an empty list of options or a null is refused.
 - Names and part numbers are case-sensitive. A name is up to 64 letters, digits, `-`, `_` or `.`,
   and doesn't begin with `.`. A part number is up to 64 ASCII characters, with no spaces.
-- Totals list parts, and not assemblies. A model that has no lines exports an empty list.
+- Totals list parts, and not assemblies.
 - Accounts are never deleted, since revisions name their authors. To take away someone's access,
-  make them a `visitor`. An admin can't change an admin's role.
+  make them a `visitor`.
