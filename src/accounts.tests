@@ -1,4 +1,5 @@
-import server/scenarios { anonymous, as_user }
+import json
+import server/scenarios { anonymous, as_user, start, TestClient }
 import ./scenes { member, with_server }
 
 with scenarios
@@ -28,5 +29,52 @@ test "a new password ends the old sessions" {
     body = `{"old_password":"bea password","new_password":"a better password"}`
     expect as_user("bea").with_login(bea.post("/password", body)).get("/models").status() == 200
     expect stolen.get("/models").status() == 401
+  })
+}
+
+fn id_of(name: Str) -> Text {
+  anonymous().post("/login", "name={name}&password={name}+password", :form).text_at("id")
+}
+
+fn give_role(admin: TestClient, id: Str, role: Role) -> Int {
+  admin.put("/members/{id}/role", json.encode(NewRole { role })).status()
+}
+
+fn roles_shown(admin: TestClient) -> List<Text> {
+  json.parse(admin.get("/members").body)
+    .at("members")
+    .items()
+    .map(one => "{one.at("name").text()} {one.at("role").text()}")
+}
+
+fn restart_with_admin(name: Str) {
+  start(["ADMIN_NAME={name}", "ADMIN_PASSWORD={name} password"])
+}
+
+test "the admin whom ADMIN_NAME added can end an appointed admin's access" {
+  with_server(() => {
+    (root, second, _) = (scenes.log_in("root"), member("second", :admin), member("third", :admin))
+    for name in ["root", "third", "second"] {
+      expect give_role(second, id_of(name), :visitor) == 403
+    }
+
+    expect give_role(root, id_of("root"), :visitor) == 403
+    expect roles_shown(second) == ["root admin", "second admin", "third admin"]
+
+    expect give_role(root, id_of("second"), :visitor) == 204
+    expect second.get("/models").status() == 403
+  })
+}
+
+test "a new ADMIN_NAME can end an earlier one's access, and naming them again doesn't restore it" {
+  with_server(() => {
+    restart_with_admin("boss")
+    (root, boss) = (scenes.log_in("root"), scenes.log_in("boss"))
+    expect give_role(root, id_of("boss"), :visitor) == 403
+    expect give_role(boss, id_of("root"), :visitor) == 204
+
+    restart_with_admin("root")
+    expect roles_shown(boss) == ["root visitor", "boss admin"]
+    expect root.get("/models").status() == 403
   })
 }
