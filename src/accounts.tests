@@ -1,4 +1,5 @@
 import json
+import random
 import server/scenarios { anonymous, as_user, start, TestClient }
 import ./scenes { member, with_server }
 
@@ -76,5 +77,55 @@ test "a new ADMIN_NAME can end an earlier one's access, and naming them again do
     restart_with_admin("root")
     expect roles_shown(boss) == ["root visitor", "boss admin"]
     expect root.get("/models").status() == 403
+  })
+}
+
+// `added` counts the starts before the one whose ADMIN_NAME added them. It's none for anyone else,
+// and once they've stopped being an admin.
+data Person { name: Text, id: Text, client: TestClient, role: Role, added: Int? }
+
+fn signed_in(name: Str, role: Role, added: Int?) -> Person {
+  Person { name, id: id_of(name), client: scenes.log_in(name), role, added }
+}
+
+fn Person.may_change(self, other: Person) -> Bool {
+  if @role is not :admin { return false }
+  if other.role is not :admin { return true }
+  @added is some(own) and own > (other.added else -1)
+}
+
+test "only a later ADMIN_NAME changes an admin's role, and a new one can shut out everyone" (
+  seed: u64,
+) {
+  set_time_limit(120s)
+  with_server(() => {
+    var rng = random.new(seed), people: List<Person> = [signed_in("root", :admin, 0)]
+    for name in ["ann", "bo"] {
+      _ = member(name, :admin)
+      people.push(signed_in(name, :admin, none))
+    }
+
+    for step in 1..=60 {
+      if rng.below(8) == 0 {
+        name = ["root", "ann", "boss", "chief", "owner"][rng.below(5)]
+        restart_with_admin(name)
+        if not people.any(one => one.name == name) { people.push(signed_in(name, :admin, step)) }
+      } else {
+        (by, at) = (copy people[rng.below(people.size)], rng.below(people.size))
+        role = if rng.below(3) > 0 { Role.admin } else { Role.all[rng.below(Role.all.size)] }
+        is_allowed = by.may_change(people[at])
+        expect give_role(by.client, people[at].id, role) == if is_allowed { 204 } else { 403 }
+        if is_allowed { people[at].role = role }
+        if people[at].role is not :admin { people[at].added = none }
+      }
+    }
+
+    restart_with_admin("last")
+    last = scenes.log_in("last")
+    expect roles_shown(last) == people.map(one => "{one.name} {one.role.name}") + ["last admin"]
+    for one in people {
+      expect give_role(last, one.id, :visitor) == 204
+      expect one.client.get("/models").status() == 403
+    }
   })
 }
