@@ -8,9 +8,6 @@ The brief leaves these open. Each says what the service does today.
   lead accepts the first, that model is exported as complete, with a heater and no cutout, and
   nobody is warned. Later replacements miss those lines too. The alternative is to refuse or hold an
   edit that covers a model in conflict.
-- **Should an admin's access be possible to end?** It isn't. No admin can change an admin's role,
-  even one who's added by `ADMIN_NAME`, so making someone an admin can't be undone. The alternative
-  is for `ADMIN_NAME` to outrank the others.
 - **Is a new part compatible with a new quantity?** Yes. If one engineer replaces a line's part
   while another changes only its quantity, the line gets both, so an amount that was worked out for
   one refrigerant can end up on another. They conflict only if both change the part, or both change
@@ -49,6 +46,8 @@ The brief leaves these open. Each says what the service does today.
 6. Only engineers edit the list, and only a lead engineer settles a conflict.
 7. Every line is at the top of the list, or in an assembly that its model has.
 8. The list at a past revision never changes.
+9. Whoever starts the service can end any member's access, and no admin can outrank one whom
+   `ADMIN_NAME` added later.
 
 ## Other rules
 - Setting what a line already held at the edit's base doesn't affect that model, so it neither
@@ -70,3 +69,5 @@ The brief leaves these open. Each says what the service does today.
 - Totals list parts, and not assemblies.
 - Accounts are never deleted, since revisions name their authors. To take away someone's access,
   make them a `visitor`.
+- Giving `admin` to an admin changes nothing. One who loses the role and is given it again is an
+  appointed admin, even if `ADMIN_NAME` first added them.

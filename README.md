@@ -83,6 +83,12 @@ first, and then keep `current`.
 **New models.** Once the list has lines, new models start as copies. With `"like":{"finish":"white"}`,
 each copies the white model of its own capacity and voltage.
 
+**Admins.** An admin can change the role of anyone who isn't one. An admin whom `ADMIN_NAME` added
+can also change that of every appointed admin, and of every admin who was added earlier. Nobody can
+change their own. So to end anyone's access, start the service with an `ADMIN_NAME` that no member
+has, log in with it, and make them a `visitor`. Naming an existing member gives them nothing. An
+admin whom a release without this rule added counts as appointed.
+
 **Limits.** There may be 1,024 models and 20,000 lines, nested 32 deep, where a line counts once for
 each different item that it holds. An edit has up to 1,000 changes, and a quantity is at most 1,000,000.
 An edit, a settlement or a preview may take 1 MiB. Totals have no limit, and are sent as decimal
@@ -102,6 +108,7 @@ The numbers are those of the rules in NOTES.md.
 | 6 | Nothing. Every write is checked for its author's role, and saves nothing if that fails. | Who may read what |
 | 7 | No route can store a line outside an assembly, so there's none at any revision. | |
 | 8 | Saving a revision leaves the list at each earlier one as it was. | The pages of `GET /lines` and `GET /revisions/:id` |
+| 9 | The rank that's worked out for a new `ADMIN_NAME` is above every role, and every rank that it's given. | Giving it the members' ranks, and who may change whose role |
 
 **Proved for every route,** including any that's added later, and also checked on every write:
 - Lines change only in the models that the new revision covers.

@@ -63,7 +63,13 @@ data NewRole is Json { role: Role }
 
 fn set_role(admin: Staff<Text>, request: Request, id: Str, new: NewRole) -> Response {
   database.write(request, admin, (_, tx) => {
-    members.set_role(edit tx, id, new.role.rank, members.as_staff(admin), database)
+    // An admin who stays one keeps their rank, or one who was added earlier would outrank them.
+    rank = match tx.members.get(id) {
+      some(member) if roles.with_rank(member.role) == new.role => member.role
+      else => new.role.rank
+    }
+
+    members.set_role(edit tx, id, rank, members.as_staff(admin), database)
     http.empty(204)
   })
 }

@@ -1,6 +1,8 @@
 import json
 import random
+import server/saved_state
 import server/scenarios { anonymous, as_user, start, TestClient }
+import ./main
 import ./scenes { member, with_server }
 
 with scenarios
@@ -126,6 +128,29 @@ test "only a later ADMIN_NAME changes an admin's role, and a new one can shut ou
     for one in people {
       expect give_role(last, one.id, :visitor) == 204
       expect one.client.get("/models").status() == 403
+    }
+  })
+}
+
+// Starts on data in which root has an appointed admin's rank, as earlier releases gave them.
+fn main_after_upgrade() -> u8 {
+  with saved_state.Store = database.open() {
+    members.add_admin_from_env("OLD_ADMIN", "OLD_PASSWORD", database, Role.admin.rank)
+  }
+
+  main.main()
+}
+
+test "an admin whom an earlier release added counts as appointed" {
+  settings: [Str] = ["OLD_ADMIN=root", "OLD_PASSWORD=root password"]
+  scenarios.run(() => main_after_upgrade() catch _ { 1 }, settings: settings, () => {
+    _ = member("second", :admin)
+    restart_with_admin("root")
+    expect give_role(scenes.log_in("root"), id_of("second"), :visitor) == 403
+
+    restart_with_admin("boss")
+    for name in ["root", "second"] {
+      expect give_role(scenes.log_in("boss"), id_of(name), :visitor) == 204
     }
   })
 }
