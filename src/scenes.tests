@@ -70,9 +70,23 @@ pub fn exported_screws(buyer: TestClient) -> List<Text> {
   })
 }
 
-pub fn send_settlement(lead: TestClient, conflict: Int, base: Int, when: Str, keep: Str) -> Reply {
+pub fn send_settlement(
+  lead: TestClient,
+  conflict: Int,
+  base: Int,
+  when: Str,
+  keep: Str,
+  despite: List<Int>? = none,
+) -> Reply {
+  named = despite.map(revisions => ",\"despite\":{json.encode(revisions)}") else ""
   lead.post(
     "/conflicts/{conflict}/settlements",
-    "\{\"base\":{base},\"when\":{when},\"keep\":\"{keep}\"}",
+    "\{\"base\":{base},\"when\":{when},\"keep\":\"{keep}\"{named}}",
   )
+}
+
+// The missed edits that a settlement was refused for.
+pub fn left_out(refusal: Reply) -> List<Int> {
+  expect refusal.status() == 409 and refusal.text_at("error") == "missed"
+  refusal.text_at("message").words().filter_map(word => word.trim_suffix(",").to_int())
 }

@@ -1,0 +1,153 @@
+// The edits that a held edit has missed, as the lead meets them.
+import json
+import server/scenarios { kill, Reply, start, TestClient }
+import ./scenes {
+  all_models, left_out, only_12k, send_edit, send_settlement, set_screws, with_server,
+}
+
+with scenarios
+
+const only_9k = `[{"capacity":["9k"]}]`
+const no_fan = `{"op":"remove","line":"fan"}`
+const cutout = `{"op":"add_part","line":"heater/cutout","part":"C1","quantity":1}`
+
+fn set_blades(quantity: Int) -> Text {
+  "\{'op':'set_quantity','line':'fan/blade','quantity':{quantity}}"
+}
+
+fn swap(part: Str, by: Str, more: Str = "") -> Text {
+  "\{'op':'replace','part':'{part}','by':'{by}'{more}}"
+}
+
+// Saves the revision after the latest, which is also its base unless one is given. A change's
+// JSON may have ' for ", so that it can be interpolated.
+fn save(lead: TestClient, changes: [Str], when: Str = all_models, base: Int? = none) {
+  head = lead.get("/models").int_at("revision")
+  sent = changes.map(change => change.replace("'", `"`))
+  expect send_edit(lead, base else head, when, sent.map(change => change[..])).status() == 201
+}
+
+// Runs a scene from revision 2, at which the models 9k and 12k each have two fans.
+fn with_fans(scene: fn(TestClient)) {
+  with_server(() => {
+    lead = scenes.log_in("root")
+    range = `{"capacity":["9k","12k"],"voltage":["230V"],"finish":["white"]}`
+    expect lead.post("/models", range).status() == 201
+    save(lead, [
+      `{"op":"add_assembly","line":"fan","quantity":2}`,
+      `{"op":"add_part","line":"fan/screws","part":"M4","quantity":4}`,
+      `{"op":"add_part","line":"fan/blade","part":"B1","quantity":1}`,
+    ])
+
+    scene(lead)
+  })
+}
+
+// Revision 4 adds a heater, and is held for 12k.
+fn hold_heater(lead: TestClient) {
+  save(lead, [set_screws(6)], only_12k)
+  heater = `{"op":"add_assembly","line":"heater","quantity":1}`
+  element = `{"op":"add_part","line":"heater/element","part":"H1","quantity":1}`
+  save(lead, [set_screws(8), heater, element], base: 2)
+}
+
+// Revisions 5 and 6 change the heater, and 7 doesn't.
+fn edit_around_heater(lead: TestClient) {
+  hold_heater(lead)
+  save(lead, [cutout])
+  save(lead, [swap("H1", "H2")])
+  save(lead, [set_blades(2)])
+}
+
+// Each missed edit's revision and models, as in "5 12k".
+fn missed_in(page: Reply) -> List<Text> {
+  json.parse(page.body).at("missed").items().map(one => {
+    when = one.at("models").at("when").item(0)
+    "{one.at("revision").int()} {when.at("capacity").item(0).opt_text() else "both"}"
+  })
+}
+
+fn accept(lead: TestClient, conflict: Int, base: Int, despite: List<Int>? = none) -> Reply {
+  send_settlement(lead, conflict, base, all_models, "proposed", despite)
+}
+
+fn exported(lead: TestClient, capacity: Str) -> Text {
+  reply = lead.get("/models/{capacity}/230V/white/export")
+  if reply.status() == 409 { return "held" }
+  parts = json.parse(reply.body).at("parts").items()
+  parts.map(total => "{total.at("part").text()} {total.at("quantity").text()}").join(", ")
+}
+
+test "a held edit is accepted only once the lead has named each edit that it missed" {
+  with_fans(lead => {
+    edit_around_heater(lead)
+    expect left_out(accept(lead, 4, 7)) == [5, 6]
+    expect missed_in(lead.get("/conflicts/4")) == ["5 12k", "6 12k"]
+    expect lead.get("/conflicts/4?from=z").json_at("missed.0")
+      == `{"revision":5,"models":{"count":1,"when":[{"capacity":["12k"]}]}}`
+    expect left_out(accept(lead, 4, 7, [5])) == [6]
+    expect exported(lead, "12k") == "held"
+
+    expect accept(lead, 4, 7, [3, 5, 6]).int_at("revision") == 8
+    expect exported(lead, "12k") == "B1 4, H1 1, M4 16"
+    expect lead.get("/revisions/8").json_at("action.despite") == "[3,5,6]"
+  })
+}
+
+test "missed edits outlast a restart, come after `stale`, and never stop keeping `current`" {
+  with_fans(lead => {
+    edit_around_heater(lead)
+    kill()
+    start([])
+    expect missed_in(lead.get("/conflicts/4")) == ["5 12k", "6 12k"]
+    expect accept(lead, 4, 4).text_at("error") == "stale"
+    expect send_settlement(lead, 4, 7, all_models, "current").status() == 201
+    expect exported(lead, "12k") == "B1 4, M4 12"
+    expect lead.get("/revisions/8").json_at("action.despite") == "[]"
+  })
+}
+
+test "an edit that's saved after the lead has read the conflict is missed too" {
+  with_fans(lead => {
+    hold_heater(lead)
+    expect missed_in(lead.get("/conflicts/4")).is_empty()
+    save(lead, [cutout])
+    expect left_out(accept(lead, 4, 4)) == [5]
+  })
+}
+
+test "restoring a removed assembly misses a replacement that was made inside it" {
+  with_fans(lead => {
+    save(lead, [swap("M4", "M5")])
+    save(lead, [no_fan], only_12k)
+    save(lead, [set_blades(3)], base: 2)
+    expect left_out(accept(lead, 5, 5)) == [3]
+    expect missed_in(lead.get("/conflicts/5")) == ["3 12k"]
+    expect accept(lead, 5, 5, [3]).status() == 201
+    expect exported(lead, "12k") == "B1 6, M4 8"
+  })
+}
+
+test "the removal that's in dispute isn't missed" {
+  with_fans(lead => {
+    save(lead, [no_fan], only_12k)
+    save(lead, [set_blades(3)], base: 2)
+    expect missed_in(lead.get("/conflicts/4")).is_empty()
+    expect accept(lead, 4, 4).status() == 201
+    expect exported(lead, "12k") == "B1 6, M4 8"
+  })
+}
+
+test "a replacement is missed only within its own line and condition" {
+  with_fans(lead => {
+    save(lead, [set_blades(2)])
+    bracket = `{"op":"add_part","line":"bracket","part":"M4","quantity":2}`
+    save(lead, [set_blades(3), bracket], base: 2)
+    save(lead, [swap("M4", "M5", ",'line':'fan'")], only_9k)
+    save(lead, [swap("M4", "M5", ",'when':{only_12k}")])
+    expect missed_in(lead.get("/conflicts/4")) == ["6 12k"]
+    expect left_out(accept(lead, 4, 6)) == [6]
+    expect send_settlement(lead, 4, 6, only_9k, "proposed").status() == 201
+    expect exported(lead, "9k") == "B1 6, M4 2, M5 8"
+  })
+}
