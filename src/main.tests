@@ -10,9 +10,17 @@ const parts: [Str] = ["P", "Q", "R"]
 
 data Held { conflict: Int, model: Int, base: Int, ours: Sheet }
 
+// A step of a saved edit, for a model that both its own condition and the edit's cover.
+data Asked { revision: Int, model: Int, step: Step }
+
 // A model is its position in the catalog. `revisions` has each one's sheet at each revision, and
 // `added_in` has those that are sold.
-data World { revisions: List<List<Sheet>>, added_in: Map<Int, Int>, held: List<Held> = [] }
+data World {
+  revisions: List<List<Sheet>>,
+  added_in: Map<Int, Int>,
+  held: List<Held> = [],
+  asked: List<Asked> = [],
+}
 
 fn World.head(self) -> Int { @revisions.size - 1 }
 
@@ -122,6 +130,7 @@ fn World.try_edit(edit self, edit rng: Rng, engineer: TestClient) {
   (base, when) = (max(1, @head() - rng.below(6)), @some_condition(edit rng))
   ids = @select(when)
   var ours = copy @revisions[base], sent = List<Text>(), first_refused: Int? = none
+  var asked = List<Asked>()
   for _ in 0..1 + rng.below(6) {
     (step, narrowed) = (some_step(edit rng), @some_narrowing(edit rng))
     var tried = copy ours, effects = List<plain.Effect>()
@@ -135,6 +144,9 @@ fn World.try_edit(edit self, edit rng: Rng, engineer: TestClient) {
     if not is_valid and first_refused is none { first_refused = sent.size }
     sent.push(object_of(step_fields(step), narrowed))
     ours = tried
+    for model in ids.filter(id => plain.covers(narrowed else when, id)) {
+      asked.push(Asked { revision: @head() + 1, model, step })
+    }
   }
 
   if sent.is_empty() { return }
@@ -164,6 +176,25 @@ fn World.try_edit(edit self, edit rng: Rng, engineer: TestClient) {
   expect @described_by(answer.at("changed"))
     == ids.filter(id => next[id] != @revisions[@head()][id])
   @revisions.push(next)
+  @asked.append(asked)
+}
+
+// Each edit that a conflict's held edit has missed in any of these models, in order, with those.
+fn World.missed(self, conflict: Int, ids: [Int]) -> List<(Int, List<Int>)> {
+  var found = Map<Int, List<Int>>()
+  for held in @held.filter(held => held.conflict == conflict and ids.has(held.model)) {
+    (base, now) = (@revisions[held.base][held.model], @revisions[@head()][held.model])
+    for asked in @asked {
+      if asked.model == held.model
+          and asked.revision > held.base
+          and asked.revision != conflict
+          and plain.has_missed(asked.step, base, held.ours, now) {
+        found.get_or_insert(asked.revision, []).push_unique(held.model)
+      }
+    }
+  }
+
+  found.keys().sorted().map(revision => (revision, found[revision]))
 }
 
 fn World.check_conflict(self, conflict: Int, lead: TestClient) {
@@ -197,6 +228,11 @@ fn World.check_conflict(self, conflict: Int, lead: TestClient) {
   }
 
   expect listed.sorted() == disputed.sorted()
+  missed = @missed(conflict, @waiting_in(conflict))
+  expect shown.at("missed")
+      .items()
+      .map(one => (one.at("revision").int(), @described_by(one.at("models"))))
+    == missed
 }
 
 // The revisions that have changed a line, or what's in it if the held edit has no assembly there.
@@ -221,7 +257,17 @@ fn World.settle(edit self, edit rng: Rng, lead: TestClient) {
   ids = @waiting_in(chosen.conflict).filter(id => plain.covers(when, id))
   base = if rng.below(3) > 0 { @head() } else { max(0, @head() - rng.below(4)) }
   is_stale = ids.any(id => @revisions[base][id] != @revisions[@head()][id])
-  reply = send_settlement(lead, chosen.conflict, base, json.encode(when), keep)
+  missed = @missed(chosen.conflict, ids).map(one => one.0)
+
+  // The lead first names some of the missed edits, and a number that may be anything.
+  named = missed.filter(_ => rng.below(2) == 0) + [rng.below(@head() + 3) - 1]
+  unnamed = missed.filter(revision => not named.has(revision))
+  var reply = send_settlement(lead, chosen.conflict, base, json.encode(when), keep, named)
+  if keep == "proposed" and not is_stale and not unnamed.is_empty() {
+    expect scenes.left_out(reply) == unnamed
+    reply = send_settlement(lead, chosen.conflict, base, json.encode(when), keep, missed)
+  }
+
   expect refusal_in(reply)
     == if ids.is_empty() { "422 no_models" } else if is_stale { "409 stale" } else { "" }
   if reply.status() != 201 { return }

@@ -161,6 +161,21 @@ pub fn is_disputed(path: Str, base: Sheet, ours: Sheet, theirs: Sheet) -> Bool {
   }
 }
 
+// Whether `ours` has missed a step that another edit asked of this model.
+pub fn has_missed(step: Step, base: Sheet, ours: Sheet, theirs: Sheet) -> Bool {
+  accepted = overrule(base, ours, theirs)
+  match step {
+    :remove(path) if is_disputed(path, base, ours, theirs) => false
+    :add(path, _) | :set_quantity(path, _) | :remove(path) =>
+      accepted.any((added, _) => not theirs.has(added) and is_inside(path, added))
+    :replace(swap) => accepted.any((path, entry) => {
+      entry.part == swap.part
+        and theirs.get(path)?.part != swap.part
+        and is_inside(path, swap.line else path)
+    })
+  }
+}
+
 pub fn total(sheet: Sheet, part: Str) -> Int {
   var sum = 0
   for path, entry in sheet {
