@@ -3,11 +3,6 @@
 ## Open questions
 The brief leaves these open. Each says what the service does today.
 
-- **Should a later edit reach the lines that wait in a held edit?** It doesn't. Say that an edit
-  which adds a heater is held for one model, and a later one adds a cutout to every heater. If the
-  lead accepts the first, that model is exported as complete, with a heater and no cutout, and
-  nobody is warned. Later replacements miss those lines too. The alternative is to refuse or hold an
-  edit that covers a model in conflict.
 - **Is a new part compatible with a new quantity?** Yes. If one engineer replaces a line's part
   while another changes only its quantity, the line gets both, so an amount that was worked out for
   one refrigerant can end up on another. They conflict only if both change the part, or both change
@@ -19,10 +14,6 @@ The brief leaves these open. Each says what the service does today.
   different places get it twice, two who add the same assembly get the contents of both, and a line
   that's added to an assembly survives its being removed and built again. The alternative is a
   conflict whenever both sides add or remove lines in one assembly.
-- **Should accepting a held edit bring back replaced parts?** It can. If an assembly has been
-  removed, `proposed` restores it as the held edit's author drafted it, without the edits that were
-  made inside it before its removal. The conflict's `against` doesn't list those. The alternative is
-  to restore it as it was when it was removed.
 - **Is a model with no lines complete?** Yes, it exports an empty list. The alternative is a
   refusal.
 - **How long is the history kept?** Forever, in memory. Each edit keeps a whole copy of every line
@@ -48,6 +39,8 @@ The brief leaves these open. Each says what the service does today.
 8. The list at a past revision never changes.
 9. Whoever starts the service can end any member's access, and no admin can outrank one whom
    `ADMIN_NAME` added later.
+10. A held edit is never accepted for a model unless the lead has named every edit that it missed
+    there.
 
 ## Other rules
 - Setting what a line already held at the edit's base doesn't affect that model, so it neither
@@ -59,6 +52,9 @@ The brief leaves these open. Each says what the service does today.
   later edits leave nothing in dispute.
 - A model that's in several conflicts waits for all of them.
 - A settlement is refused with 409 `stale` if its models have changed since its `base`.
+- An edit doesn't reach the lines that wait in a held edit, and `proposed` restores a removed
+  assembly as its author drafted it. The lead is told of those edits as `missed`.
+- A change is missed for what it asks, even if it changed nothing or was undone later.
 - An edit is refused with 409 `stale` if it covers a model that was added after its `base`.
 - A model in conflict can't be copied to make a new one.
 - A change is refused if it covers no model, or adds a line that one of its models already has. The

@@ -50,8 +50,8 @@ Each role includes the ones above it. Someone who has just joined is a `visitor`
 | | `POST /replacements/preview` | Lists the models that a `replace` would affect, and saves nothing |
 | `engineer` | `POST /edits` | Takes `base`, `when`, `changes` and an optional `note` |
 | | `GET /revisions/:id` | Shows who made a revision, and what they asked for |
-| | `GET /conflicts`, `GET /conflicts/:id` | Describe the unsettled models, and both sides of each dispute |
-| `lead` | `POST /conflicts/:id/settlements` | Takes `base`, `when`, `keep` and an optional `note` |
+| | `GET /conflicts`, `GET /conflicts/:id` | Describe the unsettled models, both sides of each dispute, and `missed` edits |
+| `lead` | `POST /conflicts/:id/settlements` | Takes `base`, `when`, `keep`, and an optional `despite` and `note` |
 | | `POST /models` | Adds every combination of the listed options |
 | `admin` | `GET /members`, `PUT /members/:id/role` | List the members, and set one's `role` |
 
@@ -79,6 +79,41 @@ get none of the edit yet, and the conflict has the edit's revision as its id. Th
 its models at a time. `"keep":"current"` drops the held edit for them. `"keep":"proposed"` merges it,
 with each disputed line or assembly as its author drafted it. For a compromise, edit the models
 first, and then keep `current`.
+
+**Missed edits.** Other edits don't reach the lines that wait in a held one. So every page of a
+conflict lists, as `missed`, each other edit since the held one's `base`, whether merged, held or
+dropped, that covers an unsettled model and does either of these:
+- It adds, sets the quantity of or removes a line that keeping `proposed` would now add to that
+  model, or any path inside one. Removing the very line that's in dispute doesn't count.
+- It replaces a part that keeping `proposed` would now put on a line that doesn't hold it, and has
+  no `line`, or has that one or an assembly around it.
+
+Keeping `proposed` gets 409 `missed` unless `despite` lists all of those revisions for the models
+being settled, as in `"despite":[5,6]`. Other numbers in it are ignored, and the settlement's
+revision shows it. **Nothing is replayed,** so those models are then exported without the missed
+changes. To carry them over with no wrong export in between, edit the models while they still wait,
+and then keep `current`. This goes on from the example above:
+
+```sh
+# Revision 7 adds a heater, and is held for the 12k models. Revision 8 gives each heater a cutout.
+api /edits '{"base":5,"when":[{"capacity":["12k"]}],"changes":[
+  {"op":"set_quantity","line":"fan","quantity":3}]}'
+api /edits '{"base":5,"when":[{}],"changes":[
+  {"op":"set_quantity","line":"fan","quantity":4},
+  {"op":"add_assembly","line":"heater","quantity":1}]}'
+api /edits '{"base":7,"when":[{}],"changes":[
+  {"op":"add_part","line":"heater/cutout","part":"C1","quantity":1}]}'
+api /conflicts/7                     # it has missed revision 8
+
+# The lead makes the changes of both edits, and only then ends the wait.
+api /edits '{"base":8,"when":[{"capacity":["12k"]}],"changes":[
+  {"op":"set_quantity","line":"fan","quantity":4},
+  {"op":"add_assembly","line":"heater","quantity":1},
+  {"op":"add_part","line":"heater/cutout","part":"C1","quantity":1}]}'
+api /models/12k/230V/white/export    # still refused
+api /conflicts/7/settlements '{"base":9,"when":[{}],"keep":"current"}'
+api /models/12k/230V/white/export    # has the cutout
+```
 
 **New models.** Once the list has lines, new models start as copies. With `"like":{"finish":"white"}`,
 each copies the white model of its own capacity and voltage.

@@ -36,7 +36,7 @@ fn set_up_team(name: Str) -> Customer {
 
   conflict = send_edit(engineer, base, own, changes).int_at("revision")
   settlement = `{"base":BASE,"when":[{"capacity":["12k"],"voltage":["115V","230V"]}],`
-    + `"keep":"proposed","note":"agreed"}`
+    + `"keep":"proposed","despite":[1,2],"note":"agreed"}`
   expect lead.post("/conflicts/{conflict}/settlements", settlement.replace("BASE", "{conflict}"))
       .status()
     == 201

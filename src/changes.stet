@@ -57,6 +57,11 @@ spec fn Change.covers(self, range: Range, model: ModelId) -> Bool {
   }
 }
 
+// Those of `models` that a change's own `when` covers.
+pub fn Change.narrow(self, range: Range, models: Models) -> Models {
+  if @when() is some(when) { models.intersection(range.select(when)) } else { models }
+}
+
 // Whether a change that covers a model turns what one of its lines `was` into what it's `now`.
 spec fn Change.turns(self, path: Str, has_place: Bool, was: Item?, now: Item?) -> Bool {
   match self {
@@ -146,13 +151,7 @@ fn make(edit drafted: Tree, range: Range, models: Models, change: Change) {
 
   claim if succeeds and (old drafted).is_nested() { drafted.is_nested() }
 
-  covered = if change.when() is some(when) {
-    models.intersection(range.select(when))
-  } else {
-    models
-  }
-
-  apply(edit drafted, covered, change)
+  apply(edit drafted, change.narrow(range, models), change)
 }
 
 // A change covers those of `models` that it makes sense in. It's refused if there are none.

@@ -8,12 +8,14 @@ import server/verbs { Verbs }
 import ./edit_routes { Note, PageSize, revision_limits }
 import ./line { Item }
 import ./merge { Cell, Versions }
-import ./models { ModelId }
+import ./missed
+import ./models { ModelId, Models }
 import ./range { Condition, Described }
 import ./refusals
 import ./revision_routes { RevisionView }
 import ./roles { Engineer, Lead }
-import ./state { Action, database, Revision, Settlement, Side, State, TreeFull }
+import ./state { Action, database, is_too_long, Revision, Settlement, Side, State, TreeFull }
+import ./tree { Tree }
 
 pub fn add_routes(edit router: http.Router<Text>) {
   router.read("GET /conflicts", list_conflicts)
@@ -50,8 +52,17 @@ data Dispute {
 
 Dispute is Json { writes_null = true }
 
+data MissedView is Json { revision: Int, models: Described }
+
 // `revision` is the latest one, which `current` is from. `next` is the `from` of the next page.
-data Disputes { revision: Int, unsettled: Described, disputes: List<Dispute>, next: Text? }
+data Disputes {
+  revision: Int,
+  unsettled: Described,
+  missed: List<MissedView>,
+  disputes: List<Dispute>,
+  next: Text?,
+}
+
 data ConflictView is Json { conflict: Int, held_edit: RevisionView, details: format.Flat<Disputes> }
 
 fn show_conflict(_: Engineer, request: Request, id: Int, wanted: PageWanted) -> ConflictView {
@@ -68,6 +79,7 @@ fn disputes_in(state: State, conflict: Int, wanted: PageWanted) -> Disputes {
   unsettled = error.found(state.conflicts.get(conflict))
   (range, versions) = (state.range(), state.held_versions(conflict))
   base = state.held_edit(conflict).1.base
+  missed_edits = missed.edits(state, conflict, versions, unsettled)
   disputed = versions.disputes(unsettled)
   paths = disputed.keys().filter(path => path >= wanted.from).sorted()
 
@@ -90,6 +102,10 @@ fn disputes_in(state: State, conflict: Int, wanted: PageWanted) -> Disputes {
   Disputes {
     revision: state.head(),
     unsettled: range.described(unsettled),
+    missed: missed_edits.map(one => MissedView {
+      revision: one.revision,
+      models: range.described(one.models),
+    }),
     disputes,
     next: paths.get(wanted.limit),
   }
@@ -112,7 +128,14 @@ fn rivals(state: State, path: Text, base: Int, cells: [Cell]) -> List<List<Int>>
 }
 
 // `base` is the revision at which the lead read the conflict.
-data NewSettlement is Json { base: Int, when: Condition, keep: Side, note: Note = "" }
+data NewSettlement is Json {
+  base: Int,
+  when: Condition,
+  keep: Side,
+  despite: List<Int> = [],
+  note: Note = "",
+}
+
 data Settled is Json { revision: Int, settled: Described, unsettled: Described }
 
 fn settle(lead: Lead, request: Request, id: Int, new: NewSettlement) -> Response {
@@ -181,10 +204,10 @@ fn save_settlement(edit state: State, tx: Tx, conflict: Int, new: NewSettlement)
 
   next = match new.keep {
     :current => state.latest()
-    :proposed => state.held_versions(conflict).overrule(models)
+    :proposed => accept(state, conflict, models, new.despite)
   }
 
-  action = Action.settlement(Settlement { conflict, keep: new.keep })
+  action = Action.settlement(Settlement { conflict, keep: new.keep, despite: new.despite })
   revision = Revision { author: tx.user_id, at: tx.now, note: new.note, models, action }
   _ = state.commit(revision, next) catch TreeFull(_) { fail refusals.tree_full() }
   Settled {
@@ -192,4 +215,19 @@ fn save_settlement(edit state: State, tx: Tx, conflict: Int, new: NewSettlement)
     settled: range.described(models),
     unsettled: range.described(waiting.without(models)),
   }
+}
+
+// The tree that keeping `proposed` gives. It's refused unless the lead names each missed edit.
+fn accept(state: State, conflict: Int, models: Models, despite: [Int]) -> Tree {
+  versions = state.held_versions(conflict)
+  named = Set.of(despite)
+  left_out = missed.edits(state, conflict, versions, models)
+    .map(one => one.revision)
+    .filter(revision => not named.has(revision))
+  accepted = versions.overrule(models)
+
+  // This refusal comes first, since naming the missed edits wouldn't help.
+  if is_too_long(accepted) { fail refusals.tree_full() }
+  if not left_out.is_empty() { fail refusals.missed(left_out) }
+  accepted
 }

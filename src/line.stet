@@ -85,6 +85,27 @@ pub fn Line.set(edit self, models: Models, item: Item?) {
   @drop_unused()
 }
 
+// Gives these models what they have in `source`.
+pub fn Line.set_from(edit self, source: Line, models: Models) {
+  claim every model: ModelId {
+    @at(model) == if models.has(model) { source.at(model) } else { (old self).at(model) }
+  }
+
+  pieces = source.split(models)
+  for at, piece in pieces {
+    invariant every model: ModelId {
+      @at(model)
+        == if any i in 0..at { pieces[i].models.has(model) } {
+          source.at(model)
+        } else {
+          (old self).at(model)
+        }
+    }
+
+    @set(piece.models, piece.item)
+  }
+}
+
 spec fn is_updated(now: Variant, was: Variant, models: Models, item: Item?) -> Bool {
   now.item == was.item and every model: ModelId {
     now.models.has(model)
@@ -158,6 +179,11 @@ pub fn Line.assembly_models(self) -> Models {
   claim every model: ModelId { result.has(model) == is_assembly(@at(model)) }
 
   @models_where(item => item is :assembly(_))
+}
+
+// The models in which this line holds the part, in any quantity.
+pub fn Line.models_using(self, part: PartNumber) -> Models {
+  @models_where(item => item is :part(used) and used.part == part)
 }
 
 fn Line.models_holding(self, item: Item) -> Models {

@@ -511,7 +511,7 @@ pub fn Versions.overrule(self, models: Models) -> Tree {
 
   disputes = @disputes(models)
   paths = @paths()
-  var next = @combine(models)
+  var next = copy @current
   for at, path in paths {
     invariant every other: Text {
       every model: ModelId {
@@ -519,14 +519,34 @@ pub fn Versions.overrule(self, models: Models) -> Tree {
           == if paths[..at].has(other) {
             @overruled(other, model, models)
           } else {
-            @combined(other, model, models)
+            @current.at(other, model)
           }
       }
     }
 
-    next.set_from(@proposed, path, @at_stake(disputes, path))
+    next.lines[path] = @overrule_line(disputes, path, models)
   }
 
+  next
+}
+
+// What `overrule` makes of one line. `disputes` are those of `models`.
+pub fn Versions.overrule_line(
+  self,
+  disputes: Map<Text, Models>,
+  path: Str,
+  models: Models,
+) -> Line {
+  proved require every other: Text {
+    every model: ModelId {
+      lists(disputes, other, model) == (models.has(model) and @is_disputed(other, model))
+    }
+  }
+
+  claim every model: ModelId { result.at(model) == @overruled(path, model, models) }
+
+  var next = @combine_line(path, models)
+  next.set_from(@proposed.line(path), @at_stake(disputes, path))
   next
 }
 

@@ -9,6 +9,8 @@ with scenarios
 
 const only_9k = `[{"capacity":["9k"]}]`
 const no_fan = `{"op":"remove","line":"fan"}`
+const heater = `{"op":"add_assembly","line":"heater","quantity":1}`
+const element = `{"op":"add_part","line":"heater/element","part":"H1","quantity":1}`
 const cutout = `{"op":"add_part","line":"heater/cutout","part":"C1","quantity":1}`
 
 fn set_blades(quantity: Int) -> Text {
@@ -46,8 +48,6 @@ fn with_fans(scene: fn(TestClient)) {
 // Revision 4 adds a heater, and is held for 12k.
 fn hold_heater(lead: TestClient) {
   save(lead, [set_screws(6)], only_12k)
-  heater = `{"op":"add_assembly","line":"heater","quantity":1}`
-  element = `{"op":"add_part","line":"heater/element","part":"H1","quantity":1}`
   save(lead, [set_screws(8), heater, element], base: 2)
 }
 
@@ -104,6 +104,16 @@ test "missed edits outlast a restart, come after `stale`, and never stop keeping
     expect send_settlement(lead, 4, 7, all_models, "current").status() == 201
     expect exported(lead, "12k") == "B1 4, M4 12"
     expect lead.get("/revisions/8").json_at("action.despite") == "[]"
+  })
+}
+
+test "the lead carries missed edits over, with no wrong export in between" {
+  with_fans(lead => {
+    edit_around_heater(lead)
+    save(lead, [set_screws(8), heater, element, cutout, swap("H1", "H2")], only_12k)
+    expect exported(lead, "12k") == "held"
+    expect send_settlement(lead, 4, 8, all_models, "current").status() == 201
+    expect exported(lead, "12k") == "B1 4, C1 1, H2 1, M4 16"
   })
 }
 

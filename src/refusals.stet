@@ -1,5 +1,5 @@
 // The replies for what the rest of the program refuses.
-import error { Error }
+import error { Error, Sentence }
 import ./changes { Refused }
 import ./models { Models }
 import ./range { Clause, Range, UnknownOption }
@@ -27,4 +27,19 @@ pub fn refused_change(refused: Refused) -> Error {
 
 pub fn tree_full() -> Error {
   error.conflict("the list can have at most {max_lines} lines", code: "list_full")
+}
+
+pub fn missed(revisions: [Int]) -> Error {
+  error.conflict("`despite` leaves out these missed edits: {listed(revisions)}", code: "missed")
+}
+
+// A Sentence can't be added to, so this joins halves, to keep the copying short.
+fn listed(numbers: [Int]) -> Sentence {
+  decreases numbers.size
+
+  match numbers {
+    [] => ""
+    [only] => "{only}"
+    else => "{listed(numbers[..numbers.size / 2])}, {listed(numbers[numbers.size / 2..])}"
+  }
 }

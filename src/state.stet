@@ -19,8 +19,9 @@ pub data Edit { base: Int, changes: List<Change>, in_conflict: Models }
 pub type Side = current | proposed
 pub Side is Json
 
-// The lead's decision on a conflict, for the models of its revision.
-pub data Settlement is Json { conflict: Int, keep: Side }
+// The lead's decision on a conflict, for the models of its revision. `despite` is as the lead sent
+// it, and names the edits that they know the held one has missed.
+pub data Settlement is Json { conflict: Int, keep: Side, despite: List<Int> = [] }
 
 pub type Action = edit_made(Edit) | settlement(Settlement) | new_models
 
@@ -53,6 +54,10 @@ pub const database = saved_state.Database<State>.new()
 pub const max_lines = 20_000
 
 pub type TreeFull {}
+
+pub fn is_too_long(list: Tree) -> Bool {
+  list.lines.map((_, line) => line.variants.size).sum() > max_lines
+}
 
 // The number of the latest revision, or 0 before there's one.
 pub fn State.head(self) -> Int { @revisions.size() }
@@ -215,7 +220,7 @@ pub fn State.commit(edit self, take revision: Revision, next: Tree) -> Models {
     }
   }
 
-  if next.lines.map((_, line) => line.variants.size).sum() > max_lines { fail TreeFull {} }
+  if is_too_long(next) { fail TreeFull {} }
 
   number = @head() + 1
   changed = @save_lines(number, next)

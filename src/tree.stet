@@ -62,6 +62,13 @@ pub fn is_within(path: Str, root: Str) -> Bool {
   (path.size == root.size or path.get(root.size) == '/') and path.starts_with(root)
 }
 
+// Each root that a line is within: its assemblies, and then itself.
+pub fn roots_of(path: Str) -> List<Str> {
+  var roots = ancestors(path)
+  roots.push(path)
+  roots
+}
+
 proof fn within_by_text(path: Str, root: Str) {
   decreases path.size
   claim lies_within(path, root)
@@ -90,38 +97,6 @@ pub fn Tree.set(edit self, path: Str, models: Models, item: Item?) {
   claim @lists_all_of(old self)
 
   @lines.get_or_insert(path, Line.empty()).set(models, item)
-}
-
-// Gives these models what they have for this line in `source`.
-pub fn Tree.set_from(edit self, source: Tree, path: Str, models: Models) {
-  claim every other: Text {
-    every model: ModelId {
-      @at(other, model)
-        == if other == path and models.has(model) {
-          source.at(other, model)
-        } else {
-          (old self).at(other, model)
-        }
-    }
-  }
-
-  claim @lists_all_of(old self)
-
-  pieces = source.line(path).split(models)
-  for at, piece in pieces {
-    invariant every other: Text {
-      every model: ModelId {
-        @at(other, model)
-          == if other == path and any i in 0..at { pieces[i].models.has(model) } {
-            source.at(other, model)
-          } else {
-            (old self).at(other, model)
-          }
-      }
-    }
-
-    @set(path, piece.models, piece.item)
-  }
 }
 
 // Whether each of `other`'s lines is listed here, even if no model has it any more.
