@@ -144,6 +144,7 @@ The numbers are those of the rules in NOTES.md.
 | 7 | No route can store a line outside an assembly, so there's none at any revision. | |
 | 8 | Saving a revision leaves the list at each earlier one as it was. | The pages of `GET /lines` and `GET /revisions/:id` |
 | 9 | The rank that's worked out for a new `ADMIN_NAME` is above every role, and every rank that it's given. | Giving it the members' ranks, and who may change whose role |
+| 10 | The edits that are found are exactly those that were missed, in order, each with just the models that missed it. No route can store a settlement that keeps `proposed` unless its `despite` has them all for its models. One that has them all isn't refused as `missed`. | Showing them on the page and in the refusal, and the order of refusals |
 
 **Proved for every route,** including any that's added later, and also checked on every write:
 - Lines change only in the models that the new revision covers.

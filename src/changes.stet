@@ -46,7 +46,7 @@ fn Change.when(self) -> Condition? {
 }
 
 // Whether a change's own `when` lets it reach a model.
-spec fn Change.covers(self, range: Range, model: ModelId) -> Bool {
+pub spec fn Change.covers(self, range: Range, model: ModelId) -> Bool {
   match self {
     :add_assembly(AddAssembly { when: some(when), .. })
       | :add_part(AddPart { when: some(when), .. })
@@ -59,6 +59,12 @@ spec fn Change.covers(self, range: Range, model: ModelId) -> Bool {
 
 // Those of `models` that a change's own `when` covers.
 pub fn Change.narrow(self, range: Range, models: Models) -> Models {
+  claim if succeeds {
+    every model: ModelId {
+      result.has(model) == (models.has(model) and @covers(range, model))
+    }
+  }
+
   if @when() is some(when) { models.intersection(range.select(when)) } else { models }
 }
 

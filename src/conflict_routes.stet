@@ -189,6 +189,17 @@ fn save_settlement(edit state: State, tx: Tx, conflict: Int, new: NewSettlement)
     }
   }
 
+  // Nor is the held edit accepted for a model unless they name every edit that it missed there.
+  claim if succeeds and new.keep is :proposed {
+    before.conflicts.row(conflict) is some(held)
+      and missed.are_named(
+        before,
+        conflict,
+        held.intersection(before.range().select(new.when)),
+        new.despite,
+      )
+  }
+
   waiting = error.found(state.conflicts.get(conflict))
   refusals.check_revision(state, new.base)
   range = state.range()
@@ -219,11 +230,23 @@ fn save_settlement(edit state: State, tx: Tx, conflict: Int, new: NewSettlement)
 
 // The tree that keeping `proposed` gives. It's refused unless the lead names each missed edit.
 fn accept(state: State, conflict: Int, models: Models, despite: [Int]) -> Tree {
+  spec overruled = state.held_versions(conflict).overrule(models)
+  claim if succeeds { identical(result, overruled) }
+  claim succeeds
+    == (missed.are_named(state, conflict, models, despite) and not is_too_long(overruled))
+
   versions = state.held_versions(conflict)
   named = Set.of(despite)
-  left_out = missed.edits(state, conflict, versions, models)
-    .map(one => one.revision)
-    .filter(revision => not named.has(revision))
+  found = missed.edits(state, conflict, versions, models)
+  left_out = found.map(one => one.revision).filter(revision => not named.has(revision))
+  prove every one in found {
+    any model: ModelId {
+      missed.is_missed(state, conflict, versions, models, one.revision, model)
+    }
+  }
+
+  prove left_out.is_empty() == every one in found { despite.has(one.revision) }
+  prove left_out.is_empty() == missed.are_named(state, conflict, models, despite)
   accepted = versions.overrule(models)
 
   // This refusal comes first, since naming the missed edits wouldn't help.

@@ -21,6 +21,10 @@ pub Item is Json { tag = :member("type") }
 
 pub fn is_assembly(item: Item?) -> Bool { item is some(:assembly(_)) }
 
+pub spec fn has_part(item: Item?, part: PartNumber) -> Bool {
+  item is some(:part(used)) and used.part == part
+}
+
 pub data Variant { models: Models, item: Item }
 
 fn are_apart(a: Variant, b: Variant) -> Bool {
@@ -183,6 +187,8 @@ pub fn Line.assembly_models(self) -> Models {
 
 // The models in which this line holds the part, in any quantity.
 pub fn Line.models_using(self, part: PartNumber) -> Models {
+  claim every model: ModelId { result.has(model) == has_part(@at(model), part) }
+
   @models_where(item => item is :part(used) and used.part == part)
 }
 

@@ -359,7 +359,7 @@ spec fn Versions.decided_with(self, path: Str, model: ModelId) -> Str {
   if @is_reshaped(outer, model) { outer } else { path }
 }
 
-spec fn Versions.is_disputed(self, path: Str, model: ModelId) -> Bool {
+pub spec fn Versions.is_disputed(self, path: Str, model: ModelId) -> Bool {
   any inner: Text {
     @clashes(inner, model) and @decided_with(inner, model) == path
   }
@@ -393,7 +393,7 @@ pub fn Versions.disputes(self, models: Models) -> Map<Text, Models> {
   disputes
 }
 
-spec fn lists(disputes: Map<Text, Models>, path: Str, model: ModelId) -> Bool {
+pub spec fn lists(disputes: Map<Text, Models>, path: Str, model: ModelId) -> Bool {
   disputes.get(path) is some(models) and models.has(model)
 }
 
@@ -478,7 +478,7 @@ fn Versions.at_stake(self, disputes: Map<Text, Models>, path: Str) -> Models {
   taken.union(disputes.get(path) else Models.empty())
 }
 
-spec fn Versions.overruled(self, path: Str, model: ModelId, models: Models) -> Item? {
+pub spec fn Versions.overruled(self, path: Str, model: ModelId, models: Models) -> Item? {
   if models.has(model) and @is_at_stake(path, model) {
     @proposed.at(path, model)
   } else {

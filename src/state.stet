@@ -7,6 +7,7 @@ import server/store
 import ./changes { Change }
 import ./line { Item, Line }
 import ./merge { Versions }
+import ./missed
 import ./models { ModelId, Models }
 import ./range { Model, Range }
 import ./roles { Role }
@@ -180,6 +181,11 @@ pub fn State.conflicts_of(self, model: ModelId) -> List<Int> {
 pub fn State.commit(edit self, take revision: Revision, next: Tree) -> Models {
   proved require every path: Text {
     every model: ModelId { next.lines.has(path) or @at(path, model) is none }
+  }
+
+  // No route accepts a held edit unless the lead has named each edit that it missed.
+  proved require if revision.action is :settlement(settled) and settled.keep is :proposed {
+    missed.are_named(self, settled.conflict, revision.models, settled.despite)
   }
 
   claim if succeeds {

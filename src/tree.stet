@@ -62,10 +62,21 @@ pub fn is_within(path: Str, root: Str) -> Bool {
   (path.size == root.size or path.get(root.size) == '/') and path.starts_with(root)
 }
 
-// Each root that a line is within: its assemblies, and then itself.
+// Each root that a line is within: itself, and then its assemblies.
 pub fn roots_of(path: Str) -> List<Str> {
-  var roots = ancestors(path)
-  roots.push(path)
+  claim every root: Text { result.has(root) == lies_within(path, root) }
+
+  var roots: List<Str> = [path], inner = path
+  while parent(inner) is some(assembly) {
+    invariant roots.has(inner)
+    invariant every root: Text {
+      lies_within(path, root) == (roots.has(root) or lies_within(inner, root))
+    }
+
+    roots.push(assembly)
+    inner = assembly
+  }
+
   roots
 }
 
