@@ -169,7 +169,8 @@ proved of a new store and of every change, but isn't checked as the server runs,
 data that an earlier release saved.
 
 **The tests** compare the server with a plain list for each model, over random edits, fractions,
-settlements, stale requests, previews, conflicts' pages and new models. They also race edits and
-settlements, crash the server and fail its disk, break each rule on the data on purpose, and run the
-built program on the largest list. They limit the work of showing a conflict whose models all
-differ.
+settlements, stale requests, previews, conflicts' pages, missed edits and new models. They check who
+may change whose role, over random restarts and appointments. They also race edits and settlements,
+crash the server and fail its disk, break each rule on the data on purpose, and run the built
+program on the largest list. They limit the work of showing a conflict whose models all differ, or
+that has missed thousands of changes.

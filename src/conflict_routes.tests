@@ -173,3 +173,73 @@ test "a conflict takes little work to show, whatever differs between its models"
   expect shown.sum(dispute => dispute.models.count) == many_models
   expect shown.all(dispute => dispute.against == against)
 }
+
+fn add_part(line: Str) -> Text {
+  "\{'op':'add_part','line':'{line}','part':'M0','quantity':1}"
+}
+
+fn set_count(line: Str, quantity: Int) -> Text {
+  "\{'op':'set_quantity','line':'{line}','quantity':{quantity}}"
+}
+
+// Holds an edit that would restore the assembly, which has been removed since `base`.
+fn hold_restoring(edit state: State, base: Int) -> Int {
+  save(edit state, state.head(), [`{'op':'remove','line':'fan'}`])
+  save(edit state, base, [set_count("fan/0", 999)])
+  state.head()
+}
+
+// The limit is enough to read the lines and the changes a few times over, but not the lines once
+// for each change.
+test "missed edits take little work to find, however many changes they have" {
+  set_time_limit(120s)
+  var state = varied_list("fan/0")
+  base = state.head()
+  changes = List.filled_by(1_000, i => "\{'op':'replace','part':'M0','by':'M0','line':'fan/{i}'}")
+  made = (changes + List.filled_by(1_000, i => set_count("fan/{i}", 1))).map(
+    change => json.decode_strict<Change>(change.replace("'", `"`))
+  )
+  for _ in 0..10 {
+    action = Action.edit_made(Edit { base, changes: made, in_conflict: Models.empty() })
+    revision = Revision {
+      author: "ann",
+      at: Moment.epoch(),
+      note: "",
+      models: state.range().all,
+      action,
+    }
+
+    _ = state.commit(revision, state.latest())
+  }
+
+  conflict = hold_restoring(edit state, base)
+  shown = tasks.isolated(
+    limits: tasks.Limits { cpu: :total(1s) },
+    () => disputes_in(state, conflict, PageWanted { limit: 1 }).missed,
+  )
+
+  expect shown.map(one => one.revision) == List.filled_by(10, i => base + 1 + i)
+  expect shown.all(one => one.models.count == many_models)
+}
+
+fn refusal_to_accept(state: State, conflict: Int) -> Text? {
+  _ = accept(state, conflict, state.range().all, []) catch e { return e.client_code() }
+  none
+}
+
+test "a list that would be too long is refused before a missed edit is" {
+  set_time_limit(120s)
+  var state = varied_list("fan/0")
+  base = state.head()
+  save(edit state, base, [set_count("fan/1", 2)])
+  conflict = hold_restoring(edit state, base)
+  expect refusal_to_accept(state, conflict) == "missed"
+
+  save(edit state, conflict, List.filled_by(19_000, i => add_part("{i}")))
+  expect refusal_to_accept(state, conflict) == "list_full"
+}
+
+test "a refusal names every missed edit, however many there are" {
+  message = refusals.missed(List.filled_by(10_000, i => i)).public_message()
+  expect message.ends_with(List.filled_by(10_000, i => "{i}").join(", "))
+}

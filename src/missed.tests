@@ -1,5 +1,6 @@
 // The edits that a held edit has missed, as the lead meets them.
 import json
+import tasks
 import server/scenarios { kill, Reply, start, TestClient }
 import ./scenes {
   all_models, left_out, only_12k, send_edit, send_settlement, set_screws, with_server,
@@ -159,5 +160,33 @@ test "a replacement is missed only within its own line and condition" {
     expect left_out(accept(lead, 4, 6)) == [6]
     expect send_settlement(lead, 4, 6, only_9k, "proposed").status() == 201
     expect exported(lead, "9k") == "B1 6, M4 2, M5 8"
+  })
+}
+
+test "an edit that's held or dropped is missed as one that's merged is" {
+  with_fans(lead => {
+    hold_heater(lead)
+    save(lead, [set_screws(9), heater, cutout], only_12k, base: 2)
+    expect missed_in(lead.get("/conflicts/4")) == ["5 12k"]
+    expect missed_in(lead.get("/conflicts/5")) == ["4 12k"]
+    expect send_settlement(lead, 5, 5, all_models, "current").status() == 201
+    expect left_out(accept(lead, 4, 6)) == [5]
+  })
+}
+
+test "an edit that races a settlement is either named as missed, or saved after it" {
+  with_fans(lead => {
+    hold_heater(lead)
+    replies = simulate(only: [], () => {
+      tasks.map([true, false], settles => {
+        if settles { accept(lead, 4, 4) } else { send_edit(lead, 4, all_models, [cutout]) }
+      })
+    })
+
+    if replies[1].int_at("revision") == 5 {
+      expect left_out(replies[0]) == [5] and exported(lead, "12k") == "held"
+    } else {
+      expect replies[0].int_at("revision") == 5 and replies[1].int_at("revision") == 6
+    }
   })
 }

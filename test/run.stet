@@ -1,6 +1,7 @@
 // Runs the built server at its limits: 1,024 models, 20,000 lines nested 32 deep, edits of 1,000
 // changes, and a conflict over most of the lines. Then kills it, and checks what it kept. Last, it
-// reads a conflict that's different in every model.
+// restores the whole list despite the edits that it missed, and reads a conflict that's different
+// in every model.
 import exec
 import json { Json }
 import settings
@@ -12,7 +13,8 @@ data Saved is Json { revision: Int, in_conflict: Counted? }
 data Total is Json { part: Text, quantity: Text }
 data Exported is Json { parts: List<Total> }
 data Dispute is Json { against: List<Int> }
-data Conflict is Json { disputes: List<Dispute> }
+data Missed is Json { revision: Int, models: Counted }
+data Conflict is Json { disputes: List<Dispute>, missed: List<Missed> }
 
 // JSON is written with ' for " here, so that it can be interpolated.
 fn post(api: web.Client, path: Url, body: Str) -> Saved {
@@ -46,6 +48,31 @@ fn fill(api: web.Client) -> Int {
 
 fn replace_screws(by: Str, part: Str = "M4") -> Text {
   "\{'op':'replace','part':'{part}','by':'{by}'}"
+}
+
+// Thousands of screws are replaced one by one, and the whole list is removed. A held edit then
+// restores it, with the same totals as at `base`.
+fn check_missed_edits(api: web.Client, base: Int) -> Int {
+  innermost = "assembly-number/".repeat(31)
+  swaps =
+    List.filled_by(3_000, i => "\{'op':'replace','part':'M6','by':'N{i}','line':'{innermost}{i}'}")
+  var head = base
+  for batch in swaps.chunks(1_000) { head = send_edit(api, head, "\{}", batch).revision }
+  _ = send_edit(api, head, "\{}", ["\{'op':'remove','line':'assembly-number'}"])
+
+  counts =
+    List.filled_by(2, i => "\{'op':'set_quantity','line':'{innermost}{i}','quantity':{i + 1}}")
+  held = send_edit(api, base, "\{}", counts).revision
+  missed = api.get_json<Conflict>("/conflicts/{held}").missed
+  despite = missed.map(one => one.revision)
+  if despite != [base + 1, base + 2, base + 3] or missed.any(one => one.models.count != 1_024) {
+    panic("the missed edits are wrong")
+  }
+
+  settlement = "\{'base':{held},'when':[\{}],'keep':'proposed','despite':{json.encode(despite)}}"
+  settled = post(api, "/conflicts/{held}/settlements", settlement)
+  check_export(api, "c0", "M6")
+  settled.revision
 }
 
 // Gives each model its own count of the outermost assembly, after making room for that many lines.
@@ -132,6 +159,6 @@ fn main() {
     "\{'base':{held.revision},'when':[\{}],'keep':'proposed'}",
   )
   check_export(api, "c0", "M6")
-  check_varied_conflict(api, settled.revision)
+  check_varied_conflict(api, check_missed_edits(api, settled.revision))
   if exec.stop(server, :term, 10s) is not :exited(0) { panic("the server didn't stop cleanly") }
 }
