@@ -129,6 +129,12 @@ each different item that it holds. An edit has up to 1,000 changes, and a quanti
 An edit, a settlement or a preview may take 1 MiB. Totals have no limit, and are sent as decimal
 text. Edits are saved one at a time, and one that needs over 20 s of CPU or 256 MiB of memory is
 refused.
+- A replacement is one for one, so it merges with a new quantity. An amount that was worked out for
+  one refrigerant can end up on another.
+- An edit covers the lines that its author saw, and not those added at the same time.
+- Two simultaneous moves of one line give it twice.
+- History stays in memory. An edit keeps a copy of each line that it changes, which for one that
+  differs in all 1,024 models is about 200 KB, and adds 6 ms to each start.
 
 ## What's checked, and how
 The numbers are those of the rules in NOTES.md.
