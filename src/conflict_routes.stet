@@ -232,6 +232,16 @@ fn save_settlement(edit state: State, tx: Tx, conflict: Int, new: NewSettlement)
 fn accept(state: State, conflict: Int, models: Models, despite: [Int]) -> Tree {
   spec overruled = state.held_versions(conflict).overrule(models)
   claim if succeeds { identical(result, overruled) }
+  claim if succeeds and state.is_valid() { result.is_nested() }
+  claim if succeeds {
+    every path: Text {
+      every model: ModelId {
+        (models.has(model) or result.at(path, model) == state.at(path, model))
+          and (result.lines.has(path) or state.at(path, model) is none)
+      }
+    }
+  }
+
   claim succeeds
     == (missed.are_named(state, conflict, models, despite) and not is_too_long(overruled))
 

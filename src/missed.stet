@@ -55,6 +55,7 @@ pub spec fn is_missed(
   number: Int,
   model: ModelId,
 ) -> Bool {
+  opaque
   state.held_edit(conflict).1.base < number <= state.head()
     and number != conflict
     and state.revisions.row(number) is some(revision)
