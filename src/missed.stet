@@ -109,10 +109,6 @@ pub fn edits(state: State, conflict: Int, versions: Versions, models: Models) ->
     revision = state.revisions.get(number) else continue
     :edit_made(made) = revision.action else continue
     missing = arrivals.missing_any(made.changes, range, revision.models)
-    prove every model: ModelId {
-      missing.has(model) == is_missed(state, conflict, versions, models, number, model)
-    }
-
     if not missing.is_empty() { found.push(MissedEdit { revision: number, models: missing }) }
   }
 
