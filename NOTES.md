@@ -19,6 +19,10 @@ None.
    `ADMIN_NAME` added later.
 10. A held edit is never accepted for a model unless the lead has named every edit that it missed
     there.
+11. A release never changes: the same `builds` and `release` always get the same parts, whatever is
+    saved later.
+12. A plan's total is exactly the sum of each model's released total times its units.
+13. Only a lead releases a model, and never while it's in a conflict.
 
 ## Other rules
 - Setting what a line already held at the edit's base doesn't affect that model, so it neither
@@ -52,6 +56,13 @@ None.
 - A quantity is in whichever unit its part is bought in. No units or catalog of parts are kept.
 - An assembly that's used in two places is two sets of lines. A replacement can cover both.
 - A model is never withdrawn or renamed.
+- A release's `stale` and a plan's `edited` compare lines, and not totals or revisions. So a change
+  that was undone doesn't count, and one that leaves the totals the same does.
+- A model that has only assemblies, or no lines, is `empty`, even if it was added after the
+  release's `base`.
+- A plan's limit on `units` is for each entry, so one model's entries may add up to more.
+- A null `release` or `since` is the same as leaving it out. `since` may be later than `release`.
+- A plan's `sources`, `edited` and `unsettled` don't depend on its `since`.
 - History is kept forever, in memory.
 - Accounts are never deleted, since revisions name their authors. To take away someone's access,
   make them a `visitor`.
