@@ -40,7 +40,14 @@ fn set_up_team(name: Str) -> Customer {
   expect lead.post("/conflicts/{conflict}/settlements", settlement.replace("BASE", "{conflict}"))
       .status()
     == 201
+  larger = `[{"finish":["NAME-a","NAME-b"]},{"capacity":["24k","9k"],"voltage":["115V","230V"],"finish":["NAME-a"]}]`.replace(
+    "NAME",
+    name,
+  )
+  ready = send_edit(engineer, conflict, larger, [add]).int_at("revision")
+  released = lead.post("/releases", "\{\"base\":{ready},\"when\":{larger},\"note\":\"ready\"}")
   for path in [
+    "/releases/{released.int_at("release")}",
     "/models/12k/115V/{name}/parts",
     "/models/12k/115V/{name}/export",
     "/conflicts/{conflict}",
@@ -61,6 +68,7 @@ fn set_up_team(name: Str) -> Customer {
     refused: [
       (engineer, "POST /models"),
       (engineer, "POST /conflicts/*"),
+      (engineer, "POST /releases"),
       (buyer, "POST /* except /replacements/* /join /login /logout /password"),
       (buyer, "/conflicts/*"),
       (buyer, "/revisions/*"),

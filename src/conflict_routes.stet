@@ -23,7 +23,7 @@ pub fn add_routes(edit router: http.Router<Text>) {
   router.with(revision_limits, group => group.write("POST /conflicts/:id/settlements", settle))
 }
 
-data PageWanted is http.Query { from: Text = "", limit: PageSize = 200 }
+pub data PageWanted is http.Query { from: Text = "", limit: PageSize = 200 }
 
 data ConflictSummary is Json { conflict: Int, unsettled: Described }
 data ConflictPage is Json { conflicts: List<ConflictSummary>, next: Text? }

@@ -16,8 +16,8 @@ import ./state { database, Edit, Revision, State, TreeFull }
 // For any route that takes a condition, which may name every model one by one.
 pub const max_body = 1 << 20
 
-// For a route that makes a revision. A large edit to the largest list takes a second or two, and
-// many changes to a line that differs in every model take longer.
+// For a route that makes a revision or a release. A large edit to the largest list takes a second
+// or two, and many changes to a line that differs in every model take longer.
 pub const revision_limits = http.Options { max_body, cpu: 20s }
 
 pub fn add_routes(edit router: http.Router<Text>) {

@@ -109,6 +109,7 @@ test "each route that takes a condition has the same room for it" {
   (path, fields, status) = each(
     ("/edits", `"base":4,"changes":[{"op":"remove","line":"fan"}]`, 201),
     ("/conflicts/4/settlements", `"base":4,"keep":"current"`, 201),
+    ("/releases", `"base":4`, 409),
     ("/replacements/preview", `"part":"M4","by":"M5"`, 200),
   )
 

@@ -185,6 +185,9 @@ pub fn Line.assembly_models(self) -> Models {
   @models_where(item => item is :assembly(_))
 }
 
+// The models in which this line is a part.
+pub fn Line.part_models(self) -> Models { @models_where(item => item is :part(_)) }
+
 // The models in which this line holds the part, in any quantity.
 pub fn Line.models_using(self, part: PartNumber) -> Models {
   claim every model: ModelId { result.has(model) == has_part(@at(model), part) }

@@ -17,6 +17,7 @@ import ./buyer_routes
 import ./conflict_routes
 import ./edit_routes
 import ./range_routes
+import ./release_routes
 import ./revision_routes
 import ./roles { Role }
 import ./state { database }
@@ -28,6 +29,7 @@ fn add_routes(edit router: http.Router<Text>) {
   buyer_routes.add_routes(edit router)
   revision_routes.add_routes(edit router)
   conflict_routes.add_routes(edit router)
+  release_routes.add_routes(edit router)
   router.health("/healthz", () => true)
 }
 

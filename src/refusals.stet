@@ -2,7 +2,7 @@
 import error { Error, Sentence }
 import ./changes { Refused }
 import ./models { Models }
-import ./range { Clause, Range, UnknownOption }
+import ./range { Clause, Model, Range, UnknownOption }
 import ./state { max_lines, State }
 
 pub fn check_revision(state: State, revision: Int) {
@@ -18,6 +18,16 @@ pub fn select(range: Range, condition: [Clause]) -> Models {
 pub fn unknown_option(unknown: UnknownOption) -> Error {
   refusal = error.new(422, "no model has this {unknown.axis}", code: "unknown_option")
   error.with_field(refusal, "{unknown.axis.name}={unknown.option}")
+}
+
+pub fn naming(refusal: Error, model: Model) -> Error {
+  error.with_field(refusal, "{model.capacity}/{model.voltage}/{model.finish}")
+}
+
+// If there are any such models, fails with a 409 that names the first.
+pub fn check_none(range: Range, models: Models, reason: Sentence, code: Sentence) {
+  id = models.ids().first() else return
+  fail naming(error.conflict(reason, code), range.models[id])
 }
 
 pub fn refused_change(refused: Refused) -> Error {

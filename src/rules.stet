@@ -40,7 +40,7 @@ pub State is saved_state.Stored {
     }
 
     // A new table won't compile until it's listed here.
-    State { models, revisions, lines, history, conflicts } = after
+    State { models, revisions, lines, history, conflicts, releases } = after
     new_revision = if after.head() > before.head() {
       revisions.get(before.head() + 1)
     } else {
@@ -101,6 +101,26 @@ pub State is saved_state.Stored {
     kept_past_is_fixed = tx.keeps_rule("models and past revisions never change", past_is_fixed)
     proved require kept_past_is_fixed
 
+    releases_are_fixed = releases.all_old_rows(before.releases, _ => false)
+    kept_releases_are_fixed = tx.keeps_rule("a release never changes", releases_are_fixed)
+    proved require kept_releases_are_fixed
+
+    releases_in_order = releases.all_changes(before.releases, (number, _, now) => {
+      number == before.last_release() + 1 and now?.revision == after.head()
+    })
+
+    kept_releases_in_order =
+      tx.keeps_rule("a release takes the next number, and the latest revision", releases_in_order)
+    proved require kept_releases_in_order
+
+    released_are_settled = releases.all_changes(before.releases, (_, _, now) => {
+      not (now?.models else Models.empty()).overlaps(after.unsettled())
+    })
+
+    kept_released_are_settled =
+      tx.keeps_rule("a model in conflict isn't released", released_are_settled)
+    proved require kept_released_are_settled
+
     by_engineer = tx.role >= Role.engineer.rank
     tx.guard_rule("only an engineer makes a revision", by_engineer or after.head() == before.head())
 
@@ -108,5 +128,9 @@ pub State is saved_state.Stored {
     settles = new_revision?.action is some(:settlement(_))
     tx.guard_rule("only a lead settles a conflict", by_lead or not settles)
     tx.guard_rule("only a lead adds models", by_lead or models.size() == before.models.size())
+    tx.guard_rule(
+      "only a lead releases models",
+      by_lead or releases.size() == before.releases.size(),
+    )
   }
 }

@@ -44,7 +44,24 @@ pub fn with_team(scene: fn(Team)) {
   })
 }
 
+// Runs a scene at revision 2, where 9k, 12k and 18k each have two fans with four screws, and gas.
+pub fn with_three_models(scene: fn(Team)) {
+  with_server(() => {
+    (lead, ann) = (member("lee", :lead), member("ann", :engineer))
+    range = `{"capacity":["9k","12k","18k"],"voltage":["230V"],"finish":["white"]}`
+    expect lead.post("/models", range).status() == 201
+    base = send_edit(ann, 1, all_models, [
+      `{"op":"add_assembly","line":"fan","quantity":2}`,
+      `{"op":"add_part","line":"fan/screws","part":"M4","quantity":4}`,
+      `{"op":"add_part","line":"gas","part":"R32","quantity":0.85}`,
+    ]).int_at("revision")
+    scene(Team { lead, ann, bo: member("bo", :engineer), buyer: member("bea", :buyer), base })
+  })
+}
+
+pub const only_9k = `[{"capacity":["9k"]}]`
 pub const only_12k = `[{"capacity":["12k"]}]`
+pub const only_18k = `[{"capacity":["18k"]}]`
 
 // The four models' paths, in the order of their ids.
 pub const model_paths = [
@@ -89,4 +106,14 @@ pub fn send_settlement(
 pub fn left_out(refusal: Reply) -> List<Int> {
   expect refusal.status() == 409 and refusal.text_at("error") == "missed"
   refusal.text_at("message").words().filter_map(word => word.trim_suffix(",").to_int())
+}
+
+pub fn send_release(lead: TestClient, base: Int, when: Str = all_models) -> Reply {
+  lead.post("/releases", "\{\"base\":{base},\"when\":{when}}")
+}
+
+// A refusal's status and code, and what it names, as in "409 stale 12k/230V/white".
+pub fn refusal(reply: Reply) -> Text {
+  named = json.parse(reply.body).at("field").opt_text().map(field => " {field}") else ""
+  "{reply.status()} {reply.text_at("error")}{named}"
 }

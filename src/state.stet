@@ -37,6 +37,9 @@ pub data EarlierLine { line: Line, changed: Models }
 
 pub data StoredModel { model: Model, added_in: Int }
 
+// Fixes these models' parts as they were at `revision`. The history has those, so none are copied.
+pub data Release { author: Text, at: Moment, note: Text, models: Models, revision: Int }
+
 pub type State {
   pub models: store.Table<Int, StoredModel> = store.Table(),
   pub readonly revisions: store.Table<Int, Revision> = store.Table(),  // numbered from 1
@@ -45,6 +48,7 @@ pub type State {
   pub readonly history: store.Table<(Text, Int), EarlierLine> = store.Table(),
   // The models that still wait for the lead, by the revision of the edit that was held back.
   pub readonly conflicts: store.Table<Int, Models> = store.Table(),
+  pub releases: store.Table<Int, Release> = store.Table(),  // numbered from 1
 }
 
 pub State is store.Tables
@@ -62,6 +66,9 @@ pub fn is_too_long(list: Tree) -> Bool {
 
 // The number of the latest revision, or 0 before there's one.
 pub fn State.head(self) -> Int { @revisions.size() }
+
+// The number of the latest release, or 0 before there's one.
+pub fn State.last_release(self) -> Int { @releases.size() }
 
 pub fn State.range(self) -> Range {
   claim result.models.size == @models.size()

@@ -12,12 +12,13 @@ fn edit_held_from(ids: [ModelId]) -> Action {
   :edit_made(Edit { base: 0, changes: [], in_conflict: Models.of(ids) })
 }
 
-// Returns the rule that a change breaks, starting with the sample list and conflict 1 in models 2
-// and 3.
+// Returns the rule that a change breaks, starting with the sample list, conflict 1 in models 2 and
+// 3, and release 1 of model 0.
 fn broken_rule(role: Role, change: fn(edit State)) -> Text? {
   var before = State {}
   before.models.insert(0, StoredModel { model: samples.four_models().models[0], added_in: 0 })
   _ = before.commit(revision_for([0, 1, 2, 3], edit_held_from([2, 3])), fans())
+  before.releases.insert(1, release_of([0]))
   var after = copy before, tx = saved_state.fake_tx("ann", Moment.epoch(), role: role.rank)
   change(edit after)
   saved_state.run_rules(before, after, edit tx)
@@ -87,6 +88,28 @@ test "the past never changes" {
   expect broken_rule(:lead, state => state.history.remove(("fan", 1))) == fixed
 }
 
+fn release_of(ids: [ModelId], revision: Int = 1) -> Release {
+  Release { author: "lee", at: Moment.epoch(), note: "", models: Models.of(ids), revision }
+}
+
+test "a release never changes" {
+  fixed = "a release never changes"
+  expect broken_rule(:lead, state => state.releases.remove(1)) == fixed
+  expect broken_rule(:lead, state => state.releases.put(1, release_of([0, 1]))) == fixed
+}
+
+test "a release comes after the others, and fixes the latest revision" {
+  expect broken_rule(:lead, state => state.releases.insert(2, release_of([0]))) is none
+  (number, revision) = each((0, 1), (3, 1), (2, 0), (2, 2))
+  expect broken_rule(:lead, state => state.releases.insert(number, release_of([0], revision)))
+    == "a release takes the next number, and the latest revision"
+}
+
+test "a model in conflict isn't released" {
+  expect broken_rule(:lead, state => state.releases.insert(2, release_of([1, 2])))
+    == "a model in conflict isn't released"
+}
+
 test "each kind of change needs its role" {
   model = StoredModel { model: samples.four_models().models[1], added_in: 1 }
   expect broken_rule(:buyer, state => remove_fans(edit state, [0, 1]))
@@ -94,6 +117,8 @@ test "each kind of change needs its role" {
   expect broken_rule(:engineer, state => settle(edit state, [2]))
     == "only a lead settles a conflict"
   expect broken_rule(:engineer, state => state.models.insert(1, model)) == "only a lead adds models"
+  expect broken_rule(:engineer, state => state.releases.insert(2, release_of([0])))
+    == "only a lead releases models"
 }
 
 test "a list that's too long isn't saved" {

@@ -164,3 +164,10 @@ pub fn Tree.with_place_for(self, path: Str, models: Models) -> Models {
   assembly = parent(path) else return models
   models.intersection(@line(assembly).assembly_models())
 }
+
+// The models that have any part to total.
+pub fn Tree.with_parts(self) -> Models {
+  var found = Models.empty()
+  for _, held in @lines { found = found.union(held.part_models()) }
+  found
+}

@@ -1,0 +1,102 @@
+// The routes by which the lead releases models, and buyers see what's been released.
+import error
+import json { Json }
+import server/http { Created, Reply, Request, Response }
+import server/members { Members }
+import server/saved_state { Tx }
+import server/verbs { Verbs }
+import ./conflict_routes { PageWanted }
+import ./edit_routes { Note, revision_limits }
+import ./range { Condition, Described, Range }
+import ./refusals
+import ./roles { Buyer, Lead }
+import ./state { database, Release, State }
+
+pub fn add_routes(edit router: http.Router<Text>) {
+  router.read("GET /releases", list_releases)
+  router.read("GET /releases/:id", show_release)
+  router.with(revision_limits, group => group.write("POST /releases", make_release))
+}
+
+data ReleaseView is Json {
+  release: Int,
+  revision: Int,
+  models: Described,
+  author: Text,
+  at: Moment,
+  note: Text,
+}
+
+fn view(number: Int, release: Release, range: Range, people: Members) -> ReleaseView {
+  author = people.get(release.author) else panic("members are never removed")
+  ReleaseView {
+    release: number,
+    revision: release.revision,
+    models: range.described(release.models),
+    author: author.name,
+    at: release.at,
+    note: release.note,
+  }
+}
+
+fn show_release(_: Buyer, request: Request, id: Int) -> ReleaseView {
+  (release, range) =
+    database.read(request, state => (error.found(state.releases.get(id)), state.range()))
+  view(id, release, range, database.members())
+}
+
+data ReleasePage is Json { releases: List<ReleaseView>, next: Text? }
+
+fn list_releases(_: Buyer, request: Request, wanted: PageWanted) -> ReleasePage {
+  (page, range) = database.read(request, state => {
+    (
+      state.releases.all().page(wanted.from, wanted.limit, (number, release) => (number, release)),
+      state.range(),
+    )
+  })
+
+  // The members are read last, so that they include every author.
+  people = database.members()
+  releases = request.compute(
+    () => page.items.map(((number, release)) => view(number, release, range, people))
+  )
+  ReleasePage { releases, next: page.next }
+}
+
+// `base` is the revision at which the lead read the list.
+data NewRelease is Json { base: Int, when: Condition, note: Note = "" }
+
+fn make_release(lead: Lead, request: Request, new: NewRelease) -> Response {
+  database.write(request, lead.caller, (state, tx) => {
+    release = save_release(edit state, tx, new)
+    Created(view(state.last_release(), release, state.range(), tx.members)).respond()
+  })
+}
+
+fn save_release(edit state: State, tx: Tx, new: NewRelease) -> Release {
+  refusals.check_revision(state, new.base)
+  range = state.range()
+  models = refusals.select(range, new.when)
+  if models.is_empty() {
+    fail error.new(422, "the release covers no model", code: "no_models")
+  }
+
+  // Otherwise the lead could release an edit that they've never seen.
+  stale = models.intersection(state.changed_since(new.base))
+  refusals.check_none(range, stale, "has changed since the release's base", "stale")
+  unsettled = models.intersection(state.unsettled())
+  refusals.check_none(range, unsettled, "waits for a conflict to be settled", "unsettled")
+  empty = models.without(state.latest().with_parts())
+  refusals.check_none(range, empty, "has no parts to total", "empty")
+
+  release = Release {
+    author: tx.user_id,
+    at: tx.now,
+    note: new.note,
+    models,
+    revision: state.head(),
+  }
+
+  state.releases.insert(state.last_release() + 1, release)
+  release
+}

@@ -1,0 +1,97 @@
+import tasks
+import server/scenarios { kill, start }
+import ./scenes {
+  all_models, only_12k, only_18k, only_9k, refusal, send_edit, send_release, send_settlement,
+  set_screws, with_three_models,
+}
+
+with scenarios
+
+test "buyers read a release as the lead made it, and it makes no revision" {
+  with_three_models(team => {
+    _ = send_edit(team.ann, 2, only_18k, [set_screws(6)])
+    made = team.lead.post("/releases", `{"base":2,"when":[{"capacity":["9k","12k"]}],"note":"May"}`)
+    expect made.status() == 201 and made.int_at("release") == 1 and made.int_at("revision") == 3
+    expect made.json_at("models") == `{"count":2,"when":[{"capacity":["9k","12k"]}]}`
+    expect made.text_at("author") == "lee" and made.text_at("note") == "May"
+    expect made.text_at("at").starts_with("2027-03-01T09:")
+
+    kill()
+    start([])
+    expect team.buyer.get("/releases/1").body == made.body
+    expect team.buyer.get("/releases").json_at("releases") == "[{made.body}]"
+    expect team.buyer.get("/releases/{each(0, 2)}").status() == 404
+    expect team.buyer.get("/models").int_at("revision") == 3
+  })
+}
+
+test "a model can be released again, and releases come in pages, oldest first" {
+  with_three_models(team => {
+    expect team.buyer.get("/releases").body == `{"releases":[]}`
+    for number in 1..=11 {
+      expect send_release(team.lead, 2).int_at("release") == number
+    }
+
+    first = team.buyer.get("/releases?limit=9")
+    second = team.buyer.get("/releases?limit=9&from={first.text_at("next")}")
+    expect first.int_at("releases.size") == 9 and first.int_at("releases.8.release") == 9
+    expect second.int_at("releases.size") == 2 and second.int_at("releases.0.release") == 10
+    expect not second.contains("next")
+  })
+}
+
+test "a release's refusals come in order, name a model and save nothing" {
+  with_three_models(team => {
+    // 9k is left with only an assembly, 12k is in a conflict, and 18k is changed last.
+    removals = [`{"op":"remove","line":"gas"}`, `{"op":"remove","line":"fan/screws"}`]
+    _ = send_edit(team.ann, 2, only_9k, removals)
+    for screws in [6, 8] { _ = send_edit(team.ann, 3, only_12k, [set_screws(screws)]) }
+    _ = send_edit(team.ann, 5, only_18k, [set_screws(5)])
+
+    misspelled = `[{"capacity":["9K"]}]`
+    expect send_release(team.lead, 7, `[{"size":["9k"]}]`).status() == 400
+    for base in [-1, 7] {
+      expect refusal(send_release(team.lead, base, misspelled)) == "422 no_revision"
+    }
+
+    expect refusal(send_release(team.lead, 5, misspelled)) == "422 unknown_option capacity=9K"
+    expect refusal(send_release(team.lead, 5, "[]")) == "422 no_models"
+    expect refusal(send_release(team.lead, 5)) == "409 stale 18k/230V/white"
+    expect refusal(send_release(team.lead, 6)) == "409 unsettled 12k/230V/white"
+    _ = send_settlement(team.lead, 5, 6, all_models, "current")
+    empty = send_release(team.lead, 6)
+    expect refusal(empty) == "409 empty 9k/230V/white"
+    expect empty.text_at("message") == "9k/230V/white: has no parts to total"
+    expect team.buyer.get("/releases").int_at("releases.size") == 0
+  })
+}
+
+test "a change that was undone doesn't make a release stale" {
+  with_three_models(team => {
+    _ = send_edit(team.ann, 2, all_models, [set_screws(6)])
+    _ = send_edit(team.ann, 3, all_models, [set_screws(4)])
+    expect send_release(team.lead, 2).int_at("revision") == 4
+    expect refusal(send_release(team.lead, 3)) == "409 stale 9k/230V/white"
+  })
+}
+
+test "whatever fails, an acknowledged release is kept, and a retry doesn't make it twice" {
+  with_three_models(team => {
+    releases = [only_9k, only_12k].map(
+      when => (team.lead.with_header("idempotency-key", "{when.size}"), when)
+    )
+    replies = simulate(() => tasks.map(releases, ((by, when)) => send_release(by, 2, when)))
+    for i, (by, when) in releases {
+      is_acknowledged = replies[i].end is :status(201)
+      if is_acknowledged {
+        expect team.buyer.get("/releases/{replies[i].int_at("release")}").body == replies[i].body
+      }
+
+      retry = send_release(by, 2, when)
+      expect retry.status() == 201 and retry.json_at("models.when") == when
+      if is_acknowledged { expect retry.body == replies[i].body }
+    }
+
+    expect team.buyer.get("/releases").int_at("releases.size") == 2
+  })
+}
