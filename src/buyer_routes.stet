@@ -1,4 +1,5 @@
 // The routes by which buyers learn what a model needs.
+import big { Nat }
 import error
 import json { Json }
 import server/http { Request }
@@ -21,7 +22,13 @@ pub fn add_routes(edit router: http.Router<Text>) {
 }
 
 // The quantity is text, because many JSON readers would round a number that's long.
-data Total is Json { part: Text, quantity: Text }
+pub data Total is Json { part: Text, quantity: Text }
+
+pub fn in_order(found: Map<Text, Nat>) -> List<Total> {
+  var parts = found.map((part, total) => Total { part, quantity: totals.text(total) })
+  parts.sort_by(total => total.part[..])
+  parts
+}
 
 // While a model has `conflicts`, its parts are only provisional.
 data PartsList is Json {
@@ -44,9 +51,7 @@ fn parts_list(state: State, id: ModelId) -> PartsList {
   claim result.complete == result.conflicts.is_empty()
 
   model = state.range().models[id]
-  found = totals.total_parts(state.latest(), id)
-  var parts = found.map((part, total) => Total { part, quantity: totals.text(total) })
-  parts.sort_by(total => total.part[..])
+  parts = in_order(totals.total_parts(state.latest(), id))
   conflicts = state.conflicts_of(id)
   PartsList { model, revision: state.head(), complete: conflicts.is_empty(), conflicts, parts }
 }

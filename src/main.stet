@@ -16,6 +16,7 @@ import ./accounts
 import ./buyer_routes
 import ./conflict_routes
 import ./edit_routes
+import ./plan_routes
 import ./range_routes
 import ./release_routes
 import ./revision_routes
@@ -30,6 +31,7 @@ fn add_routes(edit router: http.Router<Text>) {
   revision_routes.add_routes(edit router)
   conflict_routes.add_routes(edit router)
   release_routes.add_routes(edit router)
+  plan_routes.add_routes(edit router)
   router.health("/healthz", () => true)
 }
 

@@ -115,6 +115,16 @@ pub fn State.latest(self) -> Tree {
   tree
 }
 
+// The models whose lines aren't those in `tree`, which has no line that was never stored.
+pub fn State.differing_from(self, tree: Tree) -> Models {
+  var differing = Models.empty()
+  for row in @lines.all() {
+    differing = differing.union(row.value().line.differences(tree.line(row.key())))
+  }
+
+  differing
+}
+
 // The three versions to merge for an edit to `models`.
 pub fn State.versions(self, base: Int, models: Models, listed: [Change]) -> Versions {
   claim if succeeds { @holds(result.current) }

@@ -1,0 +1,86 @@
+// The route by which buyers total a production plan.
+import error { Sentence }
+import json { Json }
+import server/http { Request }
+import server/verbs { Verbs }
+import ./buyer_routes { Total }
+import ./edit_routes { max_body }
+import ./plans { Plan, Unreleased }
+import ./range { Described, Model, Option, Range }
+import ./refusals
+import ./roles { Buyer }
+import ./state { database, State }
+import ./totals { Build, Units }
+
+// A plan of every model takes a few seconds on the largest list.
+const plan_limits = http.Options { max_body, cpu: 20s }
+
+pub fn add_routes(edit router: http.Router<Text>) {
+  router.with(plan_limits, group => group.read("POST /plans/totals", total_plan))
+}
+
+data BuildWanted is Json { capacity: Option, voltage: Option, finish: Option, units: Units }
+type Builds = List<BuildWanted> where 1 <= it.size <= 2_000, "must list 1 to 2,000 builds"
+
+data PlanWanted is Json { builds: Builds, release: Int? }
+
+data SourceView is Json { release: Int, models: Described }
+
+data PlanView is Json {
+  release: Int,
+  complete: Bool,
+  parts: List<Total>,
+  sources: List<SourceView>,
+  edited: Described,
+  unsettled: Described,
+}
+
+fn total_plan(_: Buyer, request: Request, wanted: PlanWanted) -> PlanView {
+  database.read(request, state => plan_view(state, wanted))
+}
+
+fn plan_view(state: State, wanted: PlanWanted) -> PlanView {
+  range = state.range()
+  builds = wanted.builds.map(build => find_build(range, build))
+  check_release(state, wanted.release)
+
+  release = wanted.release else state.last_release()
+  plan = released_plan(state, range, builds, release)
+  PlanView {
+    release,
+    complete: plan.unsettled.is_empty(),
+    parts: buyer_routes.in_order(plan.parts),
+    sources: plan.sources.map(source => SourceView {
+      release: source.release,
+      models: range.described(source.models),
+    }),
+    edited: range.described(plan.edited),
+    unsettled: range.described(plan.unsettled),
+  }
+}
+
+fn find_build(range: Range, wanted: BuildWanted) -> Build {
+  model = Model { capacity: wanted.capacity, voltage: wanted.voltage, finish: wanted.finish }
+  id = range.find(model)
+    else fail refusals.naming(error.new(422, "isn't in the range", code: "unknown_model"), model)
+
+  Build { model: id, units: wanted.units }
+}
+
+fn check_release(state: State, wanted: Int?) {
+  if wanted is some(number) and not state.releases.has(number) {
+    fail error.new(422, "there's no release {number}", code: "no_release")
+  }
+}
+
+fn released_plan(state: State, range: Range, builds: [Build], release: Int) -> Plan {
+  plans.total(state, builds, release) catch Unreleased(missing) {
+    reason: Sentence = if release == 0 {
+      "hasn't been released"
+    } else {
+      "isn't in any release up to {release}"
+    }
+
+    fail refusals.naming(error.conflict(reason, code: "unreleased"), range.models[missing.model])
+  }
+}

@@ -1,0 +1,200 @@
+// The numbered tests are the cases of the ticket that asked for releases and plans.
+import json
+import server/scenarios { kill, Reply, start, TestClient }
+import ./scenes {
+  all_models, member, only_12k, only_18k, only_9k, refusal, send_edit, send_release,
+  send_settlement, set_screws, Team, with_three_models,
+}
+
+with scenarios
+
+// Each build is a capacity and its units. `more` has any other fields.
+fn send_builds(buyer: TestClient, builds: [(Str, Int)], more: Str = "") -> Reply {
+  listed = builds.map(((capacity, units)) => {
+    "\{'capacity':'{capacity}','voltage':'230V','finish':'white','units':{units}}"
+  })
+
+  fields = if more.is_empty() { "" } else { ",{more}" }
+  buyer.post("/plans/totals", "\{'builds':[{listed.join(",")}]{fields}}".replace("'", `"`))
+}
+
+fn the_plan(team: Team, more: Str = "") -> Reply {
+  send_builds(team.buyer, [("9k", 100), ("12k", 40)], more)
+}
+
+// These fields of each item in a reply's list, as in "M4 8, R32 0.85".
+fn listed(reply: Reply, list: Str, fields: [Str]) -> Text {
+  json.parse(reply.body)
+    .at(list)
+    .items()
+    .map(item => fields.map(name => item.at(name).text()).join(" "))
+    .join(", ")
+}
+
+fn parts(reply: Reply) -> Text { listed(reply, "parts", ["part", "quantity"]) }
+
+const both = `[{"capacity":["9k","12k"]}]`
+
+fn set_gas(quantity: Str) -> Text {
+  `{"op":"set_quantity","line":"gas","quantity":` + quantity + "}"
+}
+
+// Runs a scene that starts with release 1 of every model.
+fn with_release(scene: fn(Team)) {
+  with_three_models(team => {
+    expect send_release(team.lead, 2).int_at("release") == 1
+    scene(team)
+  })
+}
+
+test "1: a plan is totaled once its models are released" {
+  with_three_models(team => {
+    expect refusal(the_plan(team)) == "409 unreleased 9k/230V/white"
+    made = send_release(team.lead, 2, both)
+    expect made.int_at("release") == 1 and made.int_at("revision") == 2
+    expect team.buyer.get("/models").int_at("revision") == 2
+
+    plan = the_plan(team)
+    expect plan.body
+      == `{"release":1,"complete":true,`
+        + `"parts":[{"part":"M4","quantity":"1120"},{"part":"R32","quantity":"119"}],`
+        + `"sources":[{"release":1,"models":{"count":2,"when":[{"capacity":["9k","12k"]}]}}],`
+        + `"edited":{"count":0,"when":[]},"unsettled":{"count":0,"when":[]}}`
+    expect send_builds(team.buyer, [("9k", 60), ("12k", 40), ("9k", 40)]).body == plan.body
+    expect refusal(send_builds(team.buyer, [("9k", 100), ("12k", 40), ("18k", 1)]))
+      == "409 unreleased 18k/230V/white"
+  })
+}
+
+test "2: an edit reaches a plan only when its model is released again" {
+  with_release(team => {
+    _ = send_edit(team.ann, 2, all_models, [
+      `{"op":"replace","part":"M4","by":"M5"}`,
+      set_gas("0.9"),
+    ])
+    expect parts(team.buyer.get("/models/12k/230V/white/export")) == "M5 8, R32 0.9"
+    expect parts(the_plan(team)) == "M4 1120, R32 119"
+      and the_plan(team).json_at("edited.when") == both
+
+    expect refusal(send_release(team.lead, 2, only_12k)) == "409 stale 12k/230V/white"
+    expect send_release(team.lead, 3, only_12k).int_at("release") == 2
+    plan = the_plan(team)
+    expect plan.int_at("release") == 2 and parts(plan) == "M4 800, M5 320, R32 121"
+    expect plan.json_at("sources")
+      == `[{"release":1,"models":{"count":1,"when":[{"capacity":["9k"]}]}},`
+        + `{"release":2,"models":{"count":1,"when":[{"capacity":["12k"]}]}}]`
+    expect plan.json_at("edited.when") == only_9k
+
+    kill()
+    start([])
+    expect parts(the_plan(team, "'release':1")) == "M4 1120, R32 119"
+  })
+}
+
+test "3: a model in conflict can't be released, and its plan isn't complete" {
+  with_release(team => {
+    _ = send_edit(team.ann, 2, only_12k, [set_screws(6)])
+    expect send_edit(team.bo, 2, all_models, [set_screws(8)]).json_at("in_conflict.when")
+      == only_12k
+    expect refusal(send_release(team.lead, 4)) == "409 unsettled 12k/230V/white"
+    expect team.buyer.get("/releases").int_at("releases.size") == 1
+    held = the_plan(team)
+    expect parts(held) == "M4 1120, R32 119" and held.json_at("complete") == "false"
+    expect held.json_at("unsettled.when") == only_12k
+
+    expect send_release(team.lead, 4, only_9k).int_at("release") == 2
+    alone = send_builds(team.buyer, [("9k", 100)])
+    expect parts(alone) == "M4 1600, R32 85" and alone.json_at("complete") == "true"
+
+    expect send_settlement(team.lead, 4, 4, all_models, "proposed").status() == 201
+    settled = the_plan(team)
+    expect parts(settled) == "M4 1920, R32 119" and settled.json_at("complete") == "true"
+    expect settled.json_at("edited.when") == only_12k
+  })
+}
+
+test "4: an edit from before a release is merged, and doesn't change it" {
+  with_release(team => {
+    _ = send_edit(team.ann, 2, only_9k, [set_gas("0.8")])
+    expect send_release(team.lead, 3).int_at("release") == 2
+    late = send_edit(team.bo, 2, all_models, [`{"op":"set_quantity","line":"fan","quantity":3}`])
+    expect late.int_at("changed.count") == 3
+    expect parts(the_plan(team)) == "M4 1120, R32 114"
+  })
+}
+
+test "5: a model that's copied from a released one isn't released" {
+  with_release(team => {
+    larger = `{"capacity":["24k"],"voltage":["230V"],"finish":["white"],"like":{"capacity":"18k"}}`
+    expect team.lead.post("/models", larger).int_at("revision") == 3
+    expect team.buyer.get("/releases/1").json_at("models")
+      == `{"count":3,"when":[{"capacity":["9k","12k","18k"]}]}`
+    expect refusal(send_builds(team.buyer, [("24k", 10)])) == "409 unreleased 24k/230V/white"
+
+    expect refusal(send_release(team.lead, 2)) == "409 stale 24k/230V/white"
+    expect send_release(team.lead, 3).int_at("release") == 2
+    expect parts(send_builds(team.buyer, [("24k", 10)])) == "M4 80, R32 8.5"
+  })
+}
+
+test "6: a plan's totals are exact, however large" {
+  with_three_models(team => {
+    _ = send_edit(team.ann, 2, all_models, [
+      `{"op":"add_assembly","line":"a","quantity":1000000}`,
+      `{"op":"add_assembly","line":"a/b","quantity":1000000}`,
+      `{"op":"add_part","line":"a/b/wire","part":"W","quantity":999999.999999}`,
+    ])
+    _ = send_release(team.lead, 3)
+    expect parts(send_builds(team.buyer, [("9k", 1_000_000), ("12k", 1)]))
+      == "M4 8000008, R32 850000.85, W 1000000999998999999000000"
+  })
+}
+
+test "7: only a lead releases a model, and only one that has parts" {
+  with_three_models(team => {
+    removals = [`{"op":"remove","line":"gas"}`, `{"op":"remove","line":"fan/screws"}`]
+    _ = send_edit(team.ann, 2, only_18k, removals)
+    expect refusal(send_release(team.lead, 3)) == "409 empty 18k/230V/white"
+    expect refusal(send_release(team.lead, 3, "[]")) == "422 no_models"
+    for other in [team.ann, team.buyer] { expect send_release(other, 3, only_9k).status() == 403 }
+
+    retrying = team.lead.with_header("idempotency-key", "may")
+    for _ in 0..2 {
+      expect send_release(retrying, 3, only_9k).int_at("release") == 1
+    }
+
+    expect team.buyer.get("/releases/2").status() == 404
+    for (reader, status) in [(team.buyer, 200), (member("vi", :visitor), 403)] {
+      expect reader.get("/releases/1").status() == status
+      expect send_builds(reader, [("9k", 1)]).status() == status
+    }
+  })
+}
+
+test "8: a plan is refused if it's malformed, or has an unknown model or release" {
+  with_release(team => {
+    expect send_builds(team.buyer, []).status() == 400
+    for units in ["0", "1.5", "1000001"] {
+      build = `{"capacity":"9k","voltage":"230V","finish":"white","units":` + units + "}"
+      expect team.buyer.post("/plans/totals", `{"builds":[` + build + "]}").status() == 400
+    }
+
+    expect refusal(send_builds(team.buyer, [("9k", 1), ("24k", 1)]))
+      == "422 unknown_model 24k/230V/white"
+    for number in [-1, 0, 2] {
+      expect refusal(the_plan(team, "'release':{number}")) == "422 no_release"
+    }
+  })
+}
+
+test "a plan may have 2,000 builds and take 1 MiB, and no more" {
+  with_release(team => {
+    builds = List.filled(2_001, ("9k"[..], 1_000_000))
+    expect send_builds(team.buyer, builds).status() == 400
+    expect parts(send_builds(team.buyer, builds[1..])) == "M4 16000000000, R32 1700000000"
+
+    opening = `{"builds":[{"capacity":"9k","voltage":"230V","finish":"white","units":1}`
+    expect team.buyer.post("/plans/totals", opening.pad_end((1 << 20) - 1) + "]}").status() == 413
+    expect team.buyer.post("/plans/totals", opening.pad_end((1 << 20) - 2) + "]}").status() == 200
+  })
+}
