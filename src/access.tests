@@ -59,7 +59,7 @@ fn set_up_team(name: Str) -> Customer {
   expect buyer.post("/replacements/preview", `{"part":"MOTOR","by":"M2"}`).status() == 200
   build = `{"capacity":"24k","voltage":"230V","finish":"NAME-a","units":5}`.replace("NAME", name)
   number = released.int_at("release")
-  plan = "\{\"builds\":[{build},{build}],\"release\":{number}}"
+  plan = "\{\"builds\":[{build},{build}],\"release\":{number},\"since\":{number}}"
   expect buyer.post("/plans/totals", plan).status() == 200
   password = `{"old_password":"NAME-spare password","new_password":"another password"}`
   expect member("{name}-spare", :buyer).post("/password", password.replace("NAME", name)).status()

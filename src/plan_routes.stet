@@ -5,7 +5,7 @@ import server/http { Request }
 import server/verbs { Verbs }
 import ./buyer_routes { Total }
 import ./edit_routes { max_body }
-import ./plans { Plan, Unreleased }
+import ./plans { Difference, Plan, Unreleased }
 import ./range { Described, Model, Option, Range }
 import ./refusals
 import ./roles { Buyer }
@@ -22,9 +22,11 @@ pub fn add_routes(edit router: http.Router<Text>) {
 data BuildWanted is Json { capacity: Option, voltage: Option, finish: Option, units: Units }
 type Builds = List<BuildWanted> where 1 <= it.size <= 2_000, "must list 1 to 2,000 builds"
 
-data PlanWanted is Json { builds: Builds, release: Int? }
+data PlanWanted is Json { builds: Builds, release: Int?, since: Int? }
 
 data SourceView is Json { release: Int, models: Described }
+
+data DifferenceView is Json { part: Text, before: Text, after: Text, change: Text }
 
 data PlanView is Json {
   release: Int,
@@ -33,6 +35,7 @@ data PlanView is Json {
   sources: List<SourceView>,
   edited: Described,
   unsettled: Described,
+  differences: List<DifferenceView>?,
 }
 
 fn total_plan(_: Buyer, request: Request, wanted: PlanWanted) -> PlanView {
@@ -43,9 +46,15 @@ fn plan_view(state: State, wanted: PlanWanted) -> PlanView {
   range = state.range()
   builds = wanted.builds.map(build => find_build(range, build))
   check_release(state, wanted.release)
+  check_release(state, wanted.since)
 
   release = wanted.release else state.last_release()
   plan = released_plan(state, range, builds, release)
+  differences = wanted.since.map(since => {
+    plans.differences(released_plan(state, range, builds, since).parts, plan.parts)
+      .map(one => view(one))
+  })
+
   PlanView {
     release,
     complete: plan.unsettled.is_empty(),
@@ -56,6 +65,17 @@ fn plan_view(state: State, wanted: PlanWanted) -> PlanView {
     }),
     edited: range.described(plan.edited),
     unsettled: range.described(plan.unsettled),
+    differences,
+  }
+}
+
+fn view(difference: Difference) -> DifferenceView {
+  sign = if difference.change.negative { "-" } else { "" }
+  DifferenceView {
+    part: difference.part,
+    before: totals.text(difference.before),
+    after: totals.text(difference.after),
+    change: "{sign}{totals.text(difference.change.magnitude)}",
   }
 }
 

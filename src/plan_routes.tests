@@ -33,6 +33,10 @@ fn listed(reply: Reply, list: Str, fields: [Str]) -> Text {
 
 fn parts(reply: Reply) -> Text { listed(reply, "parts", ["part", "quantity"]) }
 
+fn differences(reply: Reply) -> Text {
+  listed(reply, "differences", ["part", "before", "after", "change"])
+}
+
 const both = `[{"capacity":["9k","12k"]}]`
 
 fn set_gas(quantity: Str) -> Text {
@@ -84,6 +88,8 @@ test "2: an edit reaches a plan only when its model is released again" {
       == `[{"release":1,"models":{"count":1,"when":[{"capacity":["9k"]}]}},`
         + `{"release":2,"models":{"count":1,"when":[{"capacity":["12k"]}]}}]`
     expect plan.json_at("edited.when") == only_9k
+    expect differences(the_plan(team, "'since':1"))
+      == "M4 1120 800 -320, M5 0 320 320, R32 119 121 2"
 
     kill()
     start([])
@@ -120,6 +126,9 @@ test "4: an edit from before a release is merged, and doesn't change it" {
     late = send_edit(team.bo, 2, all_models, [`{"op":"set_quantity","line":"fan","quantity":3}`])
     expect late.int_at("changed.count") == 3
     expect parts(the_plan(team)) == "M4 1120, R32 114"
+    expect differences(the_plan(team, "'since':1")) == "R32 119 114 -5"
+    expect the_plan(team, "'since':2").json_at("differences") == "[]"
+    expect differences(the_plan(team, "'release':1,'since':2")) == "R32 114 119 5"
   })
 }
 
@@ -134,6 +143,8 @@ test "5: a model that's copied from a released one isn't released" {
     expect refusal(send_release(team.lead, 2)) == "409 stale 24k/230V/white"
     expect send_release(team.lead, 3).int_at("release") == 2
     expect parts(send_builds(team.buyer, [("24k", 10)])) == "M4 80, R32 8.5"
+    expect refusal(send_builds(team.buyer, [("24k", 10)], "'since':1"))
+      == "409 unreleased 24k/230V/white"
   })
 }
 
@@ -183,7 +194,33 @@ test "8: a plan is refused if it's malformed, or has an unknown model or release
       == "422 unknown_model 24k/230V/white"
     for number in [-1, 0, 2] {
       expect refusal(the_plan(team, "'release':{number}")) == "422 no_release"
+      expect refusal(the_plan(team, "'since':{number}")) == "422 no_release"
     }
+  })
+}
+
+test "a plan's refusals come in order" {
+  with_three_models(team => {
+    expect refusal(the_plan(team, "'since':1")) == "422 no_release"
+    _ = send_release(team.lead, 2, only_9k)
+    expect send_builds(team.buyer, [("24k", 1), ("9k", 0)]).status() == 400
+    expect refusal(send_builds(team.buyer, [("12k", 1), ("24k", 1)], "'release':2"))
+      == "422 unknown_model 24k/230V/white"
+    expect refusal(the_plan(team, "'since':2")) == "422 no_release"
+    expect refusal(the_plan(team, "'since':1")) == "409 unreleased 12k/230V/white"
+  })
+}
+
+test "a part that's no longer used falls to 0, and a fall of any size has its sign" {
+  with_release(team => {
+    _ = send_edit(team.ann, 2, only_9k, [
+      `{"op":"replace","part":"M4","by":"A4"}`,
+      set_gas("0.849999"),
+    ])
+    _ = send_release(team.lead, 3)
+    plan = send_builds(team.buyer, [("9k", 1)], "'since':1")
+    expect parts(plan) == "A4 8, R32 0.849999"
+    expect differences(plan) == "A4 0 8 8, M4 8 0 -8, R32 0.85 0.849999 -0.000001"
   })
 }
 

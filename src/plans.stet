@@ -1,5 +1,5 @@
 // A production plan's totals, with each model's parts as they were released.
-import big { Nat }
+import big { Integer, Nat }
 import ./models { ModelId, Models }
 import ./state { Source, State }
 import ./totals { Build }
@@ -37,4 +37,16 @@ pub fn total(state: State, builds: [Build], release: Int) -> Plan {
     edited: state.differing_from(released),
     unsettled: models.intersection(state.unsettled()),
   }
+}
+
+pub data Difference { part: Text, before: Nat, after: Nat, change: Integer }
+
+// The parts whose totals differ, in order.
+pub fn differences(earlier: Map<Text, Nat>, later: Map<Text, Nat>) -> List<Difference> {
+  parts = earlier.keys() + later.keys().filter(part => not earlier.has(part))
+  parts.sorted().filter_map(part => {
+    (before, after) = (earlier.get(part) else Nat.zero(), later.get(part) else Nat.zero())
+    change = after.to_integer().sub(before.to_integer())
+    if change.is_zero() { none } else { some(Difference { part, before, after, change }) }
+  })
 }
