@@ -39,38 +39,19 @@ pub fn State.line_at(self, path: Str, current: CurrentLine, revision: Int) -> Li
   }
 
   if current.revision <= revision { return current.line }
-  @span_from(path, revision).line
-}
-
-// What a line held at each revision from `from` up to `until`, which changed it.
-data Span { from: Int, until: Int, line: Line }
-
-// Some later revision has to have changed the line.
-fn State.span_from(self, path: Str, revision: Int) -> Span {
-  claim result.from == revision < result.until
-  claim if @is_in_order() { @is_true_of(path, result) }
-
   later = @history.all().under(path).after((path, revision)).limit(1).to_list()
   (key, earlier) = later.first() else panic("a line's change isn't in its history")
   prove key.0 == path and key.1 > revision
   prove every number in revision + 1..key.1 { @history.row((path, number)) is none }
-  prove every number in revision..key.1 {
-    every model: ModelId {
-      if @is_in_order() {
-        @at_revision(number, path, model) == @at_revision(key.1 - 1, path, model)
-      }
+  prove every model: ModelId {
+    if @is_in_order() {
+      @at_revision(revision, path, model) == @at_revision(key.1 - 1, path, model)
     }
   } by {
-    stays_until(self, path, model, number, key.1 - 1)
+    stays_until(self, path, model, revision, key.1 - 1)
   }
 
-  Span { from: revision, until: key.1, line: earlier.line }
-}
-
-spec fn State.is_true_of(self, path: Str, span: Span) -> Bool {
-  every revision in span.from..span.until {
-    every model: ModelId { span.line.at(model) == @at_revision(revision, path, model) }
-  }
+  earlier.line
 }
 
 // A line stays as it was until the next revision that has it in the history.
@@ -110,22 +91,32 @@ pub data Source { release: Int, revision: Int, models: Models }
 // The latest list, with each source's models put back as they were at its revision. It's one tree,
 // so that lines which the sources share are read and totaled once.
 pub fn State.tree_from(self, sources: [Source]) -> Tree {
+  oldest_first = sources.sorted_by(source => source.revision)
   var tree = Tree {}
   for row in @lines.all() {
-    line = @line_from(row.key(), row.value(), sources)
+    line = @line_from(row.key(), row.value(), oldest_first)
     if not line.variants.is_empty() { tree.lines[row.key()] = line }
   }
 
   tree
 }
 
-// If the sources are in rising order, each of the line's changes is looked up at most once.
+// The sources are oldest first, so one walk through the line's history serves them all.
 fn State.line_from(self, path: Str, current: CurrentLine, sources: [Source]) -> Line {
-  var line = current.line, span = Span { from: 0, until: 0, line: Line.empty() }
-  for source in sources {
-    if current.revision <= source.revision { continue }
-    if not (span.from <= source.revision < span.until) { span = @span_from(path, source.revision) }
-    line.set_from(span.line, source.models)
+  oldest = sources.first() else return current.line
+  if current.revision <= oldest.revision { return current.line }
+
+  var line = current.line, done = 0
+  for row in @history.all().under(path).after((path, oldest.revision)) {
+    changed_in = row.key().1
+    var models = Models.empty()
+    while done < sources.size and sources[done].revision < changed_in {
+      models = models.union(sources[done].models)
+      done += 1
+    }
+
+    if not models.is_empty() { line.set_from(row.value().line, models) }
+    if done == sources.size { break }
   }
 
   line

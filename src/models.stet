@@ -77,8 +77,12 @@ pub fn Models.ids(self) -> List<ModelId> {
   claim every id: ModelId { result.has(id) == @has(id) }
 
   var ids = List<ModelId>()
-  for id in 0..max_models {
-    if @has(id) { ids.push(id) }
+  for i, word in @words {
+    var rest = word
+    while rest != 0 {
+      ids.push(i * 64 + rest.trailing_zeros())
+      rest &= rest - 1
+    }
   }
 
   ids

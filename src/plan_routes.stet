@@ -12,8 +12,9 @@ import ./roles { Buyer }
 import ./state { database, State }
 import ./totals { Build, Units }
 
-// A plan of every model takes a few seconds on the largest list.
-const plan_limits = http.Options { max_body, cpu: 20s }
+// A plan of every model takes a few seconds on the largest list. If each of its 50 releases has
+// changed every line, it also takes about 300 MB.
+const plan_limits = http.Options { max_body, cpu: 20s, memory: 1 << 30 }
 
 pub fn add_routes(edit router: http.Router<Text>) {
   router.with(plan_limits, group => group.read("POST /plans/totals", total_plan))

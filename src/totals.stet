@@ -1,8 +1,8 @@
 // The total of each part, for one model or for many. Totals are whole numbers of millionths, of any
 // size, so nothing is rounded and nothing overflows.
 import big { Nat }
-import ./line { Amount }
-import ./models { ModelId, Models }
+import ./line { Amount, Line }
+import ./models { max_models, ModelId, Models }
 import ./tree { Tree }
 
 // The product of the quantities of the assemblies that a line is inside.
@@ -66,53 +66,74 @@ pub data Build { model: ModelId, units: Units }
 // and is quickest if its lines are in order, as they are in the store.
 pub fn total_builds(within: Tree, builds: [Build]) -> Map<Text, Nat> {
   var totals = Map<Text, Nat>(), counted = Counted()
+  counted[none] = units_by_model(builds)
   for path, line in within.lines {
-    for variant in line.variants {
-      :part(held) = variant.item else continue
-      assembly = tree.parent(path)
-      count(edit counted, within, builds, assembly)
-      times = sum_for(variant.models, builds, counted[assembly])
-      if times.is_zero() { continue }
-      needed = times.mul(Nat.from_u64(u64(held.quantity.units)))
-      totals[held.part] = needed.add(totals.get(held.part) else Nat.zero())
-    }
+    if line.part_models().is_empty() { continue }
+    assembly = tree.parent(path)
+    if assembly is some(inner) { count(edit counted, within, inner) }
+    add_line(edit totals, line, counted[assembly])
   }
 
   totals
 }
 
-// How many of an assembly each build needs. The top of the list is under none.
-type Counted = Map<Text?, List<Nat>>
+// How many of something the builds need, by model.
+type Counts = List<Nat> where it.size == max_models
+
+// The counts of some assemblies. The builds' own units are under none.
+type Counted = Map<Text?, Counts>
+
+fn units_by_model(builds: [Build]) -> Counts {
+  var counts: Counts = List.filled(max_models, Nat.zero())
+  for build in builds {
+    counts[build.model] = counts[build.model].add(Nat.from_u64(u64(build.units)))
+  }
+
+  counts
+}
 
 // Makes sure that an assembly is counted. To bound the memory, it forgets those that are elsewhere.
-fn count(edit counted: Counted, within: Tree, builds: [Build], assembly: Text?) {
+fn count(edit counted: Counted, within: Tree, assembly: Str) {
   claim terminates
 
   if counted.has(assembly) { return }
-  path = assembly else {
-    counted[none] = builds.map(build => Nat.from_u64(u64(build.units)))
-    return
-  }
-
-  outer = tree.parent(path)
+  outer = tree.parent(assembly)
 
   // allow(deep-input): a line is at most 32 deep.
-  count(edit counted, within, builds, outer)
-  counted.retain((other, _) => path.starts_with(other else ""))
-  (line, outer_counts) = (within.line(path), counted[outer])
-  counts = List.filled_by(builds.size, i => match line.at(builds[i].model) {
-    some(:assembly(held)) => outer_counts[i].mul(Nat.from_u64(u64(held.quantity)))
-    else => Nat.zero()
-  })
-
+  if outer is some(path) { count(edit counted, within, path) }
+  counts = multiplied(counted[outer], within.line(assembly))
+  counted.retain((other, _) => assembly.starts_with(other else ""))
   counted[assembly] = counts
 }
 
-// Adds up the counts of the builds that are of these models.
-fn sum_for(models: Models, builds: [Build], counts: [Nat]) -> Nat {
+fn multiplied(outer: Counts, assembly: Line) -> Counts {
+  var counts: Counts = List.filled(max_models, Nat.zero())
+  for variant in assembly.variants {
+    :assembly(held) = variant.item else continue
+    quantity = Nat.from_u64(u64(held.quantity))
+    for model in variant.models.ids() {
+      if not outer[model].is_zero() { counts[model] = outer[model].mul(quantity) }
+    }
+  }
+
+  counts
+}
+
+// `counts` are those of the assembly that the line is in.
+fn add_line(edit totals: Map<Text, Nat>, line: Line, counts: Counts) {
+  for variant in line.variants {
+    :part(held) = variant.item else continue
+    times = sum_of(counts, variant.models)
+    if times.is_zero() { continue }
+    needed = times.mul(Nat.from_u64(u64(held.quantity.units)))
+    totals[held.part] = needed.add(totals.get(held.part) else Nat.zero())
+  }
+}
+
+fn sum_of(counts: Counts, models: Models) -> Nat {
   var sum = Nat.zero()
-  for i, build in builds {
-    if models.has(build.model) { sum = sum.add(counts[i]) }
+  for model in models.ids() {
+    if not counts[model].is_zero() { sum = sum.add(counts[model]) }
   }
 
   sum
