@@ -1,10 +1,11 @@
-// Compares the whole server with plain.tests, over long runs of stale edits and settlements.
+// Compares the whole server with plain.tests, over long runs of stale edits, settlements and
+// releases.
 import json
 import random { Rng }
 import server/scenarios { kill, Reply, start, TestClient }
 import ./line { Amount }
 import ./plain { axes, catalog, Clause, Entry, Sheet, Step, Swap }
-import ./scenes { member, send_edit, send_settlement, with_server }
+import ./scenes { member, send_edit, send_release, send_settlement, with_server }
 
 const parts: [Str] = ["P", "Q", "R"]
 
@@ -14,12 +15,13 @@ data Held { conflict: Int, model: Int, base: Int, ours: Sheet }
 data Asked { revision: Int, model: Int, step: Step }
 
 // A model is its position in the catalog. `revisions` has each one's sheet at each revision, and
-// `added_in` has those that are sold.
+// `added_in` has those that are sold. Each of `releases` has a copy of its models' sheets.
 data World {
   revisions: List<List<Sheet>>,
   added_in: Map<Int, Int>,
   held: List<Held> = [],
   asked: List<Asked> = [],
+  releases: List<Map<Int, Sheet>> = [],
 }
 
 fn World.head(self) -> Int { @revisions.size - 1 }
@@ -67,7 +69,7 @@ fn World.some_condition(self, edit rng: Rng) -> List<Clause> {
   condition
 }
 
-// A reply's error code, or "" if it saved a revision.
+// A reply's error code, or "" if it saved a revision or a release.
 fn refusal_in(reply: Reply) -> Text {
   if reply.status() == 201 { "" } else { "{reply.status()} {reply.text_at("error")}" }
 }
@@ -322,6 +324,119 @@ fn World.add_models(edit self, edit rng: Rng, lead: TestClient) {
   for id in added { @added_in[id] = @head() }
 }
 
+fn expect_refusal(reply: Reply, refusal: Str, at_fault: [Int]) {
+  expect refusal_in(reply) == refusal
+  expect at_fault.any(id => catalog[id].join("/") == reply.text_at("field"))
+}
+
+fn World.release(edit self, edit rng: Rng, lead: TestClient) {
+  (base, now) = (max(0, @head() - rng.below(3)), @revisions[@head()])
+
+  // A random condition seldom covers only models that are ready, so most are chosen from those.
+  ready = @sold().filter(id => not @is_held(id) and plain.has_parts(now[id]) and rng.below(3) > 0)
+  when = if rng.below(3) == 0 {
+    @some_condition(edit rng)
+  } else {
+    ready.map(
+      id => Map.of([0, 1, 2], axis => (Text(axes[axis]), List.filled(1, Text(catalog[id][axis]))))
+    )
+  }
+
+  (ids, reply) = (@select(when), send_release(lead, base, json.encode(when)))
+  if ids.is_empty() {
+    expect refusal_in(reply) == "422 no_models"
+    return
+  }
+
+  for (refusal, at_fault) in [
+    ("409 stale", ids.filter(id => now[id] != @revisions[base][id])),
+    ("409 unsettled", ids.filter(id => @is_held(id))),
+    ("409 empty", ids.filter(id => not plain.has_parts(now[id]))),
+  ] {
+    if not at_fault.is_empty() { return expect_refusal(reply, refusal, at_fault) }
+  }
+
+  expect reply.int_at("release") == @releases.size + 1 and reply.int_at("revision") == @head()
+  expect @described_by(json.parse(reply.body).at("models")) == ids
+  @releases.push(Map.of(ids, id => (id, copy now[id])))
+}
+
+// The number of the latest release, up to `last`, that has a model, or 0 if none does.
+fn World.source(self, model: Int, last: Int) -> Int {
+  (@releases[..last].find_last_where(release => release.has(model)) else -1) + 1
+}
+
+fn World.released(self, model: Int, last: Int) -> Sheet {
+  @releases[@source(model, last) - 1][model]
+}
+
+// Each build is a model and its units.
+fn World.planned(self, builds: [(Int, Int)], last: Int, part: Str) -> Int {
+  builds.sum(((model, units)) => units * plain.total(@released(model, last), part))
+}
+
+fn World.some_release(self, edit rng: Rng) -> Int? {
+  if @releases.is_empty() or rng.below(3) == 0 { none } else { 1 + rng.below(@releases.size) }
+}
+
+fn World.check_plan(self, edit rng: Rng, buyer: TestClient) {
+  (asked, since) = (@some_release(edit rng), @some_release(edit rng))
+  last = asked else @releases.size
+  var builds = List<(Int, Int)>(), unreleased = List<Int>()
+  for _ in 0..1 + rng.below(8) {
+    // Most models that would be refused are left out, so that most plans are totaled.
+    model = @some_model(edit rng)
+    is_released = @source(model, min(last, since else last)) > 0
+    if not is_released and rng.below(10) > 0 { continue }
+    if not is_released { unreleased.push(model) }
+    builds.push((model, 1 + rng.below(1_000_000)))
+  }
+
+  if builds.is_empty() { return }
+  listed = builds.map(((model, units)) => {
+    [capacity, voltage, finish] = catalog[model]
+    "\{'capacity':'{capacity}','voltage':'{voltage}','finish':'{finish}','units':{units}}"
+  })
+
+  numbers = "'release':{json.encode(asked)},'since':{json.encode(since)}"
+  reply = buyer.post("/plans/totals", object_of("'builds':[{listed.join(",")}],{numbers}", none))
+  if not unreleased.is_empty() { return expect_refusal(reply, "409 unreleased", unreleased) }
+
+  (plan, ids) = (json.parse(reply.body), @sold().filter(id => builds.any(build => build.0 == id)))
+  expect plan.at("release").int() == last
+  expect plan.at("sources")
+      .items()
+      .map(one => (one.at("release").int(), @described_by(one.at("models"))))
+    == Set.of(ids.map(id => @source(id, last)))
+      .keys()
+      .sorted()
+      .map(number => (number, ids.filter(id => @source(id, last) == number)))
+  expect @described_by(plan.at("edited"))
+    == ids.filter(id => @released(id, last) != @revisions[@head()][id])
+  expect @described_by(plan.at("unsettled")) == ids.filter(id => @is_held(id))
+  expect plan.at("complete").bool() == not ids.any(id => @is_held(id))
+
+  var totals = List<Text>(), differences = List<Text>()
+  for part in parts {
+    (before, after) = (@planned(builds, since else last, part), @planned(builds, last, part))
+    if after > 0 {
+      totals.push(object_of("'part':'{part}','quantity':'{plain.decimal(after)}'", none))
+    }
+
+    if after == before { continue }
+    amounts = "'before':'{plain.decimal(before)}','after':'{plain.decimal(after)}'"
+    differences.push(
+      object_of("'part':'{part}',{amounts},'change':'{plain.decimal(after - before)}'", none)
+    )
+  }
+
+  expect reply.json_at("parts") == "[{totals.join(",")}]"
+  expect plan.at("differences").has_value() == (since is not none)
+  if since is not none {
+    expect reply.json_at("differences") == "[{differences.join(",")}]"
+  }
+}
+
 fn World.sheets_in(self, listed: Reply) -> List<Sheet> {
   var sheets = List.filled(catalog.size, Sheet())
   page = json.parse(listed.body)
@@ -408,6 +523,8 @@ test "the server agrees with a plain list for each model" (seed: u64) with scena
 
       world.check(edit rng, lead)
       if rng.below(3) == 0 { world.check_preview(edit rng, lead) }
+      if rng.below(3) == 0 { world.release(edit rng, lead) }
+      if rng.below(2) == 0 { world.check_plan(edit rng, lead) }
     }
   })
 }

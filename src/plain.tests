@@ -31,6 +31,7 @@ pub data Entry { part: Text, quantity: Int }
 pub const one = 1_000_000
 
 pub fn decimal(millionths: Int) -> Text {
+  if millionths < 0 { return "-{decimal(-millionths)}" }
   var fraction = (millionths % one).zero_pad(6)
   while fraction.ends_with("0") { _ = fraction.pop() }
   if fraction.is_empty() { "{millionths / one}" } else { "{millionths / one}.{fraction}" }
@@ -175,6 +176,8 @@ pub fn has_missed(step: Step, base: Sheet, ours: Sheet, theirs: Sheet) -> Bool {
     })
   }
 }
+
+pub fn has_parts(sheet: Sheet) -> Bool { sheet.any((_, entry) => entry.part != "") }
 
 pub fn total(sheet: Sheet, part: Str) -> Int {
   var sum = 0

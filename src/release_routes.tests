@@ -75,6 +75,34 @@ test "a change that was undone doesn't make a release stale" {
   })
 }
 
+test "a release that races edits is either made before them or refused, and never holds them up" {
+  with_three_models(team => {
+    _ = send_edit(team.ann, 2, all_models, [set_screws(6)])
+    replies = simulate(
+      only: [],
+      () => tasks.map(["hold", "edit", "release", "release"], job => match job {
+        "hold" => send_edit(team.bo, 2, only_12k, [set_screws(8)])
+        "edit" => send_edit(team.ann, 3, only_9k, [set_screws(5)])
+        else => send_release(team.lead, 3)
+      }),
+    )
+
+    expect replies[0].int_at("in_conflict.count") == 1 and replies[1].int_at("changed.count") == 1
+    var numbers = List<Int>()
+    for reply in replies[2..] {
+      if reply.status() == 201 {
+        expect reply.int_at("revision") == 3
+        numbers.push(reply.int_at("release"))
+      } else {
+        expect ["409 stale 9k/230V/white", "409 unsettled 12k/230V/white"].has(refusal(reply))
+      }
+    }
+
+    expect numbers.sorted()
+      == List.filled_by(team.buyer.get("/releases").int_at("releases.size"), i => i + 1)
+  })
+}
+
 test "whatever fails, an acknowledged release is kept, and a retry doesn't make it twice" {
   with_three_models(team => {
     releases = [only_9k, only_12k].map(
