@@ -8,20 +8,22 @@ import settings
 import web
 
 data Joined is Json { token: Text }
-data Counted is Json { count: Int }
-data Saved is Json { revision: Int, in_conflict: Counted? }
-data Total is Json { part: Text, quantity: Text }
+pub data Counted is Json { count: Int }
+pub data Saved is Json { revision: Int, in_conflict: Counted? }
+pub data Total is Json { part: Text, quantity: Text }
 data Exported is Json { parts: List<Total> }
 data Dispute is Json { against: List<Int> }
 data Missed is Json { revision: Int, models: Counted }
 data Conflict is Json { disputes: List<Dispute>, missed: List<Missed> }
 
 // JSON is written with ' for " here, so that it can be interpolated.
-fn post(api: web.Client, path: Url, body: Str) -> Saved {
-  api.post_json<Saved>(path, json.encode(json.decode<json.RawJson>(body.replace("'", `"`))))
+pub fn requoted(body: Str) -> json.RawJson { json.decode<json.RawJson>(body.replace("'", `"`)) }
+
+pub fn post(api: web.Client, path: Url, body: Str) -> Saved {
+  api.post_json<Saved>(path, json.encode(requoted(body)))
 }
 
-fn send_edit(api: web.Client, base: Int, when: Str, changes: [Text]) -> Saved {
+pub fn send_edit(api: web.Client, base: Int, when: Str, changes: [Text]) -> Saved {
   post(api, "/edits", "\{'base':{base},'when':[{when}],'changes':[{changes.join(",")}]}")
 }
 
@@ -29,7 +31,7 @@ fn names(prefix: Str, count: Size) -> Text { List.filled_by(count, i => "'{prefi
 
 // Returns the revision that has 31 nested assemblies of 2 each, with 19,969 lines of 1.5 screws in
 // the innermost.
-fn fill(api: web.Client) -> Int {
+pub fn fill(api: web.Client) -> Int {
   range = "\{'capacity':[{names("c", 16)}],'voltage':[{names("v", 8)}],'finish':[{names("f", 8)}]}"
   var revision = post(api, "/models", range).revision, path = "", changes = List<Text>()
   for _ in 0..31 {
@@ -46,7 +48,7 @@ fn fill(api: web.Client) -> Int {
   revision
 }
 
-fn replace_screws(by: Str, part: Str = "M4") -> Text {
+pub fn replace_screws(by: Str, part: Str = "M4") -> Text {
   "\{'op':'replace','part':'{part}','by':'{by}'}"
 }
 
@@ -75,12 +77,16 @@ fn check_missed_edits(api: web.Client, base: Int) -> Int {
   settled.revision
 }
 
+pub fn clause_for(i: Int) -> Text {
+  "\{'capacity':['c{i / 64}'],'voltage':['v{i / 8 % 8}'],'finish':['f{i % 8}']}"
+}
+
 // Gives each model its own count of the outermost assembly, after making room for that many lines.
-fn vary_assembly(api: web.Client, base: Int) -> Int {
+pub fn vary_assembly(api: web.Client, base: Int) -> Int {
   innermost = "assembly-number/".repeat(31)
   var changes = List.filled_by(1_024, i => "\{'op':'remove','line':'{innermost}{i}'}")
   for i in 0..1_024 {
-    model = "\{'capacity':['c{i / 64}'],'voltage':['v{i / 8 % 8}'],'finish':['f{i % 8}']}"
+    model = clause_for(i)
     changes.push(
       "\{'op':'set_quantity','line':'assembly-number','quantity':{i + 1},'when':[{model}]}"
     )
@@ -113,7 +119,7 @@ fn check_export(api: web.Client, capacity: Str, part: Str) {
 }
 
 // Starts the server, and waits until it says that it's ready.
-fn start() -> exec.Child {
+pub fn start() -> exec.Child {
   program = settings.program("PROGRAM") else panic("PROGRAM isn't set")
   admin = [
     exec.EnvVar { name: "ADMIN_NAME", value: "root" },
@@ -132,12 +138,17 @@ fn start() -> exec.Child {
   server
 }
 
-fn main() {
+pub fn log_in() -> web.Client {
   url = settings.url("URL") else panic("URL isn't set")
-  var api = web.Client { site: web.site(url), timeout: 60s }, server = start()
+  var api = web.Client { site: web.site(url), timeout: 60s }
   token = api.post_json<Joined>("/login", `{"name":"root","password":"a long password"}`).token
   api.auth = web.bearer_from_secret(copy token, url)
+  api
+}
 
+fn main() {
+  var server = start()
+  api = log_in()
   base = fill(api)
   check_export(api, "c15", "M4")
   _ = send_edit(api, base, "\{}", [replace_screws("M5")])

@@ -1,0 +1,64 @@
+// Has the built server total the largest plan on the largest list: 2,000 builds of 1,024 models
+// that all differ, drawn from 50 releases, and compared with an earlier one.
+import exec
+import json { Json }
+import web
+import ./run { clause_for, Counted, post, replace_screws, requoted, send_edit, Total }
+
+data Source is Json { release: Int }
+data Difference is Json { part: Text, before: Text, after: Text, change: Text }
+
+data Plan is Json {
+  parts: List<Total>,
+  sources: List<Source>,
+  edited: Counted,
+  differences: List<Difference>,
+}
+
+// Releases every model, and then each again in one of 50 releases, with a line removed before each.
+// Last, it replaces every screw, so that the released lines are all in the history.
+fn release_in_turns(api: web.Client, base: Int) {
+  _ = post(api, "/releases", "\{'base':{base},'when':[\{}]}")
+  var head = base
+  for turn in 0..50 {
+    line = "{"assembly-number/".repeat(31)}{1_024 + turn}"
+    head = send_edit(api, head, "\{}", ["\{'op':'remove','line':'{line}'}"]).revision
+    when = List.filled_by(1_024, i => i).filter(i => i % 50 == turn).map(i => clause_for(i))
+    _ = post(api, "/releases", "\{'base':{head},'when':[{when.join(",")}]}")
+  }
+
+  _ = send_edit(api, head, "\{}", [replace_screws("M5")])
+}
+
+fn check_plan(api: web.Client) {
+  var builds = List<Text>(), before = i128(0), after = i128(0)
+  for entry in 0..2_000 {
+    (i, units) = (entry % 1_024, 1_000_000 - entry)
+    builds.push(
+      "\{'capacity':'c{i / 64}','voltage':'v{i / 8 % 8}','finish':'f{i % 8}','units':{units}}"
+    )
+    each_line = i128(units) * (i + 1) * 3 * (1 << 29)
+    before += each_line * 18_945
+    after += each_line * (18_944 - i % 50)
+  }
+
+  plan = api.post_json<Plan>(
+    "/plans/totals",
+    json.encode(requoted("\{'builds':[{builds.join(",")}],'since':1}")),
+  )
+  fall = Difference { part: "M4", before: "{before}", after: "{after}", change: "{after - before}" }
+  if plan.parts != [Total { part: "M4", quantity: "{after}" }]
+      or plan.differences != [fall]
+      or plan.sources != List.filled_by(50, turn => Source { release: turn + 2 })
+      or plan.edited.count != 1_024 {
+    panic("the plan is wrong")
+  }
+}
+
+fn main() {
+  server = run.start()
+  api = run.log_in()
+  release_in_turns(api, run.vary_assembly(api, run.fill(api)))
+  check_plan(api)
+  if exec.stop(server, :term, 10s) is not :exited(0) { panic("the server didn't stop cleanly") }
+}
