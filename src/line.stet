@@ -186,7 +186,11 @@ pub fn Line.assembly_models(self) -> Models {
 }
 
 // The models in which this line is a part.
-pub fn Line.part_models(self) -> Models { @models_where(item => item is :part(_)) }
+pub fn Line.part_models(self) -> Models {
+  claim every model: ModelId { result.has(model) == (@at(model) is some(:part(_))) }
+
+  @models_where(item => item is :part(_))
+}
 
 // The models in which this line holds the part, in any quantity.
 pub fn Line.models_using(self, part: PartNumber) -> Models {

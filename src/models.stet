@@ -18,6 +18,8 @@ pub fn Models.empty() -> Models {
 }
 
 pub fn Models.of(ids: [ModelId]) -> Models {
+  claim every id: ModelId { result.has(id) == ids.has(id) }
+
   var set = Models {}
   for id in ids { set.add(id) }
   set
@@ -75,15 +77,41 @@ pub fn Models.is_within(self, other: Models) -> Bool {
 
 pub fn Models.ids(self) -> List<ModelId> {
   claim every id: ModelId { result.has(id) == @has(id) }
+  claim is_rising(result)
 
   var ids = List<ModelId>()
   for i, word in @words {
-    var rest = word
-    while rest != 0 {
-      ids.push(i * 64 + rest.trailing_zeros())
-      rest &= rest - 1
+    invariant every id: ModelId { ids.has(id) == (@has(id) and id < i * 64) }
+    invariant is_rising(ids)
+
+    var from = 0
+    while next_bit(word, from) is some(bit) {
+      invariant 0 <= from <= 64
+      invariant every id: ModelId { ids.has(id) == (@has(id) and id < i * 64 + from) }
+      invariant is_rising(ids)
+
+      ids.push(i * 64 + bit)
+      from = bit + 1
     }
   }
 
   ids
+}
+
+pub spec fn is_rising(ids: [ModelId]) -> Bool {
+  every i in 0..ids.size {
+    every j in 0..i { ids[j] < ids[i] }
+  }
+}
+
+// The lowest bit that's set, from bit `from` on.
+fn next_bit(word: u64, from: Int) -> Int? {
+  require 0 <= from <= 64
+  claim if result is some(bit) { from <= bit < 64 and (word >> bit) & 1 == 1 }
+  claim every bit in 0..64 {
+    bit < from or bit >= (result else 64) or (word >> bit) & 1 == 0
+  }
+
+  if from == 64 or word >> from == 0 { return none }
+  from + (word >> from).trailing_zeros()
 }

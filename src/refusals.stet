@@ -26,6 +26,8 @@ pub fn naming(refusal: Error, model: Model) -> Error {
 
 // If there are any such models, fails with a 409 that names the first.
 pub fn check_none(range: Range, models: Models, reason: Sentence, code: Sentence) {
+  claim succeeds == models.is_empty()
+
   id = models.ids().first() else return
   fail naming(error.conflict(reason, code), range.models[id])
 }

@@ -7,6 +7,7 @@ import server/saved_state { Tx }
 import server/verbs { Verbs }
 import ./conflict_routes { PageWanted }
 import ./edit_routes { Note, revision_limits }
+import ./models { ModelId }
 import ./range { Condition, Described, Range }
 import ./refusals
 import ./roles { Buyer, Lead }
@@ -74,6 +75,43 @@ fn make_release(lead: Lead, request: Request, new: NewRelease) -> Response {
 }
 
 fn save_release(edit state: State, tx: Tx, new: NewRelease) -> Release {
+  spec before = old state
+  claim if succeeds and before.is_valid() { state.is_valid() }
+
+  // It takes the next number, and fixes the condition's models as they are now.
+  claim if succeeds {
+    state.releases.row(before.last_release() + 1) == result
+      and result.revision == before.head()
+      and every model: ModelId {
+        result.models.has(model) == before.range().covers(new.when, model)
+      }
+  }
+
+  // No revision is made, and no line or conflict changes.
+  claim identical(state.revisions, before.revisions)
+    and identical(state.lines, before.lines)
+    and identical(state.conflicts, before.conflicts)
+
+  // Each model has the lines that the lead read, has a part to total, and is in no conflict.
+  claim if succeeds {
+    every model: ModelId {
+      if result.models.has(model) {
+        not before.is_in_conflict(model)
+          and any path: Text { before.at(path, model) is some(:part(_)) }
+      }
+    }
+  }
+
+  claim if succeeds and before.is_in_order() {
+    every path: Text {
+      every model: ModelId {
+        if result.models.has(model) {
+          before.at(path, model) == before.at_revision(new.base, path, model)
+        }
+      }
+    }
+  }
+
   refusals.check_revision(state, new.base)
   range = state.range()
   models = refusals.select(range, new.when)

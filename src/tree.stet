@@ -167,7 +167,19 @@ pub fn Tree.with_place_for(self, path: Str, models: Models) -> Models {
 
 // The models that have any part to total.
 pub fn Tree.with_parts(self) -> Models {
+  claim every model: ModelId {
+    result.has(model) == any path: Text { @at(path, model) is some(:part(_)) }
+  }
+
   var found = Models.empty()
-  for _, held in @lines { found = found.union(held.part_models()) }
+  paths = @lines.keys()
+  for at, path in paths {
+    invariant every model: ModelId {
+      found.has(model) == any i in 0..at { @at(paths[i], model) is some(:part(_)) }
+    }
+
+    found = found.union(@line(path).part_models())
+  }
+
   found
 }
