@@ -8,6 +8,22 @@ const word_count = max_models / 64
 // A model's position in the range. Models are only ever added, so it never changes.
 pub type ModelId = Int where 0 <= it < max_models
 
+pub spec fn every_id() -> [ModelId] {
+  opaque
+
+  claim is_rising(result) and every id: ModelId { result.has(id) }
+
+  ids_below(max_models)
+}
+
+spec fn ids_below(limit: Int) -> [ModelId] {
+  claim if 0 <= limit <= max_models {
+    result.size == limit and every i in 0..limit { result[i] == i }
+  }
+
+  if 0 < limit <= max_models { ids_below(limit - 1) + [ModelId(limit - 1)] } else { [] }
+}
+
 pub type Models { words: [u64; word_count] = [0; word_count] }
 pub Models is store.Row
 
