@@ -44,6 +44,12 @@ fn total_plan(_: Buyer, request: Request, wanted: PlanWanted) -> PlanView {
 }
 
 fn plan_view(state: State, wanted: PlanWanted) -> PlanView {
+  claim if succeeds {
+    result.complete == every build in wanted.builds {
+      not state.is_in_conflict(find_build(state.range(), build).model)
+    }
+  }
+
   range = state.range()
   builds = wanted.builds.map(build => find_build(range, build))
   check_release(state, wanted.release)
@@ -81,6 +87,14 @@ fn view(difference: Difference) -> DifferenceView {
 }
 
 fn find_build(range: Range, wanted: BuildWanted) -> Build {
+  claim if succeeds {
+    result.units == wanted.units
+      and range.models.get(result.model) is some(found)
+      and found.capacity == wanted.capacity
+      and found.voltage == wanted.voltage
+      and found.finish == wanted.finish
+  }
+
   model = Model { capacity: wanted.capacity, voltage: wanted.voltage, finish: wanted.finish }
   id = range.find(model)
     else fail refusals.naming(error.new(422, "isn't in the range", code: "unknown_model"), model)

@@ -1,22 +1,90 @@
 // A production plan's totals, with each model's parts as they were released.
 import big { Integer, Nat }
 import ./models { ModelId, Models }
-import ./state { Source, State }
-import ./totals { Build }
+import ./state { Source, sources_agree, State }
+import ./totals { amount, Build, total_of }
+import ./tree { Tree }
 
 pub data Unreleased { model: ModelId }
+
+// The number of the latest release, up to `last`, that covers a model.
+pub spec fn release_for(state: State, model: ModelId, last: Int) -> Int? {
+  decreases last
+  claim if result is some(number) {
+    1 <= number <= last and state.releases.row(number) is not none
+  }
+
+  if last < 1 { return none }
+  if state.releases.row(last) is some(release) and release.models.has(model) { return last }
+  release_for(state, model, last - 1)
+}
+
+// The revision at which that release fixed the model.
+spec fn revision_for(state: State, model: ModelId, last: Int) -> Int? {
+  (try state.releases.row(try release_for(state, model, last))).revision
+}
+
+// Whether a model has in `list` just the lines that it was released with.
+spec fn is_as_released(state: State, list: Tree, model: ModelId, last: Int) -> Bool {
+  revision_for(state, model, last) is some(revision) and every path: Text {
+    list.at(path, model) == state.at_revision(revision, path, model)
+  }
+}
+
+// Whether each of `models`, and no other, is listed under its release, and those are in rising
+// order.
+spec fn are_sources(state: State, sources: [Source], models: Models, last: Int) -> Bool {
+  (every model: ModelId {
+    models.has(model) == any source in sources { source.models.has(model) }
+  })
+    and (every source in sources { is_source(state, source, last) })
+    and every i in 0..sources.size {
+      every j in 0..i { sources[j].release < sources[i].release }
+    }
+}
+
+spec fn is_source(state: State, source: Source, last: Int) -> Bool {
+  not source.models.is_empty()
+    and state.releases.row(source.release)?.revision == source.revision
+    and every model: ModelId {
+      if source.models.has(model) { release_for(state, model, last) == source.release }
+    }
+}
 
 // Divides `models` by the latest release, up to number `last`, that covers each. The sources are
 // in rising order.
 fn sources_of(state: State, models: Models, last: Int) -> List<Source> {
-  var sources = List<Source>(), rest = models
-  for number in reverse 1..=last {
-    if rest.is_empty() { break }
+  claim succeeds == every model: ModelId {
+    not models.has(model) or release_for(state, model, last) is not none
+  }
+
+  claim if succeeds { are_sources(state, result, models, last) }
+
+  var sources = List<Source>(), rest = models, number = last
+  while number >= 1 and not rest.is_empty() {
+    invariant every model: ModelId {
+      models.has(model) == (rest.has(model) or any source in sources { source.models.has(model) })
+    }
+
+    invariant every model: ModelId {
+      if rest.has(model) {
+        release_for(state, model, last) == release_for(state, model, number)
+      }
+    }
+
+    invariant every source in sources { is_source(state, source, last) and source.release > number }
+    invariant every i in 0..sources.size {
+      every j in 0..i { sources[j].release > sources[i].release }
+    }
+
     release = state.releases.get(number) else panic("a release is missing")
     covered = rest.intersection(release.models)
-    if covered.is_empty() { continue }
-    sources.push(Source { release: number, revision: release.revision, models: covered })
+    if not covered.is_empty() {
+      sources.push(Source { release: number, revision: release.revision, models: covered })
+    }
+
     rest = rest.without(covered)
+    number -= 1
   }
 
   if rest.ids().first() is some(model) { fail Unreleased { model } }
@@ -27,12 +95,79 @@ fn sources_of(state: State, models: Models, last: Int) -> List<Source> {
 // are in a conflict now.
 pub data Plan { parts: Map<Text, Nat>, sources: List<Source>, edited: Models, unsettled: Models }
 
+// Whether `parts` are the builds' totals in `list`, where each model is as it was released.
+spec fn is_totaled_in(
+  state: State,
+  list: Tree,
+  builds: [Build],
+  last: Int,
+  parts: Map<Text, Nat>,
+) -> Bool {
+  (every build in builds { is_as_released(state, list, build.model, last) }) and every part: Text {
+    amount(parts, part) == builds.sum(build => build.units * total_of(list, build.model, part))
+  }
+}
+
+spec fn are_released_parts(
+  state: State,
+  builds: [Build],
+  last: Int,
+  parts: Map<Text, Nat>,
+) -> Bool {
+  any list: Tree { is_totaled_in(state, list, builds, last, parts) }
+}
+
+spec fn is_planned(builds: [Build], model: ModelId) -> Bool {
+  any build in builds { build.model == model }
+}
+
 pub fn total(state: State, builds: [Build], release: Int) -> Plan {
+  // No model is ever just left out.
+  claim succeeds == every build in builds { release_for(state, build.model, release) is not none }
+  claim if succeeds and state.is_in_order() {
+    are_released_parts(state, builds, release, result.parts)
+  }
+
+  claim if succeeds {
+    every _, quantity in result.parts { quantity.value() > 0 }
+  }
+
+  claim if succeeds {
+    are_sources(state, result.sources, Models.of(builds.map(build => build.model)), release)
+  }
+
+  claim if succeeds {
+    every model: ModelId {
+      result.unsettled.has(model) == (is_planned(builds, model) and state.is_in_conflict(model))
+    }
+  }
+
+  claim if succeeds and state.is_in_order() {
+    every model: ModelId {
+      result.edited.has(model)
+        == (is_planned(builds, model)
+          and revision_for(state, model, release) is some(revision)
+          and any path: Text {
+            state.at(path, model) != state.at_revision(revision, path, model)
+          })
+    }
+  }
+
   models = Models.of(builds.map(build => build.model))
+  prove every model: ModelId { models.has(model) == is_planned(builds, model) }
   sources = sources_of(state, models, release)
+  prove sources_agree(sources)
   released = state.tree_from(sources)
+  prove if state.is_in_order() {
+    every model: ModelId {
+      if models.has(model) { is_as_released(state, released, model, release) }
+    }
+  }
+
+  parts = totals.total_builds(released, builds)
+  prove if state.is_in_order() { is_totaled_in(state, released, builds, release, parts) }
   Plan {
-    parts: totals.total_builds(released, builds),
+    parts,
     sources,
     edited: state.differing_from(released),
     unsettled: models.intersection(state.unsettled()),
@@ -43,10 +178,29 @@ pub data Difference { part: Text, before: Nat, after: Nat, change: Integer }
 
 // The parts whose totals differ, in order.
 pub fn differences(earlier: Map<Text, Nat>, later: Map<Text, Nat>) -> List<Difference> {
-  parts = earlier.keys() + later.keys().filter(part => not earlier.has(part))
-  parts.sorted().filter_map(part => {
+  claim every part: Text {
+    (amount(earlier, part) != amount(later, part)) == any one in result { one.part == part }
+  }
+
+  claim every one in result {
+    one.before.value() == amount(earlier, one.part)
+      and one.after.value() == amount(later, one.part)
+      and one.change.value() == one.after.value() - one.before.value()
+  }
+
+  parts = (earlier.keys() + later.keys().filter(part => not earlier.has(part))).sorted()
+  prove every part: Text { parts.has(part) == (earlier.has(part) or later.has(part)) }
+  var found = List<Difference>()
+  for at, part in parts {
+    invariant every other: Text {
+      (parts[..at].has(other) and amount(earlier, other) != amount(later, other))
+        == any one in found { one.part == other }
+    }
+
     (before, after) = (earlier.get(part) else Nat.zero(), later.get(part) else Nat.zero())
     change = after.to_integer().sub(before.to_integer())
-    if change.is_zero() { none } else { some(Difference { part, before, after, change }) }
-  })
+    if not change.is_zero() { found.push(Difference { part, before, after, change }) }
+  }
+
+  found
 }

@@ -117,8 +117,19 @@ pub fn State.latest(self) -> Tree {
 
 // The models whose lines aren't those in `tree`, which has no line that was never stored.
 pub fn State.differing_from(self, tree: Tree) -> Models {
+  proved require every path: Text { @lines.row(path) is not none or not tree.lines.has(path) }
+  claim every model: ModelId {
+    result.has(model) == any path: Text { @at(path, model) != tree.at(path, model) }
+  }
+
   var differing = Models.empty()
   for row in @lines.all() {
+    invariant every model: ModelId {
+      differing.has(model) == any path: Text {
+        not _rest.rows_left().has(path) and @at(path, model) != tree.at(path, model)
+      }
+    }
+
     differing = differing.union(row.value().line.differences(tree.line(row.key())))
   }
 
