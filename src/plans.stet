@@ -174,6 +174,77 @@ pub fn total(state: State, builds: [Build], release: Int) -> Plan {
   }
 }
 
+// A plan's total is the sum of each model's released total times its units. `list_for` may give any
+// list in which the build's model is as it was released, such as the one that was exported then.
+pub proof fn totals_are_exact(
+  state: State,
+  builds: [Build],
+  last: Int,
+  parts: Map<Text, Nat>,
+  list_for: fn(Build) -> Tree,
+  part: Str,
+) {
+  require are_released_parts(state, builds, last, parts)
+  require every build in builds { is_as_released(state, list_for(build), build.model, last) }
+
+  spec exact = builds.sum(build => build.units * total_of(list_for(build), build.model, part))
+  claim amount(parts, part) == exact
+
+  prove every list: Tree {
+    if is_totaled_in(state, list, builds, last, parts) { amount(parts, part) == exact }
+  } by {
+    prove every build in builds {
+      total_of(list, build.model, part) == total_of(list_for(build), build.model, part)
+    } by {
+      totals.same_lines_same_total(list, list_for(build), build.model, part)
+    }
+
+    sum_same(
+      builds,
+      build => build.units * total_of(list, build.model, part),
+      build => build.units * total_of(list_for(build), build.model, part),
+    )
+  }
+}
+
+// The same builds and release always get the same parts. `State.rules` shows that whatever is saved
+// keeps the past.
+pub proof fn parts_never_change(
+  earlier: State,
+  later: State,
+  builds: [Build],
+  last: Int,
+  was: Map<Text, Nat>,
+  now: Map<Text, Nat>,
+  part: Str,
+) {
+  require earlier.is_valid(), later.keeps_past_of(earlier), last <= earlier.last_release()
+  require are_released_parts(earlier, builds, last, was),
+    are_released_parts(later, builds, last, now)
+  claim amount(now, part) == amount(was, part)
+
+  prove every build in builds {
+    release_for(later, build.model, last) == release_for(earlier, build.model, last)
+  } by {
+    source_never_changes(earlier, later, build.model, last)
+  }
+
+  prove every list: Tree {
+    if is_totaled_in(earlier, list, builds, last, was) { amount(now, part) == amount(was, part) }
+  } by {
+    totals_are_exact(later, builds, last, now, _ => list, part)
+  }
+}
+
+// Nor is a plan that was once totaled ever refused.
+pub proof fn source_never_changes(earlier: State, later: State, model: ModelId, last: Int) {
+  require later.keeps_past_of(earlier), last <= earlier.last_release()
+  decreases last
+  claim release_for(later, model, last) == release_for(earlier, model, last)
+
+  if last >= 1 { source_never_changes(earlier, later, model, last - 1) }
+}
+
 pub data Difference { part: Text, before: Nat, after: Nat, change: Integer }
 
 // The parts whose totals differ, in order.

@@ -14,9 +14,38 @@ spec fn State.is_nested(self) -> Bool {
   }
 }
 
+spec fn State.has_released_only_its_past(self) -> Bool {
+  every number: Int {
+    if @releases.row(number) is some(release) { release.revision <= @head() }
+  }
+}
+
+// Whether all of `earlier`'s releases and revisions are here as they were.
+pub spec fn State.keeps_past_of(self, earlier: State) -> Bool {
+  @head() >= earlier.head()
+    and @last_release() >= earlier.last_release()
+    and (every number: Int {
+      number > earlier.last_release() or @releases.row(number) == earlier.releases.row(number)
+    })
+    and every revision: Int {
+      every path: Text {
+        every model: ModelId {
+          revision > earlier.head()
+            or @at_revision(revision, path, model) == earlier.at_revision(revision, path, model)
+        }
+      }
+    }
+}
+
+// So what holds of each change holds of any number of them.
+pub proof fn past_stays_kept(first: State, second: State, third: State) {
+  require second.keeps_past_of(first), third.keeps_past_of(second)
+  claim third.keeps_past_of(first)
+}
+
 // What every change keeps true. A model that's yet to be added has no lines.
 pub spec fn State.is_valid(self) -> Bool {
-  @is_in_order() and @is_nested() and every path: Text {
+  @is_in_order() and @is_nested() and @has_released_only_its_past() and every path: Text {
     every model: ModelId { model < @models.size() or @at(path, model) is none }
   }
 }
@@ -37,6 +66,7 @@ pub State is saved_state.Stored {
   fn rules(before: State, after: State, edit tx: Tx) {
     if not tx.skips_proof {
       proved require if before.is_valid() { after.is_valid() }
+      proved require if before.is_valid() { after.keeps_past_of(before) }
     }
 
     // A new table won't compile until it's listed here.

@@ -35,6 +35,33 @@ pub spec fn total_of(within: Tree, model: ModelId, part: Str) -> Int {
   within.lines.entry_list().sum(entry => needed_by(within, entry.key, model, part))
 }
 
+// A model's totals depend only on its own lines, and not on their order or on other models'.
+pub proof fn same_lines_same_total(a: Tree, b: Tree, model: ModelId, part: Str) {
+  require every path: Text { a.at(path, model) == b.at(path, model) }
+  claim total_of(a, model, part) == total_of(b, model, part)
+
+  prove every path: Text {
+    needed_by(a, path, model, part) == needed_by(b, path, model, part)
+  } by {
+    same_lines_same_multiplier(a, b, path, model)
+  }
+
+  sums.same_terms(
+    a.lines.keys(),
+    b.lines.keys(),
+    path => needed_by(a, path, model, part),
+    path => needed_by(b, path, model, part),
+  )
+}
+
+proof fn same_lines_same_multiplier(a: Tree, b: Tree, path: Str, model: ModelId) {
+  require every other: Text { a.at(other, model) == b.at(other, model) }
+  decreases path.size
+  claim multiplier(a, path, model) == multiplier(b, path, model)
+
+  if tree.parent(path) is some(assembly) { same_lines_same_multiplier(a, b, assembly, model) }
+}
+
 pub spec fn amount(totals: Map<Text, Nat>, part: Str) -> Int { totals.get(part)?.value() else 0 }
 
 // By part number. A part that the model doesn't use isn't listed.
