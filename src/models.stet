@@ -97,14 +97,11 @@ pub fn Models.ids(self) -> List<ModelId> {
 
   var ids = List<ModelId>()
   for i, word in @words {
-    invariant every id: ModelId { ids.has(id) == (@has(id) and id < i * 64) }
     invariant is_rising(ids)
 
     var from = 0
     while next_bit(word, from) is some(bit) {
-      invariant 0 <= from <= 64
       invariant every id: ModelId { ids.has(id) == (@has(id) and id < i * 64 + from) }
-      invariant is_rising(ids)
 
       ids.push(i * 64 + bit)
       from = bit + 1

@@ -198,12 +198,6 @@ pub proof fn totals_are_exact(
     } by {
       totals.same_lines_same_total(list, list_for(build), build.model, part)
     }
-
-    sum_same(
-      builds,
-      build => build.units * total_of(list, build.model, part),
-      build => build.units * total_of(list_for(build), build.model, part),
-    )
   }
 }
 
@@ -223,6 +217,7 @@ pub proof fn parts_never_change(
     are_released_parts(later, builds, last, now)
   claim amount(now, part) == amount(was, part)
 
+  // Each model keeps its release, so the list that was totaled then is still as it was released.
   prove every build in builds {
     release_for(later, build.model, last) == release_for(earlier, build.model, last)
   } by {

@@ -79,8 +79,6 @@ proof fn line_by_variants(line: Line, counts: Counts, part: Str) {
         in_cell(found, model, counts, part),
         variant => in_cell(variant, model, counts, part),
       )
-    } else {
-      sum_bounds(line.variants, variant => in_cell(variant, model, counts, part), 0, 0)
     }
   }
 
@@ -173,17 +171,6 @@ proof fn list_by_builds(within: Tree, builds: [Build], part: Str) {
     == builds.sum(build => build.units * total_of(within, build.model, part))
 
   spec entries = within.lines.entry_list()
-  prove every build in builds {
-    build.units * total_of(within, build.model, part)
-      == entries.sum(entry => build.units * needed_by(within, entry.key, build.model, part))
-  } by {
-    sum_scaled(
-      entries,
-      build.units,
-      entry => needed_by(within, entry.key, build.model, part),
-      entry => build.units * needed_by(within, entry.key, build.model, part),
-    )
-  }
 
   sum_by_rows_or_columns(
     entries,

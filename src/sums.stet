@@ -29,17 +29,5 @@ pub proof fn same_terms<T: Exact + Equal>(a: [T], b: [T], f: fn(T) -> Int, g: fn
   require every y in b { a.has(y) or g(y) == 0 }
   claim a.sum(f) == b.sum(g)
 
-  prove every x in a {
-    f(x) == b.sum(y => if x == y { g(y) } else { 0 })
-  } by {
-    one_term(b, x, g(x), y => if x == y { g(y) } else { 0 })
-  }
-
-  prove every y in b {
-    g(y) == a.sum(x => if x == y { g(y) } else { 0 })
-  } by {
-    one_term(a, y, g(y), x => if x == y { g(y) } else { 0 })
-  }
-
   sum_by_rows_or_columns(a, b, (x, y) => if x == y { g(y) } else { 0 }, f, g)
 }

@@ -159,9 +159,7 @@ fn units_by_model(builds: [Build]) -> Counts {
   claim every model: ModelId { result[model].value() == units_of(builds, model) }
 
   var counts: Counts = List.filled(max_models, Nat.zero())
-  for at, build in builds {
-    invariant every model: ModelId { counts[model].value() == units_of(builds[..at], model) }
-
+  for build in builds {
     counts[build.model] = counts[build.model].add(Nat.from_u64(u64(build.units)))
   }
 
