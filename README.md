@@ -2,7 +2,8 @@
 
 An HTTP service for one parts tree that covers many air conditioner models. Each line and each edit
 has a condition that says which models it covers. Simultaneous edits are merged model by model, and
-the models where they clash wait for the lead engineer. Buyers fetch exact totals.
+the models where they clash wait for the lead engineer. Buyers fetch exact totals, for one model
+as it is now, or for a production plan of models as the lead released them.
 
 ## Running it
 Build it with `stet build`, and start it with the first admin's name and password:
@@ -48,15 +49,18 @@ Each role includes the ones above it. Someone who has just joined is a `visitor`
 | | `GET /models/:capacity/:voltage/:finish/parts` | Totals a model's parts, and says if they're `complete` |
 | | `GET /models/:capacity/:voltage/:finish/export` | The same, but 409 while the model is in conflict |
 | | `POST /replacements/preview` | Lists the models that a `replace` would affect, and saves nothing |
+| | `GET /releases`, `GET /releases/:id` | Describe the releases, oldest first |
+| | `POST /plans/totals` | Totals `builds`, with an optional `release` and `since`, and saves nothing |
 | `engineer` | `POST /edits` | Takes `base`, `when`, `changes` and an optional `note` |
 | | `GET /revisions/:id` | Shows who made a revision, and what they asked for |
 | | `GET /conflicts`, `GET /conflicts/:id` | Describe the unsettled models, both sides of each dispute, and `missed` edits |
 | `lead` | `POST /conflicts/:id/settlements` | Takes `base`, `when`, `keep`, and an optional `despite` and `note` |
 | | `POST /models` | Adds every combination of the listed options |
+| | `POST /releases` | Takes `base`, `when` and an optional `note` |
 | `admin` | `GET /members`, `PUT /members/:id/role` | List the members, and set one's `role` |
 
 A long list has a `next`, to pass as `?from=`. Send an `Idempotency-Key`
-header to make an edit or a settlement safe to retry.
+header to make an edit, a settlement or a release safe to retry.
 
 **Conditions.** `when` is a list of clauses, and covers the models that any of them does. A clause
 lists the options that it allows for `capacity`, `voltage` and `finish`, and allows any for an axis
@@ -115,6 +119,43 @@ api /conflicts/7/settlements '{"base":9,"when":[{}],"keep":"current"}'
 api /models/12k/230V/white/export    # has the cutout
 ```
 
+**Releases.** A release fixes its models' parts as they are now, and has its own number, from 1. It
+makes no revision, and holds up no edit. It's refused with 422 `no_models` if it covers none, and
+then with 409 if a model's lines differ from those at `base` (`stale`), or it's in a conflict
+(`unsettled`), or has no parts (`empty`). The reply's `field` names one such model.
+
+**Plans.** `builds` lists models and their `units`. Each model's parts come from the latest release
+that covers it, up to the plan's `release`, which is the latest by default. An export still gives the
+latest parts. This goes on from the examples above:
+
+```sh
+# Release 1 has every model. The 12k models then get M5 screws, and are released again.
+api /releases '{"base":10,"when":[{}],"note":"spring"}'
+api /edits '{"base":10,"when":[{"capacity":["12k"]}],"changes":[
+  {"op":"replace","part":"M4","by":"M5"}]}'
+BUILDS='[{"capacity":"9k","voltage":"230V","finish":"white","units":100},
+  {"capacity":"12k","voltage":"230V","finish":"white","units":40}]'
+api /plans/totals '{"builds":'"$BUILDS"'}'    # C1 140 and M4 2880, with 12k `edited`
+api /releases '{"base":11,"when":[{"capacity":["12k"]}]}'
+api /plans/totals '{"builds":'"$BUILDS"',"since":1}'
+```
+```json
+{"release":2,"complete":true,
+ "parts":[{"part":"C1","quantity":"140"},{"part":"M4","quantity":"1600"},
+  {"part":"M5","quantity":"1280"}],
+ "sources":[{"release":1,"models":{"count":1,"when":[{"capacity":["9k"],"voltage":["230V"]}]}},
+  {"release":2,"models":{"count":1,"when":[{"capacity":["12k"],"voltage":["230V"]}]}}],
+ "edited":{"count":0,"when":[]},"unsettled":{"count":0,"when":[]},
+ "differences":[{"part":"M4","before":"2880","after":"1600","change":"-1280"},
+  {"part":"M5","before":"0","after":"1280","change":"1280"}]}
+```
+
+`edited` has the plan's models whose lines now differ from those used. `unsettled` has those that
+are in a conflict now, and the plan is `complete` only if there's none. `differences` compares it
+with the same plan at release `since`, so keep the `release` that you ordered from. A plan is refused
+with 422 `unknown_model`, then 422 `no_release`, and then 409 `unreleased` if a model has no release
+up to `release` or `since`.
+
 **New models.** Once the list has lines, new models start as copies. With `"like":{"finish":"white"}`,
 each copies the white model of its own capacity and voltage.
 
@@ -122,13 +163,15 @@ each copies the white model of its own capacity and voltage.
 can also change that of every appointed admin, and of every admin who was added earlier. Nobody can
 change their own. So to end anyone's access, start the service with an `ADMIN_NAME` that no member
 has, log in with it, and make them a `visitor`. Naming an existing member gives them nothing. An
-admin whom a release without this rule added counts as appointed.
+admin whom a version without this rule added counts as appointed.
 
 **Limits.** There may be 1,024 models and 20,000 lines, nested 32 deep, where a line counts once for
 each different item that it holds. An edit has up to 1,000 changes, and a quantity is at most 1,000,000.
-An edit, a settlement or a preview may take 1 MiB. Totals have no limit, and are sent as decimal
-text. Edits are saved one at a time, and one that needs over 20 s of CPU or 256 MiB of memory is
-refused.
+A plan has up to 2,000 builds, each of up to 1,000,000 units. An edit, a settlement, a preview, a
+release or a plan may take 1 MiB. Totals have no limit, and are sent as decimal text. Edits are saved
+one at a time, and one that needs over 20 s of CPU or 256 MiB of memory is refused.
+- On the largest list, a plan of every model from 50 releases, with `since`, takes about 2 s, or 5 s
+  if every line changed between releases. One that needs over 1 GiB of memory gets 507.
 - A replacement is one for one, so it merges with a new quantity. An amount that was worked out for
   one refrigerant can end up on another.
 - An edit covers the lines that its author saw, and not those added at the same time.
@@ -151,18 +194,25 @@ The numbers are those of the rules in NOTES.md.
 | 8 | Saving a revision leaves the list at each earlier one as it was. | The pages of `GET /lines` and `GET /revisions/:id` |
 | 9 | The rank that's worked out for a new `ADMIN_NAME` is above every role, and every rank that it's given. | Giving it the members' ranks, and who may change whose role |
 | 10 | The edits that are found are exactly those that were missed, in order, each with just the models that missed it. No route can store a settlement that keeps `proposed` unless its `despite` has them all for its models. One that has them all isn't refused as `missed`. | Showing them on the page and in the refusal, and the order of refusals |
+| 11 | No route changes a stored release, or the list at an earlier revision. So the same builds and release number find the same releases, and get the same total of every part, after any number of changes. | That the request's `release` is the one used |
+| 12 | A model's lines come from the latest release, up to the plan's, that covers it, and the plan is refused just when a model has none. Each total is the exact sum, over the builds, of the units times the model's total as in rule 4. No part is listed with 0. | Putting the totals in the reply, in order and as text |
+| 13 | No route can store a release of a model in conflict. A release has just its condition's models. Each has a part, and the lines that it had at `base`. No revision, line or conflict changes. | That a valid release is accepted, and which refusal comes first. The author's role is checked on every write. |
 
 **Proved for every route,** including any that's added later, and also checked on every write:
 - Lines change only in the models that the new revision covers.
 - A model that an edit is held back from is stored as waiting and keeps its parts, and no other
   model is made to wait.
 - A model leaves a conflict only by a settlement for it.
-- Stored models, revisions and history are never edited or removed.
+- Stored models, revisions, history and releases are never edited or removed.
+- A release takes the next number and the latest revision, and has no model that's in conflict.
 
 **Also proved:** which models a replacement would affect, and which lines of a conflict are in
 dispute, for a given tree and set of models. Building a preview or a conflict's page from those,
 with its `against`, is only tested. A condition in a reply covers exactly the models that it
-describes, provided that no model is in the range twice, which is only tested.
+describes, provided that no model is in the range twice, which is only tested. For a plan, it's
+proved which models are in each source, which are `edited` or `unsettled`, and that it's `complete`
+exactly when none is in conflict. So is which parts differ between two plans, and by how much.
+Passing `since` to that, and putting those in the reply, are only tested.
 
 **Where the proofs stop.** They take the store's word for its tables, and say nothing of a change
 that panics, which saves nothing. They know a model by its number, and it's only tested that each
@@ -170,13 +220,13 @@ number keeps its capacity, voltage and finish. It's also only tested that a rout
 to the proved code and sends back the answer, though an export is proved never to send an incomplete
 list.
 
-Rule 7, copying a model and whatever reads an earlier revision rest on `State.is_valid`. That's
+Rule 7, copying a model and whatever reads an earlier revision, as a plan does, rest on `State.is_valid`. That's
 proved of a new store and of every change, but isn't checked as the server runs, so it's assumed of
-data that an earlier release saved.
+data that an earlier version of the service saved.
 
 **The tests** compare the server with a plain list for each model, over random edits, fractions,
-settlements, stale requests, previews, conflicts' pages, missed edits and new models. They check who
-may change whose role, over random restarts and appointments. They also race edits and settlements,
-crash the server and fail its disk, break each rule on the data on purpose, and run the built
-program on the largest list. They limit the work of showing a conflict whose models all differ, or
-that has missed thousands of changes.
+settlements, stale requests, previews, conflicts' pages, missed edits, new models, releases and
+plans. They check who may change whose role, over random restarts and appointments. They also race
+edits, settlements and releases, crash the server and fail its disk, break each rule on the data on
+purpose, and run the built program on the largest list and the largest plan. They limit the work of
+showing a conflict whose models all differ, or that has missed thousands of changes.
