@@ -170,7 +170,7 @@ each different item that it holds. An edit has up to 1,000 changes, and a quanti
 A plan has up to 2,000 builds, each of up to 1,000,000 units. An edit, a settlement, a preview, a
 release or a plan may take 1 MiB. Totals have no limit, and are sent as decimal text. Edits are saved
 one at a time, and one that needs over 20 s of CPU or 256 MiB of memory is refused.
-- On the largest list, a plan of every model from 50 releases, with `since`, takes about 2 s, or 5 s
+- On the largest list, a plan of every model from 50 releases, with `since`, takes about 2 s, or 6 s
   if every line changed between releases. One that needs over 1 GiB of memory gets 507.
 - A replacement is one for one, so it merges with a new quantity. An amount that was worked out for
   one refrigerant can end up on another.

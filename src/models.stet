@@ -97,14 +97,20 @@ pub fn Models.ids(self) -> List<ModelId> {
 
   var ids = List<ModelId>()
   for i, word in @words {
+    invariant every id: ModelId { ids.has(id) == (@has(id) and id < i * 64) }
     invariant is_rising(ids)
 
-    var from = 0
-    while next_bit(word, from) is some(bit) {
+    var rest = word
+    spec var from = 0
+    while rest != 0 {
+      invariant 0 <= from <= 64
+      invariant every bit in 0..64 { is_set(rest, bit) == (bit >= from and is_set(word, bit)) }
       invariant every id: ModelId { ids.has(id) == (@has(id) and id < i * 64 + from) }
+      invariant is_rising(ids)
 
-      ids.push(i * 64 + bit)
-      from = bit + 1
+      lowest = take_lowest_bit(edit rest)
+      ids.push(i * 64 + lowest)
+      spec from = lowest + 1
     }
   }
 
@@ -117,14 +123,17 @@ pub spec fn is_rising(ids: [ModelId]) -> Bool {
   }
 }
 
-// The lowest bit that's set, from bit `from` on.
-fn next_bit(word: u64, from: Int) -> Int? {
-  require 0 <= from <= 64
-  claim if result is some(bit) { from <= bit < 64 and (word >> bit) & 1 == 1 }
+spec fn is_set(word: u64, bit: Int) -> Bool { 0 <= bit < 64 and (word >> bit) & 1 == 1 }
+
+inline fn take_lowest_bit(edit word: u64) -> Int {
+  require word != 0
+  claim is_set(old word, result)
+  claim every bit in 0..64 { bit >= result or not is_set(old word, bit) }
   claim every bit in 0..64 {
-    bit < from or bit >= (result else 64) or (word >> bit) & 1 == 0
+    is_set(word, bit) == (bit != result and is_set(old word, bit))
   }
 
-  if from == 64 or word >> from == 0 { return none }
-  from + (word >> from).trailing_zeros()
+  lowest = word.trailing_zeros()
+  word &= word - 1
+  lowest
 }
