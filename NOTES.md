@@ -1,7 +1,15 @@
 # Notes
 
 ## Open questions
-None.
+- **Should a withdrawal reach a plan that names its `release`?** The ticket says that plans pass
+  over a withdrawn release, but rule 11 says that the same `builds` and `release` always get the same
+  parts, and the ticket doesn't lift it. So rule 11 is kept: a `release` or `since` passes over only
+  the releases that were withdrawn before it was made. A plan with no `release` passes over them all.
+  That has two costs:
+  - A buyer who names the withdrawn release, or a later one that drew on it, still gets the slip.
+    The plan doesn't warn of that, though `GET /releases` shows which of its `sources` are withdrawn.
+  - If release 2 is withdrawn after release 3 was made, a plan with no `release` reports 3 and passes
+    over 2, while `"release":3` still uses 2. No number repeats the first plan until the next release.
 
 ## Rules that must always hold
 1. An edit never changes the parts of a model outside its condition.
@@ -23,6 +31,9 @@ None.
     saved later.
 12. A plan's total is exactly the sum of each model's released total times its units.
 13. Only a lead releases a model, and never while it's in a conflict.
+14. Only a lead withdraws a release, and a withdrawal is never undone.
+15. A withdrawal makes no revision, and changes no line or conflict.
+16. A withdrawal never changes a plan's parts for a model that the withdrawn release doesn't cover.
 
 ## Other rules
 - Setting what a line already held at the edit's base doesn't affect that model, so it neither
@@ -63,6 +74,8 @@ None.
 - A plan's limit on `units` is for each entry, so one model's entries may add up to more.
 - A null `release` or `since` is the same as leaving it out. `since` may be later than `release`.
 - A plan's `sources`, `edited` and `unsettled` don't depend on its `since`.
+- A withdrawn release can still be named as `release` or `since`.
+- A withdrawal with no `note` may leave out its body.
 - History is kept forever, in memory.
 - Accounts are never deleted, since revisions name their authors. To take away someone's access,
   make them a `visitor`.
