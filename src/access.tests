@@ -2,7 +2,7 @@
 import server/access_test { Customer }
 import server/request_search
 import server/scenarios
-import ./scenes { log_in, member, send_edit, with_server }
+import ./scenes { log_in, member, send_edit, send_release, send_withdrawal, with_server }
 
 fn with_range(scene: fn()) {
   with_server(() => {
@@ -61,6 +61,8 @@ fn set_up_team(name: Str) -> Customer {
   number = released.int_at("release")
   plan = "\{\"builds\":[{build},{build}],\"release\":{number},\"since\":{number}}"
   expect buyer.post("/plans/totals", plan).status() == 200
+  mistaken = send_release(lead, ready, larger).int_at("release")
+  expect send_withdrawal(lead, mistaken, `{"note":"a slip"}`).status() == 200
   password = `{"old_password":"NAME-spare password","new_password":"another password"}`
   expect member("{name}-spare", :buyer).post("/password", password.replace("NAME", name)).status()
     == 200
@@ -73,6 +75,7 @@ fn set_up_team(name: Str) -> Customer {
       (engineer, "POST /models"),
       (engineer, "POST /conflicts/*"),
       (engineer, "POST /releases"),
+      (engineer, "POST /releases/*"),
       (buyer, "POST /* except /replacements/* /plans/* /join /login /logout /password"),
       (buyer, "/conflicts/*"),
       (buyer, "/revisions/*"),

@@ -1,4 +1,4 @@
-// The routes by which the lead releases models, and buyers see what's been released.
+// The routes by which the lead makes and withdraws releases, and buyers see them.
 import error
 import json { Json }
 import server/http { Created, Reply, Request, Response }
@@ -11,13 +11,16 @@ import ./models { ModelId }
 import ./range { Condition, Described, Range }
 import ./refusals
 import ./roles { Buyer, Lead }
-import ./state { database, Release, State }
+import ./state { database, Release, State, Withdrawal }
 
 pub fn add_routes(edit router: http.Router<Text>) {
   router.read("GET /releases", list_releases)
   router.read("GET /releases/:id", show_release)
   router.with(revision_limits, group => group.write("POST /releases", make_release))
+  router.write("POST /releases/:id/withdrawal", withdraw_release)
 }
+
+data WithdrawalView is Json { author: Text, at: Moment, note: Text }
 
 data ReleaseView is Json {
   release: Int,
@@ -26,41 +29,62 @@ data ReleaseView is Json {
   author: Text,
   at: Moment,
   note: Text,
+  withdrawn: WithdrawalView?,
 }
 
-fn view(number: Int, release: Release, range: Range, people: Members) -> ReleaseView {
-  author = people.get(release.author) else panic("members are never removed")
+fn name_of(author: Str, people: Members) -> Text {
+  people.get(author)?.name else panic("members are never removed")
+}
+
+fn view(
+  number: Int,
+  release: Release,
+  withdrawal: Withdrawal?,
+  range: Range,
+  people: Members,
+) -> ReleaseView {
   ReleaseView {
     release: number,
     revision: release.revision,
     models: range.described(release.models),
-    author: author.name,
+    author: name_of(release.author, people),
     at: release.at,
     note: release.note,
+    withdrawn: withdrawal.map(made => WithdrawalView {
+      author: name_of(made.author, people),
+      at: made.at,
+      note: made.note,
+    }),
   }
 }
 
 fn show_release(_: Buyer, request: Request, id: Int) -> ReleaseView {
-  (release, range) =
-    database.read(request, state => (error.found(state.releases.get(id)), state.range()))
-  view(id, release, range, database.members())
+  (release, withdrawal, range) = database.read(request, state => {
+    (error.found(state.releases.get(id)), state.withdrawals.get(id), state.range())
+  })
+
+  view(id, release, withdrawal, range, database.members())
 }
 
 data ReleasePage is Json { releases: List<ReleaseView>, next: Text? }
 
 fn list_releases(_: Buyer, request: Request, wanted: PageWanted) -> ReleasePage {
   (page, range) = database.read(request, state => {
-    (
-      state.releases.all().page(wanted.from, wanted.limit, (number, release) => (number, release)),
-      state.range(),
-    )
+    listed = state.releases.all().page(wanted.from, wanted.limit, (number, release) => {
+      (number, release, state.withdrawals.get(number))
+    })
+
+    (listed, state.range())
   })
 
   // The members are read last, so that they include every author.
   people = database.members()
-  releases = request.compute(
-    () => page.items.map(((number, release)) => view(number, release, range, people))
-  )
+  releases = request.compute(() => {
+    page.items.map(
+      ((number, release, withdrawal)) => view(number, release, withdrawal, range, people)
+    )
+  })
+
   ReleasePage { releases, next: page.next }
 }
 
@@ -70,7 +94,7 @@ data NewRelease is Json { base: Int, when: Condition, note: Note = "" }
 fn make_release(lead: Lead, request: Request, new: NewRelease) -> Response {
   database.write(request, lead.caller, (state, tx) => {
     release = save_release(edit state, tx, new)
-    Created(view(state.last_release(), release, state.range(), tx.members)).respond()
+    Created(view(state.last_release(), release, none, state.range(), tx.members)).respond()
   })
 }
 
@@ -137,4 +161,38 @@ fn save_release(edit state: State, tx: Tx, new: NewRelease) -> Release {
 
   state.releases.insert(state.last_release() + 1, release)
   release
+}
+
+data NewWithdrawal is Json { note: Note = "" }
+
+fn withdraw_release(
+  lead: Lead,
+  request: Request,
+  id: Int,
+  body: http.Body,
+  new: http.Later<NewWithdrawal>,
+) -> Response {
+  // The note is all that there is to send, so the body may be left out with it.
+  note = if body.bytes.is_empty() { "" } else { new.read().note }
+  database.write(request, lead.caller, (state, tx) => {
+    release = error.found(state.releases.get(id))
+    withdrawal = save_withdrawal(edit state, tx, id, note)
+    Reply.respond(view(id, release, withdrawal, state.range(), tx.members))
+  })
+}
+
+fn save_withdrawal(edit state: State, tx: Tx, release: Int, note: Str) -> Withdrawal {
+  if state.withdrawals.has(release) {
+    fail error.conflict("release {release} is already withdrawn", code: "withdrawn")
+  }
+
+  withdrawal = Withdrawal {
+    author: tx.user_id,
+    at: tx.now,
+    note,
+    last_release: state.last_release(),
+  }
+
+  state.withdrawals.insert(release, withdrawal)
+  withdrawal
 }

@@ -1,8 +1,8 @@
 import tasks
-import server/scenarios { kill, start }
+import server/scenarios { kill, start, wait }
 import ./scenes {
-  all_models, only_12k, only_18k, only_9k, refusal, send_edit, send_release, send_settlement,
-  set_screws, with_three_models,
+  all_models, member, only_12k, only_18k, only_9k, refusal, send_edit, send_release,
+  send_settlement, send_withdrawal, set_screws, with_three_models,
 }
 
 with scenarios
@@ -121,5 +121,39 @@ test "whatever fails, an acknowledged release is kept, and a retry doesn't make 
     }
 
     expect team.buyer.get("/releases").int_at("releases.size") == 2
+  })
+}
+
+test "a withdrawn release is shown as before, with who withdrew it, when and why" {
+  with_three_models(team => {
+    (first, second) = (send_release(team.lead, 2), send_release(team.lead, 2, only_9k))
+    wait(2h)
+    withdrawn = send_withdrawal(member("liv", :lead), 1, `{"note":"too soon"}`)
+    at = withdrawn.text_at("withdrawn.at")
+    expect withdrawn.status() == 200 and at.starts_with("2027-03-01T11:")
+    expect withdrawn.body
+      == first.body.trim_suffix("}")
+        + `,"withdrawn":{"author":"liv","at":"AT","note":"too soon"}}`.replace("AT", at)
+
+    kill()
+    start([])
+    expect team.buyer.get("/releases/1").body == withdrawn.body
+    expect team.buyer.get("/releases").json_at("releases") == "[{withdrawn.body},{second.body}]"
+    expect not second.contains("withdrawn")
+    expect team.buyer.get("/models").int_at("revision") == 2
+  })
+}
+
+test "only a release that stands is withdrawn, and its number isn't used again" {
+  with_three_models(team => {
+    _ = send_release(team.lead, 2)
+    for number in [-1, 0, 2] { expect send_withdrawal(team.lead, number).status() == 404 }
+    expect send_withdrawal(team.lead, 1, `{"notes":"misspelled"}`).status() == 400
+
+    withdrawn = send_withdrawal(team.lead, 1, each("", `{}`))
+    expect withdrawn.text_at("withdrawn.note") == ""
+    expect refusal(send_withdrawal(team.lead, 1, `{"note":"again"}`)) == "409 withdrawn"
+    expect team.buyer.get("/releases/1").body == withdrawn.body
+    expect send_release(team.lead, 2).int_at("release") == 2
   })
 }

@@ -70,7 +70,7 @@ pub State is saved_state.Stored {
     }
 
     // A new table won't compile until it's listed here.
-    State { models, revisions, lines, history, conflicts, releases } = after
+    State { models, revisions, lines, history, conflicts, releases, withdrawals } = after
     new_revision = if after.head() > before.head() {
       revisions.get(before.head() + 1)
     } else {
@@ -151,6 +151,24 @@ pub State is saved_state.Stored {
       tx.keeps_rule("a model in conflict isn't released", released_are_settled)
     proved require kept_released_are_settled
 
+    withdrawals_are_fixed = withdrawals.all_old_rows(before.withdrawals, _ => false)
+    kept_withdrawals_are_fixed = tx.keeps_rule("a withdrawal never changes", withdrawals_are_fixed)
+    proved require kept_withdrawals_are_fixed
+
+    withdrawals_in_order = withdrawals.all_changes(before.withdrawals, (number, _, now) => {
+      before.releases.has(number) and now?.last_release == after.last_release()
+    })
+
+    kept_withdrawals_in_order =
+      tx.keeps_rule("a withdrawal is of a release, and follows the latest", withdrawals_in_order)
+    proved require kept_withdrawals_in_order
+
+    // Without a revision, the rules above let no line or conflict change.
+    withdraws_only =
+      withdrawals.all_changes(before.withdrawals, (_, _, _) => after.head() == before.head())
+    kept_withdraws_only = tx.keeps_rule("a withdrawal makes no revision", withdraws_only)
+    proved require kept_withdraws_only
+
     by_engineer = tx.role >= Role.engineer.rank
     tx.guard_rule("only an engineer makes a revision", by_engineer or after.head() == before.head())
 
@@ -161,6 +179,10 @@ pub State is saved_state.Stored {
     tx.guard_rule(
       "only a lead releases models",
       by_lead or releases.size() == before.releases.size(),
+    )
+    tx.guard_rule(
+      "only a lead withdraws a release",
+      by_lead or withdrawals.size() == before.withdrawals.size(),
     )
   }
 }

@@ -112,6 +112,10 @@ pub fn send_release(lead: TestClient, base: Int, when: Str = all_models) -> Repl
   lead.post("/releases", "\{\"base\":{base},\"when\":{when}}")
 }
 
+pub fn send_withdrawal(lead: TestClient, release: Int, body: Str = `{}`) -> Reply {
+  lead.post("/releases/{release}/withdrawal", body)
+}
+
 // A refusal's status and code, and what it names, as in "409 stale 12k/230V/white".
 pub fn refusal(reply: Reply) -> Text {
   named = json.parse(reply.body).at("field").opt_text().map(field => " {field}") else ""

@@ -40,6 +40,9 @@ pub data StoredModel { model: Model, added_in: Int }
 // Fixes these models' parts as they were at `revision`. The history has those, so none are copied.
 pub data Release { author: Text, at: Moment, note: Text, models: Models, revision: Int }
 
+// The lead's taking back of a release. `last_release` was the latest one at the time.
+pub data Withdrawal { author: Text, at: Moment, note: Text, last_release: Int }
+
 pub type State {
   pub models: store.Table<Int, StoredModel> = store.Table(),
   pub readonly revisions: store.Table<Int, Revision> = store.Table(),  // numbered from 1
@@ -48,7 +51,8 @@ pub type State {
   pub readonly history: store.Table<(Text, Int), EarlierLine> = store.Table(),
   // The models that still wait for the lead, by the revision of the edit that was held back.
   pub readonly conflicts: store.Table<Int, Models> = store.Table(),
-  pub releases: store.Table<Int, Release> = store.Table(),  // numbered from 1
+  pub releases: store.Table<Int, Release> = store.Table(),        // numbered from 1
+  pub withdrawals: store.Table<Int, Withdrawal> = store.Table(),  // by release
 }
 
 pub State is store.Tables

@@ -14,11 +14,12 @@ fn edit_held_from(ids: [ModelId]) -> Action {
 
 // Returns the rule that a change breaks, starting with the sample list, conflict 1 in models 2 and
 // 3, and release 1 of model 0.
-fn broken_rule(role: Role, change: fn(edit State)) -> Text? {
+fn broken_rule(role: Role, change: fn(edit State), is_withdrawn: Bool = false) -> Text? {
   var before = State {}
   before.models.insert(0, StoredModel { model: samples.four_models().models[0], added_in: 0 })
   _ = before.commit(revision_for([0, 1, 2, 3], edit_held_from([2, 3])), fans())
   before.releases.insert(1, release_of([0]))
+  if is_withdrawn { withdraw(edit before) }
   var after = copy before, tx = saved_state.fake_tx("ann", Moment.epoch(), role: role.rank)
   change(edit after)
   saved_state.run_rules(before, after, edit tx)
@@ -110,6 +111,34 @@ test "a model in conflict isn't released" {
     == "a model in conflict isn't released"
 }
 
+fn withdrawal_after(last_release: Int) -> Withdrawal {
+  Withdrawal { author: "lee", at: Moment.epoch(), note: "", last_release }
+}
+
+fn withdraw(edit state: State) { state.withdrawals.insert(1, withdrawal_after(1)) }
+
+test "a withdrawal never changes" {
+  fixed = "a withdrawal never changes"
+  reworded = Withdrawal { ..withdrawal_after(1), note: "reworded" }
+  expect broken_rule(:lead, state => state.withdrawals.remove(1), is_withdrawn: true) == fixed
+  expect broken_rule(:lead, state => state.withdrawals.put(1, reworded), is_withdrawn: true)
+    == fixed
+}
+
+test "a withdrawal is of a stored release, and can't be backdated or postdated" {
+  expect broken_rule(:lead, state => withdraw(edit state)) is none
+  (number, last) = each((0, 1), (2, 1), (1, 0), (1, 2))
+  expect broken_rule(:lead, state => state.withdrawals.insert(number, withdrawal_after(last)))
+    == "a withdrawal is of a release, and follows the latest"
+}
+
+test "a withdrawal makes no revision" {
+  expect broken_rule(:lead, state => {
+    withdraw(edit state)
+    settle(edit state, [2])
+  }) == "a withdrawal makes no revision"
+}
+
 test "each kind of change needs its role" {
   model = StoredModel { model: samples.four_models().models[1], added_in: 1 }
   expect broken_rule(:buyer, state => remove_fans(edit state, [0, 1]))
@@ -119,6 +148,7 @@ test "each kind of change needs its role" {
   expect broken_rule(:engineer, state => state.models.insert(1, model)) == "only a lead adds models"
   expect broken_rule(:engineer, state => state.releases.insert(2, release_of([0])))
     == "only a lead releases models"
+  expect broken_rule(:engineer, state => withdraw(edit state)) == "only a lead withdraws a release"
 }
 
 test "a list that's too long isn't saved" {
