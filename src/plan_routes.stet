@@ -55,15 +55,14 @@ fn plan_view(state: State, wanted: PlanWanted) -> PlanView {
   check_release(state, wanted.release)
   check_release(state, wanted.since)
 
-  release = wanted.release else state.last_release()
-  plan = released_plan(state, range, builds, release)
+  plan = released_plan(state, range, builds, wanted.release)
   differences = wanted.since.map(since => {
     plans.differences(released_plan(state, range, builds, since).parts, plan.parts)
       .map(one => view(one))
   })
 
   PlanView {
-    release,
+    release: wanted.release else state.last_standing(),
     complete: plan.unsettled.is_empty(),
     parts: buyer_routes.in_order(plan.parts),
     sources: plan.sources.map(source => SourceView {
@@ -108,12 +107,15 @@ fn check_release(state: State, wanted: Int?) {
   }
 }
 
-fn released_plan(state: State, range: Range, builds: [Build], release: Int) -> Plan {
-  plans.total(state, builds, release) catch Unreleased(missing) {
-    reason: Sentence = if release == 0 {
+fn released_plan(state: State, range: Range, builds: [Build], named: Int?) -> Plan {
+  plans.total(state, builds, named) catch Unreleased(missing) {
+    last = named else state.last_release()
+    reason: Sentence = if last == 0 {
       "hasn't been released"
+    } else if state.withdrawals.size() == 0 {
+      "isn't in any release up to {last}"
     } else {
-      "isn't in any release up to {release}"
+      "isn't in any release up to {last} that stands"
     }
 
     fail refusals.naming(error.conflict(reason, code: "unreleased"), range.models[missing.model])

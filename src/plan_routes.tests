@@ -1,9 +1,9 @@
-// The numbered tests are the cases of the ticket that asked for releases and plans.
+// The numbered tests are the cases of the tickets that asked for plans, and for withdrawals.
 import json
 import server/scenarios { kill, Reply, start, TestClient }
 import ./scenes {
   all_models, member, only_12k, only_18k, only_9k, refusal, send_edit, send_release,
-  send_settlement, set_screws, Team, with_three_models,
+  send_settlement, send_withdrawal, set_screws, Team, with_three_models,
 }
 
 with scenarios
@@ -233,5 +233,149 @@ test "a plan may have 2,000 builds and take 1 MiB, and no more" {
     opening = `{"builds":[{"capacity":"9k","voltage":"230V","finish":"white","units":1}`
     expect team.buyer.post("/plans/totals", opening.pad_end((1 << 20) - 1) + "]}").status() == 413
     expect team.buyer.post("/plans/totals", opening.pad_end((1 << 20) - 2) + "]}").status() == 200
+  })
+}
+
+// Runs a scene at revision 3. Release 1 has 9k and 12k, and release 2 has all three with 85 of gas.
+fn with_slip(scene: fn(Team)) {
+  with_three_models(team => {
+    _ = send_release(team.lead, 2, both)
+    _ = send_edit(team.ann, 2, all_models, [set_gas("85")])
+    expect send_release(team.lead, 3).int_at("release") == 2
+    scene(team)
+  })
+}
+
+const from_first = `[{"release":1,"models":{"count":2,"when":[{"capacity":["9k","12k"]}]}}]`
+
+const from_first_and_third = `[{"release":1,"models":{"count":1,"when":[{"capacity":["9k"]}]}},`
+  + `{"release":3,"models":{"count":1,"when":[{"capacity":["12k"]}]}}]`
+
+test "withdrawal 1: a plan falls back to the earlier release, and the list stays as it is" {
+  with_slip(team => {
+    expect the_plan(team).int_at("release") == 2 and parts(the_plan(team)) == "M4 1120, R32 11900"
+    expect send_withdrawal(team.lead, 2).status() == 200
+    plan = the_plan(team)
+    expect plan.int_at("release") == 1 and parts(plan) == "M4 1120, R32 119"
+    expect plan.json_at("complete") == "true" and plan.json_at("sources") == from_first
+    expect plan.json_at("edited.when") == both
+    expect team.buyer.get("/models").int_at("revision") == 3
+    expect parts(team.buyer.get("/models/12k/230V/white/export")) == "M4 8, R32 85"
+
+    kill()
+    start([])
+    expect the_plan(team).body == plan.body
+  })
+}
+
+test "withdrawal 2: the release is still shown, and a model that had no other is unreleased" {
+  with_slip(team => {
+    withdrawn = send_withdrawal(team.lead, 2, `{"note":"gas slip"}`)
+    expect withdrawn.int_at("release") == 2 and withdrawn.int_at("revision") == 3
+    expect withdrawn.int_at("models.count") == 3
+    expect withdrawn.text_at("withdrawn.author") == "lee"
+    expect withdrawn.text_at("withdrawn.note") == "gas slip"
+    expect team.buyer.get("/releases/2").body == withdrawn.body
+
+    first = team.buyer.get("/releases/1")
+    expect team.buyer.get("/releases").json_at("releases") == "[{first.body},{withdrawn.body}]"
+    expect not first.contains("withdrawn")
+    refused = send_builds(team.buyer, [("18k", 1)])
+    expect refusal(refused) == "409 unreleased 18k/230V/white"
+    expect refused.text_at("message") == "18k/230V/white: isn't in any release up to 2 that stands"
+  })
+}
+
+test "withdrawal 3: a later release passes over the withdrawn one" {
+  with_slip(team => {
+    _ = send_withdrawal(team.lead, 2)
+    _ = send_edit(team.ann, 3, only_12k, [set_gas("0.9")])
+    expect send_release(team.lead, 4, only_12k).int_at("release") == 3
+    plan = the_plan(team)
+    expect plan.int_at("release") == 3 and parts(plan) == "M4 1120, R32 121"
+    expect plan.json_at("sources") == from_first_and_third
+    expect plan.json_at("edited.when") == only_9k
+    expect differences(the_plan(team, "'since':1")) == "R32 119 121 2"
+    expect the_plan(team, "'release':3").body == plan.body
+  })
+}
+
+test "withdrawal 4: with every release withdrawn, models wait to be released again" {
+  with_slip(team => {
+    for release in [2, 1] { expect send_withdrawal(team.lead, release).status() == 200 }
+    expect refusal(the_plan(team)) == "409 unreleased 9k/230V/white"
+    expect send_release(team.lead, 3).int_at("release") == 3
+    expect parts(the_plan(team)) == "M4 1120, R32 11900"
+  })
+}
+
+test "withdrawal 5: a conflict neither stops a withdrawal nor is changed by it" {
+  with_slip(team => {
+    _ = send_edit(team.ann, 3, only_12k, [set_screws(6)])
+    _ = send_edit(team.bo, 3, all_models, [set_screws(8)])
+    conflict = team.lead.get("/conflicts/5")
+    expect conflict.json_at("unsettled.when") == only_12k
+    expect send_withdrawal(team.lead, 2).status() == 200
+    expect team.lead.get("/conflicts/5").body == conflict.body
+
+    plan = the_plan(team)
+    expect parts(plan) == "M4 1120, R32 119" and plan.json_at("complete") == "false"
+    expect plan.json_at("unsettled.when") == only_12k
+  })
+}
+
+test "withdrawal 6: only a lead withdraws a release, and only once" {
+  with_slip(team => {
+    for other in [team.ann, team.buyer] { expect send_withdrawal(other, 2).status() == 403 }
+    expect parts(the_plan(team)) == "M4 1120, R32 11900"
+    expect send_withdrawal(team.lead, 3).status() == 404
+
+    retrying = team.lead.with_header("idempotency-key", "slip")
+    (first, second) = (send_withdrawal(retrying, 2), send_withdrawal(retrying, 2))
+    expect first.status() == 200 and second.status() == 200
+    expect second.json_at("withdrawn") == first.json_at("withdrawn")
+    expect refusal(send_withdrawal(team.lead, 2)) == "409 withdrawn"
+  })
+}
+
+test "a plan that names a withdrawn release keeps its parts, and `since` shows the correction" {
+  with_slip(team => {
+    (first, second) = (the_plan(team, "'release':1"), the_plan(team, "'release':2"))
+    _ = send_withdrawal(team.lead, 2)
+    expect the_plan(team, "'release':2").body == second.body
+    expect differences(the_plan(team, "'since':2")) == "R32 11900 119 -11781"
+
+    _ = send_withdrawal(team.lead, 1)
+    expect the_plan(team, "'release':1").body == first.body
+    expect the_plan(team, "'release':2").body == second.body
+  })
+}
+
+test "withdrawing an older release changes only its models, and not in a plan that names a later" {
+  with_slip(team => {
+    _ = send_edit(team.ann, 3, only_12k, [set_gas("0.9")])
+    _ = send_release(team.lead, 4, only_12k)
+    ordered = the_plan(team)
+    expect ordered.int_at("release") == 3 and parts(ordered) == "M4 1120, R32 8536"
+
+    _ = send_withdrawal(team.lead, 2)
+    plan = the_plan(team)
+    expect plan.int_at("release") == 3 and parts(plan) == "M4 1120, R32 121"
+    expect plan.json_at("sources") == from_first_and_third
+    expect the_plan(team, "'release':3").body == ordered.body
+    expect differences(the_plan(team, "'since':3")) == "R32 8536 121 -8415"
+
+    // The next release is the first that repeats the corrected plan.
+    _ = send_release(team.lead, 4, only_12k)
+    expect parts(the_plan(team, "'release':4")) == parts(plan)
+  })
+}
+
+test "a withdrawn release doesn't come back when the default release falls to before its withdrawal" {
+  with_slip(team => {
+    for _ in 0..2 { _ = send_release(team.lead, 3, only_18k) }
+    for release in [2, 4] { _ = send_withdrawal(team.lead, release) }
+    plan = the_plan(team)
+    expect plan.int_at("release") == 3 and plan.json_at("sources") == from_first
   })
 }

@@ -1,4 +1,7 @@
 // A production plan's totals, with each model's parts as they were released.
+//
+// `named` is the release that a plan asks for, if any. Such a plan sees the releases as they stood
+// when that one was made, so that its parts never change. Any other sees them as they stand now.
 import big { Integer, Nat }
 import ./models { ModelId, Models }
 import ./state { Source, sources_agree, State }
@@ -7,60 +10,78 @@ import ./tree { Tree }
 
 pub data Unreleased { model: ModelId }
 
-// The number of the latest release, up to `last`, that covers a model.
-pub spec fn release_for(state: State, model: ModelId, last: Int) -> Int? {
+spec fn is_passed_over(state: State, number: Int, named: Int?) -> Bool {
+  state.withdrawals.row(number) is some(withdrawal)
+    and (if named is some(last) { withdrawal.last_release < last } else { true })
+}
+
+// The number of the latest release, up to `last`, that covers a model and isn't passed over.
+spec fn release_up_to(state: State, model: ModelId, named: Int?, last: Int) -> Int? {
   decreases last
   claim if result is some(number) {
-    1 <= number <= last and state.releases.row(number) is not none
+    1 <= number <= last
+      and state.releases.row(number) is not none
+      and not is_passed_over(state, number, named)
   }
 
   if last < 1 { return none }
-  if state.releases.row(last) is some(release) and release.models.has(model) { return last }
-  release_for(state, model, last - 1)
+  covers = state.releases.row(last) is some(release) and release.models.has(model)
+  if covers and not is_passed_over(state, last, named) { return last }
+  release_up_to(state, model, named, last - 1)
+}
+
+// The number of the release that a plan takes a model from.
+pub spec fn release_for(state: State, model: ModelId, named: Int?) -> Int? {
+  release_up_to(state, model, named, named else state.last_release())
 }
 
 // The revision at which that release fixed the model.
-spec fn revision_for(state: State, model: ModelId, last: Int) -> Int? {
-  (try state.releases.row(try release_for(state, model, last))).revision
+spec fn revision_for(state: State, model: ModelId, named: Int?) -> Int? {
+  (try state.releases.row(try release_for(state, model, named))).revision
 }
 
 // Whether a model has in `list` just the lines that it was released with.
-spec fn is_as_released(state: State, list: Tree, model: ModelId, last: Int) -> Bool {
-  revision_for(state, model, last) is some(revision) and every path: Text {
+spec fn is_as_released(state: State, list: Tree, model: ModelId, named: Int?) -> Bool {
+  revision_for(state, model, named) is some(revision) and every path: Text {
     list.at(path, model) == state.at_revision(revision, path, model)
   }
 }
 
 // Whether each of `models`, and no other, is listed under its release, and those are in rising
 // order.
-spec fn are_sources(state: State, sources: [Source], models: Models, last: Int) -> Bool {
+spec fn are_sources(state: State, sources: [Source], models: Models, named: Int?) -> Bool {
   (every model: ModelId {
     models.has(model) == any source in sources { source.models.has(model) }
   })
-    and (every source in sources { is_source(state, source, last) })
+    and (every source in sources { is_source(state, source, named) })
     and every i in 0..sources.size {
       every j in 0..i { sources[j].release < sources[i].release }
     }
 }
 
-spec fn is_source(state: State, source: Source, last: Int) -> Bool {
+spec fn is_source(state: State, source: Source, named: Int?) -> Bool {
   not source.models.is_empty()
     and state.releases.row(source.release)?.revision == source.revision
     and every model: ModelId {
-      if source.models.has(model) { release_for(state, model, last) == source.release }
+      if source.models.has(model) { release_for(state, model, named) == source.release }
     }
 }
 
-// Divides `models` by the latest release, up to number `last`, that covers each. The sources are
-// in rising order.
-fn sources_of(state: State, models: Models, last: Int) -> List<Source> {
+// Whether a release still stood when the named one was made, or stands now if none is named.
+fn stood(state: State, number: Int, named: Int?) -> Bool {
+  withdrawal = state.withdrawals.get(number) else return true
+  named is some(last) and last <= withdrawal.last_release
+}
+
+// Divides `models` by the release that a plan takes each from. The sources are in rising order.
+fn sources_of(state: State, models: Models, named: Int?) -> List<Source> {
   claim succeeds == every model: ModelId {
-    not models.has(model) or release_for(state, model, last) is not none
+    not models.has(model) or release_for(state, model, named) is not none
   }
 
-  claim if succeeds { are_sources(state, result, models, last) }
+  claim if succeeds { are_sources(state, result, models, named) }
 
-  var sources = List<Source>(), rest = models, number = last
+  var sources = List<Source>(), rest = models, number = named else state.last_release()
   while number >= 1 and not rest.is_empty() {
     invariant every model: ModelId {
       models.has(model) == (rest.has(model) or any source in sources { source.models.has(model) })
@@ -68,17 +89,25 @@ fn sources_of(state: State, models: Models, last: Int) -> List<Source> {
 
     invariant every model: ModelId {
       if rest.has(model) {
-        release_for(state, model, last) == release_for(state, model, number)
+        release_for(state, model, named) == release_up_to(state, model, named, number)
       }
     }
 
-    invariant every source in sources { is_source(state, source, last) and source.release > number }
+    invariant every source in sources {
+      is_source(state, source, named) and source.release > number
+    }
+
     invariant every i in 0..sources.size {
       every j in 0..i { sources[j].release > sources[i].release }
     }
 
     release = state.releases.get(number) else panic("a release is missing")
-    covered = rest.intersection(release.models)
+    covered = if stood(state, number, named) {
+      rest.intersection(release.models)
+    } else {
+      Models.empty()
+    }
+
     if not covered.is_empty() {
       sources.push(Source { release: number, revision: release.revision, models: covered })
     }
@@ -100,10 +129,10 @@ spec fn is_totaled_in(
   state: State,
   list: Tree,
   builds: [Build],
-  last: Int,
+  named: Int?,
   parts: Map<Text, Nat>,
 ) -> Bool {
-  (every build in builds { is_as_released(state, list, build.model, last) }) and every part: Text {
+  (every build in builds { is_as_released(state, list, build.model, named) }) and every part: Text {
     amount(parts, part) == builds.sum(build => build.units * total_of(list, build.model, part))
   }
 }
@@ -111,21 +140,21 @@ spec fn is_totaled_in(
 spec fn are_released_parts(
   state: State,
   builds: [Build],
-  last: Int,
+  named: Int?,
   parts: Map<Text, Nat>,
 ) -> Bool {
-  any list: Tree { is_totaled_in(state, list, builds, last, parts) }
+  any list: Tree { is_totaled_in(state, list, builds, named, parts) }
 }
 
 spec fn is_planned(builds: [Build], model: ModelId) -> Bool {
   any build in builds { build.model == model }
 }
 
-pub fn total(state: State, builds: [Build], release: Int) -> Plan {
+pub fn total(state: State, builds: [Build], named: Int?) -> Plan {
   // No model is ever just left out.
-  claim succeeds == every build in builds { release_for(state, build.model, release) is not none }
+  claim succeeds == every build in builds { release_for(state, build.model, named) is not none }
   claim if succeeds and state.is_in_order() {
-    are_released_parts(state, builds, release, result.parts)
+    are_released_parts(state, builds, named, result.parts)
   }
 
   claim if succeeds {
@@ -133,7 +162,7 @@ pub fn total(state: State, builds: [Build], release: Int) -> Plan {
   }
 
   claim if succeeds {
-    are_sources(state, result.sources, Models.of(builds.map(build => build.model)), release)
+    are_sources(state, result.sources, Models.of(builds.map(build => build.model)), named)
   }
 
   claim if succeeds {
@@ -146,7 +175,7 @@ pub fn total(state: State, builds: [Build], release: Int) -> Plan {
     every model: ModelId {
       result.edited.has(model)
         == (is_planned(builds, model)
-          and revision_for(state, model, release) is some(revision)
+          and revision_for(state, model, named) is some(revision)
           and any path: Text {
             state.at(path, model) != state.at_revision(revision, path, model)
           })
@@ -155,17 +184,17 @@ pub fn total(state: State, builds: [Build], release: Int) -> Plan {
 
   models = Models.of(builds.map(build => build.model))
   prove every model: ModelId { models.has(model) == is_planned(builds, model) }
-  sources = sources_of(state, models, release)
+  sources = sources_of(state, models, named)
   prove sources_agree(sources)
   released = state.tree_from(sources)
   prove if state.is_in_order() {
     every model: ModelId {
-      if models.has(model) { is_as_released(state, released, model, release) }
+      if models.has(model) { is_as_released(state, released, model, named) }
     }
   }
 
   parts = totals.total_builds(released, builds)
-  prove if state.is_in_order() { is_totaled_in(state, released, builds, release, parts) }
+  prove if state.is_in_order() { is_totaled_in(state, released, builds, named, parts) }
   Plan {
     parts,
     sources,
@@ -179,19 +208,19 @@ pub fn total(state: State, builds: [Build], release: Int) -> Plan {
 pub proof fn totals_are_exact(
   state: State,
   builds: [Build],
-  last: Int,
+  named: Int?,
   parts: Map<Text, Nat>,
   list_for: fn(Build) -> Tree,
   part: Str,
 ) {
-  require are_released_parts(state, builds, last, parts)
-  require every build in builds { is_as_released(state, list_for(build), build.model, last) }
+  require are_released_parts(state, builds, named, parts)
+  require every build in builds { is_as_released(state, list_for(build), build.model, named) }
 
   spec exact = builds.sum(build => build.units * total_of(list_for(build), build.model, part))
   claim amount(parts, part) == exact
 
   prove every list: Tree {
-    if is_totaled_in(state, list, builds, last, parts) { amount(parts, part) == exact }
+    if is_totaled_in(state, list, builds, named, parts) { amount(parts, part) == exact }
   } by {
     prove every build in builds {
       total_of(list, build.model, part) == total_of(list_for(build), build.model, part)
@@ -221,7 +250,7 @@ pub proof fn parts_never_change(
   prove every build in builds {
     release_for(later, build.model, last) == release_for(earlier, build.model, last)
   } by {
-    source_never_changes(earlier, later, build.model, last)
+    source_never_changes(earlier, later, build.model, last, last)
   }
 
   prove every list: Tree {
@@ -232,12 +261,18 @@ pub proof fn parts_never_change(
 }
 
 // Nor is a plan that was once totaled ever refused.
-pub proof fn source_never_changes(earlier: State, later: State, model: ModelId, last: Int) {
-  require later.keeps_past_of(earlier), last <= earlier.last_release()
+pub proof fn source_never_changes(
+  earlier: State,
+  later: State,
+  model: ModelId,
+  named: Int,
+  last: Int,
+) {
+  require later.keeps_past_of(earlier), last <= named <= earlier.last_release()
   decreases last
-  claim release_for(later, model, last) == release_for(earlier, model, last)
+  claim release_up_to(later, model, named, last) == release_up_to(earlier, model, named, last)
 
-  if last >= 1 { source_never_changes(earlier, later, model, last - 1) }
+  if last >= 1 { source_never_changes(earlier, later, model, named, last - 1) }
 }
 
 pub data Difference { part: Text, before: Nat, after: Nat, change: Integer }

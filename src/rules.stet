@@ -20,12 +20,19 @@ spec fn State.has_released_only_its_past(self) -> Bool {
   }
 }
 
-// Whether all of `earlier`'s releases and revisions are here as they were.
+// Whether all of `earlier`'s releases, withdrawals and revisions are here as they were, and any
+// other withdrawal came after those releases.
 pub spec fn State.keeps_past_of(self, earlier: State) -> Bool {
   @head() >= earlier.head()
     and @last_release() >= earlier.last_release()
     and (every number: Int {
       number > earlier.last_release() or @releases.row(number) == earlier.releases.row(number)
+    })
+    and (every number: Int {
+      @withdrawals.row(number) == earlier.withdrawals.row(number)
+        or (earlier.withdrawals.row(number) is none
+          and @withdrawals.row(number) is some(withdrawal)
+          and withdrawal.last_release >= earlier.last_release())
     })
     and every revision: Int {
       every path: Text {

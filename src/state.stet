@@ -74,6 +74,13 @@ pub fn State.head(self) -> Int { @revisions.size() }
 // The number of the latest release, or 0 before there's one.
 pub fn State.last_release(self) -> Int { @releases.size() }
 
+// The number of the latest release that isn't withdrawn, or 0 if there's none.
+pub fn State.last_standing(self) -> Int {
+  var number = @last_release()
+  while number >= 1 and @withdrawals.has(number) { number -= 1 }
+  number
+}
+
 pub fn State.range(self) -> Range {
   claim result.models.size == @models.size()
 
