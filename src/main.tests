@@ -1,11 +1,11 @@
-// Compares the whole server with plain.tests, over long runs of stale edits, settlements and
-// releases.
+// Compares the whole server with plain.tests, over long runs of stale edits, settlements,
+// releases and withdrawals.
 import json
 import random { Rng }
 import server/scenarios { kill, Reply, start, TestClient }
 import ./line { Amount }
 import ./plain { axes, catalog, Clause, Entry, Sheet, Step, Swap }
-import ./scenes { member, send_edit, send_release, send_settlement, with_server }
+import ./scenes { member, send_edit, send_release, send_settlement, send_withdrawal, with_server }
 
 const parts: [Str] = ["P", "Q", "R"]
 
@@ -14,14 +14,21 @@ data Held { conflict: Int, model: Int, base: Int, ours: Sheet }
 // A step of a saved edit, for a model that both its own condition and the edit's cover.
 data Asked { revision: Int, model: Int, step: Step }
 
+// A request that named its release, and the parts that it got.
+data Order { request: Text, parts: Text }
+
 // A model is its position in the catalog. `revisions` has each one's sheet at each revision, and
-// `added_in` has those that are sold. Each of `releases` has a copy of its models' sheets.
+// `added_in` has those that are sold. Each of `releases` has a copy of its models' sheets, and
+// each of `withdrawn_at` has a copy of `withdrawn` from when that release was made.
 data World {
   revisions: List<List<Sheet>>,
   added_in: Map<Int, Int>,
   held: List<Held> = [],
   asked: List<Asked> = [],
   releases: List<Map<Int, Sheet>> = [],
+  withdrawn: List<Int> = [],
+  withdrawn_at: List<List<Int>> = [],
+  orders: List<Order> = [],
 }
 
 fn World.head(self) -> Int { @revisions.size - 1 }
@@ -359,34 +366,58 @@ fn World.release(edit self, edit rng: Rng, lead: TestClient) {
   expect reply.int_at("release") == @releases.size + 1 and reply.int_at("revision") == @head()
   expect @described_by(json.parse(reply.body).at("models")) == ids
   @releases.push(Map.of(ids, id => (id, copy now[id])))
+  @withdrawn_at.push(@withdrawn)
 }
 
-// The number of the latest release, up to `last`, that has a model, or 0 if none does.
-fn World.source(self, model: Int, last: Int) -> Int {
-  (@releases[..last].find_last_where(release => release.has(model)) else -1) + 1
+// Asks to withdraw a recent release, or the next one. No order's parts may change.
+fn World.withdraw(edit self, edit rng: Rng, lead: TestClient) {
+  number = @releases.size + 1 - rng.below(6)
+  reply = send_withdrawal(lead, number)
+  if not (1 <= number <= @releases.size) {
+    expect reply.status() == 404
+  } else if @withdrawn.has(number) {
+    expect refusal_in(reply) == "409 withdrawn"
+  } else {
+    expect reply.status() == 200 and reply.int_at("release") == number
+    @withdrawn.push(number)
+  }
+
+  for order in @orders.last_items(5) {
+    expect lead.post("/plans/totals", order.request).json_at("parts") == order.parts
+  }
 }
 
-fn World.released(self, model: Int, last: Int) -> Sheet {
-  @releases[@source(model, last) - 1][model]
+// The numbers of the releases that stood when the named one was made, or else that stand now.
+fn World.standing(self, named: Int?) -> List<Int> {
+  withdrawn = named.map(number => copy @withdrawn_at[number - 1]) else copy @withdrawn
+  List.filled_by(named else @releases.size, i => i + 1).filter(number => not withdrawn.has(number))
+}
+
+// The latest of those that has a model, or 0 if none does.
+fn World.source(self, model: Int, named: Int?) -> Int {
+  @standing(named).filter(number => @releases[number - 1].has(model)).max() else 0
+}
+
+fn World.released(self, model: Int, named: Int?) -> Sheet {
+  @releases[@source(model, named) - 1][model]
 }
 
 // Each build is a model and its units.
-fn World.planned(self, builds: [(Int, Int)], last: Int, part: Str) -> Int {
-  builds.sum(((model, units)) => units * plain.total(@released(model, last), part))
+fn World.planned(self, builds: [(Int, Int)], named: Int?, part: Str) -> Int {
+  builds.sum(((model, units)) => units * plain.total(@released(model, named), part))
 }
 
 fn World.some_release(self, edit rng: Rng) -> Int? {
   if @releases.is_empty() or rng.below(3) == 0 { none } else { 1 + rng.below(@releases.size) }
 }
 
-fn World.check_plan(self, edit rng: Rng, buyer: TestClient) {
+fn World.check_plan(edit self, edit rng: Rng, buyer: TestClient) {
   (asked, since) = (@some_release(edit rng), @some_release(edit rng))
-  last = asked else @releases.size
   var builds = List<(Int, Int)>(), unreleased = List<Int>()
   for _ in 0..1 + rng.below(8) {
     // Most models that would be refused are left out, so that most plans are totaled.
     model = @some_model(edit rng)
-    is_released = @source(model, min(last, since else last)) > 0
+    is_released = @source(model, asked) > 0 and @source(model, since else asked) > 0
     if not is_released and rng.below(10) > 0 { continue }
     if not is_released { unreleased.push(model) }
     builds.push((model, 1 + rng.below(1_000_000)))
@@ -399,26 +430,27 @@ fn World.check_plan(self, edit rng: Rng, buyer: TestClient) {
   })
 
   numbers = "'release':{json.encode(asked)},'since':{json.encode(since)}"
-  reply = buyer.post("/plans/totals", object_of("'builds':[{listed.join(",")}],{numbers}", none))
+  request = object_of("'builds':[{listed.join(",")}],{numbers}", none)
+  reply = buyer.post("/plans/totals", request)
   if not unreleased.is_empty() { return expect_refusal(reply, "409 unreleased", unreleased) }
 
   (plan, ids) = (json.parse(reply.body), @sold().filter(id => builds.any(build => build.0 == id)))
-  expect plan.at("release").int() == last
+  expect plan.at("release").int() == (asked else @standing(none).max())
   expect plan.at("sources")
       .items()
       .map(one => (one.at("release").int(), @described_by(one.at("models"))))
-    == Set.of(ids.map(id => @source(id, last)))
+    == Set.of(ids.map(id => @source(id, asked)))
       .keys()
       .sorted()
-      .map(number => (number, ids.filter(id => @source(id, last) == number)))
+      .map(number => (number, ids.filter(id => @source(id, asked) == number)))
   expect @described_by(plan.at("edited"))
-    == ids.filter(id => @released(id, last) != @revisions[@head()][id])
+    == ids.filter(id => @released(id, asked) != @revisions[@head()][id])
   expect @described_by(plan.at("unsettled")) == ids.filter(id => @is_held(id))
   expect plan.at("complete").bool() == not ids.any(id => @is_held(id))
 
   var totals = List<Text>(), differences = List<Text>()
   for part in parts {
-    (before, after) = (@planned(builds, since else last, part), @planned(builds, last, part))
+    (before, after) = (@planned(builds, since else asked, part), @planned(builds, asked, part))
     if after > 0 {
       totals.push(object_of("'part':'{part}','quantity':'{plain.decimal(after)}'", none))
     }
@@ -431,6 +463,10 @@ fn World.check_plan(self, edit rng: Rng, buyer: TestClient) {
   }
 
   expect reply.json_at("parts") == "[{totals.join(",")}]"
+  if asked is not none {
+    @orders.push(Order { request, parts: reply.json_at("parts") })
+  }
+
   expect plan.at("differences").has_value() == (since is not none)
   if since is not none {
     expect reply.json_at("differences") == "[{differences.join(",")}]"
@@ -524,6 +560,7 @@ test "the server agrees with a plain list for each model" (seed: u64) with scena
       world.check(edit rng, lead)
       if rng.below(3) == 0 { world.check_preview(edit rng, lead) }
       if rng.below(3) == 0 { world.release(edit rng, lead) }
+      if rng.below(8) == 0 { world.withdraw(edit rng, lead) }
       if rng.below(2) == 0 { world.check_plan(edit rng, lead) }
     }
   })

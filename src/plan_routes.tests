@@ -1,5 +1,6 @@
 // The numbered tests are the cases of the tickets that asked for plans, and for withdrawals.
 import json
+import tasks
 import server/scenarios { kill, Reply, start, TestClient }
 import ./scenes {
   all_models, member, only_12k, only_18k, only_9k, refusal, send_edit, send_release,
@@ -377,5 +378,22 @@ test "a withdrawn release doesn't come back when the default release falls to be
     for release in [2, 4] { _ = send_withdrawal(team.lead, release) }
     plan = the_plan(team)
     expect plan.int_at("release") == 3 and plan.json_at("sources") == from_first
+  })
+}
+
+test "of two withdrawals that race a release and a plan, one is made, and no named plan changes" {
+  with_slip(team => {
+    replies = simulate(
+      only: [],
+      () => tasks.map(["withdraw", "withdraw", "order"], job => match job {
+        "withdraw" => send_withdrawal(team.lead, 2)
+        else => the_plan(team, "'release':{send_release(team.lead, 3, only_18k).int_at("release")}")
+      }),
+    )
+
+    expect replies[..2].map(reply => reply.status()).sorted() == [200, 409]
+    expect replies.any(reply => reply.body == team.buyer.get("/releases/2").body)
+    expect replies[2].status() == 200 and the_plan(team, "'release':3").body == replies[2].body
+    expect parts(the_plan(team)) == "M4 1120, R32 119"
   })
 }

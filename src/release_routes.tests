@@ -157,3 +157,15 @@ test "only a release that stands is withdrawn, and its number isn't used again" 
     expect send_release(team.lead, 2).int_at("release") == 2
   })
 }
+
+test "whatever fails, an acknowledged withdrawal is kept, and a retry gets the same reply" {
+  with_three_models(team => {
+    _ = send_release(team.lead, 2)
+    retrying = team.lead.with_header("idempotency-key", "slip")
+    reply = simulate(() => send_withdrawal(retrying, 1))
+    shown = team.buyer.get("/releases/1")
+    retry = send_withdrawal(retrying, 1)
+    expect retry.status() == 200 and team.buyer.get("/releases/1").body == retry.body
+    if reply.end is :status(200) { expect shown.body == reply.body and retry.body == reply.body }
+  })
+}
