@@ -1,5 +1,6 @@
 // Has the built server total the largest plan on the largest list: 2,000 builds of 1,024 models
-// that all differ, drawn from 50 releases, and compared with an earlier one.
+// that all differ, drawn from 50 releases, and compared with an earlier one. Then it
+// withdraws the last releases, and totals the plan again.
 import exec
 import json { Json }
 import web
@@ -30,7 +31,8 @@ fn release_in_turns(api: web.Client, base: Int) {
   _ = send_edit(api, head, "\{}", [replace_screws("M5")])
 }
 
-fn check_plan(api: web.Client) {
+// The models whose own release is after the first `standing` of the 50 fall back to release 1.
+fn check_plan(api: web.Client, standing: Size) {
   var builds = List<Text>(), before = i128(0), after = i128(0)
   for entry in 0..2_000 {
     (i, units) = (entry % 1_024, 1_000_000 - entry)
@@ -39,7 +41,7 @@ fn check_plan(api: web.Client) {
     )
     each_line = i128(units) * (i + 1) * 3 * (1 << 29)
     before += each_line * 18_945
-    after += each_line * (18_944 - i % 50)
+    after += each_line * if i % 50 < standing { 18_944 - i % 50 } else { 18_945 }
   }
 
   plan = api.post_json<Plan>(
@@ -47,9 +49,10 @@ fn check_plan(api: web.Client) {
     json.encode(requoted("\{'builds':[{builds.join(",")}],'since':1}")),
   )
   fall = Difference { part: "M4", before: "{before}", after: "{after}", change: "{after - before}" }
+  first: List<Source> = if standing < 50 { [Source { release: 1 }] } else { [] }
   if plan.parts != [Total { part: "M4", quantity: "{after}" }]
       or plan.differences != [fall]
-      or plan.sources != List.filled_by(50, turn => Source { release: turn + 2 })
+      or plan.sources != first + List.filled_by(standing, turn => Source { release: turn + 2 })
       or plan.edited.count != 1_024 {
     panic("the plan is wrong")
   }
@@ -59,6 +62,11 @@ fn main() {
   server = run.start()
   api = run.log_in()
   release_in_turns(api, run.vary_assembly(api, run.fill(api)))
-  check_plan(api)
+  check_plan(api, standing: 50)
+  for release in 42..=51 {
+    _ = post(api, "/releases/{release}/withdrawal", "\{'note':'{"n".repeat(2_000)}'}")
+  }
+
+  check_plan(api, standing: 40)
   if exec.stop(server, :term, 10s) is not :exited(0) { panic("the server didn't stop cleanly") }
 }
