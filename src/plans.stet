@@ -165,6 +165,15 @@ pub fn total(state: State, builds: [Build], named: Int?) -> Plan {
     are_sources(state, result.sources, Models.of(builds.map(build => build.model)), named)
   }
 
+  // Nobody orders from a withdrawn release, unless they name one from before its withdrawal.
+  claim if succeeds {
+    every source in result.sources {
+      if state.withdrawals.row(source.release) is some(withdrawal) {
+        named is some(last) and last <= withdrawal.last_release
+      }
+    }
+  }
+
   claim if succeeds {
     every model: ModelId {
       result.unsettled.has(model) == (is_planned(builds, model) and state.is_in_conflict(model))
@@ -230,6 +239,33 @@ pub proof fn totals_are_exact(
   }
 }
 
+// While each model keeps its release, the list that was totaled then is still as it was released.
+proof fn same_sources_same_parts(
+  earlier: State,
+  later: State,
+  builds: [Build],
+  named: Int?,
+  was: Map<Text, Nat>,
+  now: Map<Text, Nat>,
+  part: Str,
+) {
+  require earlier.is_valid(), later.keeps_past_of(earlier)
+  require (named else 0) <= earlier.last_release()
+  require every build in builds {
+    release_for(later, build.model, named) == release_for(earlier, build.model, named)
+  }
+
+  require are_released_parts(earlier, builds, named, was),
+    are_released_parts(later, builds, named, now)
+  claim amount(now, part) == amount(was, part)
+
+  prove every list: Tree {
+    if is_totaled_in(earlier, list, builds, named, was) { amount(now, part) == amount(was, part) }
+  } by {
+    totals_are_exact(later, builds, named, now, _ => list, part)
+  }
+}
+
 // The same builds and release always get the same parts. `State.rules` shows that whatever is saved
 // keeps the past.
 pub proof fn parts_never_change(
@@ -246,18 +282,13 @@ pub proof fn parts_never_change(
     are_released_parts(later, builds, last, now)
   claim amount(now, part) == amount(was, part)
 
-  // Each model keeps its release, so the list that was totaled then is still as it was released.
   prove every build in builds {
     release_for(later, build.model, last) == release_for(earlier, build.model, last)
   } by {
     source_never_changes(earlier, later, build.model, last, last)
   }
 
-  prove every list: Tree {
-    if is_totaled_in(earlier, list, builds, last, was) { amount(now, part) == amount(was, part) }
-  } by {
-    totals_are_exact(later, builds, last, now, _ => list, part)
-  }
+  same_sources_same_parts(earlier, later, builds, last, was, now, part)
 }
 
 // Nor is a plan that was once totaled ever refused.
@@ -273,6 +304,62 @@ pub proof fn source_never_changes(
   claim release_up_to(later, model, named, last) == release_up_to(earlier, model, named, last)
 
   if last >= 1 { source_never_changes(earlier, later, model, named, last - 1) }
+}
+
+// A withdrawal changes no plan's parts for models that its release doesn't cover.
+pub proof fn others_keep_their_parts(
+  before: State,
+  after: State,
+  withdrawn: Int,
+  builds: [Build],
+  named: Int?,
+  was: Map<Text, Nat>,
+  now: Map<Text, Nat>,
+  part: Str,
+) {
+  require before.is_valid(),
+    after.keeps_past_of(before),
+    after.has_just_withdrawn(before, withdrawn)
+  require (named else 0) <= before.last_release()
+  require before.releases.row(withdrawn) is some(release)
+    and every build in builds { not release.models.has(build.model) }
+  require are_released_parts(before, builds, named, was),
+    are_released_parts(after, builds, named, now)
+  claim amount(now, part) == amount(was, part)
+
+  prove every build in builds {
+    release_for(after, build.model, named) == release_for(before, build.model, named)
+  } by {
+    other_keeps_its_source(
+      before,
+      after,
+      withdrawn,
+      build.model,
+      named,
+      named else before.last_release(),
+    )
+  }
+
+  same_sources_same_parts(before, after, builds, named, was, now, part)
+}
+
+// Nor does it get a plan of such models refused.
+pub proof fn other_keeps_its_source(
+  before: State,
+  after: State,
+  withdrawn: Int,
+  model: ModelId,
+  named: Int?,
+  last: Int,
+) {
+  require after.has_just_withdrawn(before, withdrawn)
+  require before.releases.row(withdrawn) is some(release) and not release.models.has(model)
+  decreases last
+  claim release_up_to(after, model, named, last) == release_up_to(before, model, named, last)
+
+  if last >= 1 {
+    other_keeps_its_source(before, after, withdrawn, model, named, last - 1)
+  }
 }
 
 pub data Difference { part: Text, before: Nat, after: Nat, change: Integer }

@@ -182,6 +182,14 @@ fn withdraw_release(
 }
 
 fn save_withdrawal(edit state: State, tx: Tx, release: Int, note: Str) -> Withdrawal {
+  spec before = old state
+
+  // Neither an edit nor a conflict stands in its way, and it changes nothing else.
+  claim succeeds == (before.withdrawals.row(release) is none)
+  claim if succeeds {
+    state.has_just_withdrawn(before, release) and state.withdrawals.row(release) == result
+  }
+
   if state.withdrawals.has(release) {
     fail error.conflict("release {release} is already withdrawn", code: "withdrawn")
   }

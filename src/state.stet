@@ -76,9 +76,23 @@ pub fn State.last_release(self) -> Int { @releases.size() }
 
 // The number of the latest release that isn't withdrawn, or 0 if there's none.
 pub fn State.last_standing(self) -> Int {
+  claim 0 <= result <= @last_release() and (result == 0 or @withdrawals.row(result) is none)
+  claim every later in result + 1..@last_release() + 1 { @withdrawals.row(later) is not none }
+
   var number = @last_release()
   while number >= 1 and @withdrawals.has(number) { number -= 1 }
   number
+}
+
+// Whether the only difference from `before` is that this release is now withdrawn.
+pub spec fn State.has_just_withdrawn(self, before: State, release: Int) -> Bool {
+  identical(self, State { ..before, withdrawals: @withdrawals }) and every number: Int {
+    if number == release {
+      before.withdrawals.row(number) is none and @withdrawals.row(number) is not none
+    } else {
+      @withdrawals.row(number) == before.withdrawals.row(number)
+    }
+  }
 }
 
 pub fn State.range(self) -> Range {
