@@ -282,6 +282,7 @@ pub proof fn parts_never_change(
     are_released_parts(later, builds, last, now)
   claim amount(now, part) == amount(was, part)
 
+  // Any new release or withdrawal came after `last`, so each model keeps its release.
   prove every build in builds {
     release_for(later, build.model, last) == release_for(earlier, build.model, last)
   } by {
@@ -327,6 +328,7 @@ pub proof fn others_keep_their_parts(
     are_released_parts(after, builds, named, now)
   claim amount(now, part) == amount(was, part)
 
+  // None of these models was taken from the withdrawn release, so each keeps its own.
   prove every build in builds {
     release_for(after, build.model, named) == release_for(before, build.model, named)
   } by {
