@@ -57,10 +57,11 @@ Each role includes the ones above it. Someone who has just joined is a `visitor`
 | `lead` | `POST /conflicts/:id/settlements` | Takes `base`, `when`, `keep`, and an optional `despite` and `note` |
 | | `POST /models` | Adds every combination of the listed options |
 | | `POST /releases` | Takes `base`, `when` and an optional `note` |
+| | `POST /releases/:id/withdrawal` | Takes a release back, with an optional `note` |
 | `admin` | `GET /members`, `PUT /members/:id/role` | List the members, and set one's `role` |
 
 A long list has a `next`, to pass as `?from=`. Send an `Idempotency-Key`
-header to make an edit, a settlement or a release safe to retry.
+header to make an edit, a settlement, a release or a withdrawal safe to retry.
 
 **Conditions.** `when` is a list of clauses, and covers the models that any of them does. A clause
 lists the options that it allows for `capacity`, `voltage` and `finish`, and allows any for an axis
@@ -125,8 +126,8 @@ then with 409 if a model's lines differ from those at `base` (`stale`), or it's 
 (`unsettled`), or has no parts (`empty`). The reply's `field` names one such model.
 
 **Plans.** `builds` lists models and their `units`. Each model's parts come from the latest release
-that covers it, up to the plan's `release`, which is the latest by default. An export still gives the
-latest parts. This goes on from the examples above:
+that covers it, up to the plan's `release`, which by default is the latest that stands. An export
+still gives the latest parts. This goes on from the examples above:
 
 ```sh
 # Release 1 has every model. The 12k models then get M5 screws, and are released again.
@@ -155,6 +156,29 @@ are in a conflict now, and the plan is `complete` only if there's none. `differe
 with the same plan at release `since`, so keep the `release` that you ordered from. A plan is refused
 with 422 `unknown_model`, then 422 `no_release`, and then 409 `unreleased` if a model has no release
 up to `release` or `since`.
+
+**Withdrawals.** The lead can take back a release, even if its models have since been edited or are in
+a conflict. It's still listed, and has `withdrawn`, with the withdrawal's `author`, `at` and `note`.
+Its models fall back to their earlier releases, or are `unreleased` if they have none, until they're
+released again. No line changes, so an export still has the slip. A withdrawal can't be undone, and a
+second one gets 409 `withdrawn`. This goes on from the examples above:
+
+```sh
+# Release 3 goes out with 40 screws in each fan, where 4 was meant.
+api /edits '{"base":11,"when":[{}],"changes":[
+  {"op":"set_quantity","line":"fan/screws","quantity":40}]}'
+api /releases '{"base":12,"when":[{}]}'
+api /releases/3/withdrawal '{"note":"screws slip"}'
+api /plans/totals '{"builds":'"$BUILDS"'}'              # release 2 again: M4 1600 and M5 1280
+api /plans/totals '{"builds":'"$BUILDS"',"release":3}'  # still M4 16000 and M5 6400
+api /plans/totals '{"builds":'"$BUILDS"',"since":3}'    # M4 falls by 14400, and M5 by 5120
+```
+
+**A plan that names its `release` never changes its parts,** so it passes over only the releases that
+were withdrawn before that one was made. So does `since`. To order, leave `release` out, which passes
+over them all. If an older release is withdrawn while a later one stands, such a plan still reports
+the later one's number, but naming that number gives the parts from before the withdrawal. The lead's
+next release gives buyers a number for the corrected parts.
 
 **New models.** Once the list has lines, new models start as copies. With `"like":{"finish":"white"}`,
 each copies the white model of its own capacity and voltage.
@@ -194,16 +218,19 @@ The numbers are those of the rules in NOTES.md.
 | 8 | Saving a revision leaves the list at each earlier one as it was. | The pages of `GET /lines` and `GET /revisions/:id` |
 | 9 | The rank that's worked out for a new `ADMIN_NAME` is above every role, and every rank that it's given. | Giving it the members' ranks, and who may change whose role |
 | 10 | The edits that are found are exactly those that were missed, in order, each with just the models that missed it. No route can store a settlement that keeps `proposed` unless its `despite` has them all for its models. One that has them all isn't refused as `missed`. | Showing them on the page and in the refusal, and the order of refusals |
-| 11 | No route changes a stored release, or the list at an earlier revision. So the same builds and release number find the same releases, and get the same total of every part, after any number of changes. | That the request's `release` is the one used |
-| 12 | A model's lines come from the latest release, up to the plan's, that covers it, and the plan is refused just when a model has none. Each total is the exact sum, over the builds, of the units times the model's total as in rule 4. No part is listed with 0. | Putting the totals in the reply, in order and as text |
+| 11 | No route changes a stored release, or the list at an earlier revision, or backdates a withdrawal. So the same builds and named release find the same releases, and get the same total of every part, after any number of changes, including withdrawals. | That the request's `release` is the one used |
+| 12 | A model's lines come from the latest release, up to the plan's, that covers it and isn't passed over, and the plan is refused just when a model has none. Each total is the exact sum, over the builds, of the units times the model's total as in rule 4. No part is listed with 0. | Putting the totals in the reply, in order and as text |
 | 13 | No route can store a release of a model in conflict. A release has just its condition's models. Each has a part, and the lines that it had at `base`. No revision, line or conflict changes. | That a valid release is accepted, and which refusal comes first. The author's role is checked on every write. |
+| 14 | No route can change or remove a withdrawal, or store one of an unknown release. Saving one is refused just when the release is already withdrawn. A plan never draws on a withdrawn release, unless it names one from before the withdrawal. The default release that's worked out is the latest that stands. | Showing `withdrawn` and the default `release` in replies, and retries. The author's role is checked on every write. |
+| 15 | Saving a withdrawal changes no other table. No route can store one together with a revision, and no line or conflict changes without one. | |
+| 16 | Models that the withdrawn release doesn't cover keep their releases, and a plan of them gets the same total of every part, whether or not it names a release. | |
 
 **Proved for every route,** including any that's added later, and also checked on every write:
 - Lines change only in the models that the new revision covers.
 - A model that an edit is held back from is stored as waiting and keeps its parts, and no other
   model is made to wait.
 - A model leaves a conflict only by a settlement for it.
-- Stored models, revisions, history and releases are never edited or removed.
+- Stored models, revisions, history, releases and withdrawals are never edited or removed.
 - A release takes the next number and the latest revision, and has no model that's in conflict.
 
 **Also proved:** which models a replacement would affect, and which lines of a conflict are in
@@ -225,8 +252,8 @@ proved of a new store and of every change, but isn't checked as the server runs,
 data that an earlier version of the service saved.
 
 **The tests** compare the server with a plain list for each model, over random edits, fractions,
-settlements, stale requests, previews, conflicts' pages, missed edits, new models, releases and
-plans. They check who may change whose role, over random restarts and appointments. They also race
-edits, settlements and releases, crash the server and fail its disk, break each rule on the data on
-purpose, and run the built program on the largest list and the largest plan. They limit the work of
-showing a conflict whose models all differ, or that has missed thousands of changes.
+settlements, stale requests, previews, conflicts' pages, missed edits, new models, releases,
+withdrawals and plans. They check who may change whose role, over random restarts and appointments.
+They also race edits, settlements, releases and withdrawals, crash the server and fail its disk, break
+each rule on the data on purpose, and run the built program on the largest list and the largest plan.
+They limit the work of showing a conflict whose models all differ, or that has missed thousands of changes.
