@@ -204,26 +204,31 @@ one at a time, and one that needs over 20 s of CPU or 256 MiB of memory is refus
   differs in all 1,024 models is about 200 KB, and adds 6 ms to each start.
 
 ## What's checked, and how
-The numbers are those of the rules in NOTES.md.
+NOTES.md gives each rule in full, under the same number.
 
 | Rule | Proved | Only tested |
 |-|-|-|
-| 1 | A condition selects exactly the models that it covers, and is refused just when it has an unknown option. Each change does what its `op` says to the models that both the edit's condition and its own cover, and nothing to the others. A saved edit leaves the parts of every model outside its condition alone, and puts none of them in conflict. | Reading a request's JSON, that a draft makes all of its changes in order, and which changes are refused |
-| 2 | A model conflicts exactly when some line can't satisfy both sides, or one side adds a line to an assembly that the other removes. So it's always a model that both affect. The sides are the edit's draft and the latest list, each compared with the list as it was at the edit's `base`. | Refusing an edit to models that are newer than its `base` |
-| 3 | What's stored is the merge. Each model in the condition gets all that either side changed, or is unchanged and stored as waiting. A settlement ends the wait for just its models, and is never made for one whose parts differ from those at its `base`. Keeping `current` changes no parts. Keeping `proposed` gives those models all of the held edit, and other edits lose only what's in a disputed line or assembly. A merge or a settlement never gives a line a part or a quantity that neither side has. | That a held edit is drafted again just as it was the first time, and that a valid edit or settlement is accepted |
-| 4 | Each total of a tree is the exact sum, over the part's lines, of its quantity times those of the assemblies above it. Given rule 7, no line drops out of it. | Putting the latest tree's totals in the reply, as text |
-| 5 | The model that's looked up has the options that were asked for. Its parts are called complete, and their export succeeds, exactly when no stored conflict has it. A new model that's `like` another gets just the lines of an older one that isn't in conflict. | Which model that is, and refusing new models that need a `like` |
-| 6 | Nothing. Every write is checked for its author's role, and saves nothing if that fails. | Who may read what |
-| 7 | No route can store a line outside an assembly, so there's none at any revision. | |
-| 8 | Saving a revision leaves the list at each earlier one as it was. | The pages of `GET /lines` and `GET /revisions/:id` |
-| 9 | The rank that's worked out for a new `ADMIN_NAME` is above every role, and every rank that it's given. | Giving it the members' ranks, and who may change whose role |
-| 10 | The edits that are found are exactly those that were missed, in order, each with just the models that missed it. No route can store a settlement that keeps `proposed` unless its `despite` has them all for its models. One that has them all isn't refused as `missed`. | Showing them on the page and in the refusal, and the order of refusals |
-| 11 | No route changes a stored release, or the list at an earlier revision, or backdates a withdrawal. So the same builds and named release find the same releases, and get the same total of every part, after any number of changes, including withdrawals. | That the request's `release` is the one used |
-| 12 | A model's lines come from the latest release, up to the plan's, that covers it and isn't passed over, and the plan is refused just when a model has none. Each total is the exact sum, over the builds, of the units times the model's total as in rule 4. No part is listed with 0. | Putting the totals in the reply, in order and as text |
-| 13 | No route can store a release of a model in conflict. A release has just its condition's models. Each has a part, and the lines that it had at `base`. No revision, line or conflict changes. | That a valid release is accepted, and which refusal comes first. The author's role is checked on every write. |
-| 14 | No route can change or remove a withdrawal, or store one of an unknown release. Saving one is refused just when the release is already withdrawn. A plan never draws on a withdrawn release, unless it names one from before the withdrawal. The default release that's worked out is the latest that stands. | Showing `withdrawn` and the default `release` in replies, and retries. The author's role is checked on every write. |
-| 15 | Saving a withdrawal changes no other table. No route can store one together with a revision, and no line or conflict changes without one. | |
-| 16 | Models that the withdrawn release doesn't cover keep their releases, and a plan of them gets the same total of every part, whether or not it names a release. | |
+| 1. An edit stays in its condition | A condition selects exactly the models that it covers, and is refused just when it has an unknown option. Each change does what its `op` says to the models that both the edit's condition and its own cover, and nothing to the others. A saved edit leaves the parts of every model outside its condition alone, and puts none of them in conflict. | Reading a request's JSON, that a draft makes all of its changes in order, and which changes are refused |
+| 2. Edits conflict only where they clash | A model conflicts exactly when some line can't satisfy both sides, or one side adds a line to an assembly that the other removes. So it's always a model that both affect. The sides are the edit's draft and the latest list, each compared with the list as it was at the edit's `base`. | Refusing an edit to models that are newer than its `base` |
+| 3. No edit is lost | What's stored is the merge. Each model in the condition gets all that either side changed, or is unchanged and stored as waiting. A settlement ends the wait for just its models, and is never made for one whose parts differ from those at its `base`. Keeping `current` changes no parts. Keeping `proposed` gives those models all of the held edit, and other edits lose only what's in a disputed line or assembly. A merge or a settlement never gives a line a part or a quantity that neither side has. | That a held edit is drafted again just as it was the first time, and that a valid edit or settlement is accepted |
+| 4. Totals are exact | Each total of a tree is the exact sum, over the part's lines, of its quantity times those of the assemblies above it. Given rule 7, no line drops out of it. | Putting the latest tree's totals in the reply, as text |
+| 5. A conflict stops an export | The model that's looked up has the options that were asked for. Its parts are called complete, and their export succeeds, exactly when no stored conflict has it. A new model that's `like` another gets just the lines of an older one that isn't in conflict. | Which model that is, and refusing new models that need a `like` |
+| 6. Who edits and settles | Nothing. Every write is checked for its author's role, and saves nothing if that fails. | Who may read what |
+| 7. Lines keep their assemblies | At every revision, each line is at the top of the list or in an assembly that its model has. No route can store one that isn't. | |
+| 8. The past never changes | Saving a revision leaves the list at each earlier one as it was. | The pages of `GET /lines` and `GET /revisions/:id` |
+| 9. Anyone's access can be ended | The rank that's worked out for a new `ADMIN_NAME` is above every role, and above each rank that it's compared with. | That it's compared with every member's, and who may change whose role |
+| 10. The lead names missed edits | The edits that are found are exactly the missed edits, as defined above, in order, each with just the models that missed it. No route can store a settlement that keeps `proposed` unless its `despite` has them all for its models. One that has them all isn't refused as `missed`. Settlements don't count as missed edits, so restoring an assembly can still drop a line that an earlier settlement put in it. | Showing them on the page and in the refusal, and the order of refusals |
+| 11. A release never changes | No route changes a stored release, or the list at an earlier revision, or backdates a withdrawal. So plans that ask for the same `builds` and `release` get the same total of every part, whatever is saved between them, even a withdrawal. A plan that leaves `release` out isn't covered (see below). | That the request's `release` is the one used |
+| 12. A plan's totals are exact | A model's lines come from the latest release, up to the plan's, that covers it and isn't passed over as withdrawn. Totaling fails just when a model has none. Each total is the exact sum, over the builds, of the units times the model's total as in rule 4. No part is listed with 0. | Putting the totals in the reply, in order and as text |
+| 13. Only a lead releases, and never in a conflict | No route can store a release of a model in conflict. A release has just its condition's models. Each has a part, and the lines that it had at `base`. No revision, line or conflict changes. | That a valid release is accepted, and which refusal comes first. The author's role is checked on every write. |
+| 14. Only a lead withdraws, and for good | No route can change or remove a withdrawal, or store one of an unknown release. Neither an edit nor a conflict stops a withdrawal, and a release can't be withdrawn twice. A plan never draws on a withdrawn release, unless its `release` or `since` was made before the withdrawal. The default `release` is worked out as the latest that stands. | Showing `withdrawn` and the default `release` in replies, 404 for an unknown release, and retries. The author's role is checked on every write. |
+| 15. A withdrawal changes no line or conflict | Saving a withdrawal changes no model, line, conflict or release. No route can store a withdrawal together with a revision, and lines and conflicts change only with a revision. | |
+| 16. A withdrawal leaves other models alone | Models that the withdrawn release doesn't cover keep their releases, and a plan of them gets the same total of every part, whether or not it names a release. | |
+
+**The `release` in a reply doesn't always identify its parts.** If an older release is withdrawn while
+a later one stands, a plan with no `release` reports the later number until the next release. Passing
+that number back as `release` or `since` uses the withdrawn parts, so `differences` can show a change
+that never happened, or a rise as a fall. No proof rules that out, and REVIEWS.md has an example.
 
 **Proved for every route,** including any that's added later, and also checked on every write:
 - Lines change only in the models that the new revision covers.
@@ -241,15 +246,16 @@ proved which models are in each source, which are `edited` or `unsettled`, and t
 exactly when none is in conflict. So is which parts differ between two plans, and by how much.
 Passing `since` to that, and putting those in the reply, are only tested.
 
-**Where the proofs stop.** They take the store's word for its tables, and say nothing of a change
-that panics, which saves nothing. They know a model by its number, and it's only tested that each
-number keeps its capacity, voltage and finish. It's also only tested that a route passes its request
-to the proved code and sends back the answer, though an export is proved never to send an incomplete
-list.
+**Where the proofs stop.** They take the store's word for its tables. They say nothing of a request
+that panics, or runs out of time or memory, though a change that does saves nothing. They know a
+model by its number, and it's only tested that each number keeps its capacity, voltage and finish.
+It's also only tested that a route passes its request to the proved code and sends back the answer,
+though an export is proved never to send an incomplete list.
 
-Rule 7, copying a model and whatever reads an earlier revision, as a plan does, rest on `State.is_valid`. That's
-proved of a new store and of every change, but isn't checked as the server runs, so it's assumed of
-data that an earlier version of the service saved.
+The proofs of rule 7, of copying a model and of whatever reads an earlier revision, as a plan does,
+need the stored data to be consistent (`State.is_valid`). It's proved that a new store is, and that
+every change keeps it so. That isn't checked as the server runs, so it's assumed of data that an
+earlier version of the service saved.
 
 **The tests** compare the server with a plain list for each model, over random edits, fractions,
 settlements, stale requests, previews, conflicts' pages, missed edits, new models, releases,
