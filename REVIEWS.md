@@ -66,3 +66,53 @@ and a model with no lines exports as complete.
   the deepest list, on one with 9,900 assemblies, and from 1,024 releases. It took 21 s from 256
   releases that each changed every line, and never got 507. A conflict's page of about 200,000
   disputes took under 1 s, and was 59 MB.
+
+## 2027-01-07, at c588b43 (a second look: held edits, accounts, pages and old data)
+No new bug was found. The code hasn't changed since the review above, so its bug and its two gaps are
+still open. There are three more gaps for the owner, worst first. All were seen on the built server,
+and start from the same revision 2.
+
+### For the owner to decide
+1. **Accepting a held edit brings back a quantity that was corrected while it waited.**
+   - Revision 3, for 12k, sets `fan/screws` to 6. Revision 4, for all three and from base 2, sets it
+     to 8, and sets `gas` to 85 by a slip. It's merged for 9k and 18k, and held for 12k.
+   - Revision 5, for all three and from base 4, sets `gas` back to 0.85.
+   - Conflict 4's `missed` is empty, and its one dispute is over `fan/screws`. Nothing on the page
+     mentions revision 5. Keeping `proposed` needs no `despite`.
+   - 12k then exports R32 85 as complete. Once it's released, the plan gets R32 3485 and no warning,
+     where the engineers' last word gives 119.
+
+   Only putting back the very same quantity goes unseen, and that's the usual way to correct a slip.
+   Setting `gas` to 0.86 shows as a dispute, and undoing a replacement or an added line gets 409
+   `missed`. An assembly's quantity goes unseen too. It follows the owner's definition of a missed
+   edit, and NOTES.md's "Setting what a line already held". But it's the harm that `missed` is there to
+   stop. Should an edit also be missed if it sets a quantity that keeping `proposed` would change?
+2. **An edit that's saved just after a settlement passes the settled model by.** Revision 3 is as
+   above. Revision 4, from base 2, sets `fan/screws` to 8 and adds `heater`, and is held for 12k. The
+   lead keeps `proposed` (revision 5). Revision 6, for all three and from base 4, adds `heater/cutout`.
+   Nothing is held, and 12k exports as complete with no cutout. The only sign is that the reply's
+   `changed` leaves out 12k. Saved before the settlement, the same edit would have stopped the lead as
+   `missed`. "An edit covers the lines that its author saw" allows it. Should it be held or `stale`
+   for a model that was waiting at its `base`, and has been given the held edit since?
+3. **Moving a line undoes its simultaneous removal.** Revision 3 removes `fan/screws`. Revision 4,
+   from base 2, removes it too, and adds `screws` M4 ×8. They merge, and 9k exports M4 8 as complete.
+   NOTES.md allows it, but README.md warns only of two moves. Is this accepted along with those?
+
+### What else was tried, and was right
+- **Merges.** 50,000 random steps against a separate model of README.md's and NOTES.md's rules, with
+  names that begin alike (`a`, `a-`, `a.b`). It checked refusals, who is held, each page's disputes,
+  `against` and `missed`, partial settlements, copied models, previews and the list at past revisions.
+- **Accounts.** Odd names, and those that differ only in case or in how an accent is written. A new
+  password ends the other sessions, and a restart doesn't put `ADMIN_PASSWORD` back. A stranger can
+  join as `rооt` with Cyrillic letters, and looks like `root` in `GET /members`, but is only a visitor.
+- **Pages.** 547 members, 450 conflicts, 450 releases, and 15,000 lines before and after nearly all
+  were removed. Names of 64 characters, paths of 512 bytes, and a retried reply of 239 KB.
+- **Old data,** from the builds at 6450d09, 48b79b1 and 72f98ec. Lines, revisions, an open conflict,
+  sessions and an `Idempotency-Key` all carried over, and a new `ADMIN_NAME` outranked the old admin.
+- **Callers at once.** Six opposed settlements and two copies of that model: one settlement was made,
+  and the copy had its parts. With 19,620 lines and 40 callers, no total, edit or page failed.
+- **The limits.** A conflict with 20,000 missed edits, and a list with 475,000 removed lines, each
+  answered in under 1 s. The slowest was 1,000 new quantities for lines that differ in all 1,024
+  models: 10 to 11 s each to save, read and settle. A held edit that would overfill the list can be read
+  and dropped, and accepting it gets 409 or 413. With memory nearly full, a large edit got 503, and a
+  withdrawal and a restart still worked.
