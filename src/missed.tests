@@ -3,7 +3,8 @@ import json
 import tasks
 import server/scenarios { kill, Reply, start, TestClient }
 import ./scenes {
-  all_models, left_out, only_12k, send_edit, send_settlement, set_screws, with_server,
+  all_models, left_out, only_12k, send_edit, send_settlement, set_gas, set_screws, with_server,
+  with_three_models,
 }
 
 with scenarios
@@ -17,6 +18,8 @@ const cutout = `{"op":"add_part","line":"heater/cutout","part":"C1","quantity":1
 fn set_blades(quantity: Int) -> Text {
   "\{'op':'set_quantity','line':'fan/blade','quantity':{quantity}}"
 }
+
+fn set_fans(quantity: Int) -> Text { "\{'op':'set_quantity','line':'fan','quantity':{quantity}}" }
 
 fn swap(part: Str, by: Str, more: Str = "") -> Text {
   "\{'op':'replace','part':'{part}','by':'{by}'{more}}"
@@ -188,5 +191,43 @@ test "an edit that races a settlement is either named as missed, or saved after 
     } else {
       expect replies[0].int_at("revision") == 5 and replies[1].int_at("revision") == 6
     }
+  })
+}
+
+// Revision 4 sets the gas to 85 by a slip, and is held for 12k over its screws.
+fn hold_slip(lead: TestClient) {
+  save(lead, [set_screws(6)], only_12k)
+  save(lead, [set_screws(8), set_gas("85")], base: 2)
+}
+
+test "a correction to a quantity that the held edit changes is missed" {
+  with_three_models(team => {
+    lead = team.lead
+    hold_slip(lead)
+    expect missed_in(lead.get("/conflicts/4")).is_empty()
+    save(lead, [set_gas("0.85")])
+    expect missed_in(lead.get("/conflicts/4")) == ["5 12k"]
+    expect left_out(accept(lead, 4, 5)) == [5]
+    expect accept(lead, 4, 5, [5]).status() == 201
+    expect exported(lead, "12k") == "M4 16, R32 85"
+  })
+}
+
+test "so is an assembly's, but not one for another model, a disputed line or an unchanged one" {
+  with_three_models(team => {
+    lead = team.lead
+    save(lead, [set_screws(6)], only_12k)
+    save(lead, [set_screws(8), set_fans(20)], base: 2)
+    save(lead, [set_fans(2)], only_9k)
+    save(lead, [set_screws(7), set_gas("0.9")])
+    expect missed_in(lead.get("/conflicts/4")).is_empty()
+    save(lead, [set_fans(2)])
+    expect missed_in(lead.get("/conflicts/4")) == ["7 12k"]
+
+    kill()
+    start([])
+    expect missed_in(lead.get("/conflicts/4")) == ["7 12k"]
+    expect send_settlement(lead, 4, 7, all_models, "current").status() == 201
+    expect exported(lead, "12k") == "M4 14, R32 0.9"
   })
 }

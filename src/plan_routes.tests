@@ -4,7 +4,7 @@ import tasks
 import server/scenarios { kill, Reply, start, TestClient }
 import ./scenes {
   all_models, member, only_12k, only_18k, only_9k, refusal, send_edit, send_release,
-  send_settlement, send_withdrawal, set_screws, Team, with_three_models,
+  send_settlement, send_withdrawal, set_gas, set_screws, Team, with_three_models,
 }
 
 with scenarios
@@ -39,10 +39,6 @@ fn differences(reply: Reply) -> Text {
 }
 
 const both = `[{"capacity":["9k","12k"]}]`
-
-fn set_gas(quantity: Str) -> Text {
-  `{"op":"set_quantity","line":"gas","quantity":` + quantity + "}"
-}
 
 // Runs a scene that starts with release 1 of every model.
 fn with_release(scene: fn(Team)) {

@@ -77,6 +77,10 @@ pub fn set_screws(quantity: Int) -> Text {
     .finish()
 }
 
+pub fn set_gas(quantity: Str) -> Text {
+  `{"op":"set_quantity","line":"gas","quantity":` + quantity + "}"
+}
+
 // Each model's total of its first part, which is its screws, or "held" if it can't be exported.
 pub fn exported_screws(buyer: TestClient) -> List<Text> {
   model_paths[..].map(path => {
