@@ -25,6 +25,17 @@ pub spec fn has_part(item: Item?, part: PartNumber) -> Bool {
   item is some(:part(used)) and used.part == part
 }
 
+// Whether a line is there before and after, and its quantity isn't the same.
+pub spec fn has_other_quantity(before: Item?, after: Item?) -> Bool {
+  match (before, after) {
+    (some(:part(was)), some(:part(now))) => was.quantity != now.quantity
+    (some(:assembly(was)), some(:assembly(now))) => was.quantity != now.quantity
+    (some(:part(used)), some(:assembly(held))) | (some(:assembly(held)), some(:part(used))) =>
+      used.quantity.units != held.quantity * 1_000_000
+    else => false
+  }
+}
+
 pub data Variant { models: Models, item: Item }
 
 fn are_apart(a: Variant, b: Variant) -> Bool {

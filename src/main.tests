@@ -29,6 +29,7 @@ data World {
   withdrawn: List<Int> = [],
   withdrawn_at: List<List<Int>> = [],
   orders: List<Order> = [],
+  draw_step: fn(edit Rng) -> Step,
 }
 
 fn World.head(self) -> Int { @revisions.size - 1 }
@@ -100,6 +101,20 @@ fn some_step(edit rng: Rng) -> Step {
   }
 }
 
+// Most of these keep the list full, and set one of three quantities, so edits often meet, undo one
+// another and put back what a line had.
+fn some_crowded_step(edit rng: Rng) -> Step {
+  (path, quantity) = (some_path(edit rng), (1 + rng.below(3)) * plain.one)
+  is_assembly = plain.paths.any(inner => inner.starts_with("{path}/")) == (rng.below(8) > 0)
+  match rng.below(12) {
+    0..=4 =>
+      :add(path, Entry { part: if is_assembly { "" } else { parts[rng.below(3)] }, quantity })
+    5..=8 => :set_quantity(path, quantity)
+    9..=10 => :replace(some_swap(edit rng))
+    else => :remove(path)
+  }
+}
+
 // JSON is written with ' for " here, so that it can be interpolated.
 fn object_of(fields: Str, when: List<Clause>?) -> Text {
   narrowing = when.map(condition => ",'when':{json.encode(condition)}") else ""
@@ -141,7 +156,7 @@ fn World.try_edit(edit self, edit rng: Rng, engineer: TestClient) {
   var ours = copy @revisions[base], sent = List<Text>(), first_refused: Int? = none
   var asked = List<Asked>()
   for _ in 0..1 + rng.below(6) {
-    (step, narrowed) = (some_step(edit rng), @some_narrowing(edit rng))
+    (step, narrowed) = (@draw_step(edit rng), @some_narrowing(edit rng))
     var tried = copy ours, effects = List<plain.Effect>()
     for id in ids {
       if plain.covers(narrowed else when, id) { effects.push(plain.apply(edit tried[id], step)) }
@@ -532,19 +547,22 @@ fn World.check(self, edit rng: Rng, buyer: TestClient) {
   expect listed.json_at("parts") == "[{totals.join(",")}]"
 }
 
+// Adds the first four models.
+fn start_world(lead: TestClient, take draw_step: fn(edit Rng) -> Step) -> World {
+  range = `{"capacity":["9k","12k"],"voltage":["115V","230V"],"finish":["white"]}`
+  expect lead.post("/models", range).status() == 201
+  World {
+    revisions: List.filled(2, List.filled(catalog.size, Sheet())),
+    added_in: Map.of([0, 1, 2, 3], id => (id, 1)),
+    draw_step,
+  }
+}
+
 test "the server agrees with a plain list for each model" (seed: u64) with scenarios {
   set_time_limit(120s)
   with_server(() => {
     lead = member("lee", :lead)
-    expect lead.post(
-      "/models",
-      `{"capacity":["9k","12k"],"voltage":["115V","230V"],"finish":["white"]}`,
-    ).status() == 201
-    var rng = random.new(seed)
-    var world = World {
-      revisions: List.filled(2, List.filled(catalog.size, Sheet())),
-      added_in: Map.of([0, 1, 2, 3], id => (id, 1)),
-    }
+    var rng = random.new(seed), world = start_world(lead, some_step)
 
     for _ in 0..150 {
       match rng.below(100) {
@@ -563,5 +581,19 @@ test "the server agrees with a plain list for each model" (seed: u64) with scena
       if rng.below(8) == 0 { world.withdraw(edit rng, lead) }
       if rng.below(2) == 0 { world.check_plan(edit rng, lead) }
     }
+  })
+}
+
+test "it agrees on what's missed when edits and settlements crowd together" (seed: u64)
+    with scenarios {
+  set_time_limit(120s)
+  with_server(() => {
+    lead = member("lee", :lead)
+    var rng = random.new(seed), world = start_world(lead, some_crowded_step)
+    for _ in 0..400 {
+      if rng.below(2) == 0 { world.settle(edit rng, lead) } else { world.try_edit(edit rng, lead) }
+    }
+
+    world.check(edit rng, lead)
   })
 }

@@ -1,7 +1,7 @@
 // Finds the edits that a held edit has missed. Its lines aren't in the list while it waits, so what
 // other edits ask of them leaves no trace in a merge, and has to be read from those edits' changes.
 import ./changes { Change, Replace }
-import ./line { has_part, Line, PartNumber }
+import ./line { has_other_quantity, has_part, Line, PartNumber }
 import ./merge { lists, Versions }
 import ./models { ModelId, Models }
 import ./range { Range }
@@ -25,6 +25,12 @@ spec fn puts(
     and not has_part(versions.current.at(path, model), part)
 }
 
+// Whether it would change a line's quantity, with no dispute to show that to the lead.
+spec fn recounts(versions: Versions, models: Models, path: Str, model: ModelId) -> Bool {
+  has_other_quantity(versions.current.at(path, model), versions.overruled(path, model, models))
+    and not versions.is_disputed(path, model)
+}
+
 spec fn adds_around(versions: Versions, models: Models, path: Str, model: ModelId) -> Bool {
   any root: Text {
     tree.lies_within(path, root) and adds(versions, models, root, model)
@@ -36,7 +42,8 @@ spec fn passes_over(versions: Versions, models: Models, change: Change, model: M
   match change {
     :add_assembly(new) => adds_around(versions, models, new.line, model)
     :add_part(new) => adds_around(versions, models, new.line, model)
-    :set_quantity(set) => adds_around(versions, models, set.line, model)
+    :set_quantity(set) =>
+      adds_around(versions, models, set.line, model) or recounts(versions, models, set.line, model)
     :remove(removal) => adds_around(versions, models, removal.line, model)
       and not versions.is_disputed(removal.line, model)
     :replace(replacement) => any path: Text {

@@ -167,6 +167,11 @@ pub fn has_missed(step: Step, base: Sheet, ours: Sheet, theirs: Sheet) -> Bool {
   accepted = overrule(base, ours, theirs)
   match step {
     :remove(path) if is_disputed(path, base, ours, theirs) => false
+    :set_quantity(path, _)
+      if theirs.has(path)
+        and accepted.has(path)
+        and accepted[path].quantity != theirs[path].quantity
+        and not is_disputed(path, base, ours, theirs) => true
     :add(path, _) | :set_quantity(path, _) | :remove(path) =>
       accepted.any((added, _) => not theirs.has(added) and is_inside(path, added))
     :replace(swap) => accepted.any((path, entry) => {
