@@ -37,7 +37,7 @@
 
 ## Other rules
 - Setting what a line already held at the edit's base doesn't affect that model, so it neither
-  conflicts with another edit nor undoes one.
+  conflicts with another edit nor undoes one. A held edit can still miss it.
 - Removing an assembly is compatible with removing something inside it. It conflicts with adding or
   changing something inside it, unless the assembly has been added again.
 - Two engineers who add the same item under the same path get one line.
@@ -55,7 +55,8 @@
   assembly as its author drafted it. The lead is told of those edits as `missed`.
 - A change is missed for what it asks, even if it changed nothing or was undone later. A settlement
   is never missed, so nor is an edit that was held before the `base` and accepted after it.
-- Turning a line from a part into an assembly, or back, doesn't count as adding it.
+- Turning a line from a part into an assembly, or back, doesn't count as adding it. It counts as
+  changing its quantity if the two numbers differ, and removing a line doesn't.
 - An edit is refused with 409 `stale` if it covers a model that was added after its `base`.
 - A model in conflict can't be copied to make a new one.
 - A change is refused if it covers no model, or adds a line that one of its models already has. The

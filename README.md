@@ -87,9 +87,11 @@ first, and then keep `current`.
 
 **Missed edits.** Other edits don't reach the lines that wait in a held one. So every page of a
 conflict lists, as `missed`, each other edit since the held one's `base`, whether merged, held or
-dropped, that covers an unsettled model and does either of these:
+dropped, that covers an unsettled model and does any of these:
 - It adds, sets the quantity of or removes a line that keeping `proposed` would now add to that
   model, or any path inside one. Removing the very line that's in dispute doesn't count.
+- It sets the quantity of a part or an assembly whose quantity keeping `proposed` would now change,
+  unless that line is in dispute for that model.
 - It replaces a part that keeping `proposed` would now put on a line that doesn't hold it, and has
   no `line`, or has that one or an assembly around it.
 

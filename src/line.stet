@@ -21,6 +21,13 @@ pub Item is Json { tag = :member("type") }
 
 pub fn is_assembly(item: Item?) -> Bool { item is some(:assembly(_)) }
 
+fn Item.millionths(self) -> Int {
+  match self {
+    :assembly(held) => held.quantity * 1_000_000
+    :part(used) => used.quantity.units
+  }
+}
+
 pub spec fn has_part(item: Item?, part: PartNumber) -> Bool {
   item is some(:part(used)) and used.part == part
 }
@@ -216,6 +223,13 @@ fn Line.models_holding(self, item: Item) -> Models {
   @models_where(held => held == item)
 }
 
+// The models that have this line, in another quantity than the item's.
+fn Line.models_unlike(self, item: Item) -> Models {
+  claim every model: ModelId { result.has(model) == has_other_quantity(item, @at(model)) }
+
+  @models_where(held => held.millionths() != item.millionths())
+}
+
 fn Line.models_where(self, test: fn(Item) -> Bool) -> Models {
   var found = Models.empty()
   for variant in @variants {
@@ -280,6 +294,27 @@ pub fn Line.differences(self, other: Line) -> Models {
 
     same = other.models_holding(variant.item)
     differing = differing.union(variant.models.without(same))
+  }
+
+  differing
+}
+
+// The models that have both lines, in different quantities.
+pub fn Line.quantity_differences(self, other: Line) -> Models {
+  claim every model: ModelId {
+    result.has(model) == has_other_quantity(@at(model), other.at(model))
+  }
+
+  var differing = Models.empty()
+  if self == other { return differing }
+  for at, variant in @variants {
+    invariant every model: ModelId {
+      differing.has(model)
+        == (has_other_quantity(@at(model), other.at(model))
+          and any i in 0..at { @variants[i].models.has(model) })
+    }
+
+    differing = differing.union(variant.models.intersection(other.models_unlike(variant.item)))
   }
 
   differing

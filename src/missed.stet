@@ -167,11 +167,12 @@ fn scopes_since(state: State, base: Int) -> Set<Scope> {
   scopes
 }
 
-// The models in which accepting a held edit adds each line, and puts a part in each scope, and
-// those in which each line is disputed. There may be very many changes, so each is just looked up
-// here.
+// The models in which accepting a held edit adds each line, changes its quantity undisputed, and
+// puts a part in each scope, and those in which each line is disputed. There may be very many
+// changes, so each is just looked up here.
 type Arrivals {
   added: Map<Text, Models>,
+  recounted: Map<Text, Models>,
   placed: Map<Scope, Models>,
   disputed: Map<Text, Models>,
   versions: ProofOnly<Versions>,
@@ -181,6 +182,7 @@ type Arrivals {
   claim every path: Text {
     every model: ModelId {
       lists(@added, path, model) == adds(@versions, @models, path, model)
+        and lists(@recounted, path, model) == recounts(@versions, @models, path, model)
         and lists(@disputed, path, model)
           == (@models.has(model) and @versions.is_disputed(path, model))
     }
@@ -205,13 +207,20 @@ fn arrivals_in(versions: Versions, models: Models, wanted: Set<Scope>) -> Arriva
     and identical(result.wanted, wanted)
 
   disputed = versions.disputes(models)
-  var added = Map<Text, Models>(), placed = Map<Scope, Models>()
+  var added = Map<Text, Models>(), recounted = Map<Text, Models>(), placed = Map<Scope, Models>()
   paths = versions.proposed.lines.keys()
   for at, path in paths {
     invariant every other: Text {
       every model: ModelId {
         lists(added, other, model)
           == (paths[..at].has(other) and adds(versions, models, other, model))
+      }
+    }
+
+    invariant every other: Text {
+      every model: ModelId {
+        lists(recounted, other, model)
+          == (paths[..at].has(other) and recounts(versions, models, other, model))
       }
     }
 
@@ -228,11 +237,14 @@ fn arrivals_in(versions: Versions, models: Models, wanted: Set<Scope>) -> Arriva
       (versions.current.line(path), versions.overrule_line(disputed, path, models))
     new = accepted.models().without(current.models())
     if not new.is_empty() { added[path] = new }
+    changed = current.quantity_differences(accepted).without(disputed.get(path) else Models.empty())
+    if not changed.is_empty() { recounted[path] = changed }
     place_parts(edit placed, wanted, path, current, accepted)
   }
 
   Arrivals {
     added,
+    recounted,
     placed,
     disputed,
     versions: proof_only(versions),
@@ -329,7 +341,8 @@ fn Arrivals.missing(self, change: Change) -> Models {
   match change {
     :add_assembly(new) => @added_around(new.line)
     :add_part(new) => @added_around(new.line)
-    :set_quantity(set) => @added_around(set.line)
+    :set_quantity(set) =>
+      @added_around(set.line).union(@recounted.get(set.line) else Models.empty())
     :remove(removal) =>
       @added_around(removal.line).without(@disputed.get(removal.line) else Models.empty())
     :replace(replacement) => @placed.get(scope_of(replacement)) else Models.empty()
