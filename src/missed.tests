@@ -231,3 +231,32 @@ test "so is an assembly's, but not one for another model, a disputed line or an 
     expect exported(lead, "12k") == "M4 14, R32 0.9"
   })
 }
+
+// For 12k alone, revision 4 adds a guard to the fan and is held, and revision 5 settles that.
+// Revision 6 removes the fan, and revision 7, which was drafted before the settlement, restores it.
+fn hold_fan_without_guard(lead: TestClient, keep: Str) {
+  guard = `{"op":"add_part","line":"fan/guard","part":"G1","quantity":1}`
+  save(lead, [set_gas("0.9")], only_12k)
+  save(lead, [set_gas("0.8"), guard], only_12k, base: 2)
+  expect send_settlement(lead, 4, 4, all_models, keep).int_at("revision") == 5
+  save(lead, [no_fan], only_12k)
+  save(lead, [set_screws(6)], only_12k, base: 4)
+}
+
+test "an edit that was accepted after the held one's base is missed, under its own revision" {
+  with_three_models(team => {
+    lead = team.lead
+    hold_fan_without_guard(lead, "proposed")
+    expect missed_in(lead.get("/conflicts/7")) == ["4 12k"]
+    expect left_out(accept(lead, 7, 7)) == [4] and left_out(accept(lead, 7, 7, [5])) == [4]
+    expect accept(lead, 7, 7, [4]).status() == 201
+    expect exported(lead, "12k") == "M4 12, R32 0.8"
+  })
+}
+
+test "one that was held before that base, and dropped, isn't missed" {
+  with_three_models(team => {
+    hold_fan_without_guard(team.lead, "current")
+    expect missed_in(team.lead.get("/conflicts/7")).is_empty()
+  })
+}
