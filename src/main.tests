@@ -11,6 +11,9 @@ const parts: [Str] = ["P", "Q", "R"]
 
 data Held { conflict: Int, model: Int, base: Int, ours: Sheet }
 
+// A held edit, and the settlement that gave it to its model.
+data Accepted { held: Held, revision: Int }
+
 // A step of a saved edit, for a model that both its own condition and the edit's cover.
 data Asked { revision: Int, model: Int, step: Step }
 
@@ -24,6 +27,7 @@ data World {
   revisions: List<List<Sheet>>,
   added_in: Map<Int, Int>,
   held: List<Held> = [],
+  accepted: List<Accepted> = [],
   asked: List<Asked> = [],
   releases: List<Map<Int, Sheet>> = [],
   withdrawn: List<Int> = [],
@@ -203,14 +207,20 @@ fn World.try_edit(edit self, edit rng: Rng, engineer: TestClient) {
   @asked.append(asked)
 }
 
+// The edits that a model was waiting for at `base`, and has been given since.
+fn World.given_since(self, base: Int, model: Int) -> List<Accepted> {
+  @accepted.filter(one => one.held.model == model and one.held.conflict <= base < one.revision)
+}
+
 // Each edit that a conflict's held edit has missed in any of these models, in order, with those.
 fn World.missed(self, conflict: Int, ids: [Int]) -> List<(Int, List<Int>)> {
   var found = Map<Int, List<Int>>()
   for held in @held.filter(held => held.conflict == conflict and ids.has(held.model)) {
     (base, now) = (@revisions[held.base][held.model], @revisions[@head()][held.model])
+    given = @given_since(held.base, held.model).map(one => one.held.conflict)
     for asked in @asked {
       if asked.model == held.model
-          and asked.revision > held.base
+          and (asked.revision > held.base or given.has(asked.revision))
           and asked.revision != conflict
           and plain.has_missed(asked.step, base, held.ours, now) {
         found.get_or_insert(asked.revision, []).push_unique(held.model)
@@ -301,6 +311,7 @@ fn World.settle(edit self, edit rng: Rng, lead: TestClient) {
     if held.conflict == chosen.conflict and ids.has(held.model) and keep == "proposed" {
       next[held.model] =
         plain.overrule(@revisions[held.base][held.model], held.ours, next[held.model])
+      @accepted.push(Accepted { held, revision: @head() + 1 })
     }
   }
 

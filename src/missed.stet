@@ -53,6 +53,12 @@ spec fn passes_over(versions: Versions, models: Models, change: Change, model: M
   }
 }
 
+// Whether an edit's author couldn't have seen revision `number` in a model: it was saved after
+// their `base`, or the model was waiting for it then, and has been given it since.
+spec fn came_after(state: State, base: Int, number: Int, model: ModelId) -> Bool {
+  base < number or any later in base + 1..state.head() + 1 { state.accepts(later, number, model) }
+}
+
 // Whether revision `number` is an edit that a conflict's held edit has missed in a model.
 pub spec fn is_missed(
   state: State,
@@ -63,7 +69,8 @@ pub spec fn is_missed(
   model: ModelId,
 ) -> Bool {
   opaque
-  state.held_edit(conflict).1.base < number <= state.head()
+  came_after(state, state.held_edit(conflict).1.base, number, model)
+    and number <= state.head()
     and number != conflict
     and state.revisions.row(number) is some(revision)
     and revision.action is :edit_made(made)

@@ -220,6 +220,15 @@ pub spec fn State.is_in_conflict(self, model: ModelId) -> Bool {
   any conflict: Int { @is_waiting(conflict, model) }
 }
 
+// Whether a revision is the settlement that gave a model a conflict's held edit.
+pub spec fn State.accepts(self, revision: Int, conflict: Int, model: ModelId) -> Bool {
+  @revisions.row(revision) is some(made)
+    and made.action is :settlement(settled)
+    and settled.conflict == conflict
+    and settled.keep is :proposed
+    and made.models.has(model)
+}
+
 // The unsettled conflicts that a model is in.
 pub fn State.conflicts_of(self, model: ModelId) -> List<Int> {
   claim result.is_empty() == not @is_in_conflict(model)
