@@ -54,7 +54,7 @@
 - An edit doesn't reach the lines that wait in a held edit, and `proposed` restores a removed
   assembly as its author drafted it. The lead is told of those edits as `missed`.
 - A change is missed for what it asks, even if it changed nothing or was undone later. A settlement
-  is never missed, so nor is an edit that was held before the `base` and accepted after it.
+  is never missed, though the edit that it accepted can be.
 - Turning a line from a part into an assembly, or back, doesn't count as adding it. It counts as
   changing its quantity if the two numbers differ, and removing a line doesn't.
 - An edit is refused with 409 `stale` if it covers a model that was added after its `base`.

@@ -95,6 +95,9 @@ dropped, that covers an unsettled model and does any of these:
 - It replaces a part that keeping `proposed` would now put on a line that doesn't hold it, and has
   no `line`, or has that one or an assembly around it.
 
+An edit that a model was waiting for at that `base`, and has been given since, counts for that model
+too. It's listed by its own revision, and not by its settlement's.
+
 Keeping `proposed` gets 409 `missed` unless `despite` lists all of those revisions for the models
 being settled, as in `"despite":[5,6]`. Other numbers in it are ignored, and the settlement's
 revision shows it. **Nothing is replayed,** so those models are then exported without the missed
@@ -219,7 +222,7 @@ NOTES.md gives each rule in full, under the same number.
 | 7. Lines keep their assemblies | At every revision, each line is at the top of the list or in an assembly that its model has. No route can store one that isn't. | |
 | 8. The past never changes | Saving a revision leaves the list at each earlier one as it was. | The pages of `GET /lines` and `GET /revisions/:id` |
 | 9. Anyone's access can be ended | The rank that's worked out for a new `ADMIN_NAME` is above every role, and above each rank that it's compared with. | That it's compared with every member's, and who may change whose role |
-| 10. The lead names missed edits | The edits that are found are exactly the missed edits, as defined above, in order, each with just the models that missed it. No route can store a settlement that keeps `proposed` unless its `despite` has them all for its models. One that has them all isn't refused as `missed`. Settlements don't count as missed edits, so restoring an assembly can still drop a line that an earlier settlement put in it. | Showing them on the page and in the refusal, and the order of refusals |
+| 10. The lead names missed edits | The edits that are found are exactly the missed edits, as defined above, in order, each with just the models that missed it. No route can store a settlement that keeps `proposed` unless its `despite` has them all for its models. One that has them all isn't refused as `missed`. | Showing them on the page and in the refusal, and the order of refusals |
 | 11. A release never changes | No route changes a stored release, or the list at an earlier revision, or backdates a withdrawal. So plans that ask for the same `builds` and `release` get the same total of every part, whatever is saved between them, even a withdrawal. A plan that leaves `release` out isn't covered (see below). | That the request's `release` is the one used |
 | 12. A plan's totals are exact | A model's lines come from the latest release, up to the plan's, that covers it and isn't passed over as withdrawn. Totaling fails just when a model has none. Each total is the exact sum, over the builds, of the units times the model's total as in rule 4. No part is listed with 0. | Putting the totals in the reply, in order and as text |
 | 13. Only a lead releases, and never in a conflict | No route can store a release of a model in conflict. A release has just its condition's models. Each has a part, and the lines that it had at `base`. No revision, line or conflict changes. | That a valid release is accepted, and which refusal comes first. The author's role is checked on every write. |

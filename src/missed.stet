@@ -107,10 +107,12 @@ pub fn edits(state: State, conflict: Int, versions: Versions, models: Models) ->
   claim every i in 1..result.size { result[i - 1].revision < result[i].revision }
 
   (range, base) = (state.range(), state.held_edit(conflict).1.base)
-  wanted = scopes_since(state, base)
+  given = given_since(state, base)
+  first = min(base + 1, given.keys().min() else base + 1)
+  wanted = scopes_since(state, first - 1)
   arrivals = arrivals_in(versions, models, wanted)
   var found = List<MissedEdit>()
-  for number in base + 1..state.head() + 1 {
+  for number in first..state.head() + 1 {
     invariant every one in found { one.revision < number }
     invariant every other: Int {
       every model: ModelId {
@@ -122,11 +124,43 @@ pub fn edits(state: State, conflict: Int, versions: Versions, models: Models) ->
     if number == conflict { continue }
     revision = state.revisions.get(number) else continue
     :edit_made(made) = revision.action else continue
-    missing = arrivals.missing_any(made.changes, range, revision.models)
+    unseen = if number > base {
+      revision.models
+    } else {
+      revision.models.intersection(given.get(number) else continue)
+    }
+
+    missing = arrivals.missing_any(made.changes, range, unseen)
     if not missing.is_empty() { found.push(MissedEdit { revision: number, models: missing }) }
   }
 
   found
+}
+
+// The models that have been given each held edit since `base`.
+fn given_since(state: State, base: Int) -> Map<Int, Models> {
+  claim every conflict: Int {
+    every model: ModelId {
+      (result.get(conflict) is some(models) and models.has(model))
+        == any later in base + 1..state.head() + 1 { state.accepts(later, conflict, model) }
+    }
+  }
+
+  var given = Map<Int, Models>()
+  accepted = state.accepted_since(base)
+  for at, one in accepted {
+    invariant every conflict: Int {
+      every model: ModelId {
+        (given.get(conflict) is some(models) and models.has(model)) == any i in 0..at {
+          accepted[i].conflict == conflict and accepted[i].models.has(model)
+        }
+      }
+    }
+
+    given[one.conflict] = one.models.union(given.get(one.conflict) else Models.empty())
+  }
+
+  given
 }
 
 // A part, and where a replacement looks for it.

@@ -229,6 +229,48 @@ pub spec fn State.accepts(self, revision: Int, conflict: Int, model: ModelId) ->
     and made.models.has(model)
 }
 
+// A settlement that gave some models a conflict's held edit.
+pub data Acceptance { revision: Int, conflict: Int, models: Models }
+
+// Whether `found` has just the acceptances after `base`, up to `last`.
+spec fn State.are_accepted(self, found: [Acceptance], base: Int, last: Int) -> Bool {
+  (every one in found {
+    base < one.revision <= last and every model: ModelId {
+      one.models.has(model) == @accepts(one.revision, one.conflict, model)
+    }
+  })
+    and every number in base + 1..last + 1 {
+      every conflict: Int {
+        every model: ModelId {
+          if @accepts(number, conflict, model) {
+            any one in found { one.revision == number and one.conflict == conflict }
+          }
+        }
+      }
+    }
+}
+
+// The acceptances that were saved after `base`, oldest first.
+pub fn State.accepted_since(self, base: Int) -> List<Acceptance> {
+  claim @are_accepted(result, base, @head())
+
+  var found = List<Acceptance>()
+  for number in base + 1..@head() + 1 {
+    invariant @are_accepted(found, base, number - 1)
+
+    revision = @revisions.get(number) else continue
+    if revision.action is :settlement(settled) and settled.keep is :proposed {
+      found.push(Acceptance {
+        revision: number,
+        conflict: settled.conflict,
+        models: revision.models,
+      })
+    }
+  }
+
+  found
+}
+
 // The unsettled conflicts that a model is in.
 pub fn State.conflicts_of(self, model: ModelId) -> List<Int> {
   claim result.is_empty() == not @is_in_conflict(model)
