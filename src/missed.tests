@@ -3,8 +3,8 @@ import json
 import tasks
 import server/scenarios { kill, Reply, start, TestClient }
 import ./scenes {
-  all_models, left_out, only_12k, send_edit, send_settlement, set_gas, set_screws, with_server,
-  with_three_models,
+  all_models, left_out, only_12k, refusal, send_edit, send_settlement, set_gas, set_screws,
+  with_server, with_three_models,
 }
 
 with scenarios
@@ -14,6 +14,7 @@ const no_fan = `{"op":"remove","line":"fan"}`
 const heater = `{"op":"add_assembly","line":"heater","quantity":1}`
 const element = `{"op":"add_part","line":"heater/element","part":"H1","quantity":1}`
 const cutout = `{"op":"add_part","line":"heater/cutout","part":"C1","quantity":1}`
+const stale_12k = "409 stale 12k/230V/white"
 
 fn set_blades(quantity: Int) -> Text {
   "\{'op':'set_quantity','line':'fan/blade','quantity':{quantity}}"
@@ -177,7 +178,7 @@ test "an edit that's held or dropped is missed as one that's merged is" {
   })
 }
 
-test "an edit that races a settlement is either named as missed, or saved after it" {
+test "an edit that races a settlement is either named as missed, or refused" {
   with_fans(lead => {
     hold_heater(lead)
     replies = simulate(only: [], () => {
@@ -186,10 +187,11 @@ test "an edit that races a settlement is either named as missed, or saved after 
       })
     })
 
-    if replies[1].int_at("revision") == 5 {
+    if replies[1].status() == 201 {
+      expect replies[1].int_at("revision") == 5
       expect left_out(replies[0]) == [5] and exported(lead, "12k") == "held"
     } else {
-      expect replies[0].int_at("revision") == 5 and replies[1].int_at("revision") == 6
+      expect replies[0].int_at("revision") == 5 and refusal(replies[1]) == stale_12k
     }
   })
 }
@@ -258,5 +260,49 @@ test "one that was held before that base, and dropped, isn't missed" {
   with_three_models(team => {
     hold_fan_without_guard(team.lead, "current")
     expect missed_in(team.lead.get("/conflicts/7")).is_empty()
+  })
+}
+
+test "an edit that's saved just after a settlement is refused, if that would have missed it" {
+  with_three_models(team => {
+    lead = team.lead
+    save(lead, [set_screws(6)], only_12k)
+    save(lead, [set_screws(8), heater], base: 2)
+    expect accept(lead, 4, 4).int_at("revision") == 5
+    expect refusal(send_edit(team.ann, 4, all_models, [cutout])) == stale_12k
+
+    other = send_edit(team.ann, 4, all_models, [set_gas("0.9")])
+    expect other.int_at("revision") == 6 and other.int_at("changed.count") == 3
+    expect send_edit(team.ann, 5, all_models, [cutout]).int_at("revision") == 7
+    expect exported(lead, "12k") == "C1 1, M4 16, R32 0.9"
+  })
+}
+
+test "so is a correction, but only for a model that was given the slip" {
+  with_three_models(team => {
+    hold_slip(team.lead)
+    expect accept(team.lead, 4, 4).int_at("revision") == 5
+    expect refusal(send_edit(team.ann, 4, all_models, [set_gas("0.85")])) == stale_12k
+    expect send_edit(team.ann, 4, only_9k, [set_gas("0.85")]).int_at("revision") == 6
+  })
+}
+
+test "a correction is saved after the lead has kept `current`" {
+  with_three_models(team => {
+    hold_slip(team.lead)
+    expect send_settlement(team.lead, 4, 4, all_models, "current").status() == 201
+    save(team.lead, [set_gas("0.85")], base: 4)
+    expect exported(team.lead, "12k") == "M4 12, R32 0.85"
+  })
+}
+
+test "a late edit that would have made a dispute is held, and one that's wrong is told so first" {
+  with_three_models(team => {
+    hold_slip(team.lead)
+    _ = accept(team.lead, 4, 4)
+    expect refusal(send_edit(team.ann, 4, all_models, [set_gas("0.85"), cutout]))
+      == "422 no_assembly changes[1]"
+    expect send_edit(team.ann, 4, all_models, [set_gas("0.86")]).json_at("in_conflict.when")
+      == only_12k
   })
 }
