@@ -189,6 +189,9 @@ fn World.try_edit(edit self, edit rng: Rng, engineer: TestClient) {
     return
   }
 
+  overtaken = ids.filter(id => @is_overtaken(id, base, ours[id], asked))
+  if not overtaken.is_empty() { return expect_refusal(reply, "409 stale", overtaken) }
+
   expect refusal_in(reply) == ""
   var next = copy @revisions[@head()], in_conflict = List<Int>()
   for id in ids {
@@ -210,6 +213,19 @@ fn World.try_edit(edit self, edit rng: Rng, engineer: TestClient) {
 // The edits that a model was waiting for at `base`, and has been given since.
 fn World.given_since(self, base: Int, model: Int) -> List<Accepted> {
   @accepted.filter(one => one.held.model == model and one.held.conflict <= base < one.revision)
+}
+
+// Whether a new edit would have been missed for a model, if it had been saved just before one of
+// those was accepted.
+fn World.is_overtaken(self, model: Int, base: Int, ours: Sheet, steps: [Asked]) -> Bool {
+  @given_since(base, model).any(one => {
+    before = @revisions[one.revision - 1][model]
+    saved = plain.merge(@revisions[base][model], ours, before) else copy before
+    held_base = @revisions[one.held.base][model]
+    steps.any(asked => {
+      asked.model == model and plain.has_missed(asked.step, held_base, one.held.ours, saved)
+    })
+  })
 }
 
 // Each edit that a conflict's held edit has missed in any of these models, in order, with those.
