@@ -85,37 +85,37 @@ pub fn State.tree_at(self, revision: Int) -> Tree {
   tree
 }
 
-// Some models that are taken from one release, and the revision that it fixed.
-pub data Source { release: Int, revision: Int, models: Models }
+// Some models, as they were at one revision.
+pub data Snapshot { revision: Int, models: Models }
 
 // Whether no model is wanted at two revisions.
-pub spec fn sources_agree(sources: [Source]) -> Bool {
-  every a in sources {
-    every b in sources { a.revision == b.revision or not a.models.overlaps(b.models) }
+pub spec fn snapshots_agree(snapshots: [Snapshot]) -> Bool {
+  every a in snapshots {
+    every b in snapshots { a.revision == b.revision or not a.models.overlaps(b.models) }
   }
 }
 
-pub spec fn State.is_taken_from(self, sources: [Source], path: Str, line: Line) -> Bool {
+pub spec fn State.is_taken_from(self, snapshots: [Snapshot], path: Str, line: Line) -> Bool {
   every model: ModelId {
-    (every source in sources {
-      if source.models.has(model) { line.at(model) == @at_revision(source.revision, path, model) }
+    (every snapshot in snapshots {
+      if snapshot.models.has(model) { line.at(model) == @at_revision(snapshot.revision, path, model) }
     })
-      and (line.at(model) == @at(path, model) or any source in sources { source.models.has(model) })
+      and (line.at(model) == @at(path, model) or any snapshot in snapshots { snapshot.models.has(model) })
   }
 }
 
-// The latest list, with each source's models put back as they were at its revision. It's one tree,
-// so that lines which the sources share are read and totaled once.
-pub fn State.tree_from(self, sources: [Source]) -> Tree {
+// The latest list, with each snapshot's models put back as they were at its revision. It's one tree,
+// so that lines which the snapshots share are read and totaled once.
+pub fn State.tree_from(self, snapshots: [Snapshot]) -> Tree {
   claim every path: Text { @lines.row(path) is not none or not result.lines.has(path) }
-  claim if @is_in_order() and sources_agree(sources) {
-    every path: Text { @is_taken_from(sources, path, result.line(path)) }
+  claim if @is_in_order() and snapshots_agree(snapshots) {
+    every path: Text { @is_taken_from(snapshots, path, result.line(path)) }
   }
 
-  oldest_first = sources.sorted_by(source => source.revision)
-  prove every source in sources { oldest_first.has(source) }
-  prove every source in oldest_first { sources.has(source) }
-  prove if sources_agree(sources) { sources_agree(oldest_first) }
+  oldest_first = snapshots.sorted_by(snapshot => snapshot.revision)
+  prove every snapshot in snapshots { oldest_first.has(snapshot) }
+  prove every snapshot in oldest_first { snapshots.has(snapshot) }
+  prove if snapshots_agree(snapshots) { snapshots_agree(oldest_first) }
   var tree = Tree {}
   for row in @lines.all() {
     invariant every path: Text {
@@ -124,7 +124,7 @@ pub fn State.tree_from(self, sources: [Source]) -> Tree {
       }
     }
 
-    invariant if @is_in_order() and sources_agree(sources) {
+    invariant if @is_in_order() and snapshots_agree(snapshots) {
       every path: Text {
         _rest.rows_left().has(path) or @is_taken_from(oldest_first, path, tree.line(path))
       }
@@ -137,25 +137,25 @@ pub fn State.tree_from(self, sources: [Source]) -> Tree {
   tree
 }
 
-// The sources are oldest first, so one walk through the line's history serves them all.
-fn State.line_from(self, path: Str, current: CurrentLine, sources: [Source]) -> Line {
-  proved require every i in 0..sources.size {
-    every j in 0..i { sources[j].revision <= sources[i].revision }
+// The snapshots are oldest first, so one walk through the line's history serves them all.
+fn State.line_from(self, path: Str, current: CurrentLine, snapshots: [Snapshot]) -> Line {
+  proved require every i in 0..snapshots.size {
+    every j in 0..i { snapshots[j].revision <= snapshots[i].revision }
   }
 
-  spec is_sound = @is_in_order() and @lines.row(path) == current and sources_agree(sources)
-  claim if is_sound { @is_taken_from(sources, path, result) }
+  spec is_sound = @is_in_order() and @lines.row(path) == current and snapshots_agree(snapshots)
+  claim if is_sound { @is_taken_from(snapshots, path, result) }
 
-  oldest = sources.first() else return current.line
+  oldest = snapshots.first() else return current.line
   if current.revision <= oldest.revision { return current.line }
 
   var line = current.line, done = 0
   for row in @history.all().under(path).after((path, oldest.revision)) {
-    invariant 0 <= done <= sources.size
-    invariant if is_sound { @is_taken_from(sources[..done], path, line) }
-    invariant every i in done..sources.size {
+    invariant 0 <= done <= snapshots.size
+    invariant if is_sound { @is_taken_from(snapshots[..done], path, line) }
+    invariant every i in done..snapshots.size {
       every number: Int {
-        if number > sources[i].revision and @history.row((path, number)) is not none {
+        if number > snapshots[i].revision and @history.row((path, number)) is not none {
           _rest.rows_left().has((path, number))
         }
       }
@@ -164,44 +164,44 @@ fn State.line_from(self, path: Str, current: CurrentLine, sources: [Source]) -> 
     changed_in = row.key().1
     spec first = done
     var models = Models.empty()
-    while done < sources.size and sources[done].revision < changed_in {
-      invariant first <= done <= sources.size
-      invariant every i in first..done { sources[i].revision < changed_in }
+    while done < snapshots.size and snapshots[done].revision < changed_in {
+      invariant first <= done <= snapshots.size
+      invariant every i in first..done { snapshots[i].revision < changed_in }
       invariant every model: ModelId {
-        models.has(model) == any i in first..done { sources[i].models.has(model) }
+        models.has(model) == any i in first..done { snapshots[i].models.has(model) }
       }
 
-      models = models.union(sources[done].models)
+      models = models.union(snapshots[done].models)
       done += 1
     }
 
     prove row.key().0 == path and @history.row((path, changed_in)) == row.value()
     prove every i in first..done {
-      every number in sources[i].revision + 1..changed_in { @history.row((path, number)) is none }
+      every number in snapshots[i].revision + 1..changed_in { @history.row((path, number)) is none }
     }
 
     prove every i in first..done {
       every model: ModelId {
         if is_sound {
-          @at_revision(sources[i].revision, path, model) == row.value().line.at(model)
+          @at_revision(snapshots[i].revision, path, model) == row.value().line.at(model)
         }
       }
     } by {
-      stays_until(self, path, model, sources[i].revision, changed_in - 1)
+      stays_until(self, path, model, snapshots[i].revision, changed_in - 1)
     }
 
     if not models.is_empty() { line.set_from(row.value().line, models) }
-    if done == sources.size { break }
+    if done == snapshots.size { break }
   }
 
-  prove every i in done..sources.size {
+  prove every i in done..snapshots.size {
     every model: ModelId {
-      if sources[i].revision <= @head() {
-        @at_revision(sources[i].revision, path, model) == @at(path, model)
+      if snapshots[i].revision <= @head() {
+        @at_revision(snapshots[i].revision, path, model) == @at(path, model)
       }
     }
   } by {
-    stays_until(self, path, model, sources[i].revision, @head())
+    stays_until(self, path, model, snapshots[i].revision, @head())
   }
 
   line

@@ -4,11 +4,14 @@
 // when that one was made, so that its parts never change. Any other sees them as they stand now.
 import big { Integer, Nat }
 import ./models { ModelId, Models }
-import ./state { Source, sources_agree, State }
+import ./state { Snapshot, snapshots_agree, State }
 import ./totals { amount, Build, total_of }
 import ./tree { Tree }
 
 pub data Unreleased { model: ModelId }
+
+// Some models that are taken from one release, and the revision that it fixed.
+pub data Source { release: Int, revision: Int, models: Models }
 
 spec fn is_passed_over(state: State, number: Int, named: Int?) -> Bool {
   state.withdrawals.row(number) is some(withdrawal)
@@ -194,8 +197,9 @@ pub fn total(state: State, builds: [Build], named: Int?) -> Plan {
   models = Models.of(builds.map(build => build.model))
   prove every model: ModelId { models.has(model) == is_planned(builds, model) }
   sources = sources_of(state, models, named)
-  prove sources_agree(sources)
-  released = state.tree_from(sources)
+  snapshots = sources.map(source => Snapshot { revision: source.revision, models: source.models })
+  prove snapshots_agree(snapshots)
+  released = state.tree_from(snapshots)
   prove if state.is_in_order() {
     every model: ModelId {
       if models.has(model) { is_as_released(state, released, model, named) }
