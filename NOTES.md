@@ -34,6 +34,8 @@
 14. Only a lead withdraws a release, and a withdrawal is never undone.
 15. A withdrawal makes no revision, and changes no line or conflict.
 16. A withdrawal never changes a plan's parts for a model that the withdrawn release doesn't cover.
+17. An edit that's drafted while a model waits, and that keeping `proposed` misses, is either named by
+    the lead or refused.
 
 ## Other rules
 - Setting what a line already held at the edit's base doesn't affect that model, so it neither
@@ -58,6 +60,8 @@
 - Turning a line from a part into an assembly, or back, doesn't count as adding it. It counts as
   changing its quantity if the two numbers differ, and removing a line doesn't.
 - An edit is refused with 409 `stale` if it covers a model that was added after its `base`.
+- A late edit is judged as if it had been merged or held just before the settlement. So one that
+  would have made a dispute there isn't `stale`.
 - A model in conflict can't be copied to make a new one.
 - A change is refused if it covers no model, or adds a line that one of its models already has. The
   whole edit is then refused, and the reply names the change.

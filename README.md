@@ -125,6 +125,11 @@ api /conflicts/7/settlements '{"base":9,"when":[{}],"keep":"current"}'
 api /models/12k/230V/white/export    # has the cutout
 ```
 
+**Late edits.** An edit that's drafted while a model waits may arrive after the lead has kept
+`proposed` for it. If it would have been missed had it been saved just before that settlement, it's
+refused with 409 `stale`, and the reply's `field` names one such model. Read the list again, and send
+it from the new revision. Any other refusal comes first.
+
 **Releases.** A release fixes its models' parts as they are now, and has its own number, from 1. It
 makes no revision, and holds up no edit. It's refused with 422 `no_models` if it covers none, and
 then with 409 if a model's lines differ from those at `base` (`stale`), or it's in a conflict
@@ -229,6 +234,7 @@ NOTES.md gives each rule in full, under the same number.
 | 14. Only a lead withdraws, and for good | No route can change or remove a withdrawal, or store one of an unknown release. Neither an edit nor a conflict stops a withdrawal, and a release can't be withdrawn twice. A plan never draws on a withdrawn release, unless its `release` or `since` was made before the withdrawal. The default `release` is worked out as the latest that stands. | Showing `withdrawn` and the default `release` in replies, 404 for an unknown release, and retries. The author's role is checked on every write. |
 | 15. A withdrawal changes no line or conflict | Saving a withdrawal changes no model, line, conflict or release. No route can store a withdrawal together with a revision, and lines and conflicts change only with a revision. | |
 | 16. A withdrawal leaves other models alone | Models that the withdrawn release doesn't cover keep their releases, and a plan of them gets the same total of every part, whether or not it names a release. | |
+| 17. A missed edit is named or refused | An edit that's saved before the settlement is named, by rule 10. | That one which is saved after it is refused, just when it would have been missed |
 
 **The `release` in a reply doesn't always identify its parts.** If an older release is withdrawn while
 a later one stands, a plan with no `release` reports the later number until the next release. Passing

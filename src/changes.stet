@@ -45,6 +45,17 @@ fn Change.when(self) -> Condition? {
   }
 }
 
+// A change reaches no line outside this one. It's none for a replacement that's made everywhere.
+pub fn Change.line(self) -> Str? {
+  match self {
+    :add_assembly(add) => add.line
+    :add_part(add) => add.line
+    :set_quantity(set) => set.line
+    :replace(replace) => try replace.line
+    :remove(remove) => remove.line
+  }
+}
+
 // Whether a change's own `when` lets it reach a model.
 pub spec fn Change.covers(self, range: Range, model: ModelId) -> Bool {
   match self {
@@ -131,6 +142,23 @@ pub fn draft(base: Tree, range: Range, models: Models, changes: [Change]) -> Tre
   for index, change in changes {
     make(edit drafted, range, models, change) catch Reason(reason) {
       fail Refused { index, reason }
+    }
+  }
+
+  drafted
+}
+
+// A saved edit's draft for some of its models, from an excerpt of its base that has each line that
+// it names.
+pub fn redraft(excerpt: Tree, range: Range, models: Models, changes: [Change]) -> Tree {
+  var drafted = copy excerpt
+  for change in changes {
+    make(edit drafted, range, models, change) catch e {
+      match e {
+        // It was made only in other models or lines.
+        Reason(:no_models | :no_assembly | :no_line | :part_not_used) => {}
+        else => panic("a saved edit can't be drafted")
+      }
     }
   }
 

@@ -6,12 +6,13 @@ import server/saved_state { Tx }
 import server/verbs { Verbs }
 import ./changes { Change, Refused }
 import ./line { Item }
-import ./merge { keeps, Versions }
-import ./models { ModelId }
+import ./merge { keeps, Merged, Versions }
+import ./models { ModelId, Models }
+import ./overtaken { Pending }
 import ./range { Condition, Described, UnknownOption }
 import ./refusals
 import ./roles { Buyer, Engineer }
-import ./state { database, Edit, Revision, State, TreeFull }
+import ./state { database, Edit, is_too_long, Revision, State, TreeFull }
 
 // For any route that takes a condition, which may name every model one by one.
 pub const max_body = 1 << 20
@@ -89,6 +90,7 @@ fn save_edit(edit state: State, tx: Tx, new: NewEdit) -> EditMade {
   spec before = old state
   spec range_before = before.range()
   claim if succeeds and before.is_valid() { state.is_valid() }
+  claim if succeeds { state.keeps_rows_of(before) }
 
   // A model outside the edit's condition keeps its parts, and isn't held up.
   claim if succeeds {
@@ -141,7 +143,7 @@ fn save_edit(edit state: State, tx: Tx, new: NewEdit) -> EditMade {
     fail error.conflict("the edit covers models that were added after its base", code: "stale")
   }
 
-  merged = state.versions(new.base, models, new.changes).merge(models)
+  merged = merge_edit(state, models, new)
   made = Edit { base: new.base, changes: new.changes, in_conflict: merged.in_conflict }
   revision = Revision {
     author: tx.user_id,
@@ -157,4 +159,25 @@ fn save_edit(edit state: State, tx: Tx, new: NewEdit) -> EditMade {
     changed: range.described(changed),
     in_conflict: range.described(merged.in_conflict),
   }
+}
+
+// The edit's merge. It's refused if a settlement has overtaken it.
+fn merge_edit(state: State, models: Models, new: NewEdit) -> Merged {
+  claim if succeeds {
+    identical(result, state.versions(new.base, models, new.changes).merge(models))
+  }
+
+  versions = state.versions(new.base, models, new.changes)
+  merged = versions.merge(models)
+
+  // This refusal comes first, since a later base wouldn't help.
+  if is_too_long(merged.tree) { fail refusals.tree_full() }
+  late = overtaken.find(state, Pending { base: new.base, models, changes: new.changes, versions })
+  refusals.check_none(
+    state.range(),
+    late,
+    "was since given a held edit that misses this one",
+    "stale",
+  )
+  merged
 }

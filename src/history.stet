@@ -98,14 +98,17 @@ pub spec fn snapshots_agree(snapshots: [Snapshot]) -> Bool {
 pub spec fn State.is_taken_from(self, snapshots: [Snapshot], path: Str, line: Line) -> Bool {
   every model: ModelId {
     (every snapshot in snapshots {
-      if snapshot.models.has(model) { line.at(model) == @at_revision(snapshot.revision, path, model) }
+      if snapshot.models.has(model) {
+        line.at(model) == @at_revision(snapshot.revision, path, model)
+      }
     })
-      and (line.at(model) == @at(path, model) or any snapshot in snapshots { snapshot.models.has(model) })
+      and (line.at(model) == @at(path, model)
+        or any snapshot in snapshots { snapshot.models.has(model) })
   }
 }
 
-// The latest list, with each snapshot's models put back as they were at its revision. It's one tree,
-// so that lines which the snapshots share are read and totaled once.
+// The latest list, with each snapshot's models put back as they were at its revision. It's one
+// tree, so that lines which the snapshots share are read and totaled once.
 pub fn State.tree_from(self, snapshots: [Snapshot]) -> Tree {
   claim every path: Text { @lines.row(path) is not none or not result.lines.has(path) }
   claim if @is_in_order() and snapshots_agree(snapshots) {
@@ -135,6 +138,19 @@ pub fn State.tree_from(self, snapshots: [Snapshot]) -> Tree {
   }
 
   tree
+}
+
+// Just these lines, in just the snapshots' models, each as it was at its revision.
+pub fn State.excerpt(self, paths: Set<Text>, snapshots: [Snapshot]) -> Tree {
+  oldest_first = snapshots.sorted_by(snapshot => snapshot.revision)
+  var kept = Tree {}, models = Models.empty()
+  for snapshot in snapshots { models = models.union(snapshot.models) }
+  for path in paths {
+    current = @lines.get(path) else continue
+    kept.lines[path] = @line_from(path, current, oldest_first).only_in(models)
+  }
+
+  kept
 }
 
 // The snapshots are oldest first, so one walk through the line's history serves them all.
@@ -235,6 +251,15 @@ pub fn State.changed_since(self, revision: Int) -> Models {
   changed
 }
 
+// Visits what a line was at a revision, and then what each later change has made it.
+pub fn State.visit_since(self, path: Str, current: CurrentLine, revision: Int, visit: fn(Line)) {
+  if current.revision > revision {
+    for row in @history.all().under(path).after((path, revision)) { visit(row.value().line) }
+  }
+
+  visit(current.line)
+}
+
 // The models in which each revision after `base` changed any of these lines.
 pub fn State.changes_to(self, paths: [Text], base: Int) -> Map<Int, Models> {
   var found = Map<Int, Models>()
@@ -265,6 +290,18 @@ spec fn State.has_filed(self, before: State, number: Int) -> Bool {
     }
 }
 
+// Whether each of `before`'s models, revisions and earlier lines is still stored as it was.
+pub spec fn State.keeps_rows_of(self, before: State) -> Bool {
+  identical(@models, before.models)
+    and (every number: Int {
+      before.revisions.row(number) is none
+        or identical(@revisions.row(number), before.revisions.row(number))
+    })
+    and every key: (Text, Int) {
+      before.history.row(key) is none or identical(@history.row(key), before.history.row(key))
+    }
+}
+
 proof fn past_is_kept(before: State, after: State, revision: Int, path: Str, model: ModelId) {
   require before.is_in_order(),
     after.head() == before.head() + 1,
@@ -286,7 +323,7 @@ fn State.save_lines(edit self, number: Int, next: Tree) -> Models {
     result.has(model) == any path: Text { next.at(path, model) != (old self).at(path, model) }
   }
 
-  claim @has_filed(old self, number)
+  claim @has_filed(old self, number) and @keeps_rows_of(old self)
 
   spec entries = next.lines.entry_list()
   spec var done = 0
@@ -309,7 +346,7 @@ fn State.save_lines(edit self, number: Int, next: Tree) -> Models {
       }
     }
 
-    invariant @has_filed(old self, number)
+    invariant @has_filed(old self, number) and @keeps_rows_of(old self)
     invariant every i in done..entries.size {
       @lines.row(entries[i].key) == (old self).lines.row(entries[i].key)
     }

@@ -128,6 +128,17 @@ pub fn Line.set_from(edit self, source: Line, models: Models) {
   }
 }
 
+// This line, in no models but these.
+pub fn Line.only_in(self, models: Models) -> Line {
+  claim every model: ModelId {
+    result.at(model) == if models.has(model) { @at(model) } else { none }
+  }
+
+  var kept = Line.empty()
+  kept.set_from(self, models)
+  kept
+}
+
 spec fn is_updated(now: Variant, was: Variant, models: Models, item: Item?) -> Bool {
   now.item == was.item and every model: ModelId {
     now.models.has(model)
@@ -215,6 +226,10 @@ pub fn Line.models_using(self, part: PartNumber) -> Models {
   claim every model: ModelId { result.has(model) == has_part(@at(model), part) }
 
   @models_where(item => item is :part(used) and used.part == part)
+}
+
+pub fn Line.uses_any(self, parts: Set<PartNumber>) -> Bool {
+  @variants.any(variant => variant.item is :part(used) and parts.has(used.part))
 }
 
 fn Line.models_holding(self, item: Item) -> Models {

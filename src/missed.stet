@@ -163,6 +163,25 @@ fn given_since(state: State, base: Int) -> Map<Int, Models> {
   given
 }
 
+// Those of `models` that would miss any of these changes, if they were given the held edit.
+pub fn models_missing(
+  versions: Versions,
+  range: Range,
+  models: Models,
+  listed: [Change],
+) -> Models {
+  claim every model: ModelId {
+    result.has(model)
+      == (models.has(model) and any change in listed {
+        change.covers(range, model) and passes_over(versions, models, change, model)
+      })
+  }
+
+  var wanted = Set<Scope>()
+  add_scopes(edit wanted, listed)
+  arrivals_in(versions, models, wanted).missing_any(listed, range, models)
+}
+
 // A part, and where a replacement looks for it.
 data Scope { part: PartNumber, line: Text? }
 
@@ -200,12 +219,18 @@ fn scopes_since(state: State, base: Int) -> Set<Scope> {
   var scopes = Set<Scope>()
   for number in base + 1..state.head() + 1 {
     some(:edit_made(made)) = state.revisions.get(number)?.action else continue
-    for change in made.changes {
-      if change is :replace(replacement) { scopes.add(scope_of(replacement)) }
-    }
+    add_scopes(edit scopes, made.changes)
   }
 
   scopes
+}
+
+fn add_scopes(edit scopes: Set<Scope>, listed: [Change]) {
+  claim has_scopes(scopes, listed) and every scope in old scopes { scopes.has(scope) }
+
+  for change in listed {
+    if change is :replace(replacement) { scopes.add(scope_of(replacement)) }
+  }
 }
 
 // The models in which accepting a held edit adds each line, changes its quantity undisputed, and

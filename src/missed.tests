@@ -306,3 +306,25 @@ test "a late edit that would have made a dispute is held, and one that's wrong i
       == only_12k
   })
 }
+
+test "a late edit is refused if a clash elsewhere would have kept it from making a dispute" {
+  with_three_models(team => {
+    lead = team.lead
+    save(lead, [set_fans(3)], only_12k)
+    save(lead, [set_fans(4), set_gas("85")], base: 2)
+    save(lead, [swap("M4", "M5")])
+    expect accept(lead, 4, 5).int_at("revision") == 6
+    changes = [set_gas("0.86")[..], `{"op":"replace","part":"M4","by":"M6"}`]
+    expect refusal(send_edit(team.ann, 4, all_models, changes)) == stale_12k
+  })
+}
+
+test "a late replacement is refused if the settlement restored an assembly that has its part" {
+  with_fans(lead => {
+    save(lead, [no_fan], only_12k)
+    save(lead, [set_blades(3)], base: 2)
+    expect accept(lead, 4, 4).int_at("revision") == 5
+    expect refusal(send_edit(lead, 4, all_models, [`{"op":"replace","part":"M4","by":"M5"}`]))
+      == stale_12k
+  })
+}

@@ -299,6 +299,7 @@ pub fn State.commit(edit self, take revision: Revision, next: Tree) -> Models {
   claim if succeeds and (old self).is_valid() and next.is_nested() { @is_nested() }
 
   // The past stays as it was.
+  claim if succeeds { @keeps_rows_of(old self) }
   claim if succeeds and (old self).is_in_order() {
     @is_in_order() and every earlier: Int {
       every path: Text {

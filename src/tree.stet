@@ -110,6 +110,13 @@ pub fn Tree.set(edit self, path: Str, models: Models, item: Item?) {
   @lines.get_or_insert(path, Line.empty()).set(models, item)
 }
 
+// Just these lines, in just these models.
+pub fn Tree.excerpt(self, paths: Set<Text>, models: Models) -> Tree {
+  var kept = Tree {}
+  for path in paths { kept.lines[path] = @line(path).only_in(models) }
+  kept
+}
+
 // Whether each of `other`'s lines is listed here, even if no model has it any more.
 pub spec fn Tree.lists_all_of(self, other: Tree) -> Bool {
   every path: Text { @lines.has(path) or not other.lines.has(path) }
