@@ -2,6 +2,7 @@
 // settlement, and asking what the lead would have been told.
 import json
 import random { Rng }
+import tasks
 import ./plain
 import ./samples
 import ./state { Action, Edit, empty_state, Revision, Settlement, StoredModel }
@@ -12,6 +13,9 @@ const parts: [Str] = ["P", "Q", "R"]
 fn some_models(edit rng: Rng) -> Models {
   if rng.below(3) > 0 { Models.of([0, 1]) } else { Models.of([rng.below(2)]) }
 }
+
+// The fields are in JSON, with ' for ".
+fn change_of(fields: Str) -> Change { json.decode_strict<Change>("\{{fields}}".replace("'", `"`)) }
 
 fn some_change(edit rng: Rng) -> Change {
   (path, quantity) = (plain.paths[rng.below(plain.paths.size)], 1 + rng.below(3))
@@ -25,7 +29,7 @@ fn some_change(edit rng: Rng) -> Change {
     else => "'op':'remove','line':'{path}'"
   }
 
-  json.decode_strict<Change>("\{{fields}}".replace("'", `"`))
+  change_of(fields)
 }
 
 // Changes that can be made at `base`.
@@ -50,6 +54,11 @@ fn save(edit state: State, base: Int, models: Models, listed: [Change]) {
   merged = state.versions(base, models, listed).merge(models)
   made = Edit { base, changes: listed, in_conflict: merged.in_conflict }
   commit(edit state, models, :edit_made(made), merged.tree)
+}
+
+fn accept(edit state: State, conflict: Int, models: Models) {
+  action = Action.settlement(Settlement { conflict, keep: :proposed })
+  commit(edit state, models, action, state.held_versions(conflict).overrule(models))
 }
 
 fn full_list() -> State {
@@ -98,8 +107,7 @@ fn try_late_edits(edit rng: Rng) {
     models = waiting.intersection(some_models(edit rng))
     if models.is_empty() { continue }
     kept.push(Kept { before: copy state, conflict, models })
-    action = Action.settlement(Settlement { conflict, keep: :proposed })
-    commit(edit state, models, action, state.held_versions(conflict).overrule(models))
+    accept(edit state, conflict, models)
   }
 
   first = kept.first()?.conflict else return
@@ -121,4 +129,37 @@ test "an edit is overtaken just when it would have been missed on the whole list
   set_time_limit(120s)
   var rng = random.new(seed)
   for _ in 0..20 { try_late_edits(edit rng) }
+}
+
+// A test counts CPU time in calls and loop passes. The limit is enough to read the list a few times
+// over, but not once for each conflict.
+test "a late edit takes little work to try, however many conflicts have been settled" {
+  set_time_limit(120s)
+  var state = full_list()
+  both = Models.of([0, 1])
+  screws =
+    List.filled_by(1_000, i => change_of("'op':'add_part','line':'a/{i}','part':'M4','quantity':1"))
+  save(edit state, 1, both, screws)
+  save(edit state, 2, both, [change_of("'op':'replace','part':'M4','by':'M5'")])
+  for i in 0..40 {
+    save(edit state, 2, both, [change_of("'op':'replace','part':'M4','by':'X','line':'a/{i}'")])
+  }
+
+  base = state.head()
+  for conflict in 4..=base { accept(edit state, conflict, both) }
+  listed = [
+    change_of(
+      each(
+        "'op':'set_quantity','line':'a/999','quantity':2",
+        "'op':'replace','part':'M5','by':'M6'",
+        "'op':'remove','line':'a'",
+      )
+    ),
+  ]
+
+  versions = state.versions(base, both, listed)
+  expect tasks.isolated(
+    limits: tasks.Limits { cpu: :total(150ms) },
+    () => find(state, Pending { base, models: both, changes: listed, versions }).is_empty(),
+  )
 }
