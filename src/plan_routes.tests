@@ -393,3 +393,24 @@ test "of two withdrawals that race a release and a plan, one is made, and no nam
     expect parts(the_plan(team)) == "M4 1120, R32 119"
   })
 }
+
+test "a plan that draws on a withdrawn release says so, and isn't complete" {
+  with_three_models(team => {
+    _ = send_release(team.lead, 2, both)
+    _ = send_edit(team.ann, 2, only_9k, [set_gas("85")])
+    expect send_release(team.lead, 3, only_9k).int_at("release") == 2
+    ordered = the_plan(team, "'release':2")
+    expect parts(ordered) == "M4 1120, R32 8534" and ordered.json_at("complete") == "true"
+
+    _ = send_withdrawal(team.lead, 2)
+    named = the_plan(team, "'release':2")
+    expect parts(named) == "M4 1120, R32 8534" and named.json_at("complete") == "false"
+    expect named.json_at("withdrawn") == `{"count":1,"when":[{"capacity":["9k"]}]}`
+    expect ordered.int_at("withdrawn.count") == 0
+
+    compared = the_plan(team, "'since':2")
+    expect compared.int_at("release") == 1 and parts(compared) == "M4 1120, R32 119"
+    expect compared.json_at("complete") == "true" and compared.int_at("withdrawn.count") == 0
+    expect differences(compared) == "R32 8534 119 -8415"
+  })
+}
