@@ -488,7 +488,8 @@ fn World.check_plan(edit self, edit rng: Rng, buyer: TestClient) {
   expect @described_by(plan.at("edited"))
     == ids.filter(id => @released(id, asked) != @revisions[@head()][id])
   expect @described_by(plan.at("unsettled")) == ids.filter(id => @is_held(id))
-  expect plan.at("complete").bool() == not ids.any(id => @is_held(id))
+  withdrawn = ids.filter(id => @withdrawn.has(@source(id, asked)))
+  expect plan.at("complete").bool() == (withdrawn.is_empty() and not ids.any(id => @is_held(id)))
 
   var totals = List<Text>(), differences = List<Text>()
   for part in parts {

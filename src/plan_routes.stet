@@ -46,8 +46,14 @@ fn total_plan(_: Buyer, request: Request, wanted: PlanWanted) -> PlanView {
 fn plan_view(state: State, wanted: PlanWanted) -> PlanView {
   claim if succeeds {
     result.complete == every build in wanted.builds {
-      not state.is_in_conflict(find_build(state.range(), build).model)
+      spec model = find_build(state.range(), build).model
+      not state.is_in_conflict(model) and not plans.is_from_withdrawn(state, model, wanted.release)
     }
+  }
+
+  // A buyer is never told that a plan is complete if it lists a source that the lead took back.
+  claim if succeeds and result.complete {
+    every source in result.sources { state.withdrawals.row(source.release) is none }
   }
 
   range = state.range()

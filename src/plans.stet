@@ -38,6 +38,11 @@ pub spec fn release_for(state: State, model: ModelId, named: Int?) -> Int? {
   release_up_to(state, model, named, named else state.last_release())
 }
 
+// Whether that release is now withdrawn.
+pub spec fn is_from_withdrawn(state: State, model: ModelId, named: Int?) -> Bool {
+  release_for(state, model, named) is some(number) and state.withdrawals.row(number) is not none
+}
+
 // The revision at which that release fixed the model.
 spec fn revision_for(state: State, model: ModelId, named: Int?) -> Int? {
   (try state.releases.row(try release_for(state, model, named))).revision
