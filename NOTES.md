@@ -5,9 +5,7 @@
   over a withdrawn release, but rule 11 says that the same `builds` and `release` always get the same
   parts, and the ticket doesn't lift it. So rule 11 is kept: a `release` or `since` passes over only
   the releases that were withdrawn before it was made. A plan with no `release` passes over them all.
-  That has two costs:
-  - A buyer who names the withdrawn release, or a later one that drew on it, still gets the slip.
-    The plan doesn't warn of that, though `GET /releases` shows which of its `sources` are withdrawn.
+  That has a cost:
   - If release 2 is withdrawn after release 3 was made, a plan with no `release` reports 3 and passes
     over 2, while `"release":3` still uses 2. No number repeats the first plan until the next release.
 
@@ -36,6 +34,7 @@
 16. A withdrawal never changes a plan's parts for a model that the withdrawn release doesn't cover.
 17. An edit that's drafted while a model waits, and that keeping `proposed` misses, is either named by
     the lead or refused.
+18. A plan that draws on a withdrawn release is never complete.
 
 ## Other rules
 - Setting what a line already held at the edit's base doesn't affect that model, so it neither
@@ -78,7 +77,7 @@
   release's `base`.
 - A plan's limit on `units` is for each entry, so one model's entries may add up to more.
 - A null `release` or `since` is the same as leaving it out. `since` may be later than `release`.
-- A plan's `sources`, `edited` and `unsettled` don't depend on its `since`.
+- A plan's `sources`, `edited`, `unsettled` and `withdrawn` don't depend on its `since`.
 - A withdrawn release can still be named as `release` or `since`.
 - A withdrawal with no `note` may leave out its body.
 - History is kept forever, in memory.

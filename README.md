@@ -156,16 +156,16 @@ api /plans/totals '{"builds":'"$BUILDS"',"since":1}'
   {"part":"M5","quantity":"1280"}],
  "sources":[{"release":1,"models":{"count":1,"when":[{"capacity":["9k"],"voltage":["230V"]}]}},
   {"release":2,"models":{"count":1,"when":[{"capacity":["12k"],"voltage":["230V"]}]}}],
- "edited":{"count":0,"when":[]},"unsettled":{"count":0,"when":[]},
+ "edited":{"count":0,"when":[]},"unsettled":{"count":0,"when":[]},"withdrawn":{"count":0,"when":[]},
  "differences":[{"part":"M4","before":"2880","after":"1600","change":"-1280"},
   {"part":"M5","before":"0","after":"1280","change":"1280"}]}
 ```
 
 `edited` has the plan's models whose lines now differ from those used. `unsettled` has those that
-are in a conflict now, and the plan is `complete` only if there's none. `differences` compares it
-with the same plan at release `since`, so keep the `release` that you ordered from. A plan is refused
-with 422 `unknown_model`, then 422 `no_release`, and then 409 `unreleased` if a model has no release
-up to `release` or `since`.
+are in a conflict now, and `withdrawn` has those whose source is now withdrawn. The plan is `complete`
+only if both of those have no models. `differences` compares it with the same plan at release `since`,
+so keep the `release` that you ordered from. A plan is refused with 422 `unknown_model`, then 422
+`no_release`, and then 409 `unreleased` if a model has no release up to `release` or `since`.
 
 **Withdrawals.** The lead can take back a release, even if its models have since been edited or are in
 a conflict. It's still listed, and has `withdrawn`, with the withdrawal's `author`, `at` and `note`.
@@ -180,7 +180,7 @@ api /edits '{"base":11,"when":[{}],"changes":[
 api /releases '{"base":12,"when":[{}]}'
 api /releases/3/withdrawal '{"note":"screws slip"}'
 api /plans/totals '{"builds":'"$BUILDS"'}'              # release 2 again: M4 1600 and M5 1280
-api /plans/totals '{"builds":'"$BUILDS"',"release":3}'  # still M4 16000 and M5 6400
+api /plans/totals '{"builds":'"$BUILDS"',"release":3}'  # still M4 16000 and M5 6400, but not `complete`
 api /plans/totals '{"builds":'"$BUILDS"',"since":3}'    # M4 falls by 14400, and M5 by 5120
 ```
 
@@ -235,6 +235,7 @@ NOTES.md gives each rule in full, under the same number.
 | 15. A withdrawal changes no line or conflict | Saving a withdrawal changes no model, line, conflict or release. No route can store a withdrawal together with a revision, and lines and conflicts change only with a revision. | |
 | 16. A withdrawal leaves other models alone | Models that the withdrawn release doesn't cover keep their releases, and a plan of them gets the same total of every part, whether or not it names a release. | |
 | 17. A missed edit is named or refused | An edit that's saved before the settlement is named, by rule 10. | That one which is saved after it is refused, just when it would have been missed |
+| 18. A withdrawn source is never complete | A plan's reply is `complete` exactly when none of its models is in a conflict, or is taken from a release that's now withdrawn. A complete one lists no withdrawn release in its `sources`. | |
 
 **The `release` in a reply doesn't always identify its parts.** If an older release is withdrawn while
 a later one stands, a plan with no `release` reports the later number until the next release. Passing
@@ -253,9 +254,8 @@ that never happened, or a rise as a fall. No proof rules that out, and REVIEWS.m
 dispute, for a given tree and set of models. Building a preview or a conflict's page from those,
 with its `against`, is only tested. A condition in a reply covers exactly the models that it
 describes, provided that no model is in the range twice, which is only tested. For a plan, it's
-proved which models are in each source, which are `edited` or `unsettled`, and that it's `complete`
-exactly when none is in conflict. So is which parts differ between two plans, and by how much.
-Passing `since` to that, and putting those in the reply, are only tested.
+proved which models are in each source, and which are `edited`, `unsettled` or `withdrawn`. So is which
+parts differ between two plans, and by how much. Passing `since` to that, and putting those in the reply, are only tested.
 
 **Where the proofs stop.** They take the store's word for its tables. They say nothing of a request
 that panics, or runs out of time or memory, though a change that does saves nothing. They know a

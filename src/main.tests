@@ -489,6 +489,7 @@ fn World.check_plan(edit self, edit rng: Rng, buyer: TestClient) {
     == ids.filter(id => @released(id, asked) != @revisions[@head()][id])
   expect @described_by(plan.at("unsettled")) == ids.filter(id => @is_held(id))
   withdrawn = ids.filter(id => @withdrawn.has(@source(id, asked)))
+  expect @described_by(plan.at("withdrawn")) == withdrawn
   expect plan.at("complete").bool() == (withdrawn.is_empty() and not ids.any(id => @is_held(id)))
 
   var totals = List<Text>(), differences = List<Text>()

@@ -36,6 +36,7 @@ data PlanView is Json {
   sources: List<SourceView>,
   edited: Described,
   unsettled: Described,
+  withdrawn: Described,
   differences: List<DifferenceView>?,
 }
 
@@ -69,7 +70,7 @@ fn plan_view(state: State, wanted: PlanWanted) -> PlanView {
 
   PlanView {
     release: wanted.release else state.last_standing(),
-    complete: plan.unsettled.is_empty(),
+    complete: plan.unsettled.is_empty() and plan.withdrawn.is_empty(),
     parts: buyer_routes.in_order(plan.parts),
     sources: plan.sources.map(source => SourceView {
       release: source.release,
@@ -77,6 +78,7 @@ fn plan_view(state: State, wanted: PlanWanted) -> PlanView {
     }),
     edited: range.described(plan.edited),
     unsettled: range.described(plan.unsettled),
+    withdrawn: range.described(plan.withdrawn),
     differences,
   }
 }

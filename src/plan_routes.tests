@@ -60,7 +60,8 @@ test "1: a plan is totaled once its models are released" {
       == `{"release":1,"complete":true,`
         + `"parts":[{"part":"M4","quantity":"1120"},{"part":"R32","quantity":"119"}],`
         + `"sources":[{"release":1,"models":{"count":2,"when":[{"capacity":["9k","12k"]}]}}],`
-        + `"edited":{"count":0,"when":[]},"unsettled":{"count":0,"when":[]}}`
+        + `"edited":{"count":0,"when":[]},"unsettled":{"count":0,"when":[]},`
+        + `"withdrawn":{"count":0,"when":[]}}`
     expect send_builds(team.buyer, [("9k", 60), ("12k", 40), ("9k", 40)]).body == plan.body
     expect refusal(send_builds(team.buyer, [("9k", 100), ("12k", 40), ("18k", 1)]))
       == "409 unreleased 18k/230V/white"
@@ -243,6 +244,16 @@ fn with_slip(scene: fn(Team)) {
   })
 }
 
+// A complete plan's reply, as it is once the source of these models is withdrawn.
+fn if_withdrawn(plan: Reply, models: Str) -> Text {
+  plan.body
+    .replace(`"complete":true`, `"complete":false`)
+    .replace(`"withdrawn":{"count":0,"when":[]}`, `"withdrawn":` + models)
+}
+
+const described_both = `{"count":2,"when":[{"capacity":["9k","12k"]}]}`
+const described_9k = `{"count":1,"when":[{"capacity":["9k"]}]}`
+
 const from_first = `[{"release":1,"models":{"count":2,"when":[{"capacity":["9k","12k"]}]}}]`
 
 const from_first_and_third = `[{"release":1,"models":{"count":1,"when":[{"capacity":["9k"]}]}},`
@@ -339,12 +350,12 @@ test "a plan that names a withdrawn release keeps its parts, and `since` shows t
   with_slip(team => {
     (first, second) = (the_plan(team, "'release':1"), the_plan(team, "'release':2"))
     _ = send_withdrawal(team.lead, 2)
-    expect the_plan(team, "'release':2").body == second.body
+    expect the_plan(team, "'release':2").body == if_withdrawn(second, described_both)
     expect differences(the_plan(team, "'since':2")) == "R32 11900 119 -11781"
 
     _ = send_withdrawal(team.lead, 1)
-    expect the_plan(team, "'release':1").body == first.body
-    expect the_plan(team, "'release':2").body == second.body
+    expect the_plan(team, "'release':1").body == if_withdrawn(first, described_both)
+    expect the_plan(team, "'release':2").body == if_withdrawn(second, described_both)
   })
 }
 
@@ -359,7 +370,7 @@ test "withdrawing an older release changes only its models, and not in a plan th
     plan = the_plan(team)
     expect plan.int_at("release") == 3 and parts(plan) == "M4 1120, R32 121"
     expect plan.json_at("sources") == from_first_and_third
-    expect the_plan(team, "'release':3").body == ordered.body
+    expect the_plan(team, "'release':3").body == if_withdrawn(ordered, described_9k)
     expect differences(the_plan(team, "'since':3")) == "R32 8536 121 -8415"
 
     // The next release is the first that repeats the corrected plan.
@@ -389,7 +400,11 @@ test "of two withdrawals that race a release and a plan, one is made, and no nam
 
     expect replies[..2].map(reply => reply.status()).sorted() == [200, 409]
     expect replies.any(reply => reply.body == team.buyer.get("/releases/2").body)
-    expect replies[2].status() == 200 and the_plan(team, "'release':3").body == replies[2].body
+    named = the_plan(team, "'release':3")
+    is_slip = parts(replies[2]) == "M4 1120, R32 11900"
+    expect replies[2].status() == 200
+      and named.body
+        == if is_slip { if_withdrawn(replies[2], described_both) } else { replies[2].body }
     expect parts(the_plan(team)) == "M4 1120, R32 119"
   })
 }
@@ -405,7 +420,7 @@ test "a plan that draws on a withdrawn release says so, and isn't complete" {
     _ = send_withdrawal(team.lead, 2)
     named = the_plan(team, "'release':2")
     expect parts(named) == "M4 1120, R32 8534" and named.json_at("complete") == "false"
-    expect named.json_at("withdrawn") == `{"count":1,"when":[{"capacity":["9k"]}]}`
+    expect named.json_at("withdrawn") == described_9k
     expect ordered.int_at("withdrawn.count") == 0
 
     compared = the_plan(team, "'since':2")

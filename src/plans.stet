@@ -128,9 +128,31 @@ fn sources_of(state: State, models: Models, named: Int?) -> List<Source> {
   sources.reversed()
 }
 
-// `edited` has the models whose lines now differ from those used, and `unsettled` has those that
-// are in a conflict now.
-pub data Plan { parts: Map<Text, Nat>, sources: List<Source>, edited: Models, unsettled: Models }
+// The models whose source is now withdrawn.
+fn withdrawn_among(state: State, sources: [Source]) -> Models {
+  claim every model: ModelId {
+    result.has(model) == any source in sources {
+      source.models.has(model) and state.withdrawals.row(source.release) is not none
+    }
+  }
+
+  var found = Models.empty()
+  for source in sources {
+    if state.withdrawals.has(source.release) { found = found.union(source.models) }
+  }
+
+  found
+}
+
+// `edited` has the models whose lines now differ from those used, `unsettled` has those that are in
+// a conflict now, and `withdrawn` has those whose source is withdrawn now.
+pub data Plan {
+  parts: Map<Text, Nat>,
+  sources: List<Source>,
+  edited: Models,
+  unsettled: Models,
+  withdrawn: Models,
+}
 
 // Whether `parts` are the builds' totals in `list`, where each model is as it was released.
 spec fn is_totaled_in(
@@ -188,6 +210,13 @@ pub fn total(state: State, builds: [Build], named: Int?) -> Plan {
     }
   }
 
+  claim if succeeds {
+    every model: ModelId {
+      result.withdrawn.has(model)
+        == (is_planned(builds, model) and is_from_withdrawn(state, model, named))
+    }
+  }
+
   claim if succeeds and state.is_in_order() {
     every model: ModelId {
       result.edited.has(model)
@@ -213,11 +242,13 @@ pub fn total(state: State, builds: [Build], named: Int?) -> Plan {
 
   parts = totals.total_builds(released, builds)
   prove if state.is_in_order() { is_totaled_in(state, released, builds, named, parts) }
+  withdrawn = withdrawn_among(state, sources)
   Plan {
     parts,
     sources,
     edited: state.differing_from(released),
     unsettled: models.intersection(state.unsettled()),
+    withdrawn,
   }
 }
 
