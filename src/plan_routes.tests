@@ -429,3 +429,51 @@ test "a plan that draws on a withdrawn release says so, and isn't complete" {
     expect differences(compared) == "R32 8534 119 -8415"
   })
 }
+
+test "the release that a plan reports after a withdrawal gives the same parts again" {
+  with_slip(team => {
+    expect send_release(team.lead, 3, only_18k).int_at("release") == 3
+    withdrawn = send_withdrawal(member("liv", :lead), 2, `{"note":"gas slip"}`)
+    expect withdrawn.body == team.buyer.get("/releases/2").body
+    plan = the_plan(team)
+    expect parts(plan) == "M4 1120, R32 119" and plan.json_at("complete") == "true"
+    expect the_plan(team, "'release':{plan.int_at("release")}").body == plan.body
+    expect plan.int_at("release") == 4 and plan.json_at("sources") == from_first
+    expect the_plan(team, "'since':4").json_at("differences") == "[]"
+
+    releases = team.buyer.get("/releases")
+    expect releases.int_at("releases.size") == 4
+    expect releases.json_at("releases.3")
+      == `{"release":4,"revision":3,"models":{"count":0,"when":[]},`
+        + withdrawn.json_at("withdrawn").trim_prefix("\{")
+
+    earlier = the_plan(team, "'release':3")
+    expect parts(earlier) == "M4 1120, R32 11900" and earlier.json_at("complete") == "false"
+    _ = send_edit(team.ann, 3, all_models, [set_gas("1.2")])
+    expect send_release(team.lead, 4).int_at("release") == 5
+    expect differences(the_plan(team, "'since':4")) == "R32 119 168 49"
+  })
+}
+
+test "a withdrawal makes one release, only while a later one stands, and that stands for good" {
+  with_slip(team => {
+    _ = send_release(team.lead, 3, only_18k)
+    retrying = team.lead.with_header("idempotency-key", "slip")
+    for _ in 0..2 { expect send_withdrawal(retrying, 2).status() == 200 }
+    kill()
+    start([])
+    expect team.buyer.get("/releases").int_at("releases.size") == 4
+    expect refusal(send_withdrawal(team.lead, 4)) == "422 no_models"
+
+    expect send_release(team.lead, 3, only_18k).int_at("release") == 5
+    expect send_withdrawal(team.lead, 5).status() == 200
+    expect team.buyer.get("/releases").int_at("releases.size") == 5
+    expect the_plan(team).int_at("release") == 4 and parts(the_plan(team)) == "M4 1120, R32 119"
+
+    expect send_withdrawal(team.lead, 3).status() == 200
+    expect team.buyer.get("/releases/6").int_at("models.count") == 0
+    expect refusal(send_builds(team.buyer, [("18k", 1)])) == "409 unreleased 18k/230V/white"
+    named = send_builds(team.buyer, [("18k", 1)], "'release':4")
+    expect parts(named) == "M4 8, R32 85" and named.json_at("complete") == "false"
+  })
+}
