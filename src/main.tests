@@ -17,8 +17,8 @@ data Accepted { held: Held, revision: Int }
 // A step of a saved edit, for a model that both its own condition and the edit's cover.
 data Asked { revision: Int, model: Int, step: Step }
 
-// A request that named its release, and the parts that it got.
-data Order { request: Text, parts: Text }
+// A plan's builds in JSON, and the release and the parts that its reply had.
+data Order { builds: Text, release: Int, parts: Text }
 
 // A model is its position in the catalog. `revisions` has each one's sheet at each revision, and
 // `added_in` has those that are sold. Each of `releases` has a copy of its models' sheets, and
@@ -424,9 +424,14 @@ fn World.withdraw(edit self, edit rng: Rng, lead: TestClient) {
     @withdrawn.push(number)
   }
 
-  for order in @orders.last_items(5) {
-    expect lead.post("/plans/totals", order.request).json_at("parts") == order.parts
-  }
+  for order in @orders.last_items(5) { order.check(lead) }
+}
+
+// The release that a plan reported stands for its parts, as `release` and as `since`.
+fn Order.check(self, buyer: TestClient) {
+  fields = "'builds':{@builds},'release':{@release},'since':{@release}"
+  again = buyer.post("/plans/totals", object_of(fields, none))
+  expect again.json_at("parts") == @parts and again.json_at("differences") == "[]"
 }
 
 // The numbers of the releases that stood when the named one was made, or else that stand now.
@@ -507,9 +512,14 @@ fn World.check_plan(edit self, edit rng: Rng, buyer: TestClient) {
   }
 
   expect reply.json_at("parts") == "[{totals.join(",")}]"
-  if asked is not none {
-    @orders.push(Order { request, parts: reply.json_at("parts") })
+  order = Order {
+    builds: "[{listed.join(",")}]",
+    release: reply.int_at("release"),
+    parts: reply.json_at("parts"),
   }
+
+  order.check(buyer)
+  @orders.push(order)
 
   expect plan.at("differences").has_value() == (since is not none)
   if since is not none {
