@@ -1,13 +1,9 @@
 # Notes
 
 ## Open questions
-- **Should a withdrawal reach a plan that names its `release`?** The ticket says that plans pass
-  over a withdrawn release, but rule 11 says that the same `builds` and `release` always get the same
-  parts, and the ticket doesn't lift it. So rule 11 is kept: a `release` or `since` passes over only
-  the releases that were withdrawn before it was made. A plan with no `release` passes over them all.
-  That has a cost:
-  - If release 2 is withdrawn after release 3 was made, a plan with no `release` reports 3 and passes
-    over 2, while `"release":3` still uses 2. No number repeats the first plan until the next release.
+- **Should an edit that removes a line and adds it again count as setting its quantity?** Only
+  `set_quantity` does. So if a held edit's slip is corrected that way, for a model that still has the
+  right quantity, the correction isn't `missed`.
 
 ## Rules that must always hold
 1. An edit never changes the parts of a model outside its condition.
@@ -35,6 +31,8 @@
 17. An edit that's drafted while a model waits, and that keeping `proposed` misses, is either named by
     the lead or refused.
 18. A plan that draws on a withdrawn release is never complete.
+19. The `release` that a plan reports stands for the parts that it reported, whenever it's later named
+    as `release` or `since`.
 
 ## Other rules
 - Setting what a line already held at the edit's base doesn't affect that model, so it neither
@@ -79,6 +77,7 @@
 - A null `release` or `since` is the same as leaving it out. `since` may be later than `release`.
 - A plan's `sources`, `edited`, `unsettled` and `withdrawn` don't depend on its `since`.
 - A withdrawn release can still be named as `release` or `since`.
+- A release that a withdrawal made stands like any other, so withdrawing an earlier one makes another.
 - A withdrawal with no `note` may leave out its body.
 - History is kept forever, in memory.
 - Accounts are never deleted, since revisions name their authors. To take away someone's access,

@@ -186,9 +186,11 @@ api /plans/totals '{"builds":'"$BUILDS"',"since":3}'    # M4 falls by 14400, and
 
 **A plan that names its `release` never changes its parts,** so it passes over only the releases that
 were withdrawn before that one was made. So does `since`. To order, leave `release` out, which passes
-over them all. If an older release is withdrawn while a later one stands, such a plan still reports
-the later one's number, but naming that number gives the parts from before the withdrawal. The lead's
-next release gives buyers a number for the corrected parts.
+over them all. Naming the `release` in its reply gives those parts again.
+
+So that the corrected parts have a number, withdrawing a release while a later one stands also makes
+the next release, which covers no models. It has the withdrawal's `author`, `at` and `note`, and the
+latest revision. It counts as made after the withdrawal, and withdrawing it gets 422 `no_models`.
 
 **New models.** Once the list has lines, new models start as copies. With `"like":{"finish":"white"}`,
 each copies the white model of its own capacity and voltage.
@@ -209,7 +211,11 @@ one at a time, and one that needs over 20 s of CPU or 256 MiB of memory is refus
 - A replacement is one for one, so it merges with a new quantity. An amount that was worked out for
   one refrigerant can end up on another.
 - An edit covers the lines that its author saw, and not those added at the same time.
-- Two simultaneous moves of one line give it twice.
+- Two simultaneous moves of one line give it twice. A move also merges with its line's simultaneous
+  removal, so the line survives in its new place.
+- A withdrawal that an earlier version of the service saved has no release of its own. If a later
+  release stood then, and a plan reports that one's number, naming it gives the parts from before the
+  withdrawal. Plans get a true number while any release that was made after the withdrawal stands.
 - History stays in memory. An edit keeps a copy of each line that it changes, which for one that
   differs in all 1,024 models is about 200 KB, and adds 6 ms to each start.
 
@@ -236,11 +242,6 @@ NOTES.md gives each rule in full, under the same number.
 | 16. A withdrawal leaves other models alone | Models that the withdrawn release doesn't cover keep their releases, and a plan of them gets the same total of every part, whether or not it names a release. | |
 | 17. A missed edit is named or refused | An edit that's saved before the settlement is named, by rule 10. | That one which is saved after it is refused, just when it would have been missed |
 | 18. A withdrawn source is never complete | A plan's reply is `complete` exactly when none of its models is in a conflict, or is taken from a release that's now withdrawn. A complete one lists no withdrawn release in its `sources`. | |
-
-**The `release` in a reply doesn't always identify its parts.** If an older release is withdrawn while
-a later one stands, a plan with no `release` reports the later number until the next release. Passing
-that number back as `release` or `since` uses the withdrawn parts, so `differences` can show a change
-that never happened, or a rise as a fall. No proof rules that out, and REVIEWS.md has an example.
 
 **Proved for every route,** including any that's added later, and also checked on every write:
 - Lines change only in the models that the new revision covers.

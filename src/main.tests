@@ -419,9 +419,15 @@ fn World.withdraw(edit self, edit rng: Rng, lead: TestClient) {
     expect reply.status() == 404
   } else if @withdrawn.has(number) {
     expect refusal_in(reply) == "409 withdrawn"
+  } else if @releases[number - 1].is_empty() {
+    expect refusal_in(reply) == "422 no_models"
   } else {
     expect reply.status() == 200 and reply.int_at("release") == number
     @withdrawn.push(number)
+    if @standing(none).any(later => later > number) {
+      @releases.push(Map())
+      @withdrawn_at.push(@withdrawn)
+    }
   }
 
   for order in @orders.last_items(5) { order.check(lead) }

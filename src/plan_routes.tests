@@ -368,23 +368,25 @@ test "withdrawing an older release changes only its models, and not in a plan th
 
     _ = send_withdrawal(team.lead, 2)
     plan = the_plan(team)
-    expect plan.int_at("release") == 3 and parts(plan) == "M4 1120, R32 121"
+    expect plan.int_at("release") == 4 and parts(plan) == "M4 1120, R32 121"
     expect plan.json_at("sources") == from_first_and_third
     expect the_plan(team, "'release':3").body == if_withdrawn(ordered, described_9k)
     expect differences(the_plan(team, "'since':3")) == "R32 8536 121 -8415"
 
-    // The next release is the first that repeats the corrected plan.
+    // The withdrawal's own release repeats the corrected plan, and so does the next.
     _ = send_release(team.lead, 4, only_12k)
-    expect parts(the_plan(team, "'release':4")) == parts(plan)
+    for later in [4, 5] {
+      expect parts(the_plan(team, "'release':{later}")) == parts(plan)
+    }
   })
 }
 
-test "a withdrawn release doesn't come back when the default release falls to before its withdrawal" {
+test "a withdrawn release doesn't come back when the releases after it are withdrawn too" {
   with_slip(team => {
     for _ in 0..2 { _ = send_release(team.lead, 3, only_18k) }
     for release in [2, 4] { _ = send_withdrawal(team.lead, release) }
     plan = the_plan(team)
-    expect plan.int_at("release") == 3 and plan.json_at("sources") == from_first
+    expect plan.int_at("release") == 6 and plan.json_at("sources") == from_first
   })
 }
 

@@ -7,7 +7,7 @@ import server/saved_state { Tx }
 import server/verbs { Verbs }
 import ./conflict_routes { PageWanted }
 import ./edit_routes { Note, revision_limits }
-import ./models { ModelId }
+import ./models { ModelId, Models }
 import ./range { Condition, Described, Range }
 import ./refusals
 import ./roles { Buyer, Lead }
@@ -184,8 +184,9 @@ fn withdraw_release(
 fn save_withdrawal(edit state: State, tx: Tx, release: Int, note: Str) -> Withdrawal {
   spec before = old state
 
-  // Neither an edit nor a conflict stands in its way, and it changes nothing else.
-  claim succeeds == (before.withdrawals.row(release) is none)
+  // Neither an edit nor a conflict stands in its way, and it changes no model's lines or releases.
+  claim succeeds
+    == (before.withdrawals.row(release) is none and not before.is_empty_release(release))
   claim if succeeds {
     state.has_just_withdrawn(before, release) and state.withdrawals.row(release) == result
   }
@@ -194,11 +195,27 @@ fn save_withdrawal(edit state: State, tx: Tx, release: Int, note: Str) -> Withdr
     fail error.conflict("release {release} is already withdrawn", code: "withdrawn")
   }
 
+  if state.is_empty_release(release) {
+    fail error.new(422, "release {release} covers no model", code: "no_models")
+  }
+
   withdrawal = Withdrawal {
     author: tx.user_id,
     at: tx.now,
     note,
     last_release: state.last_release(),
+  }
+
+  // The later release's number stands for parts from before the withdrawal, so plans need a new
+  // one.
+  if state.last_standing() > release {
+    state.releases.insert(state.last_release() + 1, Release {
+      author: tx.user_id,
+      at: tx.now,
+      note,
+      models: Models.empty(),
+      revision: state.head(),
+    })
   }
 
   state.withdrawals.insert(release, withdrawal)

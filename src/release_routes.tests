@@ -138,7 +138,10 @@ test "a withdrawn release is shown as before, with who withdrew it, when and why
     kill()
     start([])
     expect team.buyer.get("/releases/1").body == withdrawn.body
-    expect team.buyer.get("/releases").json_at("releases") == "[{withdrawn.body},{second.body}]"
+    third = team.buyer.get("/releases/3")
+    expect third.text_at("author") == "liv" and third.text_at("at") == at
+    expect team.buyer.get("/releases").json_at("releases")
+      == "[{withdrawn.body},{second.body},{third.body}]"
     expect not second.contains("withdrawn")
     expect team.buyer.get("/models").int_at("revision") == 2
   })

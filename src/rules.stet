@@ -163,7 +163,7 @@ pub State is saved_state.Stored {
     proved require kept_withdrawals_are_fixed
 
     withdrawals_in_order = withdrawals.all_changes(before.withdrawals, (number, _, now) => {
-      before.releases.has(number) and now?.last_release == after.last_release()
+      before.releases.has(number) and now?.last_release == before.last_release()
     })
 
     kept_withdrawals_in_order =

@@ -40,7 +40,7 @@ pub data StoredModel { model: Model, added_in: Int }
 // Fixes these models' parts as they were at `revision`. The history has those, so none are copied.
 pub data Release { author: Text, at: Moment, note: Text, models: Models, revision: Int }
 
-// The lead's taking back of a release. `last_release` was the latest one at the time.
+// The lead's taking back of a release. `last_release` was the latest one just before.
 pub data Withdrawal { author: Text, at: Moment, note: Text, last_release: Int }
 
 pub type State {
@@ -84,15 +84,30 @@ pub fn State.last_standing(self) -> Int {
   number
 }
 
-// Whether the only difference from `before` is that this release is now withdrawn.
+// Whether a release covers no models. Only a withdrawal makes one.
+pub fn State.is_empty_release(self, number: Int) -> Bool {
+  @releases.get(number) is some(release) and release.models.is_empty()
+}
+
+// Whether the only differences from `before` are that this release is now withdrawn, and that an
+// empty one has been made if a later one stood.
 pub spec fn State.has_just_withdrawn(self, before: State, release: Int) -> Bool {
-  identical(self, State { ..before, withdrawals: @withdrawals }) and every number: Int {
-    if number == release {
-      before.withdrawals.row(number) is none and @withdrawals.row(number) is not none
+  next = before.last_release() + 1
+  identical(self, State { ..before, releases: @releases, withdrawals: @withdrawals })
+    and (if before.last_standing() > release {
+      @last_release() == next
+        and @is_empty_release(next)
+        and @releases.differs_only_at(before.releases, next)
     } else {
-      @withdrawals.row(number) == before.withdrawals.row(number)
+      identical(@releases, before.releases)
+    })
+    and every number: Int {
+      if number == release {
+        before.withdrawals.row(number) is none and @withdrawals.row(number) is not none
+      } else {
+        @withdrawals.row(number) == before.withdrawals.row(number)
+      }
     }
-  }
 }
 
 pub fn State.range(self) -> Range {
