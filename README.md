@@ -234,14 +234,15 @@ NOTES.md gives each rule in full, under the same number.
 | 8. The past never changes | Saving a revision leaves the list at each earlier one as it was. | The pages of `GET /lines` and `GET /revisions/:id` |
 | 9. Anyone's access can be ended | The rank that's worked out for a new `ADMIN_NAME` is above every role, and above each rank that it's compared with. | That it's compared with every member's, and who may change whose role |
 | 10. The lead names missed edits | The edits that are found are exactly the missed edits, as defined above, in order, each with just the models that missed it. No route can store a settlement that keeps `proposed` unless its `despite` has them all for its models. One that has them all isn't refused as `missed`. | Showing them on the page and in the refusal, and the order of refusals |
-| 11. A release never changes | No route changes a stored release, or the list at an earlier revision, or backdates a withdrawal. So plans that ask for the same `builds` and `release` get the same total of every part, whatever is saved between them, even a withdrawal. A plan that leaves `release` out isn't covered (see below). | That the request's `release` is the one used |
+| 11. A release never changes | No route changes a stored release, or the list at an earlier revision, or backdates a withdrawal. So plans that ask for the same `builds` and `release` get the same total of every part, whatever is saved between them, even a withdrawal. Rule 19 covers a plan that leaves `release` out. | That the request's `release` is the one used |
 | 12. A plan's totals are exact | A model's lines come from the latest release, up to the plan's, that covers it and isn't passed over as withdrawn. Totaling fails just when a model has none. Each total is the exact sum, over the builds, of the units times the model's total as in rule 4. No part is listed with 0. | Putting the totals in the reply, in order and as text |
 | 13. Only a lead releases, and never in a conflict | No route can store a release of a model in conflict. A release has just its condition's models. Each has a part, and the lines that it had at `base`. No revision, line or conflict changes. | That a valid release is accepted, and which refusal comes first. The author's role is checked on every write. |
-| 14. Only a lead withdraws, and for good | No route can change or remove a withdrawal, or store one of an unknown release. Neither an edit nor a conflict stops a withdrawal, and a release can't be withdrawn twice. A plan never draws on a withdrawn release, unless its `release` or `since` was made before the withdrawal. The default `release` is worked out as the latest that stands. | Showing `withdrawn` and the default `release` in replies, 404 for an unknown release, and retries. The author's role is checked on every write. |
-| 15. A withdrawal changes no line or conflict | Saving a withdrawal changes no model, line, conflict or release. No route can store a withdrawal together with a revision, and lines and conflicts change only with a revision. | |
+| 14. Only a lead withdraws, and for good | No route can change or remove a withdrawal, or store one of an unknown release. Neither an edit nor a conflict stops a withdrawal, and a release can't be withdrawn twice. A plan never draws on a withdrawn release, unless its `release` or `since` was made before the withdrawal. A reply's default `release` is the latest that stands. | Showing a release's `withdrawn`, 404 for an unknown release, and retries. The author's role is checked on every write. |
+| 15. A withdrawal changes no line or conflict | Saving a withdrawal changes no model, line, conflict or stored release. It adds an empty release just when a later one stands. No route can store a withdrawal together with a revision, and lines and conflicts change only with a revision. | The new release's author, time and note |
 | 16. A withdrawal leaves other models alone | Models that the withdrawn release doesn't cover keep their releases, and a plan of them gets the same total of every part, whether or not it names a release. | |
 | 17. A missed edit is named or refused | An edit that's saved before the settlement is named, by rule 10. | That one which is saved after it is refused, just when it would have been missed |
 | 18. A withdrawn source is never complete | A plan's reply is `complete` exactly when none of its models is in a conflict, or is taken from a release that's now withdrawn. A complete one lists no withdrawn release in its `sources`. | |
+| 19. A plan's `release` gives its parts | Naming the release that a plan reported gives the same total of every part, and leaves no model unreleased, whatever is saved in between. Every route keeps that true. It isn't proved of data that has a withdrawal from an earlier version, made while a later release stood (see Limits). | That the request's `release` and `since` are the ones used |
 
 **Proved for every route,** including any that's added later, and also checked on every write:
 - Lines change only in the models that the new revision covers.
@@ -271,7 +272,9 @@ earlier version of the service saved.
 
 **The tests** compare the server with a plain list for each model, over random edits, fractions,
 settlements, stale requests, previews, conflicts' pages, missed edits, new models, releases,
-withdrawals and plans. They check who may change whose role, over random restarts and appointments.
+withdrawals and plans. They compare the search for late edits with saving each one just before its
+settlement. They check who may change whose role, over random restarts and appointments.
 They also race edits, settlements, releases and withdrawals, crash the server and fail its disk, break
 each rule on the data on purpose, and run the built program on the largest list and the largest plan.
-They limit the work of showing a conflict whose models all differ, or that has missed thousands of changes.
+They limit the work of showing a conflict whose models all differ, or that has missed thousands of changes,
+and of trying a late edit against many settlements.

@@ -52,6 +52,10 @@ fn plan_view(state: State, wanted: PlanWanted) -> PlanView {
     }
   }
 
+  claim if succeeds {
+    result.release == (wanted.release else state.last_standing())
+  }
+
   // A buyer is never told that a plan is complete if it lists a source that the lead took back.
   claim if succeeds and result.complete {
     every source in result.sources { state.withdrawals.row(source.release) is none }

@@ -347,6 +347,49 @@ pub proof fn source_never_changes(
   if last >= 1 { source_never_changes(earlier, later, model, named, last - 1) }
 }
 
+// A plan that names no release reports the latest that stands. Naming that gives the same parts,
+// whatever is saved in between.
+pub proof fn reported_release_keeps_its_parts(
+  earlier: State,
+  later: State,
+  builds: [Build],
+  was: Map<Text, Nat>,
+  now: Map<Text, Nat>,
+  part: Str,
+) {
+  require earlier.is_valid(), earlier.numbers_its_withdrawals(), later.keeps_past_of(earlier)
+  require are_released_parts(earlier, builds, none, was),
+    are_released_parts(later, builds, earlier.last_standing(), now)
+  claim amount(now, part) == amount(was, part)
+
+  spec reported = earlier.last_standing()
+  prove every build in builds {
+    release_for(earlier, build.model, reported) == release_for(earlier, build.model, none)
+  } by {
+    reported_release_has_same_source(earlier, build.model, earlier.last_release())
+  }
+
+  prove every list: Tree {
+    if is_totaled_in(earlier, list, builds, none, was) {
+      is_totaled_in(earlier, list, builds, reported, was)
+    }
+  }
+
+  parts_never_change(earlier, later, builds, reported, was, now, part)
+}
+
+// Nor does naming it get the plan refused.
+pub proof fn reported_release_has_same_source(state: State, model: ModelId, last: Int) {
+  require state.numbers_its_withdrawals(), last <= state.last_release()
+  decreases last
+
+  spec reported = state.last_standing()
+  claim release_up_to(state, model, reported, min(last, reported))
+    == release_up_to(state, model, none, last)
+
+  if last >= 1 { reported_release_has_same_source(state, model, last - 1) }
+}
+
 // A withdrawal changes no plan's parts for models that its release doesn't cover.
 pub proof fn others_keep_their_parts(
   before: State,

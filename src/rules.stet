@@ -57,7 +57,28 @@ pub spec fn State.is_valid(self) -> Bool {
   }
 }
 
-pub proof fn new_state_is_valid() { claim State {}.is_valid() }
+// Whether each withdrawal that a standing release came before is followed by an empty release,
+// which stands. It isn't part of `is_valid`, since earlier versions of the service didn't keep it.
+pub spec fn State.numbers_its_withdrawals(self) -> Bool {
+  (every number: Int {
+    @withdrawals.row(number) is none or @releases.row(number) is not none
+  })
+    and every number: Int {
+      every later: Int {
+        if @withdrawals.row(number) is some(withdrawal)
+            and number < later <= withdrawal.last_release
+            and later >= 1
+            and @withdrawals.row(later) is none {
+          spec next = withdrawal.last_release + 1
+          next <= @last_release() and @is_empty_release(next) and @withdrawals.row(next) is none
+        }
+      }
+    }
+}
+
+pub proof fn new_state_is_valid() {
+  claim State {}.is_valid() and State {}.numbers_its_withdrawals()
+}
 
 fn changed_models(was: CurrentLine?, now: CurrentLine?) -> Models {
   claim every model: ModelId {
@@ -74,6 +95,7 @@ pub State is saved_state.Stored {
     if not tx.skips_proof {
       proved require if before.is_valid() { after.is_valid() }
       proved require if before.is_valid() { after.keeps_past_of(before) }
+      proved require if before.numbers_its_withdrawals() { after.numbers_its_withdrawals() }
     }
 
     // A new table won't compile until it's listed here.

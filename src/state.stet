@@ -95,7 +95,8 @@ pub spec fn State.has_just_withdrawn(self, before: State, release: Int) -> Bool 
   next = before.last_release() + 1
   identical(self, State { ..before, releases: @releases, withdrawals: @withdrawals })
     and (if before.last_standing() > release {
-      @last_release() == next
+      before.releases.row(next) is none
+        and @last_release() == next
         and @is_empty_release(next)
         and @releases.differs_only_at(before.releases, next)
     } else {
