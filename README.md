@@ -208,6 +208,9 @@ release or a plan may take 1 MiB. Totals have no limit, and are sent as decimal 
 one at a time, and one that needs over 20 s of CPU or 256 MiB of memory is refused.
 - On the largest list, a plan of every model from 50 releases, with `since`, takes about 2 s, or 6 s
   if every line changed between releases. One that needs over 1 GiB of memory gets 507.
+- A late edit is tried against each conflict that was accepted after its `base`, which usually takes
+  a few milliseconds. If the two edits both reach most of the largest list, it takes up to 0.5 s, so
+  about 40 such conflicts get the edit refused for CPU. From the latest revision, it has none to try.
 - A replacement is one for one, so it merges with a new quantity. An amount that was worked out for
   one refrigerant can end up on another.
 - An edit covers the lines that its author saw, and not those added at the same time.

@@ -48,6 +48,15 @@ fn missed_by(
 
   held = state.held_edit(conflict).1
   paths = reach.paths_with(held.changes)
+  base = state.excerpt(paths, [Snapshot { revision: held.base, models }])
+  proposed = changes.redraft(base, range, models, held.changes)
+
+  // Replacements may reach every line, and are missed only if the draft has one of their parts.
+  if pending.changes.all(change => change is :replace(_))
+      and not proposed.lines.any((_, line) => line.uses_any(reach.parts)) {
+    return Models.empty()
+  }
+
   just_before = accepted.map(one => Snapshot { revision: one.revision - 1, models: one.models })
   if_saved = Versions {
     base: pending.versions.base.excerpt(paths, models),
@@ -55,8 +64,6 @@ fn missed_by(
     current: state.excerpt(paths, just_before),
   }.merge(models)
 
-  base = state.excerpt(paths, [Snapshot { revision: held.base, models }])
-  proposed = changes.redraft(base, range, models, held.changes)
   missed.models_missing(
     Versions { base, proposed, current: if_saved.tree },
     range,
@@ -66,16 +73,20 @@ fn missed_by(
 }
 
 // The lines that can bear on whether an edit is missed. Some do so only if the held edit changes
-// them.
-data Reach { always: Set<Text> = Set(), if_changed: List<Text> = [] }
+// them. `parts` are those that the edit replaces.
+data Reach {
+  always: Set<Text> = Set(),
+  if_changed: List<Text> = [],
+  parts: Set<PartNumber> = Set(),
+}
 
 // No held edit's base is before `oldest`, and each has been accepted. So a line that's stayed the
 // same since then is one that none of them changes or restores.
 fn reach_of(state: State, pending: Pending, oldest: Int) -> Reach {
-  var reach = Reach {}, parts = Set<PartNumber>(), removals = Set<Text>()
+  var reach = Reach {}, removals = Set<Text>()
   for change in pending.changes {
     if change.line() is some(path) { add_line(edit reach.always, path) }
-    if change is :replace(replacement) { parts.add(replacement.part) }
+    if change is :replace(replacement) { reach.parts.add(replacement.part) }
     if change is :remove(removal) { removals.add(removal.line) }
   }
 
@@ -83,7 +94,7 @@ fn reach_of(state: State, pending: Pending, oldest: Int) -> Reach {
     (path, current) = (row.key(), row.value())
     var may_replace = false, was_removed = false, had = Models.empty()
     state.visit_since(path, current, oldest, line => {
-      if line.uses_any(parts) { may_replace = true }
+      if line.uses_any(reach.parts) { may_replace = true }
       if not had.is_within(line.models()) { was_removed = true }
       had = line.models()
     })
