@@ -362,17 +362,12 @@ pub proof fn reported_release_keeps_its_parts(
     are_released_parts(later, builds, earlier.last_standing(), now)
   claim amount(now, part) == amount(was, part)
 
+  // The two plans took each model from the same release, even then.
   spec reported = earlier.last_standing()
   prove every build in builds {
     release_for(earlier, build.model, reported) == release_for(earlier, build.model, none)
   } by {
     reported_release_has_same_source(earlier, build.model, earlier.last_release())
-  }
-
-  prove every list: Tree {
-    if is_totaled_in(earlier, list, builds, none, was) {
-      is_totaled_in(earlier, list, builds, reported, was)
-    }
   }
 
   parts_never_change(earlier, later, builds, reported, was, now, part)
