@@ -243,7 +243,7 @@ NOTES.md gives each rule in full, under the same number.
 | 14. Only a lead withdraws, and for good | No route can change or remove a withdrawal, or store one of an unknown release. Neither an edit nor a conflict stops a withdrawal, and a release can't be withdrawn twice. A plan never draws on a withdrawn release, unless its `release` or `since` was made before the withdrawal. A reply's default `release` is the latest that stands. | Showing a release's `withdrawn`, 404 for an unknown release, and retries. The author's role is checked on every write. |
 | 15. A withdrawal changes no line or conflict | Saving a withdrawal changes no model, line, conflict or stored release. It adds an empty release just when a later one stands. No route can store a withdrawal together with a revision, and lines and conflicts change only with a revision. | The new release's author, time and note |
 | 16. A withdrawal leaves other models alone | Models that the withdrawn release doesn't cover keep their releases, and a plan of them gets the same total of every part, whether or not it names a release. | |
-| 17. A missed edit is named or refused | An edit that's saved before the settlement is named, by rule 10. | That one which is saved after it is refused, just when it would have been missed |
+| 17. A missed edit is named or refused | An edit that's saved before the settlement is named, by rule 10. | That an edit which arrives after the settlement is refused just when it would have been missed |
 | 18. A withdrawn source is never complete | A plan's reply is `complete` exactly when none of its models is in a conflict, or is taken from a release that's now withdrawn. A complete one lists no withdrawn release in its `sources`. | |
 | 19. A plan's `release` gives its parts | Naming the release that a plan reported gives the same total of every part, and leaves no model unreleased, whatever is saved in between. Every route keeps that true. It isn't proved of data that has a withdrawal from an earlier version, made while a later release stood (see Limits). | That the request's `release` and `since` are the ones used |
 
@@ -260,7 +260,8 @@ dispute, for a given tree and set of models. Building a preview or a conflict's 
 with its `against`, is only tested. A condition in a reply covers exactly the models that it
 describes, provided that no model is in the range twice, which is only tested. For a plan, it's
 proved which models are in each source, and which are `edited`, `unsettled` or `withdrawn`. So is which
-parts differ between two plans, and by how much. Passing `since` to that, and putting those in the reply, are only tested.
+parts differ between two plans, and by how much. Passing `since` to that, and putting those in the
+reply, are only tested.
 
 **Where the proofs stop.** They take the store's word for its tables. They say nothing of a request
 that panics, or runs out of time or memory, though a change that does saves nothing. They know a
@@ -276,8 +277,8 @@ earlier version of the service saved.
 **The tests** compare the server with a plain list for each model, over random edits, fractions,
 settlements, stale requests, previews, conflicts' pages, missed edits, new models, releases,
 withdrawals and plans. They compare the search for late edits with saving each one just before its
-settlement. They check who may change whose role, over random restarts and appointments.
-They also race edits, settlements, releases and withdrawals, crash the server and fail its disk, break
-each rule on the data on purpose, and run the built program on the largest list and the largest plan.
-They limit the work of showing a conflict whose models all differ, or that has missed thousands of changes,
-and of trying a late edit against many settlements.
+settlement. They check who may change whose role, over random restarts and appointments. They also
+race edits, settlements, releases and withdrawals, crash the server and fail its disk, break each
+rule on the data on purpose, and run the built program on the largest list and the largest plan.
+They limit the work of showing a conflict whose models all differ, or that has missed thousands of
+changes, and of trying a late edit against many settlements.

@@ -132,6 +132,16 @@ test "a withdrawal is of a stored release, and can't be backdated or postdated" 
     == "a withdrawal is of a release, and follows the latest"
 }
 
+test "a release that's saved with a withdrawal counts as made after it" {
+  last = each(1, 2)
+  broken = broken_rule(:lead, state => {
+    state.releases.insert(2, release_of([]))
+    state.withdrawals.insert(1, withdrawal_after(last))
+  })
+
+  expect (broken is none) == (last == 1)
+}
+
 test "a withdrawal makes no revision" {
   expect broken_rule(:lead, state => {
     withdraw(edit state)
