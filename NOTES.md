@@ -1,38 +1,30 @@
 # Notes
 
-## Open questions
-- **Should an edit that removes a line and adds it again count as setting its quantity?** Only
-  `set_quantity` does. So if a held edit's slip is corrected that way, for a model that still has the
-  right quantity, the correction isn't `missed`.
-
 ## Rules that must always hold
 1. An edit never changes the parts of a model outside its condition.
 2. Simultaneous edits conflict only for the models that they both affect, and are merged for the
    rest.
 3. Nobody's edit is lost or half applied: for each model it's merged whole, or it waits whole for
    the lead engineer.
-4. Quantities multiply exactly through nested assemblies.
-5. A model with an unsettled conflict can't be exported as complete, while unaffected models still
-   can.
-6. Only engineers edit the list, and only a lead engineer settles a conflict.
+4. Totals are exact. Quantities multiply through nested assemblies, and a plan's total is the sum of
+   each model's released total times its units.
+5. A model with an unsettled conflict can't be exported as complete or released, while unaffected
+   models still can.
+6. Only engineers edit the list. Only a lead engineer settles a conflict, adds or releases models,
+   or withdraws a release.
 7. Every line is at the top of the list, or in an assembly that its model has.
 8. The list at a past revision never changes.
 9. Whoever starts the service can end any member's access, and no admin can outrank one whom
    `ADMIN_NAME` added later.
-10. A held edit is never accepted for a model unless the lead has named every edit that it missed
-    there.
+10. No edit is missed in silence. A held edit is accepted for a model only if the lead has named
+    every edit that it missed there. An edit that was drafted while the model waited, and comes too
+    late to be named, is refused.
 11. A release never changes: the same `builds` and `release` always get the same parts, whatever is
-    saved later.
-12. A plan's total is exactly the sum of each model's released total times its units.
-13. Only a lead releases a model, and never while it's in a conflict.
-14. Only a lead withdraws a release, and a withdrawal is never undone.
-15. A withdrawal makes no revision, and changes no line or conflict.
-16. A withdrawal never changes a plan's parts for a model that the withdrawn release doesn't cover.
-17. An edit that's drafted while a model waits, and that keeping `proposed` misses, is either named by
-    the lead or refused.
-18. A plan that draws on a withdrawn release is never complete.
-19. The `release` that a plan reports stands for the parts that it reported, whenever it's later named
-    as `release` or `since`.
+    saved later. The `release` that a plan reports stands for the parts that it reported, whenever
+    it's later named as `release` or `since`.
+12. A withdrawal takes back one release, and is never undone. It makes no revision, and changes no
+    line, no conflict, and no plan's parts for a model that the release doesn't cover.
+13. A plan that draws on a withdrawn release is never complete.
 
 ## Other rules
 - Setting what a line already held at the edit's base doesn't affect that model, so it neither

@@ -213,6 +213,8 @@ one at a time, and one that needs over 20 s of CPU or 256 MiB of memory is refus
   about 40 such conflicts get the edit refused for CPU. From the latest revision, it has none to try.
 - A replacement is one for one, so it merges with a new quantity. An amount that was worked out for
   one refrigerant can end up on another.
+- Only `set_quantity` counts as setting a quantity, so correct a quantity that way. If a held edit's
+  slip is corrected by removing the line and adding it again, the correction isn't `missed`.
 - An edit covers the lines that its author saw, and not those added at the same time.
 - Two simultaneous moves of one line give it twice. A move also merges with its line's simultaneous
   removal, so the line survives in its new place.
@@ -230,22 +232,16 @@ NOTES.md gives each rule in full, under the same number.
 | 1. An edit stays in its condition | A condition selects exactly the models that it covers, and is refused just when it has an unknown option. Each change does what its `op` says to the models that both the edit's condition and its own cover, and nothing to the others. A saved edit leaves the parts of every model outside its condition alone, and puts none of them in conflict. | Reading a request's JSON, that a draft makes all of its changes in order, and which changes are refused |
 | 2. Edits conflict only where they clash | A model conflicts exactly when some line can't satisfy both sides, or one side adds a line to an assembly that the other removes. So it's always a model that both affect. The sides are the edit's draft and the latest list, each compared with the list as it was at the edit's `base`. | Refusing an edit to models that are newer than its `base` |
 | 3. No edit is lost | What's stored is the merge. Each model in the condition gets all that either side changed, or is unchanged and stored as waiting. A settlement ends the wait for just its models, and is never made for one whose parts differ from those at its `base`. Keeping `current` changes no parts. Keeping `proposed` gives those models all of the held edit, and other edits lose only what's in a disputed line or assembly. A merge or a settlement never gives a line a part or a quantity that neither side has. | That a held edit is drafted again just as it was the first time, and that a valid edit or settlement is accepted |
-| 4. Totals are exact | Each total of a tree is the exact sum, over the part's lines, of its quantity times those of the assemblies above it. Given rule 7, no line drops out of it. | Putting the latest tree's totals in the reply, as text |
-| 5. A conflict stops an export | The model that's looked up has the options that were asked for. Its parts are called complete, and their export succeeds, exactly when no stored conflict has it. A new model that's `like` another gets just the lines of an older one that isn't in conflict. | Which model that is, and refusing new models that need a `like` |
-| 6. Who edits and settles | Nothing. Every write is checked for its author's role, and saves nothing if that fails. | Who may read what |
+| 4. Totals are exact | Each total of a tree is the exact sum, over the part's lines, of its quantity times those of the assemblies above it. Given rule 7, no line drops out of it. In a plan, a model's lines come from the latest release, up to the plan's, that covers it and isn't passed over as withdrawn. Totaling fails just when a model has none. Each of the plan's totals is the exact sum, over the builds, of the units times the model's total, and no part is listed with 0. | Putting the latest tree's totals, or a plan's, in the reply, in order and as text |
+| 5. A conflict stops an export and a release | The model that's looked up has the options that were asked for. Its parts are called complete, and their export succeeds, exactly when no stored conflict has it. A new model that's `like` another gets just the lines of an older one that isn't in conflict. No route can store a release of a model in conflict. A release has just its condition's models. Each has a part, and the lines that it had at `base`. Releasing changes no revision, line or conflict. | Which model a new one copies, refusing new models that need a `like`, that a valid release is accepted, and which of its refusals comes first |
+| 6. Who may change what | Nothing. Every write is checked for its author's role, and saves nothing if that fails. | Who may read what |
 | 7. Lines keep their assemblies | At every revision, each line is at the top of the list or in an assembly that its model has. No route can store one that isn't. | |
 | 8. The past never changes | Saving a revision leaves the list at each earlier one as it was. | The pages of `GET /lines` and `GET /revisions/:id` |
 | 9. Anyone's access can be ended | The rank that's worked out for a new `ADMIN_NAME` is above every role, and above each rank that it's compared with. | That it's compared with every member's, and who may change whose role |
-| 10. The lead names missed edits | The edits that are found are exactly the missed edits, as defined above, in order, each with just the models that missed it. No route can store a settlement that keeps `proposed` unless its `despite` has them all for its models. One that has them all isn't refused as `missed`. | Showing them on the page and in the refusal, and the order of refusals |
-| 11. A release never changes | No route changes a stored release, or the list at an earlier revision, or backdates a withdrawal. So plans that ask for the same `builds` and `release` get the same total of every part, whatever is saved between them, even a withdrawal. Rule 19 covers a plan that leaves `release` out. | That the request's `release` is the one used |
-| 12. A plan's totals are exact | A model's lines come from the latest release, up to the plan's, that covers it and isn't passed over as withdrawn. Totaling fails just when a model has none. Each total is the exact sum, over the builds, of the units times the model's total as in rule 4. No part is listed with 0. | Putting the totals in the reply, in order and as text |
-| 13. Only a lead releases, and never in a conflict | No route can store a release of a model in conflict. A release has just its condition's models. Each has a part, and the lines that it had at `base`. No revision, line or conflict changes. | That a valid release is accepted, and which refusal comes first. The author's role is checked on every write. |
-| 14. Only a lead withdraws, and for good | No route can change or remove a withdrawal, or store one of an unknown release. Neither an edit nor a conflict stops a withdrawal, and a release can't be withdrawn twice. A plan never draws on a withdrawn release, unless its `release` or `since` was made before the withdrawal. A reply's default `release` is the latest that stands. | Showing a release's `withdrawn`, 404 for an unknown release, and retries. The author's role is checked on every write. |
-| 15. A withdrawal changes no line or conflict | Saving a withdrawal changes no model, line, conflict or stored release. It adds an empty release just when a later one stands. No route can store a withdrawal together with a revision, and lines and conflicts change only with a revision. | The new release's author, time and note |
-| 16. A withdrawal leaves other models alone | Models that the withdrawn release doesn't cover keep their releases, and a plan of them gets the same total of every part, whether or not it names a release. | |
-| 17. A missed edit is named or refused | An edit that's saved before the settlement is named, by rule 10. | That an edit which arrives after the settlement is refused just when it would have been missed |
-| 18. A withdrawn source is never complete | A plan's reply is `complete` exactly when none of its models is in a conflict, or is taken from a release that's now withdrawn. A complete one lists no withdrawn release in its `sources`. | |
-| 19. A plan's `release` gives its parts | Naming the release that a plan reported gives the same total of every part, and leaves no model unreleased, whatever is saved in between. Every route keeps that true. It isn't proved of data that has a withdrawal from an earlier version, made while a later release stood (see Limits). | That the request's `release` and `since` are the ones used |
+| 10. A missed edit is named or refused | The edits that are found are exactly the missed edits, as defined above, in order, each with just the models that missed it. No route can store a settlement that keeps `proposed` unless its `despite` has them all for its models. One that has them all isn't refused as `missed`. | That an edit which arrives after the settlement is refused just when it would have been missed. Showing missed edits on the page and in the refusal, and the order of refusals. |
+| 11. A release never changes | No route changes a stored release, or the list at an earlier revision, or backdates a withdrawal. So plans that ask for the same `builds` and `release` get the same total of every part, whatever is saved between them, even a withdrawal. Naming the release that a plan reported gives the same total of every part, and leaves no model unreleased, whatever is saved in between. Every route keeps that true. It isn't proved of data that has a withdrawal from an earlier version, made while a later release stood (see Limits). | That the request's `release` and `since` are the ones used |
+| 12. A withdrawal takes back one release, for good | No route can change or remove a withdrawal, or store one of an unknown release. Neither an edit nor a conflict stops a withdrawal, and a release can't be withdrawn twice. A plan never draws on a withdrawn release, unless its `release` or `since` was made before the withdrawal. A reply's default `release` is the latest that stands. Saving a withdrawal changes no model, line, conflict or stored release. It adds an empty release just when a later one stands. No route can store a withdrawal together with a revision, and lines and conflicts change only with a revision. Models that the withdrawn release doesn't cover keep their releases, and a plan of them gets the same total of every part, whether or not it names a release. | Showing a release's `withdrawn`, 404 for an unknown release, retries, and the empty release's author, time and note |
+| 13. A withdrawn source is never complete | A plan's reply is `complete` exactly when none of its models is in a conflict, or is taken from a release that's now withdrawn. A complete one lists no withdrawn release in its `sources`. | |
 
 **Proved for every route,** including any that's added later, and also checked on every write:
 - Lines change only in the models that the new revision covers.
