@@ -1,10 +1,11 @@
 // Has the built server total the largest plan on the largest list: 2,000 builds of 1,024 models
 // that all differ, drawn from 50 releases, and compared with an earlier one. Then it
 // withdraws the last releases, and totals the plan again.
-import exec
 import json { Json }
 import web
-import ./run { clause_for, Counted, post, replace_screws, requoted, send_edit, Total }
+import ./helpers/bodies { all_models, new_release, remove_line, replace_part, requoted }
+import ./helpers/largest { clause_for, line_at }
+import ./helpers/service { Counted, post, send_edit, Total }
 
 data Source is Json { release: Int }
 data Difference is Json { part: Text, before: Text, after: Text, change: Text }
@@ -19,16 +20,15 @@ data Plan is Json {
 // Releases every model, and then each again in one of 50 releases, with a line removed before each.
 // Last, it replaces every screw, so that the released lines are all in the history.
 fn release_in_turns(api: web.Client, base: Int) {
-  _ = post(api, "/releases", "\{'base':{base},'when':[\{}]}")
+  _ = post(api, "/releases", new_release(base, all_models))
   var head = base
   for turn in 0..50 {
-    line = "{"assembly-number/".repeat(31)}{1_024 + turn}"
-    head = send_edit(api, head, "\{}", ["\{'op':'remove','line':'{line}'}"]).revision
+    head = send_edit(api, head, [remove_line(line_at(1_024 + turn))]).revision
     when = List.filled_by(1_024, i => i).filter(i => i % 50 == turn).map(i => clause_for(i))
-    _ = post(api, "/releases", "\{'base':{head},'when':[{when.join(",")}]}")
+    _ = post(api, "/releases", new_release(head, "[{when.join(",")}]"))
   }
 
-  _ = send_edit(api, head, "\{}", [replace_screws("M5")])
+  _ = send_edit(api, head, [replace_part("M4", "M5")])
 }
 
 // The models whose own release is after the first `standing` of the 50 fall back to release 1.
@@ -44,10 +44,8 @@ fn check_plan(api: web.Client, standing: Size) {
     after += each_line * if i % 50 < standing { 18_944 - i % 50 } else { 18_945 }
   }
 
-  plan = api.post_json<Plan>(
-    "/plans/totals",
-    json.encode(requoted("\{'builds':[{builds.join(",")}],'since':1}")),
-  )
+  wanted = requoted("\{'builds':[{builds.join(",")}],'since':1}")
+  plan = api.post_json<Plan>("/plans/totals", wanted)
   fall = Difference { part: "M4", before: "{before}", after: "{after}", change: "{after - before}" }
   first: List<Source> = if standing < 50 { [Source { release: 1 }] } else { [] }
   if plan.parts != [Total { part: "M4", quantity: "{after}" }]
@@ -59,14 +57,14 @@ fn check_plan(api: web.Client, standing: Size) {
 }
 
 fn main() {
-  server = run.start()
-  api = run.log_in()
-  release_in_turns(api, run.vary_assembly(api, run.fill(api)))
+  server = service.start()
+  api = service.log_in()
+  release_in_turns(api, largest.vary_assembly(api, largest.fill(api)))
   check_plan(api, standing: 50)
   for release in 42..=51 {
-    _ = post(api, "/releases/{release}/withdrawal", "\{'note':'{"n".repeat(2_000)}'}")
+    _ = post(api, "/releases/{release}/withdrawal", requoted("\{'note':'{"n".repeat(2_000)}'}"))
   }
 
   check_plan(api, standing: 40)
-  if exec.stop(server, :term, 10s) is not :exited(0) { panic("the server didn't stop cleanly") }
+  service.stop(server)
 }
