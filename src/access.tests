@@ -26,7 +26,7 @@ fn set_up_team(name: Str) -> Customer {
   own = `[{"finish":["NAME"]}]`.replace("NAME", name)
   add = `{"op":"add_part","line":"motor","part":"MOTOR","quantity":1}`
   _ = send_edit(engineer, base, own.replace("}", `,"voltage":["115V"]}`), [add])
-  changes = [
+  changes: List<Text> = [
     add,
     `{"op":"set_quantity","line":"motor","quantity":2}`,
     `{"op":"replace","part":"MOTOR","by":"M2"}`,

@@ -1,17 +1,18 @@
-import json
 import tasks
 import server/scenarios
-import ./changes { Change }
-import ./range { Model }
-import ./state { Edit, empty_state, StoredModel }
-import ./scenes {
-  all_models, exported_screws, only_115, only_12k, send_edit, send_settlement, Team, set_screws,
-  with_team,
+import /test/helpers/bodies {
+  add_assembly, add_part, narrowed, remove_line, replace_part, requoted, set_quantity,
 }
+import ./range { Model }
+import ./samples { no_fan, parsed }
+import ./scenes {
+  all_models, exported_screws, only_115, only_12k, only_9k, send_edit, send_settlement, Team,
+  set_screws, with_team,
+}
+import ./state { Edit }
+import ./states { commit, save }
 
 with scenarios
-
-const no_fan = `{"op":"remove","line":"fan"}`
 
 test "a conflict describes its models, both sides and the edits that it's against" {
   with_team(team => {
@@ -86,7 +87,7 @@ test "a settlement can't overrule an edit that the lead hasn't seen" {
     id = start_conflict(team)
     later = send_edit(team.ann, id, only_12k, [set_screws(7)]).int_at("revision")
     expect send_settlement(team.lead, id, id, all_models, "proposed").text_at("error") == "stale"
-    expect send_settlement(team.lead, id, id, `[{"capacity":["9k"]}]`, "proposed").status() == 201
+    expect send_settlement(team.lead, id, id, only_9k, "proposed").status() == 201
     expect send_settlement(team.lead, id, later, all_models, "current").status() == 201
     expect exported_screws(team.buyer) == ["16", "16", "17", "17"]
   })
@@ -118,33 +119,23 @@ test "of two settlements that are sent at once, only one is made" {
   })
 }
 
-// Saves an edit to every model, whose changes are in JSON with ' for ".
-fn save(edit state: State, base: Int, listed: [Text]) {
-  made = listed.map(change => json.decode_strict<Change>(change.replace("'", `"`)))
-  all = state.range().all
-  merged = state.versions(base, all, made).merge(all)
-  action = Action.edit_made(Edit { base, changes: made, in_conflict: merged.in_conflict })
-  revision = Revision { author: "ann", at: Moment.epoch(), note: "", models: all, action }
-  _ = state.commit(revision, merged.tree)
-}
-
 const many_models = 256
+const everywhere = Models.of(List.filled_by(many_models, id => ModelId(id)))
 
 // An assembly of 1,000 lines, in which `varied` has a different quantity in each model.
 fn varied_list(varied: Str) -> State {
-  var state = empty_state()
-  for id in 0..many_models {
-    model = Model { capacity: "c{id}", voltage: "230V", finish: "white" }
-    state.models.insert(id, StoredModel { model, added_in: 0 })
-  }
-
-  fan = List.filled_by(1_000, i => "\{'op':'add_part','line':'fan/{i}','part':'M0','quantity':1}")
-  save(edit state, 0, ["\{'op':'add_assembly','line':'fan','quantity':1}"])
-  save(edit state, 1, fan)
-  save(edit state, 2, List.filled_by(many_models, id => {
-    "\{'op':'set_quantity','line':'{varied}','quantity':{id + 1},'when':[\{'capacity':['c{id}']}]}"
+  var state = states.with_models(List.filled_by(many_models, id => {
+    Model { capacity: "c{id}", voltage: "230V", finish: "white" }
   }))
 
+  contents = List.filled_by(1_000, i => add_part("fan/{i}", "M0", 1))
+  counts = List.filled_by(many_models, id => {
+    narrowed(set_quantity(varied, id + 1), requoted("[\{'capacity':['c{id}']}]"))
+  })
+
+  save(edit state, 0, everywhere, parsed([add_assembly("fan", 1)]))
+  save(edit state, 1, everywhere, parsed(contents))
+  save(edit state, 2, everywhere, parsed(counts))
   state
 }
 
@@ -155,16 +146,11 @@ test "a conflict takes little work to show, whatever differs between its models"
   var state = varied_list(each("fan", "fan/0"))
   (base, against) = (state.head(), List.filled_by(20, i => state.head() + 1 + i))
   for i in 0..against.size {
-    save(edit state, base + i, ["\{'op':'replace','part':'M{i}','by':'M{i + 1}'}"])
+    save(edit state, base + i, everywhere, parsed([replace_part("M{i}", "M{i + 1}")]))
   }
 
-  held = each(
-    `{'op':'remove','line':'fan'}`,
-    `{'op':'remove','line':'fan/0'}`,
-    `{'op':'replace','part':'M0','by':'X'}`,
-  )
-
-  save(edit state, base, [held])
+  held = each(remove_line("fan"), remove_line("fan/0"), replace_part("M0", "X"))
+  save(edit state, base, everywhere, parsed([held]))
   shown = tasks.isolated(
     limits: tasks.Limits { cpu: :total(1s) },
     () => disputes_in(state, state.head(), PageWanted { limit: 1 }).disputes,
@@ -174,18 +160,10 @@ test "a conflict takes little work to show, whatever differs between its models"
   expect shown.all(dispute => dispute.against == against)
 }
 
-fn add_part(line: Str) -> Text {
-  "\{'op':'add_part','line':'{line}','part':'M0','quantity':1}"
-}
-
-fn set_count(line: Str, quantity: Int) -> Text {
-  "\{'op':'set_quantity','line':'{line}','quantity':{quantity}}"
-}
-
 // Holds an edit that would restore the assembly, which has been removed since `base`.
 fn hold_restoring(edit state: State, base: Int) -> Int {
-  save(edit state, state.head(), [`{'op':'remove','line':'fan'}`])
-  save(edit state, base, [set_count("fan/0", 999)])
+  save(edit state, state.head(), everywhere, parsed([no_fan]))
+  save(edit state, base, everywhere, parsed([set_quantity("fan/0", 999)]))
   state.head()
 }
 
@@ -195,21 +173,11 @@ test "missed edits take little work to find, however many changes they have" {
   set_time_limit(120s)
   var state = varied_list("fan/0")
   base = state.head()
-  changes = List.filled_by(1_000, i => "\{'op':'replace','part':'M0','by':'M0','line':'fan/{i}'}")
-  made = (changes + List.filled_by(1_000, i => set_count("fan/{i}", 1))).map(
-    change => json.decode_strict<Change>(change.replace("'", `"`))
-  )
+  swaps = List.filled_by(1_000, i => replace_part("M0", "M0", "fan/{i}"))
+  counts = List.filled_by(1_000, i => set_quantity("fan/{i}", 1))
+  made = Edit { base, changes: parsed(swaps + counts), in_conflict: Models.empty() }
   for _ in 0..10 {
-    action = Action.edit_made(Edit { base, changes: made, in_conflict: Models.empty() })
-    revision = Revision {
-      author: "ann",
-      at: Moment.epoch(),
-      note: "",
-      models: state.range().all,
-      action,
-    }
-
-    _ = state.commit(revision, state.latest())
+    commit(edit state, everywhere, :edit_made(made), state.latest())
   }
 
   conflict = hold_restoring(edit state, base)
@@ -231,11 +199,16 @@ test "a list that would be too long is refused before a missed edit is" {
   set_time_limit(120s)
   var state = varied_list("fan/0")
   base = state.head()
-  save(edit state, base, [set_count("fan/1", 2)])
+  save(edit state, base, everywhere, parsed([set_quantity("fan/1", 2)]))
   conflict = hold_restoring(edit state, base)
   expect refusal_to_accept(state, conflict) == "missed"
 
-  save(edit state, conflict, List.filled_by(19_000, i => add_part("{i}")))
+  save(
+    edit state,
+    conflict,
+    everywhere,
+    parsed(List.filled_by(19_000, i => add_part("{i}", "M0", 1))),
+  )
   expect refusal_to_accept(state, conflict) == "list_full"
 }
 

@@ -178,7 +178,7 @@ fn World.try_edit(edit self, edit rng: Rng, engineer: TestClient) {
   }
 
   if sent.is_empty() { return }
-  reply = send_edit(engineer, base, json.encode(when), sent.map(change => change[..]))
+  reply = send_edit(engineer, base, json.encode(when), sent)
   if ids.any(id => @added_in[id] > base) {
     expect refusal_in(reply) == "409 stale"
     return

@@ -1,15 +1,14 @@
 import ./models { ModelId }
-import ./samples { edited, fans, listing }
+import ./samples { edited, fans, listing, no_fan, set_screws }
 
 const all: [ModelId] = [0, 1, 2, 3]
-const six_screws = `{"op":"set_quantity","line":"fan/screws","quantity":6}`
-const eight_screws = `{"op":"set_quantity","line":"fan/screws","quantity":8}`
+const six_screws = set_screws(6)
+const eight_screws = set_screws(8)
 const m5_screws = `{"op":"replace","part":"M4","by":"M5"}`
-const no_fan = `{"op":"remove","line":"fan"}`
 const add_guard = `{"op":"add_part","line":"fan/guard","part":"G","quantity":1}`
 
 // Two edits to model 0, of which `first` has been saved.
-fn both(first: [Str], second: [Str]) -> Versions {
+fn both(first: [Text], second: [Text]) -> Versions {
   Versions {
     base: fans(),
     current: edited(fans(), [0], first),
@@ -18,7 +17,7 @@ fn both(first: [Str], second: [Str]) -> Versions {
 }
 
 // Model 0's lines after both edits, or none if they conflict. Either order has to give the same.
-fn merged(one: [Str], other: [Str]) -> Text? {
+fn merged(one: [Text], other: [Text]) -> Text? {
   outcomes = [both(one, other), both(other, one)].map(versions => {
     outcome = versions.merge(Models.of([0]))
     if outcome.in_conflict.is_empty() { some(listing(outcome.tree, 0)) } else { none }
@@ -37,7 +36,7 @@ test "compatible edits are merged" {
   expect merged([no_fan], [`{"op":"remove","line":"fan/motor"}`]) == ""
 
   // Setting what a line already holds doesn't affect the model.
-  four_screws = `{"op":"set_quantity","line":"fan/screws","quantity":4}`
+  four_screws = set_screws(4)
   expect merged([four_screws], [six_screws]) == "fan=2 fan/motor=1xMOTOR fan/screws=6xM4"
 }
 
@@ -84,7 +83,7 @@ test "a clash inside a removed assembly is a dispute over the assembly" {
   }
 }
 
-fn overruled(first: [Str], second: [Str]) -> Text {
+fn overruled(first: [Text], second: [Text]) -> Text {
   listing(both(first, second).overrule(Models.of([0])), 0)
 }
 

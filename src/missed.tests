@@ -31,7 +31,7 @@ fn swap(part: Str, by: Str, more: Str = "") -> Text {
 fn save(lead: TestClient, changes: [Str], when: Str = all_models, base: Int? = none) {
   head = lead.get("/models").int_at("revision")
   sent = changes.map(change => change.replace("'", `"`))
-  expect send_edit(lead, base else head, when, sent.map(change => change[..])).status() == 201
+  expect send_edit(lead, base else head, when, sent).status() == 201
 }
 
 // Runs a scene from revision 2, at which the models 9k and 12k each have two fans.
@@ -314,7 +314,7 @@ test "a late edit is refused if a clash elsewhere would have kept it from making
     save(lead, [set_fans(4), set_gas("85")], base: 2)
     save(lead, [swap("M4", "M5")])
     expect accept(lead, 4, 5).int_at("revision") == 6
-    changes = [set_gas("0.86")[..], `{"op":"replace","part":"M4","by":"M6"}`]
+    changes = [set_gas("0.86"), `{"op":"replace","part":"M4","by":"M6"}`]
     expect refusal(send_edit(team.ann, 4, all_models, changes)) == stale_12k
   })
 }

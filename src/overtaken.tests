@@ -1,11 +1,11 @@
 // Compares `find`, which leaves out lines, with saving the edit on the whole list just before each
 // settlement, and asking what the lead would have been told.
-import json
 import random { Rng }
 import tasks
+import /test/helpers/bodies { add_assembly, add_part, remove_line, replace_part, set_quantity }
 import ./plain
-import ./samples
-import ./state { Action, Edit, empty_state, Revision, Settlement, StoredModel }
+import ./samples { parsed }
+import ./states { accept, save }
 
 const parts: [Str] = ["P", "Q", "R"]
 
@@ -14,22 +14,17 @@ fn some_models(edit rng: Rng) -> Models {
   if rng.below(3) > 0 { Models.of([0, 1]) } else { Models.of([rng.below(2)]) }
 }
 
-// The fields are in JSON, with ' for ".
-fn change_of(fields: Str) -> Change { json.decode_strict<Change>("\{{fields}}".replace("'", `"`)) }
-
-fn some_change(edit rng: Rng) -> Change {
+fn some_change(edit rng: Rng) -> Text {
   (path, quantity) = (plain.paths[rng.below(plain.paths.size)], 1 + rng.below(3))
   (part, by) = (parts[rng.below(3)], parts[rng.below(3)])
-  fields = match rng.below(8) {
-    0 => "'op':'add_assembly','line':'{path}','quantity':{quantity}"
-    1..=2 => "'op':'add_part','line':'{path}','part':'{part}','quantity':{quantity}"
-    3 => "'op':'set_quantity','line':'{path}','quantity':{quantity}"
-    4 => "'op':'replace','part':'{part}','by':'{by}'"
-    5 => "'op':'replace','part':'{part}','by':'{by}','line':'{path}'"
-    else => "'op':'remove','line':'{path}'"
+  match rng.below(8) {
+    0 => add_assembly(path, quantity)
+    1..=2 => add_part(path, part, quantity)
+    3 => set_quantity(path, quantity)
+    4 => replace_part(part, by)
+    5 => replace_part(part, by, path)
+    else => remove_line(path)
   }
-
-  change_of(fields)
 }
 
 // Changes that can be made at `base`.
@@ -37,7 +32,7 @@ fn some_changes(edit rng: Rng, state: State, base: Int, models: Models) -> List<
   var (drafted, listed) = (state.tree_at(base), List<Change>())
   (range, count) = (state.range(), 1 + rng.below(3))
   while listed.size < count {
-    change = some_change(edit rng)
+    change = parsed([some_change(edit rng)])[0]
     drafted = changes.draft(drafted, range, models, [change]) catch _ { continue }
     listed.push(change)
   }
@@ -45,41 +40,18 @@ fn some_changes(edit rng: Rng, state: State, base: Int, models: Models) -> List<
   listed
 }
 
-fn commit(edit state: State, models: Models, action: Action, next: tree.Tree) {
-  revision = Revision { author: "ann", at: Moment.epoch(), note: "", models, action }
-  _ = state.commit(revision, next)
-}
-
-fn save(edit state: State, base: Int, models: Models, listed: [Change]) {
-  merged = state.versions(base, models, listed).merge(models)
-  made = Edit { base, changes: listed, in_conflict: merged.in_conflict }
-  commit(edit state, models, :edit_made(made), merged.tree)
-}
-
-fn accept(edit state: State, conflict: Int, models: Models) {
-  action = Action.settlement(Settlement { conflict, keep: :proposed })
-  commit(edit state, models, action, state.held_versions(conflict).overrule(models))
-}
-
 fn full_list() -> State {
-  var state = empty_state()
-  for id, model in samples.four_models().models {
-    state.models.insert(id, StoredModel { model, added_in: 0 })
-  }
+  var state = states.with_models(samples.four_models().models)
+  lines = [
+    add_assembly("a", 1),
+    add_assembly("a/a", 1),
+    add_part("a/a/a", "P", 1),
+    add_part("a/a/b", "Q", 1),
+    add_part("a/b", "R", 1),
+    add_part("ab", "P", 1),
+  ]
 
-  save(
-    edit state,
-    0,
-    Models.of([0, 1]),
-    [
-      `{"op":"add_assembly","line":"a","quantity":1}`,
-      `{"op":"add_assembly","line":"a/a","quantity":1}`,
-      `{"op":"add_part","line":"a/a/a","part":"P","quantity":1}`,
-      `{"op":"add_part","line":"a/a/b","part":"Q","quantity":1}`,
-      `{"op":"add_part","line":"a/b","part":"R","quantity":1}`,
-      `{"op":"add_part","line":"ab","part":"P","quantity":1}`,
-    ][..].map(change => json.decode_strict<Change>(change)),
-  )
+  save(edit state, 0, Models.of([0, 1]), parsed(lines))
   state
 }
 
@@ -137,26 +109,15 @@ test "a late edit takes little work to try, however many conflicts have been set
   set_time_limit(120s)
   var state = full_list()
   both = Models.of([0, 1])
-  screws =
-    List.filled_by(1_000, i => change_of("'op':'add_part','line':'a/{i}','part':'M4','quantity':1"))
-  save(edit state, 1, both, screws)
-  save(edit state, 2, both, [change_of("'op':'replace','part':'M4','by':'M5'")])
+  save(edit state, 1, both, parsed(List.filled_by(1_000, i => add_part("a/{i}", "M4", 1))))
+  save(edit state, 2, both, parsed([replace_part("M4", "M5")]))
   for i in 0..40 {
-    save(edit state, 2, both, [change_of("'op':'replace','part':'M4','by':'X','line':'a/{i}'")])
+    save(edit state, 2, both, parsed([replace_part("M4", "X", "a/{i}")]))
   }
 
   base = state.head()
   for conflict in 4..=base { accept(edit state, conflict, both) }
-  listed = [
-    change_of(
-      each(
-        "'op':'set_quantity','line':'a/999','quantity':2",
-        "'op':'replace','part':'M5','by':'M6'",
-        "'op':'remove','line':'a'",
-      )
-    ),
-  ]
-
+  listed = parsed([each(set_quantity("a/999", 2), replace_part("M5", "M6"), remove_line("a"))])
   versions = state.versions(base, both, listed)
   expect tasks.isolated(
     limits: tasks.Limits { cpu: :total(150ms) },

@@ -2,6 +2,7 @@
 import json
 import tasks
 import server/scenarios { kill, Reply, start, TestClient }
+import /test/helpers/bodies { remove_line }
 import ./scenes {
   all_models, member, only_12k, only_18k, only_9k, refusal, send_edit, send_release,
   send_settlement, send_withdrawal, set_gas, set_screws, Team, with_three_models,
@@ -161,7 +162,7 @@ test "6: a plan's totals are exact, however large" {
 
 test "7: only a lead releases a model, and only one that has parts" {
   with_three_models(team => {
-    removals = [`{"op":"remove","line":"gas"}`, `{"op":"remove","line":"fan/screws"}`]
+    removals = [remove_line("gas"), remove_line("fan/screws")]
     _ = send_edit(team.ann, 2, only_18k, removals)
     expect refusal(send_release(team.lead, 3)) == "409 empty 18k/230V/white"
     expect refusal(send_release(team.lead, 3, "[]")) == "422 no_models"

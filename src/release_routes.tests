@@ -1,5 +1,6 @@
 import tasks
 import server/scenarios { kill, start, wait }
+import /test/helpers/bodies { remove_line }
 import ./scenes {
   all_models, member, only_12k, only_18k, only_9k, refusal, send_edit, send_release,
   send_settlement, send_withdrawal, set_screws, with_three_models,
@@ -43,7 +44,7 @@ test "a model can be released again, and releases come in pages, oldest first" {
 test "a release's refusals come in order, name a model and save nothing" {
   with_three_models(team => {
     // 9k is left with only an assembly, 12k is in a conflict, and 18k is changed last.
-    removals = [`{"op":"remove","line":"gas"}`, `{"op":"remove","line":"fan/screws"}`]
+    removals = [remove_line("gas"), remove_line("fan/screws")]
     _ = send_edit(team.ann, 2, only_9k, removals)
     for screws in [6, 8] { _ = send_edit(team.ann, 3, only_12k, [set_screws(screws)]) }
     _ = send_edit(team.ann, 5, only_18k, [set_screws(5)])

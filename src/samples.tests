@@ -1,5 +1,6 @@
 // A small range and parts list for the tests of the tree, and a short way to write and read them.
 import json
+import /test/helpers/bodies { remove_line, set_quantity }
 import ./changes { Change }
 import ./models { ModelId, Models }
 import ./range { Condition, Model, Range }
@@ -15,14 +16,21 @@ pub fn four_models() -> Range {
   Range(sold)
 }
 
-// Returns the tree after an edit to these models, whose changes are given in JSON.
-pub fn edited(base: Tree, ids: [ModelId], listed: [Str]) -> Tree {
-  parsed = listed.map(change => json.decode_strict<Change>(change))
-  changes.draft(base, four_models(), Models.of(ids), parsed)
+pub fn parsed(listed: [Text]) -> List<Change> {
+  listed.map(change => json.decode_strict<Change>(change))
 }
 
+// Returns the tree after an edit to these models, whose changes are given in JSON.
+pub fn edited(base: Tree, ids: [ModelId], listed: [Text]) -> Tree {
+  changes.draft(base, four_models(), Models.of(ids), parsed(listed))
+}
+
+pub const no_fan = remove_line("fan")
+
+pub fn set_screws(quantity: Int) -> Text { set_quantity("fan/screws", quantity) }
+
 // Every model has two fans, each with a motor and four screws. Only 12k models have a heater.
-pub const fan_changes: [Str] = [
+pub const fan_changes: List<Text> = [
   `{"op":"add_assembly","line":"fan","quantity":2}`,
   `{"op":"add_part","line":"fan/motor","part":"MOTOR","quantity":1}`,
   `{"op":"add_part","line":"fan/screws","part":"M4","quantity":4}`,

@@ -25,7 +25,7 @@ pub fn member(name: Str, role: Role) -> TestClient {
 pub const all_models = `[{}]`
 pub const only_115 = `[{"voltage":["115V"]}]`
 
-pub fn send_edit(engineer: TestClient, base: Int, when: Str, changes: [Str]) -> Reply {
+pub fn send_edit(engineer: TestClient, base: Int, when: Str, changes: [Text]) -> Reply {
   engineer.post("/edits", "\{\"base\":{base},\"when\":{when},\"changes\":[{changes.join(",")}]}")
 }
 

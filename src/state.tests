@@ -1,12 +1,10 @@
 // These tests break each of `State.rules` on purpose. The routes never do, so nothing else would
 // notice if a rule were weakened.
-import ./samples { edited, fans }
+import ./samples { edited, fans, no_fan }
+import ./states { commit }
 
+// Other modules can't build a State, since some of its tables are read-only to them.
 pub fn empty_state() -> State { State {} }
-
-fn revision_for(ids: [ModelId], action: Action) -> Revision {
-  Revision { author: "ann", at: Moment.epoch(), note: "", models: Models.of(ids), action }
-}
 
 fn edit_held_from(ids: [ModelId]) -> Action {
   :edit_made(Edit { base: 0, changes: [], in_conflict: Models.of(ids) })
@@ -17,7 +15,7 @@ fn edit_held_from(ids: [ModelId]) -> Action {
 fn broken_rule(role: Role, change: fn(edit State), is_withdrawn: Bool = false) -> Text? {
   var before = State {}
   before.models.insert(0, StoredModel { model: samples.four_models().models[0], added_in: 0 })
-  _ = before.commit(revision_for([0, 1, 2, 3], edit_held_from([2, 3])), fans())
+  commit(edit before, Models.of([0, 1, 2, 3]), edit_held_from([2, 3]), fans())
   before.releases.insert(1, release_of([0]))
   if is_withdrawn { withdraw(edit before) }
   var after = copy before, tx = saved_state.fake_tx("ann", Moment.epoch(), role: role.rank)
@@ -27,13 +25,15 @@ fn broken_rule(role: Role, change: fn(edit State), is_withdrawn: Bool = false) -
 }
 
 fn remove_fans(edit state: State, condition: [ModelId]) {
-  next = edited(fans(), [0, 1], [`{"op":"remove","line":"fan"}`])
-  _ = state.commit(revision_for(condition, edit_held_from([])), next)
+  next = edited(fans(), [0, 1], [no_fan])
+  commit(edit state, Models.of(condition), edit_held_from([]), next)
 }
 
 fn settle(edit state: State, ids: [ModelId]) {
-  _ = state.commit(
-    revision_for(ids, :settlement(Settlement { conflict: 1, keep: :current })),
+  commit(
+    edit state,
+    Models.of(ids),
+    :settlement(Settlement { conflict: 1, keep: :current }),
     fans(),
   )
 }
@@ -57,8 +57,8 @@ test "a model leaves a conflict only by a settlement that covers it" {
 
 // Revision 2 covers models 0 and 1, and removes the fans of `changed`.
 fn hold_back(edit state: State, held: [ModelId], changed: [ModelId]) {
-  next = edited(fans(), changed, [`{"op":"remove","line":"fan"}`])
-  _ = state.commit(revision_for([0, 1], edit_held_from(held)), next)
+  next = edited(fans(), changed, [no_fan])
+  commit(edit state, Models.of([0, 1]), edit_held_from(held), next)
 }
 
 test "a model that an edit is held back from is stored as waiting, and gets none of it" {
@@ -164,7 +164,7 @@ test "each kind of change needs its role" {
 test "a list that's too long isn't saved" {
   var state = State {}, next = fans()
   for i in 5..max_lines { next.lines["line{i}"] = next.lines["fan"] }
-  _ = state.commit(revision_for([0, 1, 2, 3], edit_held_from([])), next)
+  commit(edit state, Models.of([0, 1, 2, 3]), edit_held_from([]), next)
   next.lines["last"] = next.lines["fan"]
-  expect state.commit(revision_for([0, 1, 2, 3], edit_held_from([])), next) fails TreeFull {}
+  expect commit(edit state, Models.of([0, 1, 2, 3]), edit_held_from([]), next) fails TreeFull {}
 }

@@ -33,7 +33,7 @@ test "the deepest nesting of the largest quantities is exact" {
 
   listed.push(`{"op":"add_part","part":"X","quantity":999999.999999,"line":"` + path + `"}`)
   listed.push(`{"op":"add_part","part":"X","quantity":0.000001,"line":"b"}`)
-  deep = edited(Tree {}, [0], listed.map(change => change[..]))
+  deep = edited(Tree {}, [0], listed)
   expect total(deep, 0, "X") == "999999999999" + "0".repeat(180) + ".000001"
 }
 
