@@ -2,12 +2,13 @@
 import server/access_test { Customer }
 import server/request_search
 import server/scenarios
-import ./scenes { log_in, member, send_edit, send_release, send_withdrawal, with_server }
+import ./scenes {
+  four_models, log_in, member, send_edit, send_release, send_withdrawal, with_server,
+}
 
 fn with_range(scene: fn()) {
   with_server(() => {
-    range = `{"capacity":["9k","12k"],"voltage":["115V","230V"],"finish":["white"]}`
-    expect log_in("root").post("/models", range).status() == 201
+    expect log_in("root").post("/models", four_models).status() == 201
     scene()
   })
 }

@@ -1,7 +1,9 @@
 import json
 import server/scenarios
+import /test/helpers/bodies { all_models }
 import ./range { Clause, Model }
-import ./scenes { exported_screws, only_115, only_12k, send_edit, set_screws, with_team }
+import ./samples { set_screws }
+import ./scenes { exported_screws, only_115, only_12k, send_edit, with_team }
 
 with scenarios
 
@@ -36,7 +38,7 @@ test "a preview shows the models that the replacement then changes, and saves no
     preview = team.buyer.post("/replacements/preview", "\{" + fields)
     expect preview.json_at("models") == `[{"capacity":"12k","voltage":"115V","finish":"white"}]`
 
-    made = send_edit(team.ann, team.base, scenes.all_models, [`{"op":"replace",` + fields])
+    made = send_edit(team.ann, team.base, all_models, [`{"op":"replace",` + fields])
     expect made.int_at("revision") == team.base + 1
     expect made.json_at("changed") == preview.json_at("affected")
   })

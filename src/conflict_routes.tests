@@ -1,13 +1,12 @@
 import tasks
 import server/scenarios
 import /test/helpers/bodies {
-  add_assembly, add_part, narrowed, remove_line, replace_part, requoted, set_quantity,
+  add_assembly, add_part, all_models, narrowed, remove_line, replace_part, requoted, set_quantity,
 }
 import ./range { Model }
-import ./samples { no_fan, parsed }
+import ./samples { no_fan, parsed, set_screws }
 import ./scenes {
-  all_models, exported_screws, only_115, only_12k, only_9k, send_edit, send_settlement, Team,
-  set_screws, with_team,
+  exported_screws, log_in, only_115, only_12k, only_9k, send_edit, send_settlement, Team, with_team,
 }
 import ./state { Edit }
 import ./states { commit, save }
@@ -79,6 +78,17 @@ test "the lead settles a conflict a few models at a time, and each can then be e
     expect exported_screws(team.buyer) == ["12", "16", "19", "19"]
     expect team.lead.get("/conflicts").int_at("conflicts.size") == 0
     expect send_settlement(team.lead, id, id, all_models, "current").status() == 404
+  })
+}
+
+test "an admin can edit, settle and export, as the roles below can" {
+  with_team(team => {
+    admin = log_in("root")
+    id = start_conflict(Team { ..team, ann: admin, bo: admin })
+    expect admin.get("/conflicts/{id}").text_at("held_edit.author") == "root"
+    expect send_settlement(admin, id, id, only_12k, "proposed").status() == 201
+    expect send_settlement(admin, id, id, only_9k, "current").status() == 201
+    expect exported_screws(admin) == ["12", "16", "19", "19"]
   })
 }
 

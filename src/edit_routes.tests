@@ -1,8 +1,8 @@
 import tasks
 import server/scenarios { kill, start }
-import ./scenes {
-  all_models, exported_screws, only_115, only_12k, send_edit, set_screws, with_team,
-}
+import /test/helpers/bodies { all_models }
+import ./samples { set_screws }
+import ./scenes { exported_screws, only_115, only_12k, send_edit, with_team }
 
 with scenarios
 

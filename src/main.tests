@@ -3,9 +3,15 @@
 import json
 import random { Rng }
 import server/scenarios { kill, Reply, start, TestClient }
+import /test/helpers/bodies {
+  add_assembly, add_part, remove_line, replace_part, requoted, set_quantity,
+}
 import ./line { Amount }
 import ./plain { axes, catalog, Clause, Entry, Sheet, Step, Swap }
-import ./scenes { member, send_edit, send_release, send_settlement, send_withdrawal, with_server }
+import ./scenes {
+  four_models, member, refusal, send_edit, send_release, send_settlement, send_withdrawal,
+  with_server,
+}
 
 const parts: [Str] = ["P", "Q", "R"]
 
@@ -81,11 +87,6 @@ fn World.some_condition(self, edit rng: Rng) -> List<Clause> {
   condition
 }
 
-// A reply's error code, or "" if it saved a revision or a release.
-fn refusal_in(reply: Reply) -> Text {
-  if reply.status() == 201 { "" } else { "{reply.status()} {reply.text_at("error")}" }
-}
-
 fn some_path(edit rng: Rng) -> Text { plain.paths[rng.below(plain.paths.size)] }
 
 fn some_swap(edit rng: Rng) -> Swap {
@@ -119,27 +120,25 @@ fn some_crowded_step(edit rng: Rng) -> Step {
   }
 }
 
-// JSON is written with ' for " here, so that it can be interpolated.
 fn object_of(fields: Str, when: List<Clause>?) -> Text {
   narrowing = when.map(condition => ",'when':{json.encode(condition)}") else ""
-  "\{{fields}{narrowing}}".replace("'", `"`)
+  requoted("\{{fields}{narrowing}}")
 }
 
 fn swap_fields(swap: Swap) -> Text {
   "'part':'{swap.part}','by':'{swap.by}'" + (swap.line.map(path => ",'line':'{path}'") else "")
 }
 
-fn step_fields(step: Step) -> Text {
-  match step {
-    :add(path, entry) if entry.part == "" =>
-      "'op':'add_assembly','line':'{path}','quantity':{plain.decimal(entry.quantity)}"
-    :add(path, entry) => "'op':'add_part','line':'{path}','part':'{entry.part}',"
-      + "'quantity':{plain.decimal(entry.quantity)}"
-    :set_quantity(path, quantity) =>
-      "'op':'set_quantity','line':'{path}','quantity':{plain.decimal(quantity)}"
-    :replace(swap) => "'op':'replace',{swap_fields(swap)}"
-    :remove(path) => "'op':'remove','line':'{path}'"
+fn change_for(step: Step, when: List<Clause>?) -> Text {
+  change = match step {
+    :add(path, entry) if entry.part == "" => add_assembly(path, plain.decimal(entry.quantity))
+    :add(path, entry) => add_part(path, entry.part, plain.decimal(entry.quantity))
+    :set_quantity(path, quantity) => set_quantity(path, plain.decimal(quantity))
+    :replace(swap) => replace_part(swap.part, swap.by, swap.line)
+    :remove(path) => remove_line(path)
   }
+
+  if when is some(condition) { bodies.narrowed(change, json.encode(condition)) } else { change }
 }
 
 fn entry_in(item: json.Node) -> Entry? {
@@ -170,7 +169,7 @@ fn World.try_edit(edit self, edit rng: Rng, engineer: TestClient) {
     is_valid = effects.has(:made) and not effects.has(:refused)
     if not is_valid and rng.below(20) > 0 { continue }
     if not is_valid and first_refused is none { first_refused = sent.size }
-    sent.push(object_of(step_fields(step), narrowed))
+    sent.push(change_for(step, narrowed))
     ours = tried
     for model in ids.filter(id => plain.covers(narrowed else when, id)) {
       asked.push(Asked { revision: @head() + 1, model, step })
@@ -180,7 +179,7 @@ fn World.try_edit(edit self, edit rng: Rng, engineer: TestClient) {
   if sent.is_empty() { return }
   reply = send_edit(engineer, base, json.encode(when), sent)
   if ids.any(id => @added_in[id] > base) {
-    expect refusal_in(reply) == "409 stale"
+    expect refusal(reply) == "409 stale"
     return
   }
 
@@ -192,7 +191,7 @@ fn World.try_edit(edit self, edit rng: Rng, engineer: TestClient) {
   overtaken = ids.filter(id => @is_overtaken(id, base, ours[id], asked))
   if not overtaken.is_empty() { return expect_refusal(reply, "409 stale", overtaken) }
 
-  expect refusal_in(reply) == ""
+  expect reply.status() == 201
   var next = copy @revisions[@head()], in_conflict = List<Int>()
   for id in ids {
     next[id] = plain.merge(@revisions[base][id], ours[id], next[id]) else {
@@ -318,10 +317,12 @@ fn World.settle(edit self, edit rng: Rng, lead: TestClient) {
     reply = send_settlement(lead, chosen.conflict, base, json.encode(when), keep, missed)
   }
 
-  expect refusal_in(reply)
-    == if ids.is_empty() { "422 no_models" } else if is_stale { "409 stale" } else { "" }
-  if reply.status() != 201 { return }
+  if ids.is_empty() or is_stale {
+    expect refusal(reply) == if ids.is_empty() { "422 no_models" } else { "409 stale" }
+    return
+  }
 
+  expect reply.status() == 201
   var next = copy @revisions[@head()]
   for held in @held {
     if held.conflict == chosen.conflict and ids.has(held.model) and keep == "proposed" {
@@ -347,16 +348,15 @@ fn World.add_models(edit self, edit rng: Rng, lead: TestClient) {
     if rng.below(3) > 0 { like[name] = source[axis] }
   }
 
-  var next = copy @revisions[@head()], added = List<Int>(), refusal: Text? = none
+  var next = copy @revisions[@head()], added = List<Int>(), refusals = List<Text>()
   for id, model in catalog {
     is_wanted = model[0] == wanted[0] and voltages.has(model[1]) and model[2] == wanted[2]
     if not is_wanted or @added_in.has(id) { continue }
     added.push(id)
-    match @sold().find_where(
-      from => [0, 1, 2].all(axis => catalog[from][axis] == (like.get(axes[axis]) else model[axis]))
-    ) {
-      none => refusal = refusal else "422 unknown_model"
-      some(at) if @is_held(@sold()[at]) => refusal = refusal else "409 unsettled"
+    original = [0, 1, 2].map(axis => Text(like.get(axes[axis]) else model[axis])).join("/")
+    match @sold().find_where(from => catalog[from].join("/") == original) {
+      none => refusals.push("422 unknown_model like={original}")
+      some(at) if @is_held(@sold()[at]) => refusals.push("409 unsettled")
       some(at) => next[id] = @revisions[@head()][@sold()[at]]
     }
   }
@@ -367,15 +367,20 @@ fn World.add_models(edit self, edit rng: Rng, lead: TestClient) {
     .put("finish", [wanted[2]])
     .put("like", like)
   reply = lead.post("/models", body.finish())
-  expect refusal_in(reply) == if added.is_empty() { "409 exists" } else { refusal else "" }
-  if reply.status() != 201 { return }
+  if added.is_empty() { refusals.push("409 exists") }
+  if refusals.first() is some(first) {
+    expect refusal(reply) == first
+    return
+  }
+
+  expect reply.status() == 201
   @revisions.push(next)
   for id in added { @added_in[id] = @head() }
 }
 
-fn expect_refusal(reply: Reply, refusal: Str, at_fault: [Int]) {
-  expect refusal_in(reply) == refusal
-  expect at_fault.any(id => catalog[id].join("/") == reply.text_at("field"))
+// The reply may name any of the models that are at fault.
+fn expect_refusal(reply: Reply, expected: Str, at_fault: [Int]) {
+  expect at_fault.map(id => "{expected} {catalog[id].join("/")}").has(refusal(reply))
 }
 
 fn World.release(edit self, edit rng: Rng, lead: TestClient) {
@@ -393,16 +398,16 @@ fn World.release(edit self, edit rng: Rng, lead: TestClient) {
 
   (ids, reply) = (@select(when), send_release(lead, base, json.encode(when)))
   if ids.is_empty() {
-    expect refusal_in(reply) == "422 no_models"
+    expect refusal(reply) == "422 no_models"
     return
   }
 
-  for (refusal, at_fault) in [
+  for (expected, at_fault) in [
     ("409 stale", ids.filter(id => now[id] != @revisions[base][id])),
     ("409 unsettled", ids.filter(id => @is_held(id))),
     ("409 empty", ids.filter(id => not plain.has_parts(now[id]))),
   ] {
-    if not at_fault.is_empty() { return expect_refusal(reply, refusal, at_fault) }
+    if not at_fault.is_empty() { return expect_refusal(reply, expected, at_fault) }
   }
 
   expect reply.int_at("release") == @releases.size + 1 and reply.int_at("revision") == @head()
@@ -418,9 +423,9 @@ fn World.withdraw(edit self, edit rng: Rng, lead: TestClient) {
   if not (1 <= number <= @releases.size) {
     expect reply.status() == 404
   } else if @withdrawn.has(number) {
-    expect refusal_in(reply) == "409 withdrawn"
+    expect refusal(reply) == "409 withdrawn"
   } else if @releases[number - 1].is_empty() {
-    expect refusal_in(reply) == "422 no_models"
+    expect refusal(reply) == "422 no_models"
   } else {
     expect reply.status() == 200 and reply.int_at("release") == number
     @withdrawn.push(number)
@@ -594,8 +599,7 @@ fn World.check(self, edit rng: Rng, buyer: TestClient) {
 
 // Adds the first four models.
 fn start_world(lead: TestClient, take draw_step: fn(edit Rng) -> Step) -> World {
-  range = `{"capacity":["9k","12k"],"voltage":["115V","230V"],"finish":["white"]}`
-  expect lead.post("/models", range).status() == 201
+  expect lead.post("/models", four_models).status() == 201
   World {
     revisions: List.filled(2, List.filled(catalog.size, Sheet())),
     added_in: Map.of([0, 1, 2, 3], id => (id, 1)),

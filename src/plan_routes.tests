@@ -1,39 +1,28 @@
 // The numbered tests are the cases of the tickets that asked for plans, and for withdrawals.
-import json
 import tasks
 import server/scenarios { kill, Reply, start, TestClient }
-import /test/helpers/bodies { remove_line }
+import /test/helpers/bodies { all_models, remove_line, requoted }
+import ./samples { set_gas, set_screws }
 import ./scenes {
-  all_models, member, only_12k, only_18k, only_9k, refusal, send_edit, send_release,
-  send_settlement, send_withdrawal, set_gas, set_screws, Team, with_three_models,
+  export, listed, member, only_12k, only_18k, only_9k, parts, refusal, send_edit, send_release,
+  send_settlement, send_withdrawal, Team, with_three_models,
 }
 
 with scenarios
 
 // Each build is a capacity and its units. `more` has any other fields.
 fn send_builds(buyer: TestClient, builds: [(Str, Int)], more: Str = "") -> Reply {
-  listed = builds.map(((capacity, units)) => {
+  entries = builds.map(((capacity, units)) => {
     "\{'capacity':'{capacity}','voltage':'230V','finish':'white','units':{units}}"
   })
 
   fields = if more.is_empty() { "" } else { ",{more}" }
-  buyer.post("/plans/totals", "\{'builds':[{listed.join(",")}]{fields}}".replace("'", `"`))
+  buyer.post("/plans/totals", requoted("\{'builds':[{entries.join(",")}]{fields}}"))
 }
 
 fn the_plan(team: Team, more: Str = "") -> Reply {
   send_builds(team.buyer, [("9k", 100), ("12k", 40)], more)
 }
-
-// These fields of each item in a reply's list, as in "M4 8, R32 0.85".
-fn listed(reply: Reply, list: Str, fields: [Str]) -> Text {
-  json.parse(reply.body)
-    .at(list)
-    .items()
-    .map(item => fields.map(name => item.at(name).text()).join(" "))
-    .join(", ")
-}
-
-fn parts(reply: Reply) -> Text { listed(reply, "parts", ["part", "quantity"]) }
 
 fn differences(reply: Reply) -> Text {
   listed(reply, "differences", ["part", "before", "after", "change"])
@@ -75,7 +64,7 @@ test "2: an edit reaches a plan only when its model is released again" {
       `{"op":"replace","part":"M4","by":"M5"}`,
       set_gas("0.9"),
     ])
-    expect parts(team.buyer.get("/models/12k/230V/white/export")) == "M5 8, R32 0.9"
+    expect parts(export(team.buyer, "12k")) == "M5 8, R32 0.9"
     expect parts(the_plan(team)) == "M4 1120, R32 119"
       and the_plan(team).json_at("edited.when") == both
 
@@ -269,7 +258,7 @@ test "withdrawal 1: a plan falls back to the earlier release, and the list stays
     expect plan.json_at("complete") == "true" and plan.json_at("sources") == from_first
     expect plan.json_at("edited.when") == both
     expect team.buyer.get("/models").int_at("revision") == 3
-    expect parts(team.buyer.get("/models/12k/230V/white/export")) == "M4 8, R32 85"
+    expect parts(export(team.buyer, "12k")) == "M4 8, R32 85"
 
     kill()
     start([])

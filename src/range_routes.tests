@@ -1,5 +1,7 @@
 import server/scenarios { kill, start }
-import ./scenes { all_models, member, only_115, send_edit, set_screws, with_server, with_team }
+import /test/helpers/bodies { all_models }
+import ./samples { set_screws }
+import ./scenes { member, only_115, send_edit, with_server, with_team }
 
 with scenarios
 

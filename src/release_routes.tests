@@ -1,9 +1,10 @@
 import tasks
 import server/scenarios { kill, start, wait }
-import /test/helpers/bodies { remove_line }
+import /test/helpers/bodies { all_models, remove_line }
+import ./samples { set_screws }
 import ./scenes {
-  all_models, member, only_12k, only_18k, only_9k, refusal, send_edit, send_release,
-  send_settlement, send_withdrawal, set_screws, with_three_models,
+  member, only_12k, only_18k, only_9k, refusal, send_edit, send_release, send_settlement,
+  send_withdrawal, with_three_models,
 }
 
 with scenarios

@@ -29,6 +29,8 @@ pub const no_fan = remove_line("fan")
 
 pub fn set_screws(quantity: Int) -> Text { set_quantity("fan/screws", quantity) }
 
+pub fn set_gas(quantity: Str) -> Text { set_quantity("gas", quantity) }
+
 // Every model has two fans, each with a motor and four screws. Only 12k models have a heater.
 pub const fan_changes: List<Text> = [
   `{"op":"add_assembly","line":"fan","quantity":2}`,

@@ -1,6 +1,7 @@
 // Helpers for the tests that run the real server, on a simulated network, disk and clock.
 import json
 import server/scenarios { Reply, TestClient, anonymous, as_user }
+import /test/helpers/bodies { add_assembly, add_part, all_models }
 import ./main
 import ./roles { Role }
 import ./samples
@@ -22,46 +23,47 @@ pub fn member(name: Str, role: Role) -> TestClient {
   as_user(name).with_login(joined)
 }
 
-pub const all_models = `[{}]`
 pub const only_115 = `[{"voltage":["115V"]}]`
+pub const only_9k = `[{"capacity":["9k"]}]`
+pub const only_12k = `[{"capacity":["12k"]}]`
+pub const only_18k = `[{"capacity":["18k"]}]`
 
 pub fn send_edit(engineer: TestClient, base: Int, when: Str, changes: [Text]) -> Reply {
-  engineer.post("/edits", "\{\"base\":{base},\"when\":{when},\"changes\":[{changes.join(",")}]}")
+  engineer.post("/edits", bodies.new_edit(base, when, changes))
 }
 
 // Ann and Bo are engineers. `base` is the revision that the scene starts at.
 pub data Team { lead: TestClient, ann: TestClient, bo: TestClient, buyer: TestClient, base: Int }
 
-// Runs a scene on a server that has the four models and the list in samples.tests.
-pub fn with_team(scene: fn(Team)) {
+// Runs a scene in which revision 1 has added a range of models, and revision 2 their lines.
+fn with_list(range: Str, lines: [Text], scene: fn(Team)) {
   with_server(() => {
     (lead, ann) = (member("lee", :lead), member("ann", :engineer))
-    range = `{"capacity":["9k","12k"],"voltage":["115V","230V"],"finish":["white"]}`
     expect lead.post("/models", range).status() == 201
     empty = ann.get("/lines").int_at("revision")
-    base = send_edit(ann, empty, all_models, samples.fan_changes).int_at("revision")
+    base = send_edit(ann, empty, all_models, lines).int_at("revision")
     scene(Team { lead, ann, bo: member("bo", :engineer), buyer: member("bea", :buyer), base })
   })
 }
 
-// Runs a scene at revision 2, where 9k, 12k and 18k each have two fans with four screws, and gas.
+pub const four_models = `{"capacity":["9k","12k"],"voltage":["115V","230V"],"finish":["white"]}`
+
+// The four models have the list in samples.tests.
+pub fn with_team(scene: fn(Team)) { with_list(four_models, samples.fan_changes, scene) }
+
+const two_fans: List<Text> = [add_assembly("fan", 2), add_part("fan/screws", "M4", 4)]
+
+// The models 9k and 12k each have two fans, with four screws and a blade.
+pub fn with_two_models(scene: fn(Team)) {
+  range = `{"capacity":["9k","12k"],"voltage":["230V"],"finish":["white"]}`
+  with_list(range, two_fans + [add_part("fan/blade", "B1", 1)], scene)
+}
+
+// The models 9k, 12k and 18k each have two fans with four screws, and gas.
 pub fn with_three_models(scene: fn(Team)) {
-  with_server(() => {
-    (lead, ann) = (member("lee", :lead), member("ann", :engineer))
-    range = `{"capacity":["9k","12k","18k"],"voltage":["230V"],"finish":["white"]}`
-    expect lead.post("/models", range).status() == 201
-    base = send_edit(ann, 1, all_models, [
-      `{"op":"add_assembly","line":"fan","quantity":2}`,
-      `{"op":"add_part","line":"fan/screws","part":"M4","quantity":4}`,
-      `{"op":"add_part","line":"gas","part":"R32","quantity":0.85}`,
-    ]).int_at("revision")
-    scene(Team { lead, ann, bo: member("bo", :engineer), buyer: member("bea", :buyer), base })
-  })
+  range = `{"capacity":["9k","12k","18k"],"voltage":["230V"],"finish":["white"]}`
+  with_list(range, two_fans + [add_part("gas", "R32", 0.85)], scene)
 }
-
-pub const only_9k = `[{"capacity":["9k"]}]`
-pub const only_12k = `[{"capacity":["12k"]}]`
-pub const only_18k = `[{"capacity":["18k"]}]`
 
 // The four models' paths, in the order of their ids.
 pub const model_paths = [
@@ -69,16 +71,21 @@ pub const model_paths = [
   "/models/12k/230V/white",
 ]
 
-pub fn set_screws(quantity: Int) -> Text {
-  json.object()
-    .put("op", "set_quantity")
-    .put("line", "fan/screws")
-    .put("quantity", quantity)
-    .finish()
+// These fields of each item in a reply's list, as in "M4 8, R32 0.85".
+pub fn listed(reply: Reply, list: Str, fields: [Str]) -> Text {
+  json.parse(reply.body)
+    .at(list)
+    .items()
+    .map(item => fields.map(name => item.at(name).text()).join(" "))
+    .join(", ")
 }
 
-pub fn set_gas(quantity: Str) -> Text {
-  `{"op":"set_quantity","line":"gas","quantity":` + quantity + "}"
+// The totals in an export or a plan.
+pub fn parts(reply: Reply) -> Text { listed(reply, "parts", ["part", "quantity"]) }
+
+// The export of the white model at 230V.
+pub fn export(buyer: TestClient, capacity: Str) -> Reply {
+  buyer.get("/models/{capacity}/230V/white/export")
 }
 
 // Each model's total of its first part, which is its screws, or "held" if it can't be exported.
@@ -99,11 +106,7 @@ pub fn send_settlement(
   keep: Str,
   despite: List<Int>? = none,
 ) -> Reply {
-  named = despite.map(revisions => ",\"despite\":{json.encode(revisions)}") else ""
-  lead.post(
-    "/conflicts/{conflict}/settlements",
-    "\{\"base\":{base},\"when\":{when},\"keep\":\"{keep}\"{named}}",
-  )
+  lead.post("/conflicts/{conflict}/settlements", bodies.new_settlement(base, when, keep, despite))
 }
 
 // The missed edits that a settlement was refused for.
@@ -113,7 +116,7 @@ pub fn left_out(refusal: Reply) -> List<Int> {
 }
 
 pub fn send_release(lead: TestClient, base: Int, when: Str = all_models) -> Reply {
-  lead.post("/releases", "\{\"base\":{base},\"when\":{when}}")
+  lead.post("/releases", bodies.new_release(base, when))
 }
 
 pub fn send_withdrawal(lead: TestClient, release: Int, body: Str = `{}`) -> Reply {
