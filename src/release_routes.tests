@@ -1,10 +1,11 @@
 import tasks
 import server/scenarios { kill, start, wait }
 import /test/helpers/bodies { all_models, remove_line }
-import ./samples { set_screws }
+import ./plan_scenes { differences, send_builds, the_plan, with_release }
+import ./samples { set_gas, set_screws }
 import ./scenes {
-  member, only_12k, only_18k, only_9k, refusal, send_edit, send_release, send_settlement,
-  send_withdrawal, with_three_models,
+  member, only_12k, only_18k, only_9k, parts, refusal, send_edit, send_release, send_settlement,
+  with_three_models,
 }
 
 with scenarios
@@ -126,51 +127,74 @@ test "whatever fails, an acknowledged release is kept, and a retry doesn't make 
   })
 }
 
-test "a withdrawn release is shown as before, with who withdrew it, when and why" {
-  with_three_models(team => {
-    (first, second) = (send_release(team.lead, 2), send_release(team.lead, 2, only_9k))
-    wait(2h)
-    withdrawn = send_withdrawal(member("liv", :lead), 1, `{"note":"too soon"}`)
-    at = withdrawn.text_at("withdrawn.at")
-    expect withdrawn.status() == 200 and at.starts_with("2027-03-01T11:")
-    expect withdrawn.body
-      == first.body.trim_suffix("}")
-        + `,"withdrawn":{"author":"liv","at":"AT","note":"too soon"}}`.replace("AT", at)
+test "a model in conflict can't be released, and its plan isn't complete" {
+  with_release(team => {
+    _ = send_edit(team.ann, 2, only_12k, [set_screws(6)])
+    expect send_edit(team.bo, 2, all_models, [set_screws(8)]).json_at("in_conflict.when")
+      == only_12k
+    expect refusal(send_release(team.lead, 4)) == "409 unsettled 12k/230V/white"
+    expect team.buyer.get("/releases").int_at("releases.size") == 1
+    held = the_plan(team)
+    expect parts(held) == "M4 1120, R32 119" and held.json_at("complete") == "false"
+    expect held.json_at("unsettled.when") == only_12k
 
-    kill()
-    start([])
-    expect team.buyer.get("/releases/1").body == withdrawn.body
-    third = team.buyer.get("/releases/3")
-    expect third.text_at("author") == "liv" and third.text_at("at") == at
-    expect team.buyer.get("/releases").json_at("releases")
-      == "[{withdrawn.body},{second.body},{third.body}]"
-    expect not second.contains("withdrawn")
-    expect team.buyer.get("/models").int_at("revision") == 2
+    expect send_release(team.lead, 4, only_9k).int_at("release") == 2
+    alone = send_builds(team.buyer, [("9k", 100)])
+    expect parts(alone) == "M4 1600, R32 85" and alone.json_at("complete") == "true"
+
+    expect send_settlement(team.lead, 4, 4, all_models, "proposed").status() == 201
+    settled = the_plan(team)
+    expect parts(settled) == "M4 1920, R32 119" and settled.json_at("complete") == "true"
+    expect settled.json_at("edited.when") == only_12k
   })
 }
 
-test "only a release that stands is withdrawn, and its number isn't used again" {
-  with_three_models(team => {
-    _ = send_release(team.lead, 2)
-    for number in [-1, 0, 2] { expect send_withdrawal(team.lead, number).status() == 404 }
-    expect send_withdrawal(team.lead, 1, `{"notes":"misspelled"}`).status() == 400
-
-    withdrawn = send_withdrawal(team.lead, 1, each("", `{}`))
-    expect withdrawn.text_at("withdrawn.note") == ""
-    expect refusal(send_withdrawal(team.lead, 1, `{"note":"again"}`)) == "409 withdrawn"
-    expect team.buyer.get("/releases/1").body == withdrawn.body
-    expect send_release(team.lead, 2).int_at("release") == 2
+test "an edit from before a release is merged, and doesn't change it" {
+  with_release(team => {
+    _ = send_edit(team.ann, 2, only_9k, [set_gas("0.8")])
+    expect send_release(team.lead, 3).int_at("release") == 2
+    late = send_edit(team.bo, 2, all_models, [`{"op":"set_quantity","line":"fan","quantity":3}`])
+    expect late.int_at("changed.count") == 3
+    expect parts(the_plan(team)) == "M4 1120, R32 114"
+    expect differences(the_plan(team, "'since':1")) == "R32 119 114 -5"
+    expect the_plan(team, "'since':2").json_at("differences") == "[]"
+    expect differences(the_plan(team, "'release':1,'since':2")) == "R32 114 119 5"
   })
 }
 
-test "whatever fails, an acknowledged withdrawal is kept, and a retry gets the same reply" {
+test "a model that's copied from a released one isn't released" {
+  with_release(team => {
+    larger = `{"capacity":["24k"],"voltage":["230V"],"finish":["white"],"like":{"capacity":"18k"}}`
+    expect team.lead.post("/models", larger).int_at("revision") == 3
+    expect team.buyer.get("/releases/1").json_at("models")
+      == `{"count":3,"when":[{"capacity":["9k","12k","18k"]}]}`
+    expect refusal(send_builds(team.buyer, [("24k", 10)])) == "409 unreleased 24k/230V/white"
+
+    expect refusal(send_release(team.lead, 2)) == "409 stale 24k/230V/white"
+    expect send_release(team.lead, 3).int_at("release") == 2
+    expect parts(send_builds(team.buyer, [("24k", 10)])) == "M4 80, R32 8.5"
+    expect refusal(send_builds(team.buyer, [("24k", 10)], "'since':1"))
+      == "409 unreleased 24k/230V/white"
+  })
+}
+
+test "only a lead releases a model, and only one that has parts" {
   with_three_models(team => {
-    _ = send_release(team.lead, 2)
-    retrying = team.lead.with_header("idempotency-key", "slip")
-    reply = simulate(() => send_withdrawal(retrying, 1))
-    shown = team.buyer.get("/releases/1")
-    retry = send_withdrawal(retrying, 1)
-    expect retry.status() == 200 and team.buyer.get("/releases/1").body == retry.body
-    if reply.end is :status(200) { expect shown.body == reply.body and retry.body == reply.body }
+    removals = [remove_line("gas"), remove_line("fan/screws")]
+    _ = send_edit(team.ann, 2, only_18k, removals)
+    expect refusal(send_release(team.lead, 3)) == "409 empty 18k/230V/white"
+    expect refusal(send_release(team.lead, 3, "[]")) == "422 no_models"
+    for other in [team.ann, team.buyer] { expect send_release(other, 3, only_9k).status() == 403 }
+
+    retrying = team.lead.with_header("idempotency-key", "may")
+    for _ in 0..2 {
+      expect send_release(retrying, 3, only_9k).int_at("release") == 1
+    }
+
+    expect team.buyer.get("/releases/2").status() == 404
+    for (reader, status) in [(team.buyer, 200), (member("vi", :visitor), 403)] {
+      expect reader.get("/releases/1").status() == status
+      expect send_builds(reader, [("9k", 1)]).status() == status
+    }
   })
 }
