@@ -1,34 +1,15 @@
 // The edits that a held edit has missed, as the lead meets them.
 import json
-import tasks
 import server/scenarios { kill, Reply, start, TestClient }
-import /test/helpers/bodies {
-  add_assembly, add_part, all_models, narrowed, replace_part, set_quantity,
-}
+import /test/helpers/bodies { add_part, all_models, narrowed, replace_part, set_quantity }
+import ./held_scenes { accept, cutout, element, heater, hold_heater, hold_slip, save }
 import ./samples { no_fan, set_gas, set_screws }
 import ./scenes {
-  export, left_out, only_12k, only_9k, parts, refusal, send_edit, send_settlement,
-  with_three_models, with_two_models,
+  export, left_out, only_12k, only_9k, parts, refusal, send_settlement, with_three_models,
+  with_two_models,
 }
 
 with scenarios
-
-const heater = add_assembly("heater", 1)
-const element = add_part("heater/element", "H1", 1)
-const cutout = add_part("heater/cutout", "C1", 1)
-const stale_12k = "409 stale 12k/230V/white"
-
-// Saves the revision after the latest, which is also its base unless one is given.
-fn save(lead: TestClient, changes: [Text], when: Str = all_models, base: Int? = none) {
-  head = lead.get("/models").int_at("revision")
-  expect send_edit(lead, base else head, when, changes).status() == 201
-}
-
-// Revision 4 adds a heater, and is held for 12k.
-fn hold_heater(lead: TestClient) {
-  save(lead, [set_screws(6)], only_12k)
-  save(lead, [set_screws(8), heater, element], base: 2)
-}
 
 // Revisions 5 and 6 change the heater, and 7 doesn't.
 fn edit_around_heater(lead: TestClient) {
@@ -44,10 +25,6 @@ fn missed_in(page: Reply) -> List<Text> {
     when = one.at("models").at("when").item(0)
     "{one.at("revision").int()} {when.at("capacity").item(0).opt_text() else "both"}"
   })
-}
-
-fn accept(lead: TestClient, conflict: Int, base: Int, despite: List<Int>? = none) -> Reply {
-  send_settlement(lead, conflict, base, all_models, "proposed", despite)
 }
 
 test "a held edit is accepted only once the lead has named each edit that it missed" {
@@ -153,31 +130,6 @@ test "an edit that's held or dropped is missed as one that's merged is" {
   })
 }
 
-test "an edit that races a settlement is either named as missed, or refused" {
-  with_two_models(team => {
-    lead = team.lead
-    hold_heater(lead)
-    replies = simulate(only: [], () => {
-      tasks.map([true, false], settles => {
-        if settles { accept(lead, 4, 4) } else { send_edit(lead, 4, all_models, [cutout]) }
-      })
-    })
-
-    if replies[1].status() == 201 {
-      expect replies[1].int_at("revision") == 5
-      expect left_out(replies[0]) == [5] and refusal(export(lead, "12k")) == "409 unsettled"
-    } else {
-      expect replies[0].int_at("revision") == 5 and refusal(replies[1]) == stale_12k
-    }
-  })
-}
-
-// Revision 4 sets the gas to 85 by a slip, and is held for 12k over its screws.
-fn hold_slip(lead: TestClient) {
-  save(lead, [set_screws(6)], only_12k)
-  save(lead, [set_screws(8), set_gas("85")], base: 2)
-}
-
 test "a correction to a quantity that the held edit changes is missed" {
   with_three_models(team => {
     lead = team.lead
@@ -236,71 +188,5 @@ test "one that was held before that base, and dropped, isn't missed" {
   with_three_models(team => {
     hold_fan_without_guard(team.lead, "current")
     expect missed_in(team.lead.get("/conflicts/7")).is_empty()
-  })
-}
-
-test "an edit that's saved just after a settlement is refused, if that would have missed it" {
-  with_three_models(team => {
-    lead = team.lead
-    save(lead, [set_screws(6)], only_12k)
-    save(lead, [set_screws(8), heater], base: 2)
-    expect accept(lead, 4, 4).int_at("revision") == 5
-    expect refusal(send_edit(team.ann, 4, all_models, [cutout])) == stale_12k
-
-    other = send_edit(team.ann, 4, all_models, [set_gas("0.9")])
-    expect other.int_at("revision") == 6 and other.int_at("changed.count") == 3
-    expect send_edit(team.ann, 5, all_models, [cutout]).int_at("revision") == 7
-    expect parts(export(lead, "12k")) == "C1 1, M4 16, R32 0.9"
-  })
-}
-
-test "so is a correction, but only for a model that was given the slip" {
-  with_three_models(team => {
-    hold_slip(team.lead)
-    expect accept(team.lead, 4, 4).int_at("revision") == 5
-    expect refusal(send_edit(team.ann, 4, all_models, [set_gas("0.85")])) == stale_12k
-    expect send_edit(team.ann, 4, only_9k, [set_gas("0.85")]).int_at("revision") == 6
-  })
-}
-
-test "a correction is saved after the lead has kept `current`" {
-  with_three_models(team => {
-    hold_slip(team.lead)
-    expect send_settlement(team.lead, 4, 4, all_models, "current").status() == 201
-    save(team.lead, [set_gas("0.85")], base: 4)
-    expect parts(export(team.lead, "12k")) == "M4 12, R32 0.85"
-  })
-}
-
-test "a late edit that would have made a dispute is held, and one that's wrong is told so first" {
-  with_three_models(team => {
-    hold_slip(team.lead)
-    _ = accept(team.lead, 4, 4)
-    expect refusal(send_edit(team.ann, 4, all_models, [set_gas("0.85"), cutout]))
-      == "422 no_assembly changes[1]"
-    expect send_edit(team.ann, 4, all_models, [set_gas("0.86")]).json_at("in_conflict.when")
-      == only_12k
-  })
-}
-
-test "a late edit is refused if a clash elsewhere would have kept it from making a dispute" {
-  with_three_models(team => {
-    lead = team.lead
-    save(lead, [set_quantity("fan", 3)], only_12k)
-    save(lead, [set_quantity("fan", 4), set_gas("85")], base: 2)
-    save(lead, [replace_part("M4", "M5")])
-    expect accept(lead, 4, 5).int_at("revision") == 6
-    changes = [set_gas("0.86"), replace_part("M4", "M6")]
-    expect refusal(send_edit(team.ann, 4, all_models, changes)) == stale_12k
-  })
-}
-
-test "a late replacement is refused if the settlement restored an assembly that has its part" {
-  with_two_models(team => {
-    lead = team.lead
-    save(lead, [no_fan], only_12k)
-    save(lead, [set_quantity("fan/blade", 3)], base: 2)
-    expect accept(lead, 4, 4).int_at("revision") == 5
-    expect refusal(send_edit(lead, 4, all_models, [replace_part("M4", "M5")])) == stale_12k
   })
 }
