@@ -7,6 +7,7 @@ import ./range { Model }
 import ./samples { no_fan, parsed, set_screws }
 import ./scenes {
   exported_screws, log_in, only_115, only_12k, only_9k, send_edit, send_settlement, Team, with_team,
+  with_three_models,
 }
 import ./state { Edit }
 import ./states { commit, save }
@@ -53,6 +54,19 @@ test "a removal is against the edits inside its assembly, and disputes come in p
       and page.json_at("disputes.0.against") == "[{first}]"
     expect team.lead.get("/conflicts/{id}?from={page.text_at("next")}").text_at("disputes.0.line")
       == "heater"
+  })
+}
+
+test "conflicts come in pages" {
+  with_three_models(team => {
+    for screws in 6..=9 { _ = send_edit(team.ann, 2, only_12k, [set_screws(screws)]) }
+    first = team.lead.get("/conflicts?limit=2")
+    expect first.int_at("conflicts.size") == 2
+    expect first.int_at("conflicts.0.conflict") == 4 and first.int_at("conflicts.1.conflict") == 5
+
+    second = team.lead.get("/conflicts?limit=2&from={first.text_at("next")}")
+    expect second.int_at("conflicts.size") == 1 and second.int_at("conflicts.0.conflict") == 6
+    expect not second.contains("next")
   })
 }
 

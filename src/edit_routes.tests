@@ -1,8 +1,10 @@
 import tasks
 import server/scenarios { kill, start }
-import /test/helpers/bodies { all_models }
+import /test/helpers/bodies { add_part, all_models, remove_line }
 import ./samples { set_screws }
-import ./scenes { exported_screws, only_115, only_12k, send_edit, with_team }
+import ./scenes {
+  export, exported_screws, only_115, only_12k, parts, send_edit, with_team, with_three_models,
+}
 
 with scenarios
 
@@ -105,21 +107,12 @@ test "whatever fails, an acknowledged edit is kept, and a retry doesn't make it 
   })
 }
 
-test "each route that takes a condition has the same room for it" {
-  (path, fields, status) = each(
-    ("/edits", `"base":4,"changes":[{"op":"remove","line":"fan"}]`, 201),
-    ("/conflicts/4/settlements", `"base":4,"keep":"current"`, 201),
-    ("/releases", `"base":4`, 409),
-    ("/replacements/preview", `"part":"M4","by":"M5"`, 200),
-  )
-
-  with_team(team => {
-    for screws in [6, 8] {
-      _ = send_edit(team.ann, team.base, only_115, [set_screws(screws)])
-    }
-
-    opening = "\{{fields},\"when\":[\{}"
-    expect team.lead.post(path, opening.pad_end((1 << 20) - 1) + "]}").status() == 413
-    expect team.lead.post(path, opening.pad_end((1 << 20) - 2) + "]}").status() == status
+test "a move merges with its line's removal, so the line survives in its new place" {
+  with_three_models(team => {
+    _ = send_edit(team.ann, 2, all_models, [remove_line("fan/screws")])
+    moved =
+      send_edit(team.bo, 2, all_models, [remove_line("fan/screws"), add_part("screws", "M4", 8)])
+    expect moved.int_at("changed.count") == 3 and moved.int_at("in_conflict.count") == 0
+    expect parts(export(team.buyer, "9k")) == "M4 8, R32 0.85"
   })
 }

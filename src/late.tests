@@ -5,7 +5,7 @@ import /test/helpers/bodies { all_models, replace_part, set_quantity }
 import ./held_scenes { accept, cutout, heater, hold_heater, hold_slip, save }
 import ./samples { no_fan, set_gas, set_screws }
 import ./scenes {
-  export, left_out, only_12k, only_9k, parts, refusal, send_edit, send_settlement,
+  export, left_out, only_12k, only_18k, only_9k, parts, refusal, send_edit, send_settlement,
   with_three_models, with_two_models,
 }
 
@@ -34,6 +34,23 @@ test "so is a correction, but only for a model that was given the slip" {
     expect accept(team.lead, 4, 4).int_at("revision") == 5
     expect refusal(send_edit(team.ann, 4, all_models, [set_gas("0.85")])) == stale_12k
     expect send_edit(team.ann, 4, only_9k, [set_gas("0.85")]).int_at("revision") == 6
+  })
+}
+
+test "a correction is late only for the models that the lead kept `proposed` for" {
+  with_three_models(team => {
+    lead = team.lead
+    save(lead, [set_screws(6)], `[{"capacity":["12k","18k"]}]`)
+    save(lead, [set_screws(8), set_gas("85")], base: 2)
+    expect send_settlement(lead, 4, 4, only_12k, "current").int_at("revision") == 5
+    expect send_settlement(lead, 4, 5, only_18k, "proposed").int_at("revision") == 6
+    expect refusal(send_edit(team.ann, 4, all_models, [set_gas("0.85")]))
+      == "409 stale 18k/230V/white"
+
+    saved = send_edit(team.ann, 4, `[{"capacity":["9k","12k"]}]`, [set_gas("0.85")])
+    expect saved.json_at("changed.when") == only_9k
+    expect ["9k", "12k", "18k"].map(capacity => parts(export(lead, capacity)))
+      == ["M4 16, R32 0.85", "M4 12, R32 0.85", "M4 16, R32 85"]
   })
 }
 

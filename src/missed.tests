@@ -1,7 +1,9 @@
 // The edits that a held edit has missed, as the lead meets them.
 import json
 import server/scenarios { kill, Reply, start, TestClient }
-import /test/helpers/bodies { add_part, all_models, narrowed, replace_part, set_quantity }
+import /test/helpers/bodies {
+  add_part, all_models, narrowed, remove_line, replace_part, set_quantity,
+}
 import ./held_scenes { accept, cutout, element, heater, hold_heater, hold_slip, save }
 import ./samples { no_fan, set_gas, set_screws }
 import ./scenes {
@@ -159,6 +161,18 @@ test "so is an assembly's, but not one for another model, a disputed line or an 
     expect missed_in(lead.get("/conflicts/4")) == ["7 12k"]
     expect send_settlement(lead, 4, 7, all_models, "current").status() == 201
     expect parts(export(lead, "12k")) == "M4 14, R32 0.9"
+  })
+}
+
+test "a correction that removes the line and adds it again isn't missed" {
+  with_three_models(team => {
+    lead = team.lead
+    hold_slip(lead)
+    save(lead, [remove_line("gas"), add_part("gas", "R32", 0.85)])
+    expect missed_in(lead.get("/conflicts/4")).is_empty()
+    expect accept(lead, 4, 5).status() == 201
+    expect parts(export(lead, "9k")) == "M4 16, R32 0.85"
+    expect parts(export(lead, "12k")) == "M4 16, R32 85"
   })
 }
 

@@ -4,8 +4,8 @@ import /test/helpers/bodies { all_models, remove_line }
 import ./plan_scenes { differences, send_builds, the_plan, with_release }
 import ./samples { set_gas, set_screws }
 import ./scenes {
-  member, only_12k, only_18k, only_9k, parts, refusal, send_edit, send_release, send_settlement,
-  with_three_models,
+  add_24k, member, only_12k, only_18k, only_9k, parts, refusal, send_edit, send_release,
+  send_settlement, with_three_models,
 }
 
 with scenarios
@@ -164,8 +164,7 @@ test "an edit from before a release is merged, and doesn't change it" {
 
 test "a model that's copied from a released one isn't released" {
   with_release(team => {
-    larger = `{"capacity":["24k"],"voltage":["230V"],"finish":["white"],"like":{"capacity":"18k"}}`
-    expect team.lead.post("/models", larger).int_at("revision") == 3
+    expect add_24k(team.lead, like: "18k").int_at("revision") == 3
     expect team.buyer.get("/releases/1").json_at("models")
       == `{"count":3,"when":[{"capacity":["9k","12k","18k"]}]}`
     expect refusal(send_builds(team.buyer, [("24k", 10)])) == "409 unreleased 24k/230V/white"

@@ -1,7 +1,7 @@
 // Helpers for the tests that run the real server, on a simulated network, disk and clock.
 import json
 import server/scenarios { Reply, TestClient, anonymous, as_user }
-import /test/helpers/bodies { add_assembly, add_part, all_models }
+import /test/helpers/bodies { add_assembly, add_part, all_models, requoted }
 import ./main
 import ./roles { Role }
 import ./samples
@@ -63,6 +63,12 @@ pub fn with_two_models(scene: fn(Team)) {
 pub fn with_three_models(scene: fn(Team)) {
   range = `{"capacity":["9k","12k","18k"],"voltage":["230V"],"finish":["white"]}`
   with_list(range, two_fans + [add_part("gas", "R32", 0.85)], scene)
+}
+
+// Asks for the model 24k, as a copy of another capacity.
+pub fn add_24k(lead: TestClient, like: Str) -> Reply {
+  model = `"capacity":["24k"],"voltage":["230V"],"finish":["white"]`
+  lead.post("/models", requoted("\{{model},'like':\{'capacity':'{like}'}}"))
 }
 
 // The four models' paths, in the order of their ids.
