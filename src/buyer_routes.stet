@@ -1,14 +1,14 @@
 // The routes by which buyers learn what a model needs.
-import big { Nat }
 import error
 import json { Json }
 import server/http { Request }
 import server/verbs { Verbs }
 import ./changes { Replace }
-import ./edit_routes { max_body }
+import ./inputs { max_body }
 import ./models { ModelId }
 import ./range { Described, Model, Option }
 import ./refusals
+import ./replies { Total }
 import ./roles { Buyer }
 import ./state { database, State }
 import ./totals
@@ -19,15 +19,6 @@ pub fn add_routes(edit router: http.Router<Text>) {
   router.with(http.Options { max_body }, group => {
     group.read("POST /replacements/preview", preview_replacement)
   })
-}
-
-// The quantity is text, because many JSON readers would round a number that's long.
-pub data Total is Json { part: Text, quantity: Text }
-
-pub fn in_order(found: Map<Text, Nat>) -> List<Total> {
-  var parts = found.map((part, total) => Total { part, quantity: totals.text(total) })
-  parts.sort_by(total => total.part[..])
-  parts
 }
 
 // While a model has `conflicts`, its parts are only provisional.
@@ -51,7 +42,7 @@ fn parts_list(state: State, id: ModelId) -> PartsList {
   claim result.complete == result.conflicts.is_empty()
 
   model = state.range().models[id]
-  parts = in_order(totals.total_parts(state.latest(), id))
+  parts = replies.totals_in_order(totals.total_parts(state.latest(), id))
   conflicts = state.conflicts_of(id)
   PartsList { model, revision: state.head(), complete: conflicts.is_empty(), conflicts, parts }
 }

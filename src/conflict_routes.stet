@@ -5,14 +5,14 @@ import json { Json }
 import server/http { Created, Reply, Request, Response }
 import server/saved_state { Tx }
 import server/verbs { Verbs }
-import ./edit_routes { Note, PageSize, revision_limits }
+import ./inputs { Note, PageWanted, slow_write_limits }
 import ./line { Item }
 import ./merge { Cell, Versions }
 import ./missed
 import ./models { ModelId, Models }
 import ./range { Condition, Described }
 import ./refusals
-import ./revision_routes { RevisionView }
+import ./replies { RevisionView }
 import ./roles { Engineer, Lead }
 import ./state { Action, database, is_too_long, Revision, Settlement, Side, State, TreeFull }
 import ./tree { Tree }
@@ -20,10 +20,8 @@ import ./tree { Tree }
 pub fn add_routes(edit router: http.Router<Text>) {
   router.read("GET /conflicts", list_conflicts)
   router.read("GET /conflicts/:id", show_conflict)
-  router.with(revision_limits, group => group.write("POST /conflicts/:id/settlements", settle))
+  router.with(slow_write_limits, group => group.write("POST /conflicts/:id/settlements", settle))
 }
-
-pub data PageWanted is http.Query { from: Text = "", limit: PageSize = 200 }
 
 data ConflictSummary is Json { conflict: Int, unsettled: Described }
 data ConflictPage is Json { conflicts: List<ConflictSummary>, next: Text? }
@@ -70,7 +68,7 @@ fn show_conflict(_: Engineer, request: Request, id: Int, wanted: PageWanted) -> 
     (disputes_in(state, id, wanted), state.held_edit(id).0, state.range())
   })
 
-  held_edit = revision_routes.view(id, revision, range, database.members())
+  held_edit = replies.revision_view(id, revision, range, database.members())
   ConflictView { conflict: id, held_edit, details: format.Flat(details) }
 }
 

@@ -5,6 +5,7 @@ import server/http { Created, Reply, Request, Response }
 import server/saved_state { Tx }
 import server/verbs { Verbs }
 import ./changes { Change, Refused }
+import ./inputs { Note, PageSize, slow_write_limits }
 import ./line { Item }
 import ./merge { keeps, Merged, Versions }
 import ./models { ModelId, Models }
@@ -14,19 +15,11 @@ import ./refusals
 import ./roles { Buyer, Engineer }
 import ./state { database, Edit, is_too_long, Revision, State, TreeFull }
 
-// For any route that takes a condition, which may name every model one by one.
-pub const max_body = 1 << 20
-
-// For a route that makes a revision or a release. A large edit to the largest list takes a second
-// or two, and many changes to a line that differs in every model take longer.
-pub const revision_limits = http.Options { max_body, cpu: 20s }
-
 pub fn add_routes(edit router: http.Router<Text>) {
   router.read("GET /lines", list_lines)
-  router.with(revision_limits, group => { group.write("POST /edits", make_edit) })
+  router.with(slow_write_limits, group => { group.write("POST /edits", make_edit) })
 }
 
-pub type PageSize = Int where 1 <= it <= 200
 data LinesWanted is http.Query { revision: Int?, from: Text = "", limit: PageSize = 200 }
 
 data VariantView is Json { when: Condition, item: Item }
@@ -50,7 +43,6 @@ fn list_lines(_: Buyer, request: Request, wanted: LinesWanted) -> LinePage {
   })
 }
 
-pub type Note = Text where it.size <= 2_000, "must be at most 2,000 bytes"
 type Changes = List<Change> where 1 <= it.size <= 1_000, "must list 1 to 1,000 changes"
 
 data NewEdit is Json { base: Int, when: Condition, changes: Changes, note: Note = "" }

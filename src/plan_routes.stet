@@ -3,11 +3,11 @@ import error { Sentence }
 import json { Json }
 import server/http { Request }
 import server/verbs { Verbs }
-import ./buyer_routes { Total }
-import ./edit_routes { max_body }
+import ./inputs { max_body }
 import ./plans { Difference, Plan, Unreleased }
 import ./range { Described, Model, Option, Range }
 import ./refusals
+import ./replies { Total }
 import ./roles { Buyer }
 import ./state { database, State }
 import ./totals { Build, Units }
@@ -75,7 +75,7 @@ fn plan_view(state: State, wanted: PlanWanted) -> PlanView {
   PlanView {
     release: wanted.release else state.last_standing(),
     complete: plan.unsettled.is_empty() and plan.withdrawn.is_empty(),
-    parts: buyer_routes.in_order(plan.parts),
+    parts: replies.totals_in_order(plan.parts),
     sources: plan.sources.map(source => SourceView {
       release: source.release,
       models: range.described(source.models),

@@ -4,7 +4,7 @@ import json { Json }
 import server/http { Created, Reply, Request, Response }
 import server/saved_state { Tx }
 import server/verbs { Verbs }
-import ./edit_routes { Note, revision_limits }
+import ./inputs { Note, slow_write_limits }
 import ./models { max_models, ModelId, Models }
 import ./range { Model, Option, Options, Range }
 import ./roles { Buyer, Lead }
@@ -12,7 +12,7 @@ import ./state { database, Revision, State, StoredModel, TreeFull }
 
 pub fn add_routes(edit router: http.Router<Text>) {
   router.read("GET /models", list_models)
-  router.with(revision_limits, group => group.write("POST /models", add_models))
+  router.with(slow_write_limits, group => group.write("POST /models", add_models))
 }
 
 data ModelList is Json { revision: Int, models: List<Model> }

@@ -5,18 +5,18 @@ import server/http { Created, Reply, Request, Response }
 import server/members { Members }
 import server/saved_state { Tx }
 import server/verbs { Verbs }
-import ./conflict_routes { PageWanted }
-import ./edit_routes { Note, revision_limits }
+import ./inputs { Note, PageWanted, slow_write_limits }
 import ./models { ModelId, Models }
 import ./range { Condition, Described, Range }
 import ./refusals
+import ./replies { author_name }
 import ./roles { Buyer, Lead }
 import ./state { database, Release, State, Withdrawal }
 
 pub fn add_routes(edit router: http.Router<Text>) {
   router.read("GET /releases", list_releases)
   router.read("GET /releases/:id", show_release)
-  router.with(revision_limits, group => group.write("POST /releases", make_release))
+  router.with(slow_write_limits, group => group.write("POST /releases", make_release))
   router.write("POST /releases/:id/withdrawal", withdraw_release)
 }
 
@@ -32,10 +32,6 @@ data ReleaseView is Json {
   withdrawn: WithdrawalView?,
 }
 
-fn name_of(author: Str, people: Members) -> Text {
-  people.get(author)?.name else panic("members are never removed")
-}
-
 fn view(
   number: Int,
   release: Release,
@@ -47,11 +43,11 @@ fn view(
     release: number,
     revision: release.revision,
     models: range.described(release.models),
-    author: name_of(release.author, people),
+    author: author_name(release.author, people),
     at: release.at,
     note: release.note,
     withdrawn: withdrawal.map(made => WithdrawalView {
-      author: name_of(made.author, people),
+      author: author_name(made.author, people),
       at: made.at,
       note: made.note,
     }),
