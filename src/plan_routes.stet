@@ -1,5 +1,5 @@
 // The route by which buyers total a production plan.
-import error { Sentence }
+import error
 import json { Json }
 import server/http { Request }
 import server/verbs { Verbs }
@@ -107,9 +107,7 @@ fn find_build(range: Range, wanted: BuildWanted) -> Build {
   }
 
   model = Model { capacity: wanted.capacity, voltage: wanted.voltage, finish: wanted.finish }
-  id = range.find(model)
-    else fail refusals.naming(error.new(422, "isn't in the range", code: "unknown_model"), model)
-
+  id = range.find(model) else fail refusals.unknown_model(model)
   Build { model: id, units: wanted.units }
 }
 
@@ -121,15 +119,6 @@ fn check_release(state: State, wanted: Int?) {
 
 fn released_plan(state: State, range: Range, builds: [Build], named: Int?) -> Plan {
   plans.total(state, builds, named) catch Unreleased(missing) {
-    last = named else state.last_release()
-    reason: Sentence = if last == 0 {
-      "hasn't been released"
-    } else if state.withdrawals.size() == 0 {
-      "isn't in any release up to {last}"
-    } else {
-      "isn't in any release up to {last} that stands"
-    }
-
-    fail refusals.naming(error.conflict(reason, code: "unreleased"), range.models[missing.model])
+    fail refusals.unreleased(state, range.models[missing.model], named else state.last_release())
   }
 }

@@ -7,6 +7,7 @@ import server/verbs { Verbs }
 import ./inputs { Note, slow_write_limits }
 import ./models { max_models, ModelId, Models }
 import ./range { Model, Option, Options, Range }
+import ./refusals
 import ./roles { Buyer, Lead }
 import ./state { database, Revision, State, StoredModel, TreeFull }
 
@@ -158,10 +159,7 @@ fn original(range: Range, unsettled: Models, model: Model, like: Likeness) -> Mo
     finish: like.finish else model.finish,
   }
 
-  id = range.find(wanted) else {
-    refusal = error.new(422, "isn't in the range", code: "unknown_model")
-    fail error.with_field(refusal, "like={wanted.capacity}/{wanted.voltage}/{wanted.finish}")
-  }
+  id = range.find(wanted) else fail refusals.unknown_model(wanted, prefix: "like=")
 
   // The copy would have the disputed parts, and no conflict to stop its export.
   if unsettled.has(id) {

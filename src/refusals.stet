@@ -20,8 +20,30 @@ pub fn unknown_option(unknown: UnknownOption) -> Error {
   error.with_field(refusal, "{unknown.axis.name}={unknown.option}")
 }
 
-pub fn naming(refusal: Error, model: Model) -> Error {
-  error.with_field(refusal, "{model.capacity}/{model.voltage}/{model.finish}")
+fn name_of(model: Model) -> Text { "{model.capacity}/{model.voltage}/{model.finish}" }
+
+fn naming(refusal: Error, model: Model) -> Error { error.with_field(refusal, name_of(model)) }
+
+// `prefix` goes before the model's name in the reply's `field`, to say where it was asked for.
+pub fn unknown_model(model: Model, prefix: Str = "") -> Error {
+  refusal = error.new(422, "isn't in the range", code: "unknown_model")
+  error.with_field(refusal, "{prefix}{name_of(model)}")
+}
+
+// For a model that a plan can't take from any release up to `last`.
+pub fn unreleased(state: State, model: Model, last: Int) -> Error {
+  reason: Sentence = if last == 0 {
+    // There's no release yet, so there's no number to give.
+    "hasn't been released"
+  } else if state.withdrawals.size() == 0 {
+    // A later release may have the model, so this says how far the plan looked.
+    "isn't in any release up to {last}"
+  } else {
+    // A withdrawn release is still listed, so the buyer may see the model in one.
+    "isn't in any release up to {last} that stands"
+  }
+
+  naming(error.conflict(reason, code: "unreleased"), model)
 }
 
 // If there are any such models, fails with a 409 that names the first.
