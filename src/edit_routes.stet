@@ -6,10 +6,10 @@ import server/saved_state { Tx }
 import server/verbs { Verbs }
 import ./changes { Change, Refused }
 import ./inputs { Note, PageSize, slow_write_limits }
+import ./late { Pending }
 import ./line { Item }
 import ./merge { keeps, Merged, Versions }
 import ./models { ModelId, Models }
-import ./overtaken { Pending }
 import ./range { Condition, Described, UnknownOption }
 import ./refusals
 import ./roles { Buyer, Engineer }
@@ -153,7 +153,7 @@ fn save_edit(edit state: State, tx: Tx, new: NewEdit) -> EditMade {
   }
 }
 
-// The edit's merge. It's refused if a settlement has overtaken it.
+// The edit's merge. It's refused if it's late.
 fn merge_edit(state: State, models: Models, new: NewEdit) -> Merged {
   claim if succeeds {
     identical(result, state.versions(new.base, models, new.changes).merge(models))
@@ -164,10 +164,10 @@ fn merge_edit(state: State, models: Models, new: NewEdit) -> Merged {
 
   // This refusal comes first, since a later base wouldn't help.
   if is_too_long(merged.tree) { fail refusals.tree_full() }
-  late = overtaken.find(state, Pending { base: new.base, models, changes: new.changes, versions })
+  late_for = late.find(state, Pending { base: new.base, models, changes: new.changes, versions })
   refusals.check_none(
     state.range(),
-    late,
+    late_for,
     "was since given a held edit that misses this one",
     "stale",
   )

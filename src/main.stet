@@ -3,7 +3,7 @@
 // A condition becomes a set of models (range.stet, models.stet). An edit is drafted on the tree
 // that its author saw (changes.stet), merged with the latest one (merge.stet), and saved as a
 // revision (state.stet). What a held edit would pass over is shown to the lead (missed.stet), or
-// refused if it comes too late for that (overtaken.stet). A release names a revision for some
+// refused if it comes too late for that (late.stet). A release names a revision for some
 // models, and a plan totals each model as it was then (plans.stet). NOTES.md lists the rules that
 // must always hold.
 

@@ -188,8 +188,8 @@ fn World.try_edit(edit self, edit rng: Rng, engineer: TestClient) {
     return
   }
 
-  overtaken = ids.filter(id => @is_overtaken(id, base, ours[id], asked))
-  if not overtaken.is_empty() { return expect_refusal(reply, "409 stale", overtaken) }
+  late = ids.filter(id => @is_late(id, base, ours[id], asked))
+  if not late.is_empty() { return expect_refusal(reply, "409 stale", late) }
 
   expect reply.status() == 201
   var next = copy @revisions[@head()], in_conflict = List<Int>()
@@ -216,7 +216,7 @@ fn World.given_since(self, base: Int, model: Int) -> List<Accepted> {
 
 // Whether a new edit would have been missed for a model, if it had been saved just before one of
 // those was accepted.
-fn World.is_overtaken(self, model: Int, base: Int, ours: Sheet, steps: [Asked]) -> Bool {
+fn World.is_late(self, model: Int, base: Int, ours: Sheet, steps: [Asked]) -> Bool {
   @given_since(base, model).any(one => {
     before = @revisions[one.revision - 1][model]
     saved = plain.merge(@revisions[base][model], ours, before) else copy before

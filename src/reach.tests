@@ -1,8 +1,12 @@
-// Compares `find`, which leaves out lines, with saving the edit on the whole list just before each
-// settlement, and asking what the lead would have been told.
+// Compares `late.find`, which leaves out lines, with saving the edit on the whole list just before
+// each settlement, and asking what the lead would have been told.
 import random { Rng }
 import tasks
 import /test/helpers/bodies { add_assembly, add_part, remove_line, replace_part, set_quantity }
+import ./changes { Change }
+import ./late { find, Pending }
+import ./missed
+import ./models { Models }
 import ./plain
 import ./samples { parsed }
 import ./states { accept, save }
@@ -97,7 +101,7 @@ fn try_late_edits(edit rng: Rng) {
   }
 }
 
-test "an edit is overtaken just when it would have been missed on the whole list" (seed: u64) {
+test "an edit is late just when it would have been missed on the whole list" (seed: u64) {
   set_time_limit(120s)
   var rng = random.new(seed)
   for _ in 0..20 { try_late_edits(edit rng) }
