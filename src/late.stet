@@ -52,7 +52,7 @@ fn missed_by(
 
   // Replacements may reach every line, and are missed only if the draft has one of their parts.
   if pending.changes.all(change => change is :replace(_))
-      and not proposed.lines.any((_, line) => line.uses_any(reach.parts)) {
+      and not proposed.lines.any((_, line) => line.uses_any(reach.replaced_parts)) {
     return Models.empty()
   }
 
