@@ -258,7 +258,7 @@ fn accept(state: State, conflict: Int, models: Models, despite: [Int]) -> Tree {
   accepted = versions.overrule(models)
 
   // This refusal comes first, since naming the missed edits wouldn't help.
-  if is_too_long(accepted) { fail refusals.tree_full() }
+  refusals.check_room_for(accepted)
   if not left_out.is_empty() { fail refusals.missed(left_out) }
   accepted
 }

@@ -13,7 +13,7 @@ import ./models { ModelId, Models }
 import ./range { Condition, Described, UnknownOption }
 import ./refusals
 import ./roles { Buyer, Engineer }
-import ./state { database, Edit, is_too_long, Revision, State, TreeFull }
+import ./state { database, Edit, Revision, State, TreeFull }
 
 pub fn add_routes(edit router: http.Router<Text>) {
   router.read("GET /lines", list_lines)
@@ -135,7 +135,7 @@ fn save_edit(edit state: State, tx: Tx, new: NewEdit) -> EditMade {
     fail error.conflict("the edit covers models that were added after its base", code: "stale")
   }
 
-  merged = merge_edit(state, models, new)
+  merged = merge_or_refuse(state, models, new)
   made = Edit { base: new.base, changes: new.changes, in_conflict: merged.in_conflict }
   revision = Revision {
     author: tx.user_id,
@@ -153,8 +153,8 @@ fn save_edit(edit state: State, tx: Tx, new: NewEdit) -> EditMade {
   }
 }
 
-// The edit's merge. It's refused if it's late.
-fn merge_edit(state: State, models: Models, new: NewEdit) -> Merged {
+// The edit's merge. It's refused if it would overfill the list, or is late.
+fn merge_or_refuse(state: State, models: Models, new: NewEdit) -> Merged {
   claim if succeeds {
     identical(result, state.versions(new.base, models, new.changes).merge(models))
   }
@@ -163,13 +163,17 @@ fn merge_edit(state: State, models: Models, new: NewEdit) -> Merged {
   merged = versions.merge(models)
 
   // This refusal comes first, since a later base wouldn't help.
-  if is_too_long(merged.tree) { fail refusals.tree_full() }
-  late_for = late.find(state, Pending { base: new.base, models, changes: new.changes, versions })
+  refusals.check_room_for(merged.tree)
+  check_not_late(state, Pending { base: new.base, models, changes: new.changes, versions })
+  merged
+}
+
+fn check_not_late(state: State, pending: Pending) {
+  late_for = late.find(state, pending)
   refusals.check_none(
     state.range(),
     late_for,
     "was since given a held edit that misses this one",
     "stale",
   )
-  merged
 }

@@ -1,7 +1,7 @@
 // Merges an edit with whatever was saved after its author read the list. Each model is merged on
 // its own, but models that hold the same items are handled together.
 import ./line { Item, Line, Part, Piece }
-import ./models { ModelId, Models }
+import ./models { lists, ModelId, Models }
 import ./tree { Tree }
 
 // The list as an edit's author saw it, as they mean it to be, and as it is now.
@@ -391,10 +391,6 @@ pub fn Versions.disputes(self, models: Models) -> Map<Text, Models> {
   }
 
   disputes
-}
-
-pub spec fn lists(disputes: Map<Text, Models>, path: Str, model: ModelId) -> Bool {
-  disputes.get(path) is some(models) and models.has(model)
 }
 
 fn Versions.add_clash(self, edit disputes: Map<Text, Models>, path: Str, models: Models) {

@@ -2,8 +2,8 @@
 // other edits ask of them leaves no trace in a merge, and has to be read from those edits' changes.
 import ./changes { Change, Replace }
 import ./line { has_other_quantity, has_part, Line, PartNumber }
-import ./merge { lists, Versions }
-import ./models { ModelId, Models }
+import ./merge { Versions }
+import ./models { lists, ModelId, Models }
 import ./range { Range }
 import ./state { State }
 import ./tree
@@ -110,7 +110,7 @@ pub fn edits(state: State, conflict: Int, versions: Versions, models: Models) ->
   given = given_since(state, base)
   first = min(base + 1, given.keys().min() else base + 1)
   wanted = scopes_since(state, first - 1)
-  arrivals = arrivals_in(versions, models, wanted)
+  effects = effects_of(versions, models, wanted)
   var found = List<MissedEdit>()
   for number in first..state.head() + 1 {
     invariant every one in found { one.revision < number }
@@ -130,7 +130,7 @@ pub fn edits(state: State, conflict: Int, versions: Versions, models: Models) ->
       revision.models.intersection(given.get(number) else continue)
     }
 
-    missing = arrivals.missing_any(made.changes, range, unseen)
+    missing = effects.missing_any(made.changes, range, unseen)
     if not missing.is_empty() { found.push(MissedEdit { revision: number, models: missing }) }
   }
 
@@ -179,7 +179,7 @@ pub fn models_missing(
 
   var wanted = Set<Scope>()
   add_scopes(edit wanted, listed)
-  arrivals_in(versions, models, wanted).missing_any(listed, range, models)
+  effects_of(versions, models, wanted).missing_any(listed, range, models)
 }
 
 // A part, and where a replacement looks for it.
@@ -233,14 +233,13 @@ fn add_scopes(edit scopes: Set<Scope>, listed: [Change]) {
   }
 }
 
-// The models in which accepting a held edit adds each line, changes its quantity undisputed, and
-// puts a part in each scope, and those in which each line is disputed. There may be very many
-// changes, so each is just looked up here.
-type Arrivals {
-  added: Map<Text, Models>,
-  recounted: Map<Text, Models>,
-  placed: Map<Scope, Models>,
-  disputed: Map<Text, Models>,
+// What keeping `proposed` would do, and in which models. There may be very many changes that it
+// could miss, so each is just looked up here.
+type Effects {
+  added: Map<Text, Models>,      // the lines that it adds
+  recounted: Map<Text, Models>,  // the undisputed lines whose quantity it changes
+  placed: Map<Scope, Models>,    // the scopes in which it puts a part
+  disputed: Map<Text, Models>,   // the disputes that it decides
   versions: ProofOnly<Versions>,
   models: ProofOnly<Models>,
   wanted: ProofOnly<Set<Scope>>,
@@ -267,7 +266,7 @@ spec fn places(placed: Map<Scope, Models>, scope: Scope, model: ModelId) -> Bool
 }
 
 // This goes a line at a time, since a draft may be too large to have in memory twice.
-fn arrivals_in(versions: Versions, models: Models, wanted: Set<Scope>) -> Arrivals {
+fn effects_of(versions: Versions, models: Models, wanted: Set<Scope>) -> Effects {
   claim identical(result.versions, versions)
     and result.models == models
     and identical(result.wanted, wanted)
@@ -308,7 +307,7 @@ fn arrivals_in(versions: Versions, models: Models, wanted: Set<Scope>) -> Arriva
     place_parts(edit placed, wanted, path, current, accepted)
   }
 
-  Arrivals {
+  Effects {
     added,
     recounted,
     placed,
@@ -376,7 +375,7 @@ fn place(edit placed: Map<Scope, Models>, wanted: Set<Scope>, scopes: [Scope], m
 }
 
 // Those of an edit's `models` that miss any of its changes.
-fn Arrivals.missing_any(self, listed: [Change], range: Range, models: Models) -> Models {
+fn Effects.missing_any(self, listed: [Change], range: Range, models: Models) -> Models {
   proved require has_scopes(@wanted, listed)
   claim every model: ModelId {
     result.has(model)
@@ -398,7 +397,7 @@ fn Arrivals.missing_any(self, listed: [Change], range: Range, models: Models) ->
 }
 
 // The models that miss a change, if it covers them.
-fn Arrivals.missing(self, change: Change) -> Models {
+fn Effects.missing(self, change: Change) -> Models {
   proved require if change is :replace(replacement) { @wanted.has(scope_of(replacement)) }
   claim every model: ModelId {
     result.has(model) == passes_over(@versions, @models, change, model)
@@ -415,7 +414,7 @@ fn Arrivals.missing(self, change: Change) -> Models {
   }
 }
 
-fn Arrivals.added_around(self, path: Str) -> Models {
+fn Effects.added_around(self, path: Str) -> Models {
   claim every model: ModelId {
     result.has(model) == adds_around(@versions, @models, path, model)
   }

@@ -117,6 +117,11 @@ pub fn Models.ids(self) -> List<ModelId> {
   ids
 }
 
+// Whether a map of models by line lists this model under this line.
+pub spec fn lists(by_line: Map<Text, Models>, path: Str, model: ModelId) -> Bool {
+  by_line.get(path) is some(models) and models.has(model)
+}
+
 pub spec fn is_rising(ids: [ModelId]) -> Bool {
   every i in 0..ids.size {
     every j in 0..i { ids[j] < ids[i] }

@@ -3,7 +3,8 @@ import error { Error, Sentence }
 import ./changes { Refused }
 import ./models { Models }
 import ./range { Clause, Model, Range, UnknownOption }
-import ./state { max_lines, State }
+import ./state { is_too_long, max_lines, State }
+import ./tree { Tree }
 
 pub fn check_revision(state: State, revision: Int) {
   if not (0 <= revision <= state.head()) {
@@ -61,6 +62,10 @@ pub fn refused_change(refused: Refused) -> Error {
 
 pub fn tree_full() -> Error {
   error.conflict("the list can have at most {max_lines} lines", code: "list_full")
+}
+
+pub fn check_room_for(list: Tree) {
+  if is_too_long(list) { fail tree_full() }
 }
 
 pub fn missed(revisions: [Int]) -> Error {
