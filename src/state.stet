@@ -1,5 +1,6 @@
-// The stored data. Its past is in history.stet, and the rules on every change are in rules.stet.
-part history, rules
+// The stored tables, and how a revision is saved in them. The list's past is in history.stet, and
+// the rules on every change are in rules.stet. Conflicts and releases each have a part too.
+part conflicts, history, releases, rules
 
 import json { Json }
 import server/saved_state { Tx }
@@ -70,46 +71,6 @@ pub fn is_too_long(list: Tree) -> Bool {
 
 // The number of the latest revision, or 0 before there's one.
 pub fn State.head(self) -> Int { @revisions.size() }
-
-// The number of the latest release, or 0 before there's one.
-pub fn State.last_release(self) -> Int { @releases.size() }
-
-// The number of the latest release that isn't withdrawn, or 0 if there's none.
-pub fn State.last_standing(self) -> Int {
-  claim 0 <= result <= @last_release() and (result == 0 or @withdrawals.row(result) is none)
-  claim every later in result + 1..@last_release() + 1 { @withdrawals.row(later) is not none }
-
-  var number = @last_release()
-  while number >= 1 and @withdrawals.has(number) { number -= 1 }
-  number
-}
-
-// Whether a release covers no models. Only a withdrawal makes one.
-pub fn State.is_empty_release(self, number: Int) -> Bool {
-  @releases.get(number) is some(release) and release.models.is_empty()
-}
-
-// Whether the only differences from `before` are that this release is now withdrawn, and that an
-// empty one has been made if a later one stood.
-pub spec fn State.has_just_withdrawn(self, before: State, release: Int) -> Bool {
-  next = before.last_release() + 1
-  identical(self, State { ..before, releases: @releases, withdrawals: @withdrawals })
-    and (if before.last_standing() > release {
-      before.releases.row(next) is none
-        and @last_release() == next
-        and @is_empty_release(next)
-        and @releases.differs_only_at(before.releases, next)
-    } else {
-      identical(@releases, before.releases)
-    })
-    and every number: Int {
-      if number == release {
-        before.withdrawals.row(number) is none and @withdrawals.row(number) is not none
-      } else {
-        @withdrawals.row(number) == before.withdrawals.row(number)
-      }
-    }
-}
 
 pub fn State.range(self) -> Range {
   claim result.models.size == @models.size()
@@ -190,110 +151,6 @@ pub fn State.versions(self, base: Int, models: Models, listed: [Change]) -> Vers
   seen = @tree_at(base)
   proposed = changes.draft(seen, @range(), models, listed)
   Versions { base: seen, proposed, current: @latest() }
-}
-
-// The versions for an edit that was held back. Its draft is made again from the same base.
-pub fn State.held_versions(self, conflict: Int) -> Versions {
-  spec asked = @held_edit(conflict)
-  claim identical(result, @versions(asked.1.base, asked.0.models, asked.1.changes))
-  claim @holds(result.current)
-  claim if @is_valid() { result.proposed.is_nested() and result.current.is_nested() }
-
-  (revision, made) = @held_edit(conflict)
-  @versions(made.base, revision.models, made.changes) catch _ {
-    panic("a saved edit can't be drafted")
-  }
-}
-
-pub fn State.held_edit(self, conflict: Int) -> (Revision, Edit) {
-  revision = @revisions.get(conflict) else panic("a conflict has no revision")
-  :edit_made(made) = revision.action else panic("a conflict's revision isn't an edit")
-  (revision, made)
-}
-
-// The models that are in any unsettled conflict.
-pub fn State.unsettled(self) -> Models {
-  claim every model: ModelId { result.has(model) == @is_in_conflict(model) }
-
-  var models = Models.empty()
-  numbers = @conflicts.all().keys()
-  for at, number in numbers {
-    invariant every model: ModelId {
-      models.has(model) == any i in 0..at { @is_waiting(numbers[i], model) }
-    }
-
-    if @conflicts.get(number) is some(waiting) { models = models.union(waiting) }
-  }
-
-  models
-}
-
-pub spec fn State.is_waiting(self, conflict: Int, model: ModelId) -> Bool {
-  @conflicts.row(conflict) is some(waiting) and waiting.has(model)
-}
-
-pub spec fn State.is_in_conflict(self, model: ModelId) -> Bool {
-  any conflict: Int { @is_waiting(conflict, model) }
-}
-
-// Whether a revision is the settlement that gave a model a conflict's held edit.
-pub spec fn State.accepts(self, revision: Int, conflict: Int, model: ModelId) -> Bool {
-  @revisions.row(revision) is some(made)
-    and made.action is :settlement(settled)
-    and settled.conflict == conflict
-    and settled.keep is :proposed
-    and made.models.has(model)
-}
-
-// A settlement that gave some models a conflict's held edit.
-pub data Acceptance { revision: Int, conflict: Int, models: Models }
-
-// Whether `found` has just the acceptances after `base`, up to `last`.
-spec fn State.are_accepted(self, found: [Acceptance], base: Int, last: Int) -> Bool {
-  (every one in found {
-    base < one.revision <= last and every model: ModelId {
-      one.models.has(model) == @accepts(one.revision, one.conflict, model)
-    }
-  })
-    and every number in base + 1..last + 1 {
-      every conflict: Int {
-        every model: ModelId {
-          if @accepts(number, conflict, model) {
-            any one in found { one.revision == number and one.conflict == conflict }
-          }
-        }
-      }
-    }
-}
-
-// The acceptances that were saved after `base`, oldest first.
-pub fn State.accepted_since(self, base: Int) -> List<Acceptance> {
-  claim @are_accepted(result, base, @head())
-
-  var found = List<Acceptance>()
-  for number in base + 1..@head() + 1 {
-    invariant @are_accepted(found, base, number - 1)
-
-    revision = @revisions.get(number) else continue
-    if revision.action is :settlement(settled) and settled.keep is :proposed {
-      found.push(Acceptance {
-        revision: number,
-        conflict: settled.conflict,
-        models: revision.models,
-      })
-    }
-  }
-
-  found
-}
-
-// The unsettled conflicts that a model is in.
-pub fn State.conflicts_of(self, model: ModelId) -> List<Int> {
-  claim result.is_empty() == not @is_in_conflict(model)
-
-  @conflicts.all()
-    .keys()
-    .filter(number => @conflicts.get(number) is some(waiting) and waiting.has(model))
 }
 
 // Saves `next` as a new revision, and returns the models whose lines that changed. `next` has to
