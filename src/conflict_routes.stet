@@ -65,7 +65,7 @@ data ConflictView is Json { conflict: Int, held_edit: RevisionView, details: for
 
 fn show_conflict(_: Engineer, request: Request, id: Int, wanted: PageWanted) -> ConflictView {
   (details, revision, range) = database.read(request, state => {
-    (disputes_in(state, id, wanted), state.held_edit(id).0, state.range())
+    (disputes_in(state, id, wanted), state.held_revision(id), state.range())
   })
 
   held_edit = replies.revision_view(id, revision, range, database.members())
@@ -76,7 +76,7 @@ fn show_conflict(_: Engineer, request: Request, id: Int, wanted: PageWanted) -> 
 fn disputes_in(state: State, conflict: Int, wanted: PageWanted) -> Disputes {
   unsettled = error.found(state.conflicts.get(conflict))
   (range, versions) = (state.range(), state.held_versions(conflict))
-  base = state.held_edit(conflict).1.base
+  base = state.held_edit(conflict).base
   missed_edits = missed.edits(state, conflict, versions, unsettled)
   disputed = versions.disputes(unsettled)
   paths = disputed.keys().filter(path => path >= wanted.from).sorted()

@@ -36,23 +36,29 @@ pub fn State.conflicts_of(self, model: ModelId) -> List<Int> {
     .filter(number => @conflicts.get(number) is some(waiting) and waiting.has(model))
 }
 
+// The revision that saved a conflict's held edit.
+pub fn State.held_revision(self, conflict: Int) -> Revision {
+  @revisions.get(conflict) else panic("a conflict has no revision")
+}
+
+// What a held edit asked for. `models` are all that its condition covers, whether or not they wait.
+pub data HeldEdit { base: Int, models: Models, changes: List<Change> }
+
+pub fn State.held_edit(self, conflict: Int) -> HeldEdit {
+  revision = @held_revision(conflict)
+  :edit_made(made) = revision.action else panic("a conflict's revision isn't an edit")
+  HeldEdit { base: made.base, models: revision.models, changes: made.changes }
+}
+
 // The versions for an edit that was held back. Its draft is made again from the same base.
 pub fn State.held_versions(self, conflict: Int) -> Versions {
   spec asked = @held_edit(conflict)
-  claim identical(result, @versions(asked.1.base, asked.0.models, asked.1.changes))
+  claim identical(result, @versions(asked.base, asked.models, asked.changes))
   claim @holds(result.current)
   claim if @is_valid() { result.proposed.is_nested() and result.current.is_nested() }
 
-  (revision, made) = @held_edit(conflict)
-  @versions(made.base, revision.models, made.changes) catch _ {
-    panic("a saved edit can't be drafted")
-  }
-}
-
-pub fn State.held_edit(self, conflict: Int) -> (Revision, Edit) {
-  revision = @revisions.get(conflict) else panic("a conflict has no revision")
-  :edit_made(made) = revision.action else panic("a conflict's revision isn't an edit")
-  (revision, made)
+  held = @held_edit(conflict)
+  @versions(held.base, held.models, held.changes) catch _ { panic("a saved edit can't be drafted") }
 }
 
 // Whether a revision is the settlement that gave a model a conflict's held edit.

@@ -20,7 +20,7 @@ pub fn find(state: State, pending: Pending) -> Models {
     .filter(one => one.conflict <= pending.base and one.models.overlaps(pending.models))
     .group_by(one => one.conflict)
 
-  oldest = by_conflict.keys().map(conflict => state.held_edit(conflict).1.base).min()
+  oldest = by_conflict.keys().map(conflict => state.held_edit(conflict).base).min()
     else return Models.empty()
   (range, reach) = (state.range(), reach_of(state, pending.base, pending.changes, oldest))
   for conflict, accepted in by_conflict {
@@ -45,7 +45,7 @@ fn missed_by(
     models = models.union(one.models.intersection(pending.models))
   }
 
-  held = state.held_edit(conflict).1
+  held = state.held_edit(conflict)
   paths = reach.paths_with(held.changes)
   base = state.excerpt(paths, [Snapshot { revision: held.base, models }])
   proposed = changes.redraft(base, range, models, held.changes)

@@ -69,7 +69,7 @@ pub spec fn is_missed(
   model: ModelId,
 ) -> Bool {
   opaque
-  came_after(state, state.held_edit(conflict).1.base, number, model)
+  came_after(state, state.held_edit(conflict).base, number, model)
     and number <= state.head()
     and number != conflict
     and state.revisions.row(number) is some(revision)
@@ -106,7 +106,7 @@ pub fn edits(state: State, conflict: Int, versions: Versions, models: Models) ->
   claim every one in result { not one.models.is_empty() }
   claim every i in 1..result.size { result[i - 1].revision < result[i].revision }
 
-  (range, base) = (state.range(), state.held_edit(conflict).1.base)
+  (range, base) = (state.range(), state.held_edit(conflict).base)
   given = given_since(state, base)
   first = min(base + 1, given.keys().min() else base + 1)
   wanted = scopes_since(state, first - 1)
