@@ -78,7 +78,7 @@ fn plan_view(state: State, wanted: PlanWanted) -> PlanView {
     parts: replies.totals_in_order(plan.parts),
     sources: plan.sources.map(source => SourceView {
       release: source.release,
-      models: range.described(source.models),
+      models: range.described(source.snapshot.models),
     }),
     edited: range.described(plan.edited),
     unsettled: range.described(plan.unsettled),

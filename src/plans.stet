@@ -10,8 +10,8 @@ import ./tree { Tree }
 
 pub data Unreleased { model: ModelId }
 
-// Some models that are taken from one release, and the revision that it fixed.
-pub data Source { release: Int, revision: Int, models: Models }
+// Some models that are taken from one release, at the revision that it fixed.
+pub data Source { release: Int, snapshot: Snapshot }
 
 spec fn is_passed_over(state: State, number: Int, named: Int?) -> Bool {
   state.withdrawals.row(number) is some(withdrawal)
@@ -59,7 +59,7 @@ spec fn is_as_released(state: State, list: Tree, model: ModelId, named: Int?) ->
 // order.
 spec fn are_sources(state: State, sources: [Source], models: Models, named: Int?) -> Bool {
   (every model: ModelId {
-    models.has(model) == any source in sources { source.models.has(model) }
+    models.has(model) == any source in sources { source.snapshot.models.has(model) }
   })
     and (every source in sources { is_source(state, source, named) })
     and every i in 0..sources.size {
@@ -68,10 +68,10 @@ spec fn are_sources(state: State, sources: [Source], models: Models, named: Int?
 }
 
 spec fn is_source(state: State, source: Source, named: Int?) -> Bool {
-  not source.models.is_empty()
-    and state.releases.row(source.release)?.revision == source.revision
+  not source.snapshot.models.is_empty()
+    and state.releases.row(source.release)?.revision == source.snapshot.revision
     and every model: ModelId {
-      if source.models.has(model) { release_for(state, model, named) == source.release }
+      if source.snapshot.models.has(model) { release_for(state, model, named) == source.release }
     }
 }
 
@@ -92,7 +92,8 @@ fn sources_of(state: State, models: Models, named: Int?) -> List<Source> {
   var sources = List<Source>(), rest = models, number = named else state.last_release()
   while number >= 1 and not rest.is_empty() {
     invariant every model: ModelId {
-      models.has(model) == (rest.has(model) or any source in sources { source.models.has(model) })
+      models.has(model)
+        == (rest.has(model) or any source in sources { source.snapshot.models.has(model) })
     }
 
     invariant every model: ModelId {
@@ -117,7 +118,8 @@ fn sources_of(state: State, models: Models, named: Int?) -> List<Source> {
     }
 
     if not covered.is_empty() {
-      sources.push(Source { release: number, revision: release.revision, models: covered })
+      snapshot = Snapshot { revision: release.revision, models: covered }
+      sources.push(Source { release: number, snapshot })
     }
 
     rest = rest.without(covered)
@@ -132,13 +134,13 @@ fn sources_of(state: State, models: Models, named: Int?) -> List<Source> {
 fn withdrawn_among(state: State, sources: [Source]) -> Models {
   claim every model: ModelId {
     result.has(model) == any source in sources {
-      source.models.has(model) and state.withdrawals.row(source.release) is not none
+      source.snapshot.models.has(model) and state.withdrawals.row(source.release) is not none
     }
   }
 
   var found = Models.empty()
   for source in sources {
-    if state.withdrawals.has(source.release) { found = found.union(source.models) }
+    if state.withdrawals.has(source.release) { found = found.union(source.snapshot.models) }
   }
 
   found
@@ -231,7 +233,7 @@ pub fn total(state: State, builds: [Build], named: Int?) -> Plan {
   models = Models.of(builds.map(build => build.model))
   prove every model: ModelId { models.has(model) == is_planned(builds, model) }
   sources = sources_of(state, models, named)
-  snapshots = sources.map(source => Snapshot { revision: source.revision, models: source.models })
+  snapshots = sources.map(source => source.snapshot)
   prove snapshots_agree(snapshots)
   released = state.tree_from(snapshots)
   prove if state.is_in_order() {
