@@ -2,6 +2,10 @@
 //
 // `named` is the release that a plan asks for, if any. Such a plan sees the releases as they stood
 // when that one was made, so that its parts never change. Any other sees them as they stand now.
+//
+// plan_rules.stet states what's proved of plans over time, and plan_steps.stet has its steps.
+part plan_rules, plan_steps
+
 import big { Integer, Nat }
 import ./models { ModelId, Models }
 import ./state { Snapshot, snapshots_agree, State }
@@ -251,196 +255,6 @@ pub fn total(state: State, builds: [Build], named: Int?) -> Plan {
     edited: state.differing_from(released),
     unsettled: models.intersection(state.unsettled()),
     withdrawn,
-  }
-}
-
-// A plan's total is the sum of each model's released total times its units. `list_for` may give any
-// list in which the build's model is as it was released, such as the one that was exported then.
-pub proof fn totals_are_exact(
-  state: State,
-  builds: [Build],
-  named: Int?,
-  parts: Map<Text, Nat>,
-  list_for: fn(Build) -> Tree,
-  part: Str,
-) {
-  require are_released_parts(state, builds, named, parts)
-  require every build in builds { is_as_released(state, list_for(build), build.model, named) }
-
-  spec exact = builds.sum(build => build.units * total_of(list_for(build), build.model, part))
-  claim amount(parts, part) == exact
-
-  prove every list: Tree {
-    if is_totaled_in(state, list, builds, named, parts) { amount(parts, part) == exact }
-  } by {
-    prove every build in builds {
-      total_of(list, build.model, part) == total_of(list_for(build), build.model, part)
-    } by {
-      totals.same_lines_same_total(list, list_for(build), build.model, part)
-    }
-  }
-}
-
-// While each model keeps its release, the list that was totaled then is still as it was released.
-proof fn same_sources_same_parts(
-  earlier: State,
-  later: State,
-  builds: [Build],
-  named: Int?,
-  was: Map<Text, Nat>,
-  now: Map<Text, Nat>,
-  part: Str,
-) {
-  require earlier.is_valid(), later.keeps_past_of(earlier)
-  require (named else 0) <= earlier.last_release()
-  require every build in builds {
-    release_for(later, build.model, named) == release_for(earlier, build.model, named)
-  }
-
-  require are_released_parts(earlier, builds, named, was),
-    are_released_parts(later, builds, named, now)
-  claim amount(now, part) == amount(was, part)
-
-  prove every list: Tree {
-    if is_totaled_in(earlier, list, builds, named, was) { amount(now, part) == amount(was, part) }
-  } by {
-    totals_are_exact(later, builds, named, now, _ => list, part)
-  }
-}
-
-// The same builds and release always get the same parts. `State.rules` shows that whatever is saved
-// keeps the past.
-pub proof fn parts_never_change(
-  earlier: State,
-  later: State,
-  builds: [Build],
-  last: Int,
-  was: Map<Text, Nat>,
-  now: Map<Text, Nat>,
-  part: Str,
-) {
-  require earlier.is_valid(), later.keeps_past_of(earlier), last <= earlier.last_release()
-  require are_released_parts(earlier, builds, last, was),
-    are_released_parts(later, builds, last, now)
-  claim amount(now, part) == amount(was, part)
-
-  // Any new release or withdrawal came after `last`, so each model keeps its release.
-  prove every build in builds {
-    release_for(later, build.model, last) == release_for(earlier, build.model, last)
-  } by {
-    source_never_changes(earlier, later, build.model, last, last)
-  }
-
-  same_sources_same_parts(earlier, later, builds, last, was, now, part)
-}
-
-// Nor is a plan that was once totaled ever refused.
-pub proof fn source_never_changes(
-  earlier: State,
-  later: State,
-  model: ModelId,
-  named: Int,
-  last: Int,
-) {
-  require later.keeps_past_of(earlier), last <= named <= earlier.last_release()
-  decreases last
-  claim release_up_to(later, model, named, last) == release_up_to(earlier, model, named, last)
-
-  if last >= 1 { source_never_changes(earlier, later, model, named, last - 1) }
-}
-
-// A plan that names no release reports the latest that stands. Naming that gives the same parts,
-// whatever is saved in between.
-pub proof fn reported_release_keeps_its_parts(
-  earlier: State,
-  later: State,
-  builds: [Build],
-  was: Map<Text, Nat>,
-  now: Map<Text, Nat>,
-  part: Str,
-) {
-  require earlier.is_valid(), earlier.numbers_its_withdrawals(), later.keeps_past_of(earlier)
-  require are_released_parts(earlier, builds, none, was),
-    are_released_parts(later, builds, earlier.last_standing(), now)
-  claim amount(now, part) == amount(was, part)
-
-  // The two plans took each model from the same release, even then.
-  spec reported = earlier.last_standing()
-  prove every build in builds {
-    release_for(earlier, build.model, reported) == release_for(earlier, build.model, none)
-  } by {
-    reported_release_has_same_source(earlier, build.model, earlier.last_release())
-  }
-
-  parts_never_change(earlier, later, builds, reported, was, now, part)
-}
-
-// Nor does naming it get the plan refused.
-pub proof fn reported_release_has_same_source(state: State, model: ModelId, last: Int) {
-  require state.numbers_its_withdrawals(), last <= state.last_release()
-  decreases last
-
-  spec reported = state.last_standing()
-  claim release_up_to(state, model, reported, min(last, reported))
-    == release_up_to(state, model, none, last)
-
-  if last >= 1 { reported_release_has_same_source(state, model, last - 1) }
-}
-
-// A withdrawal changes no plan's parts for models that its release doesn't cover.
-pub proof fn others_keep_their_parts(
-  before: State,
-  after: State,
-  withdrawn: Int,
-  builds: [Build],
-  named: Int?,
-  was: Map<Text, Nat>,
-  now: Map<Text, Nat>,
-  part: Str,
-) {
-  require before.is_valid(),
-    after.keeps_past_of(before),
-    after.has_just_withdrawn(before, withdrawn)
-  require (named else 0) <= before.last_release()
-  require before.releases.row(withdrawn) is some(release)
-    and every build in builds { not release.models.has(build.model) }
-  require are_released_parts(before, builds, named, was),
-    are_released_parts(after, builds, named, now)
-  claim amount(now, part) == amount(was, part)
-
-  // None of these models was taken from the withdrawn release, so each keeps its own.
-  prove every build in builds {
-    release_for(after, build.model, named) == release_for(before, build.model, named)
-  } by {
-    other_keeps_its_source(
-      before,
-      after,
-      withdrawn,
-      build.model,
-      named,
-      named else before.last_release(),
-    )
-  }
-
-  same_sources_same_parts(before, after, builds, named, was, now, part)
-}
-
-// Nor does it get a plan of such models refused.
-pub proof fn other_keeps_its_source(
-  before: State,
-  after: State,
-  withdrawn: Int,
-  model: ModelId,
-  named: Int?,
-  last: Int,
-) {
-  require after.has_just_withdrawn(before, withdrawn)
-  require before.releases.row(withdrawn) is some(release) and not release.models.has(model)
-  decreases last
-  claim release_up_to(after, model, named, last) == release_up_to(before, model, named, last)
-
-  if last >= 1 {
-    other_keeps_its_source(before, after, withdrawn, model, named, last - 1)
   }
 }
 
