@@ -74,7 +74,7 @@ pub proof fn reported_release_keeps_its_parts(
   now: Map<Text, Nat>,
   part: Str,
 ) {
-  require earlier.is_valid(), earlier.numbers_its_withdrawals(), later.keeps_past_of(earlier)
+  require earlier.is_valid(), earlier.keeps_plans_repeatable(), later.keeps_past_of(earlier)
   require are_released_parts(earlier, builds, none, was),
     are_released_parts(later, builds, earlier.last_standing(), now)
   claim amount(now, part) == amount(was, part)
@@ -92,7 +92,7 @@ pub proof fn reported_release_keeps_its_parts(
 
 // Nor does naming it get the plan refused.
 pub proof fn reported_release_has_same_source(state: State, model: ModelId) {
-  require state.numbers_its_withdrawals()
+  require state.keeps_plans_repeatable()
   claim release_for(state, model, state.last_standing()) == release_for(state, model, none)
 
   same_search_from_reported(state, model, state.last_release())

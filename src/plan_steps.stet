@@ -39,7 +39,7 @@ proof fn same_search_later(earlier: State, later: State, model: ModelId, named: 
 }
 
 proof fn same_search_from_reported(state: State, model: ModelId, last: Int) {
-  require state.numbers_its_withdrawals(), last <= state.last_release()
+  require state.keeps_plans_repeatable(), last <= state.last_release()
   decreases last
 
   spec reported = state.last_standing()
