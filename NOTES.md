@@ -27,52 +27,52 @@
 13. A plan that draws on a withdrawn release is never complete.
 
 ## Other rules
+These are the ones that SPEC.md, README.md and its API.md don't give.
+
+### Edits and merges
+- A change is refused if it covers no model, or adds a line that one of its models already has. The
+  whole edit is then refused, and the reply names the change.
+- An edit is refused with 409 `stale` if it covers a model that was added after its `base`.
+- Two edits that each give a line a new part or quantity conflict over it only if both change its
+  part, or both its quantity, in different ways.
 - Setting what a line already held at the edit's base doesn't affect that model, so it neither
-  conflicts with another edit nor undoes one. A held edit can still miss it.
+  conflicts with another edit nor undoes one.
 - Removing an assembly is compatible with removing something inside it. It conflicts with adding or
   changing something inside it, unless the assembly has been added again.
-- Two engineers who add the same item under the same path get one line.
-- A new part merges with a new quantity. Two edits to a line conflict only if both change its part,
-  or both its quantity, in different ways.
-- An edit covers the lines that its author saw, so a line that's added at the same time as a
-  replacement keeps the old part.
-- Edits that reshape one assembly conflict only if a line clashes. So two moves of a line give it
-  twice, and two engineers who add the same assembly get the contents of both.
-- A model in conflict can still be edited. Its conflict stays until the lead settles it, even if
-  later edits leave nothing in dispute.
-- A model that's in several conflicts waits for all of them.
+- Edits that reshape one assembly conflict only if a line clashes. Two engineers who add the same
+  item under the same path get one line, and if it's an assembly, it has the contents of both.
+
+### Conflicts, and missed and late edits
+- A model waits until the lead has settled each conflict that it's in, even if later edits leave
+  nothing in dispute.
 - A settlement is refused with 409 `stale` if its models have changed since its `base`.
-- An edit doesn't reach the lines that wait in a held edit, and `proposed` restores a removed
-  assembly as its author drafted it. The lead is told of those edits as `missed`.
 - A change is missed for what it asks, even if it changed nothing or was undone later. A settlement
   is never missed, though the edit that it accepted can be.
 - Turning a line from a part into an assembly, or back, doesn't count as adding it. It counts as
   changing its quantity if the two numbers differ, and removing a line doesn't.
-- An edit is refused with 409 `stale` if it covers a model that was added after its `base`.
-- A late edit is judged as if it had been merged or held just before the settlement. So one that
-  would have made a dispute there isn't `stale`.
-- A model in conflict can't be copied to make a new one.
-- A change is refused if it covers no model, or adds a line that one of its models already has. The
-  whole edit is then refused, and the reply names the change.
+- To see if an edit is late, it's judged as if it had been merged or held just before the
+  settlement. So one that would have made a dispute there isn't `stale`.
+
+### Releases, plans and withdrawals
+- A release's `stale` and a plan's `edited` compare lines, and not totals or revisions. So a change
+  that was undone doesn't count, and one that leaves the totals the same does.
+- A model that has only assemblies, or no lines, is `empty`, even if it was added after the
+  release's `base`.
+- A null `release` or `since` is the same as leaving it out. `since` may be later than `release`.
+- A plan's `sources`, `edited`, `unsettled` and `withdrawn` don't depend on its `since`.
+- A release that a withdrawal made stands like any other, so withdrawing an earlier one makes
+  another.
+- A withdrawal with no `note` may leave out its body.
+
+### The list
 - A condition that has an unknown axis or option, an empty list of options or a null is refused.
 - Names and part numbers are case-sensitive. A name is up to 64 letters, digits, `-`, `_` or `.`,
   and doesn't begin with `.`. A part number is up to 64 ASCII characters, with no spaces.
 - Totals list parts, and not assemblies. A model with no lines exports an empty, complete list.
 - A quantity is in whichever unit its part is bought in. No units or catalog of parts are kept.
 - An assembly that's used in two places is two sets of lines. A replacement can cover both.
-- A model is never withdrawn or renamed.
-- A release's `stale` and a plan's `edited` compare lines, and not totals or revisions. So a change
-  that was undone doesn't count, and one that leaves the totals the same does.
-- A model that has only assemblies, or no lines, is `empty`, even if it was added after the
-  release's `base`.
-- A plan's limit on `units` is for each entry, so one model's entries may add up to more.
-- A null `release` or `since` is the same as leaving it out. `since` may be later than `release`.
-- A plan's `sources`, `edited`, `unsettled` and `withdrawn` don't depend on its `since`.
-- A withdrawn release can still be named as `release` or `since`.
-- A release that a withdrawal made stands like any other, so withdrawing an earlier one makes another.
-- A withdrawal with no `note` may leave out its body.
-- History is kept forever, in memory.
-- Accounts are never deleted, since revisions name their authors. To take away someone's access,
-  make them a `visitor`.
+
+### Accounts
+- Accounts are never deleted, since revisions name their authors.
 - Giving `admin` to an admin changes nothing. One who loses the role and is given it again is an
   appointed admin, even if `ADMIN_NAME` first added them.
