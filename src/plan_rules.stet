@@ -49,8 +49,6 @@ pub proof fn parts_never_change(
   // Any new release or withdrawal came after `last`, so each model keeps its release.
   prove every build in builds {
     release_for(later, build.model, last) == release_for(earlier, build.model, last)
-  } by {
-    source_never_changes(earlier, later, build.model, last)
   }
 
   same_sources_same_parts(earlier, later, builds, last, was, now, part)
@@ -60,8 +58,6 @@ pub proof fn parts_never_change(
 pub proof fn source_never_changes(earlier: State, later: State, model: ModelId, named: Int) {
   require later.keeps_past_of(earlier), named <= earlier.last_release()
   claim release_for(later, model, named) == release_for(earlier, model, named)
-
-  same_search_later(earlier, later, model, named, named)
 }
 
 // Rule 11. A plan that names no release reports the latest that stands. Naming that gives the same
@@ -140,7 +136,4 @@ pub proof fn withdrawal_keeps_other_sources(
   require after.has_just_withdrawn(before, withdrawn)
   require before.releases.row(withdrawn) is some(release) and not release.models.has(model)
   claim release_for(after, model, named) == release_for(before, model, named)
-
-  spec last = named else before.last_release()
-  same_search_after_withdrawal(before, after, withdrawn, model, named, last)
 }

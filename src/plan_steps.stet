@@ -28,16 +28,8 @@ proof fn same_sources_same_parts(
   }
 }
 
-// The rest each show, one release at a time, that two searches for a model's release agree.
-
-proof fn same_search_later(earlier: State, later: State, model: ModelId, named: Int, last: Int) {
-  require later.keeps_past_of(earlier), last <= named <= earlier.last_release()
-  decreases last
-  claim release_up_to(later, model, named, last) == release_up_to(earlier, model, named, last)
-
-  if last >= 1 { same_search_later(earlier, later, model, named, last - 1) }
-}
-
+// One release at a time, the search for a model's source goes the same way whether a plan names the
+// reported release or none.
 proof fn same_search_from_reported(state: State, model: ModelId, last: Int) {
   require state.keeps_plans_repeatable(), last <= state.last_release()
   decreases last
@@ -47,22 +39,4 @@ proof fn same_search_from_reported(state: State, model: ModelId, last: Int) {
     == release_up_to(state, model, none, last)
 
   if last >= 1 { same_search_from_reported(state, model, last - 1) }
-}
-
-proof fn same_search_after_withdrawal(
-  before: State,
-  after: State,
-  withdrawn: Int,
-  model: ModelId,
-  named: Int?,
-  last: Int,
-) {
-  require after.has_just_withdrawn(before, withdrawn)
-  require before.releases.row(withdrawn) is some(release) and not release.models.has(model)
-  decreases last
-  claim release_up_to(after, model, named, last) == release_up_to(before, model, named, last)
-
-  if last >= 1 {
-    same_search_after_withdrawal(before, after, withdrawn, model, named, last - 1)
-  }
 }

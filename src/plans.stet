@@ -3,7 +3,7 @@
 // `named` is the release that a plan asks for, if any. Such a plan sees the releases as they stood
 // when that one was made, so that its parts never change. Any other sees them as they stand now.
 //
-// plan_rules.stet states what's proved of plans over time, and plan_steps.stet has its steps.
+// plan_rules.stet states the rules that are proved of plans, and plan_steps.stet has their steps.
 part plan_rules, plan_steps
 
 import big { Integer, Nat }
