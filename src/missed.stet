@@ -82,6 +82,7 @@ pub spec fn is_missed(
 
 // Whether `despite` has every edit that a conflict's held edit has missed in any of `models`.
 pub spec fn are_named(state: State, conflict: Int, models: Models, despite: [Int]) -> Bool {
+  opaque
   every number: Int {
     every model: ModelId {
       if is_missed(state, conflict, state.held_versions(conflict), models, number, model) {
